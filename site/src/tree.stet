@@ -1,0 +1,167 @@
+// Who regularly calls whom. The only way to get a Tree with people in it is `Tree.of`, so every
+// edit, saved copy and opened file is held to the same rules.
+import ./hours
+import ./member { Id, Member, can_talk, share_language }
+
+pub type Members = Map<Id, Member>
+
+pub type Tree { pub readonly members: Members, pub readonly starter: Id }
+  // Everyone has one regular caller, apart from the starter, and following callers leads there.
+  claim @members.is_empty() or @members.has(@starter)
+  claim every id, person in @members { (person.caller is none) == (id == @starter) }
+  claim every id, _ in @members { is_in_branch(@members, id, @starter) }
+  // That caller is a member, with whom they share a language and some hours.
+  claim every _, person in @members { has_fitting_caller(@members, person) }
+  // Nobody has more calls than they offered.
+  claim every id, person in @members { call_count(@members, id) <= person.offered }
+  // A backup is a member from outside the branch.
+  claim every id, person in @members { has_outside_backup(@members, id, person) }
+
+fn has_fitting_caller(members: Members, person: Member) -> Bool {
+  id = person.caller else return true
+  members.get(id) is some(caller) and can_talk(caller, person)
+}
+
+fn has_outside_backup(members: Members, id: Id, person: Member) -> Bool {
+  backup = person.backup else return true
+  members.has(backup) and not is_in_branch(members, backup, id)
+}
+
+pub fn call_count(members: Members, id: Id) -> Size {
+  members.count((_, person) => person.caller == id)
+}
+
+// Someone's branch is themselves, and everyone who regularly hears through them.
+pub fn is_in_branch(members: Members, id: Id, head: Id) -> Bool {
+  is_within(members, id, head, members.size)
+}
+
+// Whether following at most `steps` callers leads from `id` to `head`.
+fn is_within(members: Members, id: Id, head: Id, steps: Size) -> Bool {
+  if id == head { return true }
+  if steps == 0 { return false }
+  person = members.get(id) else return false
+  caller = person.caller else return false
+  is_within(members, caller, head, steps - 1)
+}
+
+// Each case holds the names of the people that it's about, with the caller's first.
+pub type Refusal =
+  | no_starter
+  | second_starter(name: Text)
+  | missing_member
+  | circle(name: Text)
+  | no_language(caller: Text, callee: Text)
+  | no_hours(caller: Text, callee: Text)
+  | too_many_calls(name: Text, offered: Size, needed: Size)
+  | backup_inside(backup: Text, name: Text)
+
+pub fn Tree.empty() -> Tree { Tree { members: Map(), starter: 0 } }
+
+pub fn Tree.of(take members: Members) -> Tree {
+  claim if succeeds { identical(result.members, members) }
+
+  // Nothing that keeps the rules is refused.
+  claim every tree: Tree {
+    if identical(tree.members, members) { succeeds }
+  }
+
+  if members.is_empty() { return Tree { members, starter: 0 } }
+  starter = find_starter(members) else fail Refusal.no_starter
+  for id, person in members {
+    check_place(members, starter, id, person)
+    check_caller(members, person)
+    check_load(members, id, person)
+    check_backup(members, id, person)
+  }
+
+  Tree { members, starter }
+}
+
+fn find_starter(members: Members) -> Id? {
+  claim if result is some(id) { members.has(id) and members[id].caller is none }
+  claim if result is none {
+    every _, person in members { person.caller is not none }
+  }
+
+  for id, person in members {
+    if person.caller is none { return id }
+  }
+
+  none
+}
+
+fn check_place(members: Members, starter: Id, id: Id, person: Member) {
+  if person.caller is none and id != starter { fail Refusal.second_starter(person.name) }
+  if person.caller is some(caller) and not members.has(caller) { fail Refusal.missing_member }
+  if not is_in_branch(members, id, starter) { fail Refusal.circle(person.name) }
+}
+
+fn check_caller(members: Members, person: Member) {
+  claim succeeds == has_fitting_caller(members, person)
+
+  caller = members.get(person.caller else return) else fail Refusal.missing_member
+  if not share_language(caller, person) { fail Refusal.no_language(caller.name, person.name) }
+  if not hours.overlap(caller.hours, person.hours) {
+    fail Refusal.no_hours(caller.name, person.name)
+  }
+}
+
+fn check_load(members: Members, id: Id, person: Member) {
+  needed = call_count(members, id)
+  if needed > person.offered {
+    fail Refusal.too_many_calls(person.name, person.offered, needed)
+  }
+}
+
+fn check_backup(members: Members, id: Id, person: Member) {
+  claim succeeds == has_outside_backup(members, id, person)
+
+  backup = person.backup else return
+  if not members.has(backup) { fail Refusal.missing_member }
+  if is_in_branch(members, backup, id) {
+    fail Refusal.backup_inside(members[backup].name, person.name)
+  }
+}
+
+pub fn Tree.name(self, id: Id) -> Str { @members[id].name }
+
+pub fn Tree.is_in_branch(self, id: Id, head: Id) -> Bool { is_in_branch(@members, id, head) }
+
+// Each member's regular callees, in the order that they joined.
+pub fn Tree.call_lists(self) -> Map<Id, List<Id>> {
+  var lists = Map.of(@members.keys(), id => (id, List<Id>()))
+  for id, person in @members {
+    if person.caller is some(caller) { lists[caller].push(id) }
+  }
+
+  lists
+}
+
+pub Tree is StandIn {
+  rejection = "breaks a rule of the phone tree"
+
+  fn stand_in(self) -> Members { @members }
+
+  fn from_stand_in(take members: Members) -> Tree? {
+    Tree.of(members) catch _ { return none }
+  }
+}
+
+// Limiting the steps loses nobody: whoever is below `head`, however far, is in that branch.
+pub proof fn branches_are_whole(tree: Tree, id: Id, head: Id, steps: Size) {
+  require tree.members.has(id) and is_within(tree.members, id, head, steps)
+  claim tree.is_in_branch(id, head)
+
+  is_passed_on_the_way_up(tree, id, head, steps, tree.members.size)
+}
+
+proof fn is_passed_on_the_way_up(tree: Tree, id: Id, head: Id, steps: Size, limit: Size) {
+  require is_within(tree.members, id, head, steps)
+  require is_within(tree.members, id, tree.starter, limit)
+  claim is_within(tree.members, id, head, limit)
+
+  if id != head and steps > 0 and limit > 0 and tree.members.get(id)?.caller is some(caller) {
+    is_passed_on_the_way_up(tree, caller, head, steps - 1, limit - 1)
+  }
+}
