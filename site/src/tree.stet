@@ -55,6 +55,7 @@ pub type Refusal =
   | no_hours(caller: Text, callee: Text)
   | too_many_calls(name: Text, offered: Size, needed: Size)
   | backup_inside(backup: Text, name: Text)
+  | no_caller_left(name: Text)
 
 pub fn Tree.empty() -> Tree { Tree { members: Map(), starter: 0 } }
 
@@ -78,7 +79,7 @@ pub fn Tree.of(take members: Members) -> Tree {
   Tree { members, starter }
 }
 
-fn find_starter(members: Members) -> Id? {
+pub fn find_starter(members: Members) -> Id? {
   claim if result is some(id) { members.has(id) and members[id].caller is none }
   claim if result is none {
     every _, person in members { person.caller is not none }
