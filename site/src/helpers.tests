@@ -1,6 +1,9 @@
 // Small trees for the tests.
+import random
+import ./edits
+import ./hours { Span }
 import ./member { Id, Member }
-import ./tree { Members }
+import ./tree { Members, Tree }
 
 pub const ann = 1
 pub const bo = 2
@@ -23,4 +26,31 @@ pub fn six() -> Members {
   members[ed] = volunteer("Ed", cy, 1)
   members[flo] = volunteer("Flo", ed, 0)
   members
+}
+
+pub fn between(from_hour: Int, until_hour: Int) -> List<Span> {
+  [Span { from: from_hour * 2, until: until_hour * 2 }]
+}
+
+// A tree of up to `size` people, with mixed languages, hours, offers and backups.
+pub fn random_tree(edit rng: random.Rng, size: Int) -> Tree {
+  var tree = Tree.empty()
+  for _ in 0..size * 6 {
+    if tree.members.size == size { break }
+    tree = edits.apply(tree, :add(random_member(edit rng, tree.members.size))) catch _ { continue }
+  }
+
+  tree
+}
+
+fn random_member(edit rng: random.Rng, others: Size) -> Member {
+  languages: List<Text> = ["English", "English", "Spanish", "Somali"]
+  Member {
+    name: "Member {others + 1}",
+    languages: [languages[rng.below(4)], languages[rng.below(4)]],
+    hours: if rng.below(2) == 0 { between(0, 0) } else { between(rng.below(24), rng.below(24)) },
+    offered: if others == 0 { 3 } else { rng.below(5) },
+    caller: if others == 0 { none } else { 1 + rng.below(others) },
+    backup: if others == 0 or rng.below(2) == 0 { none } else { 1 + rng.below(others) },
+  }
 }

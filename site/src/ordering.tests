@@ -1,0 +1,89 @@
+import random
+import ./helpers { ann, between, bo, cy, di, ed, random_tree, six, volunteer }
+import ./tree { Members }
+
+fn order_at_nine(members: Members, caller: Id) -> List<Id> {
+  var orderer = Orderer(Frozen.of(Tree.of(members)), 5)
+  orderer.order(caller, 9 * 60)
+}
+
+test "the longest branch is phoned first" {
+  expect order_at_nine(six(), ann) == [cy, bo]
+  expect order_at_nine(six(), cy) == [ed, di]
+  expect order_at_nine(six(), bo) == []
+}
+
+test "nobody waits behind someone who isn't free yet" {
+  var members = six()
+  members[cy].hours = between(17, 21)
+  expect order_at_nine(members, ann) == [bo, cy]
+}
+
+test "someone who is about to go out is phoned before a longer branch" {
+  var members = six()
+  members[bo].hours = between(8, 10)
+  var orderer = Orderer(Frozen.of(Tree.of(members)), 5)
+  expect orderer.order(ann, 9 * 60 + 50) == [cy, bo]
+  expect orderer.order(ann, 9 * 60 + 55) == [bo, cy]
+}
+
+test "a long list begins with its longest branch, and leaves nobody out" {
+  var members = six()
+  members[ann].offered = 30
+  for id in 7..=30 { members[id] = volunteer("Extra {id}", ann, 0) }
+  order = order_at_nine(members, ann)
+  expect order[0] == cy and order.sorted() == [bo, cy] + List.filled_by(24, i => i + 7)
+}
+
+test "a long list catches someone who is about to go out" {
+  var members = six()
+  members[ann].offered = 30
+  for id in 7..=30 { members[id] = volunteer("Extra {id}", ann, 0) }
+  members[30].hours = between(8, 10)
+  expect order_at_nine(members, ann)[..12].has(30)
+}
+
+// The model goes through the day a minute at a time.
+fn slow_end_of_call(tree: Tree, caller: Id, callee: Id, from: Int, length: Int) -> Int {
+  var time = from, free_for = 0
+  while free_for < length {
+    are_free = [caller, callee].all(id => hours.is_free(tree.members[id].hours, time))
+    free_for = if are_free { free_for + 1 } else { 0 }
+    time += 1
+  }
+
+  time
+}
+
+// The earliest finish over every order of every call list.
+fn slow_finish(tree: Tree, caller: Id, done: List<Id>, time: Int, length: Int) -> Int {
+  left = tree.members.keys().filter(id => tree.members[id].caller == caller and not done.has(id))
+  finishes = left.map(callee => {
+    end = slow_end_of_call(tree, caller, callee, time, length)
+    max(
+      slow_finish(tree, callee, [], end, length),
+      slow_finish(tree, caller, done + [callee], end, length),
+    )
+  })
+
+  finishes.min() else time
+}
+
+fn finish_in_order(edit orderer: Orderer, caller: Id, heard_at: Int) -> Int {
+  var time = heard_at, finish = heard_at
+  for callee in orderer.order(caller, heard_at) {
+    time = slow_end_of_call(orderer.tree, caller, callee, time, orderer.length)
+    finish = max(finish, finish_in_order(edit orderer, callee, time))
+  }
+
+  finish
+}
+
+test "no other order gets the word to the last person sooner" (seed: u32, length: CallLength) {
+  var rng = random.new(seed)
+  tree = random_tree(edit rng, 8)
+  start = rng.below(24 * 60)
+  var orderer = Orderer(Frozen.of(tree), length)
+  expect finish_in_order(edit orderer, tree.starter, start)
+    == slow_finish(tree, tree.starter, [], start, length)
+}
