@@ -1,6 +1,6 @@
 // Changes to a tree. Each one proposes new members, and `Tree.of` accepts or refuses them.
 import ./member { Id, Member, can_talk }
-import ./tree { Members, Refusal, Tree, call_count, find_starter, is_in_branch }
+import ./tree { Members, Refusal, Tree, call_count, find_starter, leads_to }
 
 pub type Edit =
   | add(Member)
@@ -71,7 +71,7 @@ fn new_caller(members: Members, person: Member, preferred: Id) -> Id {
   able = members.keys().filter(id => {
     can_talk(members[id], person)
       and spare_calls(members, id) > 0
-      and is_in_branch(members, id, starter)
+      and leads_to(members, id, starter)
   })
 
   able.min_by(id => (id != preferred, -spare_calls(members, id)))
@@ -86,6 +86,6 @@ pub fn spare_calls(members: Members, id: Id) -> Int {
 fn drop_stale_backups(edit members: Members) {
   for id in members.keys() {
     backup = members[id].backup else continue
-    if not members.has(backup) or is_in_branch(members, backup, id) { members[id].backup = none }
+    if not members.has(backup) or leads_to(members, backup, id) { members[id].backup = none }
   }
 }

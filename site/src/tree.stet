@@ -9,7 +9,7 @@ pub type Tree { pub readonly members: Members, pub readonly starter: Id }
   // Everyone has one regular caller, apart from the starter, and following callers leads there.
   claim @members.is_empty() or @members.has(@starter)
   claim every id, person in @members { (person.caller is none) == (id == @starter) }
-  claim every id, _ in @members { is_in_branch(@members, id, @starter) }
+  claim every id, _ in @members { leads_to(@members, id, @starter) }
   // That caller is a member, with whom they share a language and some hours.
   claim every _, person in @members { has_fitting_caller(@members, person) }
   // Nobody has more calls than they offered.
@@ -24,19 +24,19 @@ fn has_fitting_caller(members: Members, person: Member) -> Bool {
 
 fn has_outside_backup(members: Members, id: Id, person: Member) -> Bool {
   backup = person.backup else return true
-  members.has(backup) and not is_in_branch(members, backup, id)
+  members.has(backup) and not leads_to(members, backup, id)
 }
 
 pub fn call_count(members: Members, id: Id) -> Size {
   members.count((_, person) => person.caller == id)
 }
 
-// Someone's branch is themselves, and everyone who regularly hears through them.
-pub fn is_in_branch(members: Members, id: Id, head: Id) -> Bool {
+// Whether following callers leads from `id` to `head`.
+pub fn leads_to(members: Members, id: Id, head: Id) -> Bool {
   is_within(members, id, head, members.size)
 }
 
-// Whether following at most `steps` callers leads from `id` to `head`.
+// The steps are limited because members that haven't been checked yet may form a circle.
 fn is_within(members: Members, id: Id, head: Id, steps: Size) -> Bool {
   if id == head { return true }
   if steps == 0 { return false }
@@ -95,7 +95,7 @@ pub fn find_starter(members: Members) -> Id? {
 fn check_place(members: Members, starter: Id, id: Id, person: Member) {
   if person.caller is none and id != starter { fail Refusal.second_starter(person.name) }
   if person.caller is some(caller) and not members.has(caller) { fail Refusal.missing_member }
-  if not is_in_branch(members, id, starter) { fail Refusal.circle(person.name) }
+  if not leads_to(members, id, starter) { fail Refusal.circle(person.name) }
 }
 
 fn check_caller(members: Members, person: Member) {
@@ -120,14 +120,30 @@ fn check_backup(members: Members, id: Id, person: Member) {
 
   backup = person.backup else return
   if not members.has(backup) { fail Refusal.missing_member }
-  if is_in_branch(members, backup, id) {
+  if leads_to(members, backup, id) {
     fail Refusal.backup_inside(members[backup].name, person.name)
   }
 }
 
 pub fn Tree.name(self, id: Id) -> Str { @members[id].name }
 
-pub fn Tree.is_in_branch(self, id: Id, head: Id) -> Bool { is_in_branch(@members, id, head) }
+// Someone's branch is themselves, and everyone who regularly hears through them.
+pub fn Tree.is_in_branch(self, id: Id, head: Id) -> Bool { leads_to(@members, id, head) }
+
+pub fn Tree.branch_size(self, head: Id) -> Size {
+  @members.count((id, _) => @is_in_branch(id, head))
+}
+
+// Someone's caller, their caller's caller, and so on up to the starter.
+pub fn Tree.callers_above(self, id: Id) -> List<Id> {
+  var above = List<Id>(), current = id
+  while @members[current].caller is some(caller) {
+    above.push(caller)
+    current = caller
+  }
+
+  above
+}
 
 // Each member's regular callees, in the order that they joined.
 pub fn Tree.call_lists(self) -> Map<Id, List<Id>> {

@@ -1,0 +1,73 @@
+// Who phones whom on the day, when some people can't be reached. This file keeps the rules, and
+// routing.stet chooses among the calls that they allow.
+import ./member { Id, can_talk }
+import ./tree { Tree }
+
+// `covering` is the unreachable member whom the caller stands in for, or none for a regular call.
+pub data Link { caller: Id, covering: Id? = none }
+
+pub type Relay {
+  pub readonly tree: Frozen<Tree>,
+  pub readonly unreachable: List<Id>,
+  // The key is who is phoned, so nobody is phoned twice.
+  pub readonly links: Map<Id, Link> = Map(),
+  loads: Map<Id, Int> = Map(),
+}
+  // Only someone who gets the message passes it on, and only to someone they can talk to.
+  claim every callee, link in @links { callee != @tree.starter and @hears(link.caller) }
+  claim every callee, link in @links { are_matched(@tree, link.caller, callee) }
+  // Regular, unanswered and backup calls together are never more than someone offered.
+  claim every id, person in @tree.members { calls_by(@links, id) <= person.offered }
+  // A call is from the regular caller, or from a backup who is outside the branch being rescued.
+  claim every callee, link in @links { is_entitled(@tree, @unreachable, callee, link) }
+  claim every id: Id { (@loads.get(id) else 0) == calls_by(@links, id) }
+
+spec fn calls_by(links: Map<Id, Link>, id: Id) -> Int {
+  links.count((_, link) => link.caller == id)
+}
+
+fn are_matched(tree: Tree, caller: Id, callee: Id) -> Bool {
+  tree.members.get(caller) is some(first)
+    and tree.members.get(callee) is some(second)
+    and can_talk(first, second)
+}
+
+fn is_entitled(tree: Tree, unreachable: [Id], callee: Id, link: Link) -> Bool {
+  head = link.covering else return tree.members.get(callee)?.caller == link.caller
+  unreachable.has(head)
+    and tree.is_in_branch(callee, head)
+    and not tree.is_in_branch(link.caller, head)
+}
+
+// At first only the starter knows.
+pub fn Relay.new(tree: Frozen<Tree>, unreachable: [Id]) -> Relay { Relay { tree, unreachable } }
+
+pub fn Relay.hears(self, id: Id) -> Bool {
+  id == @tree.starter or (@links.has(id) and not @unreachable.has(id))
+}
+
+// Whether someone could pick up, but has nobody to phone them.
+pub fn Relay.is_cut_off(self, id: Id) -> Bool { not @hears(id) and not @unreachable.has(id) }
+
+pub fn Relay.load(self, id: Id) -> Int { @loads.get(id) else 0 }
+
+pub fn Relay.allows(self, callee: Id, link: Link) -> Bool {
+  caller = @tree.members.get(link.caller) else return false
+  callee != @tree.starter
+    and not @links.has(callee)
+    and @load(link.caller) < caller.offered
+    and @hears(link.caller)
+    and are_matched(@tree, link.caller, callee)
+    and is_entitled(@tree, @unreachable, callee, link)
+}
+
+// Adds a call if the rules allow it.
+pub fn Relay.add(edit self, callee: Id, link: Link) -> Bool {
+  claim result == old @allows(callee, link)
+  claim if result { @links.get(callee) == link } else { identical(self, old self) }
+
+  if not @allows(callee, link) { return false }
+  @loads[link.caller] = @load(link.caller) + 1
+  @links[callee] = link
+  true
+}

@@ -1,0 +1,87 @@
+// Passes the message down the tree, and finds backups for the branches that are cut off.
+import ./member { Id }
+import ./relay { Link, Relay }
+import ./tree { Tree }
+
+// `delay` estimates how long a backup call would have to wait, in any unit.
+pub fn route(tree: Frozen<Tree>, unreachable: [Id], delay: fn(Id, Link) -> Int) -> Relay {
+  // Nobody is left cut off while there's a backup whom the rules would let phone them.
+  claim every id, _ in result.tree.members { not can_be_rescued(result, id) }
+
+  var relay = Relay(tree, unreachable)
+  lists = tree.call_lists()
+  if not tree.members.is_empty() { pass_down(edit relay, lists, tree.starter) }
+  while next_to_rescue(relay) is some(callee) {
+    link = best_backup(relay, callee, it => delay(callee, it))
+    if not relay.add(callee, link) { panic("the rules allowed this backup") }
+    pass_down(edit relay, lists, callee)
+  }
+
+  relay
+}
+
+// Someone's regular calls are added as soon as they hear, so a backup only gives what's left over.
+fn pass_down(edit relay: Relay, lists: Map<Id, List<Id>>, caller: Id) {
+  for callee in lists[caller] {
+    if relay.add(callee, Link { caller }) { pass_down(edit relay, lists, callee) }
+  }
+}
+
+// People at the top of a branch go first, since they'll phone the rest of it. Among those, whoever
+// has the fewest possible backups does, so that a rare language isn't spent on someone else, and
+// then whoever has the largest branch.
+fn next_to_rescue(relay: Relay) -> Id? {
+  claim if result is none {
+    every id, _ in relay.tree.members { not can_be_rescued(relay, id) }
+  }
+
+  waiting = relay.tree.members.keys().filter(id => can_be_rescued(relay, id))
+  if waiting.is_empty() { return none }
+  least_depth = waiting.map(id => depth_in_gap(relay, id)).min()
+  highest = waiting.filter(id => depth_in_gap(relay, id) == least_depth)
+  highest.min_by(id => (possible_backups(relay, id).size, -relay.tree.branch_size(id)))
+    else panic("someone is highest")
+}
+
+fn depth_in_gap(relay: Relay, id: Id) -> Size {
+  relay.tree.callers_above(id).count(above => relay.is_cut_off(above))
+}
+
+// The nearest unreachable member above someone, whose branch a backup would be rescuing.
+pub fn missing_caller(relay: Relay, id: Id) -> Id? {
+  relay.tree.callers_above(id).first_where(above => relay.unreachable.has(above))
+}
+
+fn can_be_rescued(relay: Relay, id: Id) -> Bool {
+  if not relay.is_cut_off(id) { return false }
+  covering = missing_caller(relay, id)
+  relay.tree.members.any((caller, _) => relay.allows(id, Link { caller, covering }))
+}
+
+fn possible_backups(relay: Relay, callee: Id) -> List<Link> {
+  covering = missing_caller(relay, callee)
+  links = relay.tree.members.map((caller, _) => Link { caller, covering })
+  links.filter(link => relay.allows(callee, link))
+}
+
+fn best_backup(relay: Relay, callee: Id, delay: fn(Link) -> Int) -> Link {
+  members = relay.tree.members
+  head = missing_caller(relay, callee) else panic("only an unreachable caller cuts someone off")
+  helping = relay.links.values().filter(link => link.covering == head)
+  best = possible_backups(relay, callee).min_by(link => {
+    is_chosen = members[head].backup == link.caller
+    is_needed_elsewhere = relay.unreachable.any(other => members.get(other)?.backup == link.caller)
+    found_the_gap = members[head].caller == link.caller
+    spare = members[link.caller].offered - relay.load(link.caller)
+    (
+      not is_chosen,
+      is_needed_elsewhere,
+      delay(link),
+      not helping.has(link),
+      not found_the_gap,
+      -spare,
+    )
+  })
+
+  best else panic("this callee can be rescued")
+}

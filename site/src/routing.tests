@@ -1,0 +1,88 @@
+import random
+import ./helpers { ann, bo, cy, di, ed, flo, random_tree, six, volunteer }
+import ./member { Member }
+import ./tree { Members }
+
+// Lists each call as "caller>callee", with the person whom a backup stands in for.
+fn calls(members: Members, unreachable: [Id]) -> List<Text> {
+  relay = route(Frozen.of(Tree.of(members)), unreachable, (_, _) => 0)
+  relay.links.map((callee, link) => {
+    reason = link.covering.map(head => " for {members[head].name}") else ""
+    "{members[link.caller].name}>{members[callee].name}{reason}"
+  })
+}
+
+test "when everyone answers, every call is a regular one" {
+  expect calls(six(), []) == ["Ann>Bo", "Ann>Cy", "Cy>Di", "Cy>Ed", "Ed>Flo"]
+  expect calls(Members(), []) == []
+}
+
+test "a backup takes over the calls, and the rest of the branch carries on" {
+  expect calls(six(), [cy]) == ["Ann>Bo", "Ann>Cy", "Bo>Ed for Cy", "Ed>Flo", "Bo>Di for Cy"]
+}
+
+test "with one call to spare, a backup phones the larger branch" {
+  var members = six()
+  members[bo].offered = 1
+  members[ed].offered = 5
+
+  // Ed now has the message and calls to spare, but is inside Cy's branch.
+  expect calls(members, [cy]) == ["Ann>Bo", "Ann>Cy", "Bo>Ed for Cy", "Ed>Flo"]
+}
+
+test "the chosen backup goes first, and otherwise the caller who got no answer" {
+  var members = six()
+  members[ann].offered = 4
+  members[bo].offered = 9
+  expect calls(members, [cy]).has("Ann>Di for Cy")
+  members[cy].backup = bo
+  expect calls(members, [cy]).has("Bo>Di for Cy")
+  expect calls(members, [cy, bo]).has("Ann>Di for Cy")
+}
+
+test "the only speaker of a language is kept for the person who needs them" {
+  var members = six()
+  members[ann].offered = 3
+  members[bo].offered = 1
+  members[cy].backup = bo
+  for id in [bo, cy] { members[id].languages.push("Somali") }
+  members[di].languages = ["Somali"]
+  expect calls(members, [cy])[2..] == ["Bo>Di for Cy", "Ann>Ed for Cy", "Ed>Flo"]
+}
+
+test "someone's chosen backup isn't used up on another branch" {
+  var members = six()
+  members[ann].offered = 4
+  members[7] = volunteer("Gus", ann, 2)
+  members[8] = Member { ..volunteer("Hal", ann, 1), backup: bo }
+  members[9] = volunteer("Ivy", 8, 0)
+  expect calls(members, [cy, 8]).has("Bo>Ivy for Hal")
+}
+
+test "a backup spends no call on someone who is known to be unreachable" {
+  expect calls(six(), [cy, ed])[2..] == ["Bo>Di for Cy", "Bo>Flo for Ed"]
+}
+
+test "the people below someone who can't be rescued still are" {
+  var members = six()
+  for id in [cy, flo] { members[id].languages.push("Somali") }
+  members[ed].languages = ["Somali"]
+  expect calls(members, [cy])[2..] == ["Bo>Di for Cy", "Bo>Flo for Cy"]
+}
+
+test "an absence harms only its own branch, and breaks no rule" (seed: u32) {
+  var rng = random.new(seed)
+  tree = random_tree(edit rng, 14)
+  unreachable = tree.members.keys().filter(id => id != tree.starter and rng.below(4) == 0)
+  relay = route(Frozen.of(tree), unreachable, (_, _) => 0)
+  for id, person in tree.members {
+    expect relay.links.count((_, link) => link.caller == id) <= person.offered
+    if not tree.callers_above(id).any(above => unreachable.has(above)) {
+      expect relay.links.get(id)?.caller == person.caller
+    }
+
+    link = relay.links.get(id) else continue
+    expect person.languages.any(it => tree.members[link.caller].languages.has(it))
+    expect not tree.callers_above(link.caller).any(above => above == id or above == link.covering)
+  }
+}
