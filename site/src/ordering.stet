@@ -16,7 +16,7 @@ data Outcome { first: Id?, finish: Int, total: Int }
 pub type Orderer {
   tree: Frozen<Tree>,
   lists: Map<Id, List<Id>>,
-  length: CallLength,
+  pub readonly length: CallLength,
   known: Map<(List<Id>, Size), Outcome> = Map(),
 }
 
@@ -38,12 +38,13 @@ pub fn Orderer.order(edit self, caller: Id, heard_at: Size) -> List<Id> {
 
 fn Orderer.best(edit self, caller: Id, left: List<Id>, time: Size) -> Outcome {
   if left.is_empty() { return Outcome { first: none, finish: time, total: 0 } }
-  if @known.get((left, time)) is some(outcome) { return outcome }
+  situation = (copy left, time)
+  if @known.get(situation) is some(outcome) { return outcome }
 
   choices = if left.size > longest_search { [@most_urgent(caller, left, time)] } else { left }
   outcomes = choices.map(callee => @starting_with(caller, callee, left, time))
   best = outcomes.min_by(it => (it.finish, it.total)) else panic("there's a call left")
-  @known[(left, time)] = best
+  @known[situation] = best
   best
 }
 

@@ -1,0 +1,68 @@
+// All that a coordinator enters, and the forecast that's worked out from it.
+import json { Json }
+import ./clock { TimeOfDay }
+import ./edits { Edit }
+import ./hours { CallLength }
+import ./member { Id }
+import ./ordering { Orderer }
+import ./relay { Link, Relay }
+import ./routing
+import ./schedule { Schedule }
+import ./timing
+import ./tree { Tree }
+
+pub data Plan {
+  title: Text = "Our phone tree",
+  tree: Tree,
+  begins: TimeOfDay = 17 * 60,
+  call_length: CallLength = 5,
+  unreachable: List<Id> = [],
+}
+
+pub Plan is Json
+
+pub fn Plan.apply(edit self, change: Edit) {
+  before = copy @tree
+  @tree = edits.apply(before, change)
+
+  // Ids are used again, so a mark mustn't outlast its member.
+  @unreachable = @unreachable.filter(id => can_be_marked(before, id) and can_be_marked(@tree, id))
+}
+
+// The starter has the news already, and nobody is outside their branch to stand in for them.
+fn can_be_marked(tree: Tree, id: Id) -> Bool { tree.members.has(id) and id != tree.starter }
+
+pub fn Plan.mark(edit self, id: Id, is_unreachable: Bool) {
+  @unreachable.retain(other => other != id)
+  if is_unreachable and can_be_marked(@tree, id) { @unreachable.push(id) }
+}
+
+// `usual` is what happens if everyone answers, and `today` is what happens with the plan's marks.
+pub data Forecast { usual: Schedule, today: Schedule }
+
+pub fn Plan.forecast(self) -> Forecast {
+  tree = Frozen.of(@tree)
+  var orderer = Orderer(tree, @call_length)
+  usual = timing.book_all(routing.route(tree, [], (_, _) => 0), @begins, edit orderer)
+  marked = @unreachable.filter(id => can_be_marked(@tree, id))
+  today = timing.book_all(reroute(usual, marked), @begins, edit orderer)
+  Forecast { usual, today }
+}
+
+pub fn reroute(usual: Schedule, unreachable: [Id]) -> Relay {
+  routing.route(usual.relay.tree, unreachable, (callee, link) => likely_delay(usual, callee, link))
+}
+
+// This counts quarters of an hour, so that a few minutes' gain doesn't split a branch up.
+fn likely_delay(usual: Schedule, callee: Id, link: Link) -> Int {
+  members = usual.relay.tree.members
+  needed_at = usual_time(usual, link.covering else panic("a backup covers for someone"))
+  ready_at = max(needed_at, usual_time(usual, link.caller))
+  start =
+    hours.first_chance(members[link.caller].hours, members[callee].hours, ready_at, usual.length)
+  (start - needed_at) / 15
+}
+
+pub fn usual_time(usual: Schedule, id: Id) -> Int {
+  usual.heard_at(id) else panic("everyone hears if everyone answers")
+}

@@ -1,0 +1,84 @@
+import random
+import ./clock
+import ./helpers { ann, between, bo, cy, di, ed, flo, random_tree, six, volunteer }
+import ./tree { Members }
+
+fn at_nine(members: Members, unreachable: List<Id>) -> Plan {
+  Plan { tree: Tree.of(members), begins: 9 * 60, unreachable }
+}
+
+fn calls(plan: Plan) -> List<Text> {
+  plan.forecast().today.calls().map(call => {
+    "{clock.time_and_day(call.start)} {plan.tree.name(call.caller)}>{plan.tree.name(call.callee)}"
+  })
+}
+
+test "each caller begins once they've heard, and phones one person at a time" {
+  plan = at_nine(six(), [])
+  expect calls(plan)
+    == ["9:00 am Ann>Cy", "9:05 am Cy>Ed", "9:05 am Ann>Bo", "9:10 am Ed>Flo", "9:10 am Cy>Di"]
+  expect plan.forecast().today.finish() == 9 * 60 + 15
+}
+
+test "a backup has to hear before they can help" {
+  expect calls(at_nine(six(), [cy]))
+    == ["9:00 am Ann>Cy", "9:05 am Ann>Bo", "9:10 am Bo>Ed", "9:15 am Ed>Flo", "9:15 am Bo>Di"]
+}
+
+test "a backup waits until the call has gone unanswered" {
+  var members = six()
+  members[cy].hours = between(17, 21)
+  expect calls(at_nine(members, [cy]))[..3] == ["9:00 am Ann>Bo", "5:00 pm Ann>Cy", "5:05 pm Bo>Ed"]
+}
+
+test "a backup call fits in while the backup waits to make a regular one" {
+  var members = six()
+  members[bo].offered = 3
+  members[7] = volunteer("Gus", bo, 0)
+  members[7].hours = between(7, 8)
+  listed = calls(at_nine(members, [cy]))
+  expect listed.has("9:10 am Bo>Ed") and listed.has("7:00 am next day Bo>Gus")
+}
+
+test "a backup who is free now is preferred to one who isn't" {
+  var members = six()
+  members[bo].hours = between(17, 21)
+  expect calls(at_nine(members, [ed])).has("9:15 am Di>Flo")
+}
+
+test "an unanswered last call doesn't count as someone hearing" {
+  expect at_nine(six(), [di, flo]).forecast().today.finish() == 9 * 60 + 10
+}
+
+test "a mark goes when its member leaves or becomes the starter" {
+  var plan = at_nine(six(), [])
+  for id in [ann, bo, di, flo, flo, 99] { plan.mark(id, true) }
+  expect plan.unreachable == [bo, di, flo]
+  plan.apply(:remove(flo))
+  plan.apply(:make_starter(bo))
+  expect plan.unreachable == [di]
+}
+
+test "every call is booked, and everyone hears if everyone answers" (
+  seed: u32,
+  begins: TimeOfDay,
+  call_length: CallLength,
+) {
+  var rng = random.new(seed)
+  size = rng.below(14)
+  var plan = Plan { tree: random_tree(edit rng, size), begins, call_length }
+  for id in plan.tree.members.keys() { plan.mark(id, rng.below(4) == 0) }
+  Forecast { usual, today } = plan.forecast()
+
+  expect today.starts.keys().sorted() == today.relay.links.keys().sorted()
+  for id, _ in plan.tree.members {
+    expect usual.heard_at(id) is not none
+
+    // An absence delays nobody outside its own branch.
+    if not ([id] + plan.tree.callers_above(id)).any(it => plan.unreachable.has(it)) {
+      expect today.heard_at(id) == usual.heard_at(id)
+    }
+  }
+
+  expect json.try_decode<Plan>(json.encode(plan)) == plan
+}

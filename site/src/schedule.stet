@@ -1,0 +1,99 @@
+// When each call of a relay happens. This file keeps the rules, and timing.stet books the calls.
+import ./hours { CallLength }
+import ./member { Id }
+import ./relay { Relay }
+
+pub type Schedule {
+  pub readonly relay: Relay,
+  pub readonly begins: Size,
+  pub readonly length: CallLength,
+  pub readonly starts: Map<Id, Size> = Map(),  // When each callee's phone rings.
+}
+  claim every callee, _ in @starts { @relay.links.has(callee) }
+  // Nobody passes the message on before the call that brings it to them has ended.
+  claim every callee, start in @starts {
+    caller = @relay.links[callee].caller
+    if caller == @relay.tree.starter {
+      start >= @begins
+    } else {
+      @starts.has(caller) and start >= @starts[caller] + @length
+    }
+  }
+  // Everyone phones one person at a time.
+  claim every first, first_start in @starts {
+    every second, second_start in @starts {
+      if first != second and @relay.links[first].caller == @relay.links[second].caller {
+        first_start + @length <= second_start or second_start + @length <= first_start
+      }
+    }
+  }
+  // The whole of each call is within both people's hours.
+  claim every callee, start in @starts {
+    members = @relay.tree.members
+    hours.has_room(members[callee].hours, start, @length)
+      and hours.has_room(members[@relay.links[callee].caller].hours, start, @length)
+  }
+
+pub fn Schedule.new(take relay: Relay, begins: Size, length: CallLength) -> Schedule {
+  Schedule { relay, begins, length }
+}
+
+fn Schedule.caller_of(self, callee: Id) -> Id { @relay.links[callee].caller }
+
+fn Schedule.hours_of(self, id: Id) -> [hours.Span] { @relay.tree.members[id].hours }
+
+// Someone has heard once the call to them is over.
+pub fn Schedule.heard_at(self, id: Id) -> Int? {
+  if id == @relay.tree.starter { return @begins }
+  if @relay.unreachable.has(id) { return none }
+  (try @starts.get(id)) + @length
+}
+
+// Gives the call to `callee` the caller's first free time from `not_before` on, and returns its
+// end.
+pub fn Schedule.book(edit self, callee: Id, not_before: Size) -> Size {
+  require @relay.links.has(callee) and not @starts.has(callee)
+
+  caller = @caller_of(callee)
+  heard = @heard_at(caller) else panic("a caller's own call is booked first")
+  var start: Size = max(heard, not_before)
+  loop {
+    invariant start >= heard
+
+    start = hours.first_chance(@hours_of(caller), @hours_of(callee), start, @length)
+    start = (@clash(caller, start) else break) + @length
+  }
+
+  @starts[callee] = start
+  start + @length
+}
+
+// The start of another of the caller's calls, which one at `start` would overlap.
+fn Schedule.clash(self, caller: Id, start: Size) -> Size? {
+  for other, other_start in @starts {
+    if (other_start - start).abs() < @length and @caller_of(other) == caller { return other_start }
+  }
+
+  none
+}
+
+pub data Call { key callee: Id, caller: Id, covering: Id?, start: Int, end: Int, is_answered: Bool }
+
+// Every call, from the earliest.
+pub fn Schedule.calls(self) -> List<Call> {
+  calls = @starts.map((callee, start) => Call {
+    callee,
+    caller: @caller_of(callee),
+    covering: @relay.links[callee].covering,
+    start,
+    end: start + @length,
+    is_answered: @relay.hears(callee),
+  })
+
+  calls.sorted_by(call => call.start)
+}
+
+// When the last of the people who hear does.
+pub fn Schedule.finish(self) -> Int {
+  @starts.keys().filter_map(id => @heard_at(id)).max() else @begins
+}
