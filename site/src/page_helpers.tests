@@ -1,0 +1,22 @@
+// Steps and questions that the page tests share.
+import json
+import test_tabs { BrowserTab, css, open_blank_tab }
+import ./plan { Plan }
+import ./tree { Members, Tree }
+
+// Opens the page on these members, with the first call at nine and five minutes to a call.
+pub fn open_with(members: Members) -> BrowserTab {
+  tab = open_blank_tab()
+  tab.store(:local, "phone-tree", json.encode(Plan {
+    title: "Test tree",
+    tree: Tree.of(members),
+    begins: 9 * 60,
+  }))
+
+  tab.visit("/")
+  tab
+}
+
+pub fn rows(tab: BrowserTab) -> List<Text> { tab.texts(css(".member")) }
+
+pub fn figures(tab: BrowserTab) -> List<Text> { tab.texts(css(".summary dd")) }

@@ -1,0 +1,68 @@
+// The members, nested under their regular callers in the order that they're phoned.
+import icons { Icon }
+import extra/tree_view
+import extra/viewers/trees
+import ../member { Id }
+import ../outlook
+import ../state
+
+fn item(id: Id) -> trees.Item {
+  trees.Item { id: "{id}", label: state.members[id].name, starts_open: true }
+}
+
+pub view Outline() {
+  live items = trees.from_records(
+    outlook.in_call_order(state.today),
+    id => item(id),
+    id => state.members[id].caller.map(it => "{it}"),
+  )
+  live selected = state.selected.map(id => "{id}")
+  live rows = tree_view.tree(
+    @items,
+    selected: @selected,
+    selects_branches: true,
+    on.select: state.select(value.to_int()),
+  )
+
+  <section class="outline sheet" aria-label="Outline">
+    <div class="outline-head" aria-hidden="true">
+      <span>"Member, in calling order"</span><span>"Calls"</span><span>"Hears"</span>
+    </div>
+    <tree_view.Rows tree={@rows} label="Members">
+      view row(it) {
+        <tree_view.TreeRow tree={@rows} row={it}>
+          if it.id.to_int() is some(id) { <MemberRow id={id}/> }
+        </tree_view.TreeRow>
+      }
+    </tree_view.Rows>
+  </section>
+}
+
+view MemberRow(id: Id) {
+  person = state.members.get(id) else return
+  status = outlook.status(state.today, id)
+
+  <span class="member {status.class}">
+    <span class="turn">
+      if outlook.turn(state.today, id) is some(turn) {
+        "{turn}"
+      } else if status == :starts {
+        <Icon name={icons.megaphone}/>
+      } else {
+        "–"
+      }
+    </span>
+    <span class="who">
+      <b>{person.name}</b>
+      if status == :rescued {
+        <small class="via">"via {state.members[state.today.relay.links[id].caller].name}"</small>
+      } else {
+        <small>{person.languages.join(", ")}</small>
+      }
+    </span>
+    <span class="load">
+      if person.offered > 0 { "{state.today.relay.load(id)} of {person.offered}" }
+    </span>
+    <span class="arrival">{outlook.arrival(state.today, id)}</span>
+  </span>
+}
