@@ -1,7 +1,9 @@
 // A phone tree for volunteers: who should phone whom first, and what happens when someone doesn't
 // pick up.
+import widgets/tooltips
 import ./state
 import ./views/outline { Outline }
+import ./views/sidebar { Sidebar }
 import ./views/summary { Summary }
 
 view Page() {
@@ -9,7 +11,8 @@ view Page() {
     <header class="masthead"><h1>{state.current.title}</h1></header>
     <main>
       <Summary/>
-      <Outline/>
+      <div class="workspace"><Outline/><Sidebar/></div>
     </main>
+    <tooltips.Tooltips/>
   </div>
 }

@@ -1,6 +1,6 @@
 // What a schedule means for one member.
 import ./clock
-import ./member { Id }
+import ./member { Id, common_language }
 import ./schedule { Schedule }
 
 pub table Status | label: Str     | class: Literal {
@@ -41,4 +41,25 @@ pub fn in_call_order(today: Schedule) -> List<Id> {
 
 pub fn with_status(today: Schedule, wanted: Status) -> List<Id> {
   today.relay.tree.members.keys().filter(id => status(today, id) == wanted)
+}
+
+// The language of the call to someone.
+pub fn language(today: Schedule, callee: Id) -> Text {
+  members = today.relay.tree.members
+  common_language(members[today.relay.links[callee].caller], members[callee])
+    else panic("every call has a shared language")
+}
+
+pub fn story(today: Schedule, id: Id) -> Text {
+  tree = today.relay.tree
+  match status(today, id) {
+    :starts => "Starts the calls at {arrival(today, id)}."
+    :unreachable => "Doesn’t pick up, so doesn’t get the message."
+    :cut_off => "Cut off: no backup can phone them."
+    :regular | :rescued => {
+      link = today.relay.links[id]
+      reason = link.covering.map(head => ", who stands in for {tree.name(head)}") else ""
+      "Hears at {arrival(today, id)}, in {language(today, id)}, from {tree.name(link.caller)}{reason}."
+    }
+  }
 }

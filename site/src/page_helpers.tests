@@ -20,3 +20,11 @@ pub fn open_with(members: Members) -> BrowserTab {
 pub fn rows(tab: BrowserTab) -> List<Text> { tab.texts(css(".member")) }
 
 pub fn figures(tab: BrowserTab) -> List<Text> { tab.texts(css(".summary dd")) }
+
+pub fn row(name: Str) -> Text { css(".member b", text: name) }
+
+// Selects a member, and switches their mark on or off.
+pub fn toggle_mark(tab: BrowserTab, name: Str) {
+  tab.click(row(name))
+  tab.click("Mark unreachable")
+}

@@ -5,6 +5,7 @@ import ./example
 import ./hours { CallLength }
 import ./member { Id }
 import ./plan { Plan }
+import ./rescues
 
 live store = storage.slot("phone-tree", example.cooperative())
 
@@ -15,6 +16,7 @@ pub live members = @current.tree.members
 live forecast = @current.forecast()
 pub live usual = @forecast.usual
 pub live today = @forecast.today
+pub live standby = rescues.on_standby(@usual)
 pub live selected: Id? = if @chosen is some(id) and @members.has(id) { id } else { none }
 
 pub fn select(id: Id?) { @chosen = id }
@@ -26,3 +28,7 @@ fn change<E>(make_change: pure fn(edit Plan) fails E) fails E {
 pub fn set_start(time: TimeOfDay) { change(it => it.begins = time) }
 
 pub fn set_call_length(minutes: CallLength) { change(it => it.call_length = minutes) }
+
+pub fn mark(id: Id, is_unreachable: Bool) { change(it => it.mark(id, is_unreachable)) }
+
+pub fn clear_marks() { change(it => it.unreachable.clear()) }

@@ -32,6 +32,9 @@ pub view Outline() {
       view row(it) {
         <tree_view.TreeRow tree={@rows} row={it}>
           if it.id.to_int() is some(id) { <MemberRow id={id}/> }
+          view buttons() {
+            if it.id.to_int() is some(id) { <RowButtons id={id}/> }
+          }
         </tree_view.TreeRow>
       }
     </tree_view.Rows>
@@ -65,4 +68,22 @@ view MemberRow(id: Id) {
     </span>
     <span class="arrival">{outlook.arrival(state.today, id)}</span>
   </span>
+}
+
+view RowButtons(id: Id) {
+  person = state.members.get(id) else return
+  status = outlook.status(state.today, id)
+  is_marked = status == :unreachable
+  opposite = if is_marked { "reachable" } else { "unreachable" }
+
+  if status != :starts {
+    <button
+      class="ghost icon small"
+      aria-label="Mark {person.name} {opposite}"
+      data-tip="Mark {opposite}"
+      on.click={state.mark(id, not is_marked)}
+    >
+      <Icon name={if is_marked { icons.phone } else { icons.phone_off }}/>
+    </button>
+  }
 }

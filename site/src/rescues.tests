@@ -1,0 +1,43 @@
+import ./helpers { ann, between, bo, cy, di, ed, flo, six }
+import ./tree { Members, Tree }
+
+fn rescue_of_cy(members: Members, unreachable: [Id]) -> Rescue {
+  rescue_of(routing.route(Frozen.of(Tree.of(members)), unreachable, (_, _) => 0), cy)
+}
+
+test "each caller but the starter has a rescue on standby" {
+  standby = on_standby(plan.Plan { tree: Tree.of(six()) }.forecast().usual)
+  expect standby == [
+    Rescue { head: cy, shares: [Share { backup: bo, callees: [ed, di] }], stranded: [] },
+    Rescue { head: ed, shares: [Share { backup: bo, callees: [flo] }], stranded: [] },
+  ]
+}
+
+test "a rescue says what stands in its way" {
+  obstacle = each(Obstacle.language, :hours, :no_spare_calls)
+  var members = six()
+  match obstacle {
+    :language => {
+      members[cy].languages.push("Somali")
+      members[di].languages = ["Somali"]
+    }
+    :hours => {
+      for id in [ann, bo] { members[id].hours = between(8, 12) }
+      members[di].hours = between(12, 20)
+    }
+    else => members[bo].offered = 1
+  }
+
+  expect rescue_of_cy(members, [cy]).stranded == [Stranded { id: di, obstacle }]
+}
+
+test "someone who is cut off is listed under the nearest unreachable caller" {
+  expect rescue_of_cy(six(), [cy, bo, ed]).stranded.map(it => it.id) == [di]
+}
+
+test "a rescue fails if the only speaker of a language is unreachable too" {
+  var members = six()
+  for id in [bo, cy] { members[id].languages.push("Somali") }
+  members[di].languages = ["Somali"]
+  expect rescue_of_cy(members, [cy, bo]).stranded[0] == Stranded { id: di, obstacle: :out_of_reach }
+}
