@@ -1,18 +1,39 @@
 // A phone tree for volunteers: who should phone whom first, and what happens when someone doesn't
 // pick up.
+import widgets/shortcuts
+import widgets/toasts
 import widgets/tooltips
 import ./state
+import ./views/masthead { Masthead }
 import ./views/outline { Outline }
 import ./views/sidebar { Sidebar }
 import ./views/summary { Summary }
 
+type Shortcut = undo | redo
+
+const commands = [
+  shortcuts.Command { id: Shortcut.undo, label: "Undo", keys: "mod+z" },
+  shortcuts.Command { id: Shortcut.redo, label: "Redo", keys: "mod+shift+z" },
+]
+
+var listener = shortcuts.Listener()
+
+fn press(key: KeyEvent) {
+  shortcut = @listener.press(key, commands) else return
+  match shortcut {
+    :undo => state.step_back()
+    :redo => state.step_forward()
+  }
+}
+
 view Page() {
-  <div class="page">
-    <header class="masthead"><h1>{state.current.title}</h1></header>
+  <div class="page" on.keydown={press(event)}>
+    <Masthead/>
     <main>
       <Summary/>
       <div class="workspace"><Outline/><Sidebar/></div>
     </main>
+    <toasts.ToastList/>
     <tooltips.Tooltips/>
   </div>
 }

@@ -13,3 +13,5 @@ h3 { margin: 0; font: 600 0.875rem var(--font-sans) }
 .their-calls { display: grid; gap: 0.25rem; margin: 0; padding: 0 }
 .their-calls li { display: flex; gap: 1rem; margin: 0 }
 .their-calls time { flex: none; min-width: 3.6rem; color: var(--tone); font-weight: 600 }
+
+footer { display: flex; flex-wrap: wrap; gap: 0.375rem; padding-top: 0.75rem; border-top: 1px solid var(--border) }

@@ -42,6 +42,14 @@ pub view Details(id: Id) {
   </dl>
   <TheirCalls id={id}/>
   <TheirRescue id={id} is_marked={status == :unreachable}/>
+  <footer>
+    if status != :starts {
+      <button class="small" on.click={state.edit_or_explain(:make_starter(id))}>
+        "Make starter"
+      </button>
+    }
+    <button class="small" on.click={state.edit_or_explain(:remove(id))}>"Remove"</button>
+  </footer>
 }
 
 view TheirCalls(id: Id) {

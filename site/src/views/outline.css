@@ -36,3 +36,5 @@
 .load { color: var(--muted-foreground) }
 .arrival { min-width: 5.5rem; color: var(--tone); font-weight: 600 }
 .unreachable b { color: var(--tone); text-decoration: line-through }
+
+footer { display: flex; align-items: center; justify-content: space-between; gap: 0.5rem; padding: 0.625rem 0.25rem 0 0.5rem }

@@ -1,13 +1,27 @@
 // The members, nested under their regular callers in the order that they're phoned.
 import icons { Icon }
 import extra/tree_view
+import extra/tree_view/movable
 import extra/viewers/trees
+import widgets/toasts
 import ../member { Id }
 import ../outlook
 import ../state
+import ../wording
 
 fn item(id: Id) -> trees.Item {
   trees.Item { id: "{id}", label: state.members[id].name, starts_open: true }
+}
+
+fn move(dropped: movable.Move) {
+  id = dropped.id.to_int() else return
+  person = state.members.get(id) else return
+  match dropped.parent?.to_int() {
+    none => toasts.show(wording.explain(:second_starter(person.name)), kind: :error)
+    some(caller) if caller == person.caller =>
+      toasts.show("The page works out the order of the calls for you.")
+    some(caller) => state.edit_or_explain(:move(id, caller))
+  }
 }
 
 pub view Outline() {
@@ -28,16 +42,15 @@ pub view Outline() {
     <div class="outline-head" aria-hidden="true">
       <span>"Member, in calling order"</span><span>"Calls"</span><span>"Hears"</span>
     </div>
-    <tree_view.Rows tree={@rows} label="Members">
-      view row(it) {
-        <tree_view.TreeRow tree={@rows} row={it}>
-          if it.id.to_int() is some(id) { <MemberRow id={id}/> }
-          view buttons() {
-            if it.id.to_int() is some(id) { <RowButtons id={id}/> }
-          }
-        </tree_view.TreeRow>
+    <movable.Movable tree={@rows} label="Members" into_leaves on.move={move(value)}>
+      view text(row) {
+        if row.id.to_int() is some(id) { <MemberRow id={id}/> }
       }
-    </tree_view.Rows>
+      view buttons(row) {
+        if row.id.to_int() is some(id) { <RowButtons id={id}/> }
+      }
+    </movable.Movable>
+    <footer><small class="muted">"Drag a member onto a new caller."</small></footer>
   </section>
 }
 
