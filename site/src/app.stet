@@ -5,6 +5,7 @@ import widgets/toasts
 import widgets/tooltips
 import ./state
 import ./views/masthead { Masthead }
+import ./views/member_form { MemberDialog }
 import ./views/outline { Outline }
 import ./views/sidebar { Sidebar }
 import ./views/summary { Summary }
@@ -33,6 +34,7 @@ view Page() {
       <Summary/>
       <div class="workspace"><Outline/><Sidebar/></div>
     </main>
+    <MemberDialog/>
     <toasts.ToastList/>
     <tooltips.Tooltips/>
   </div>

@@ -7,6 +7,7 @@ import ../member { Id }
 import ../outlook
 import ../rescues
 import ../state
+import ./member_form
 import ./rescue_list { RescueList }
 
 pub view Details(id: Id) {
@@ -38,11 +39,16 @@ pub view Details(id: Id) {
     <dt>"Speaks"</dt><dd>{person.languages.join(", ")}</dd>
     <dt>"Available"</dt><dd>{hours.describe(person.hours)}</dd>
     <dt>"Offered"</dt><dd>{person.offered.with_noun("call", "calls")}</dd>
-    if person.backup is some(backup) { <dt>"Backup"</dt><dd>{state.members[backup].name}</dd> }
+    if person.backup is some(backup) {
+      <dt>"Chosen backup"</dt><dd>{state.members[backup].name}</dd>
+    }
   </dl>
   <TheirCalls id={id}/>
   <TheirRescue id={id} is_marked={status == :unreachable}/>
   <footer>
+    <button class="small" on.click={member_form.start_editing(id)}>
+      <Icon name={icons.pencil}/>"Edit"
+    </button>
     if status != :starts {
       <button class="small" on.click={state.edit_or_explain(:make_starter(id))}>
         "Make starter"

@@ -8,6 +8,7 @@ import ../member { Id }
 import ../outlook
 import ../state
 import ../wording
+import ./member_form
 
 fn item(id: Id) -> trees.Item {
   trees.Item { id: "{id}", label: state.members[id].name, starts_open: true }
@@ -50,7 +51,12 @@ pub view Outline() {
         if row.id.to_int() is some(id) { <RowButtons id={id}/> }
       }
     </movable.Movable>
-    <footer><small class="muted">"Drag a member onto a new caller."</small></footer>
+    <footer>
+      <small class="muted">"Drag a member onto a new caller."</small>
+      <button class="primary" on.click={member_form.start_adding(none)}>
+        <Icon name={icons.user_plus}/>"Add member"
+      </button>
+    </footer>
   </section>
 }
 
@@ -89,6 +95,14 @@ view RowButtons(id: Id) {
   is_marked = status == :unreachable
   opposite = if is_marked { "reachable" } else { "unreachable" }
 
+  <button
+    class="ghost icon small"
+    aria-label="Add a member under {person.name}"
+    data-tip="Add a member under them"
+    on.click={member_form.start_adding(id)}
+  >
+    <Icon name={icons.plus}/>
+  </button>
   if status != :starts {
     <button
       class="ghost icon small"

@@ -1,0 +1,63 @@
+// Turns what a coordinator types about someone into a member.
+import unicode
+import ./edits
+import ./member { Id, Member }
+import ./tree { Members }
+
+pub table Problem | explanation: Str {
+  no_name         | "Give this member a name."
+  name_taken      | "Another member has that name. Add a surname or an initial."
+  no_language     | "Add at least one language."
+}
+
+const usual_offer = 3
+
+const common_languages: List<Text> = [
+  "English", "Spanish", "Arabic", "Bengali", "Cantonese", "French", "German", "Haitian Creole",
+  "Hindi", "Korean", "Mandarin", "Polish", "Portuguese", "Russian", "Somali", "Tagalog", "Urdu",
+  "Vietnamese",
+]
+
+// The languages to suggest, with those that members already speak first.
+pub fn known_languages(members: Members) -> List<Text> {
+  without_repeats(members.values().flat_map(person => person.languages) + common_languages)
+}
+
+fn is_same(first: Str, second: Str) -> Bool { unicode.name_key(first) == unicode.name_key(second) }
+
+fn without_repeats(languages: [Text]) -> List<Text> {
+  var kept = List<Text>()
+  for language in languages {
+    if not kept.any(other => is_same(other, language)) { kept.push(language) }
+  }
+
+  kept
+}
+
+// What the form starts with. Unless a caller is given, it's the first who has a call to spare.
+pub fn newcomer(members: Members, given_caller: Id?) -> Member {
+  caller = members.keys().min_by(id => (id != given_caller, edits.spare_calls(members, id) == 0))
+  language = caller.map(id => most_spoken(members, members[id].languages)) else "English"
+  Member { name: "", languages: [language], offered: usual_offer, caller }
+}
+
+fn most_spoken(members: Members, languages: [Text]) -> Text {
+  languages.max_by(it => members.count((_, person) => person.languages.has(it))) else "English"
+}
+
+// The rules compare languages by their spelling, so "spanish" is respelled as the tree has it.
+// `id` is none for a new member.
+pub fn tidy(members: Members, id: Id?, typed: Member) -> Member {
+  name = unicode.trim(typed.name)
+  if name.is_empty() { fail Problem.no_name }
+  if members.any((other, person) => other != id and is_same(person.name, name)) {
+    fail Problem.name_taken
+  }
+
+  known = known_languages(members)
+  trimmed = typed.languages.map(it => Text(unicode.trim(it))).filter(it => not it.is_empty())
+  languages = trimmed.map(language => known.first_where(it => is_same(it, language)) else language)
+  if languages.is_empty() { fail Problem.no_language }
+
+  Member { ..typed, name, phone: typed.phone.trim(), languages: without_repeats(languages) }
+}
