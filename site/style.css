@@ -23,4 +23,28 @@ body { background: var(--paper) }
 .page > main { display: grid; grid-template-columns: minmax(0, 1fr); gap: 0.75rem }
 .sheet { min-width: 0; padding: 1rem; border: 1px solid var(--border); border-radius: 14px; background: var(--card) }
 
-.workspace { display: grid; grid-template-columns: minmax(0, 1fr) 19rem; align-items: start; gap: 0.75rem }
+.workspace { display: grid; grid-template-columns: minmax(0, 1.15fr) minmax(0, 1fr) 19rem; align-items: start; gap: 0.75rem }
+.workspace > :is(.spread, .sidebar) { position: sticky; top: 0.75rem }
+
+@media (max-width: 75rem) {
+  .workspace { grid-template-columns: minmax(0, 1fr) 19rem }
+  .workspace > .spread { position: static }
+  .workspace > .sidebar { grid-area: 1 / 2 / 3 }
+}
+
+/* On a phone, a member's details rise from the bottom of the screen. */
+@media (max-width: 48rem) {
+  .workspace { grid-template-columns: minmax(0, 1fr) }
+  .workspace:has(.has-member) { padding-bottom: 45dvh }
+  .workspace > .sidebar { position: static; grid-area: 2 / 1 }
+
+  .workspace > .has-member {
+    position: fixed;
+    inset: auto 0 0;
+    z-index: 5;
+    max-height: 45dvh;
+    overflow: auto;
+    border-radius: 16px 16px 0 0;
+    box-shadow: 0 -6px 24px #0003;
+  }
+}

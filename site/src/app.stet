@@ -8,6 +8,7 @@ import ./views/masthead { Masthead }
 import ./views/member_form { MemberDialog }
 import ./views/outline { Outline }
 import ./views/sidebar { Sidebar }
+import ./views/spread { Spread }
 import ./views/summary { Summary }
 
 type Shortcut = undo | redo
@@ -32,7 +33,7 @@ view Page() {
     <Masthead/>
     <main>
       <Summary/>
-      <div class="workspace"><Outline/><Sidebar/></div>
+      <div class="workspace"><Outline/><Spread/><Sidebar/></div>
     </main>
     <MemberDialog/>
     <toasts.ToastList/>

@@ -63,3 +63,19 @@ pub fn story(today: Schedule, id: Id) -> Text {
     }
   }
 }
+
+// Each time at which a call starts or ends, for a replay to step through.
+pub fn moments(today: Schedule) -> List<Int> {
+  var times = Set<Int>()
+  times.add(today.begins)
+  for _, start in today.starts {
+    times.add(start)
+    times.add(start + today.length)
+  }
+
+  times.map(time => time).sorted()
+}
+
+pub fn knows_by(today: Schedule, id: Id, time: Int) -> Bool {
+  today.heard_at(id) is some(heard) and heard <= time
+}

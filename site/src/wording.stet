@@ -48,3 +48,19 @@ pub fn changes(before: Members, after: Members) -> Text {
 
   sentences.join(" ")
 }
+
+pub fn first_name(name: Str) -> Str { name.cut(' ').0 }
+
+pub fn initials(name: Str) -> Text {
+  var letters = ""
+  for word in name.split(' ') {
+    for letter in word.chars {
+      if letters.char_count() < 2 { letters.push_char(letter) }
+      break
+    }
+  }
+
+  letters
+}
+
+expect initials("Émile  de la Tour") == "Éd"
