@@ -22,6 +22,8 @@ body { background: var(--paper) }
 .page { max-width: 96rem; margin-inline: auto; padding: 1rem clamp(0.5rem, 2vw, 1.5rem) 3rem }
 .page > main { display: grid; grid-template-columns: minmax(0, 1fr); gap: 0.75rem }
 .sheet { min-width: 0; padding: 1rem; border: 1px solid var(--border); border-radius: 14px; background: var(--card) }
+.controls { display: grid; grid-template-columns: minmax(0, 1fr); gap: 0.25rem }
+[role=tabpanel] { margin: 0; padding: 0 }
 
 .workspace { display: grid; grid-template-columns: minmax(0, 1.15fr) minmax(0, 1fr) 19rem; align-items: start; gap: 0.75rem }
 .workspace > :is(.spread, .sidebar) { position: sticky; top: 0.75rem }

@@ -1,15 +1,24 @@
 // A phone tree for volunteers: who should phone whom first, and what happens when someone doesn't
 // pick up.
 import widgets/shortcuts
+import widgets/tabs
 import widgets/toasts
 import widgets/tooltips
 import ./state
+import ./views/call_list { CallList }
 import ./views/masthead { Masthead }
 import ./views/member_form { MemberDialog }
 import ./views/outline { Outline }
 import ./views/sidebar { Sidebar }
 import ./views/spread { Spread }
 import ./views/summary { Summary }
+import ./views/timeline { Timeline }
+
+table Section | label: Str {
+  outline     | "Outline"
+  timeline    | "Timeline"
+  call_list   | "Call list"
+}
 
 type Shortcut = undo | redo
 
@@ -31,12 +40,33 @@ fn press(key: KeyEvent) {
 view Page() {
   <div class="page" on.keydown={press(event)}>
     <Masthead/>
-    <main>
-      <Summary/>
-      <div class="workspace"><Outline/><Spread/><Sidebar/></div>
-    </main>
+    <main><Sections/></main>
     <MemberDialog/>
     <toasts.ToastList/>
     <tooltips.Tooltips/>
   </div>
+}
+
+view Sections() {
+  var section = Section.outline
+
+  <div class="controls">
+    <Summary/>
+    <tabs.Tabs
+      id="sections"
+      aria-label="Sections"
+      items={Section.all}
+      selected={@section}
+      on.select={@section = value}
+    >
+      view label(item) { {item.label} }
+    </tabs.Tabs>
+  </div>
+  <tabs.Panel id="sections">
+    match @section {
+      :outline => <div class="workspace"><Outline/><Spread/><Sidebar/></div>
+      :timeline => <Timeline/>
+      :call_list => <CallList/>
+    }
+  </tabs.Panel>
 }
