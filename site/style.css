@@ -50,3 +50,9 @@ body { background: var(--paper) }
     box-shadow: 0 -6px 24px #0003;
   }
 }
+
+@media print {
+  body { background: none }
+  .page { padding: 0 }
+  .page:has(.cards) :is(.masthead, .controls) { display: none }
+}

@@ -6,6 +6,7 @@ import widgets/toasts
 import widgets/tooltips
 import ./state
 import ./views/call_list { CallList }
+import ./views/cards { Cards }
 import ./views/masthead { Masthead }
 import ./views/member_form { MemberDialog }
 import ./views/outline { Outline }
@@ -18,6 +19,7 @@ table Section | label: Str {
   outline     | "Outline"
   timeline    | "Timeline"
   call_list   | "Call list"
+  cards       | "Cards"
 }
 
 type Shortcut = undo | redo
@@ -67,6 +69,7 @@ view Sections() {
       :outline => <div class="workspace"><Outline/><Spread/><Sidebar/></div>
       :timeline => <Timeline/>
       :call_list => <CallList/>
+      :cards => <Cards/>
     }
   </tabs.Panel>
 }

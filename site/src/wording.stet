@@ -3,11 +3,12 @@ import ./member { Id }
 import ./tree { Members, Refusal }
 
 // Gives "Ann", "Ann and Bo" or "Ann, Bo and Cy".
-pub fn names(members: Members, ids: [Id]) -> Text {
-  var all = ids.map(id => members[id].name)
-  last = all.pop() else return ""
-  if all.is_empty() { last } else { "{all.join(", ")} and {last}" }
+pub fn listed(take items: List<Text>) -> Text {
+  last = items.pop() else return ""
+  if items.is_empty() { last } else { "{items.join(", ")} and {last}" }
 }
+
+pub fn names(members: Members, ids: [Id]) -> Text { listed(ids.map(id => members[id].name)) }
 
 pub fn explain(refusal: Refusal) -> Text {
   match refusal {

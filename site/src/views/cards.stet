@@ -1,0 +1,107 @@
+// A small card for each volunteer, to print and cut out.
+import icons { Icon }
+import ../card { Card, Duty, Errand }
+import ../clock
+import ../hours
+import ../member { Id, common_language }
+import ../state
+import ../wording
+
+pub view Cards() {
+  var wanted: Id? = none
+  live cards = card.deal(state.usual, state.standby).sorted_by(it => state.members[it.owner].name)
+  live only: Id? = if @wanted is some(id) and state.members.has(id) { id } else { none }
+
+  <div class="card-tools">
+    <button class="primary" on.click={Window.print()}><Icon name={icons.printer}/>"Print"</button>
+    <select aria-label="Whose card" value={@only} on.change={@wanted = value}>
+      <option value="">"Everyone’s cards"</option>
+      for it in @cards {
+        <option value="{it.owner}">{state.members[it.owner].name}</option>
+      }
+    </select>
+    <p class="muted">
+      "The cards give the order for a {clock.time_of_day(state.usual.begins)} start, whoever is marked unreachable now."
+    </p>
+  </div>
+  <div class="cards">
+    for it in @cards {
+      if @only is none or @only == it.owner { <CallingCard content={it}/> }
+    }
+  </div>
+}
+
+fn with_number(id: Id) -> Text {
+  person = state.members[id]
+  if person.phone.is_empty() { person.name } else { "{person.name} ({person.phone})" }
+}
+
+view CallingCard(content: Card) {
+  owner = state.members.get(content.owner) else return
+
+  <article class="calling-card" aria-label="Card for {owner.name}">
+    <header>
+      <small>{state.current.title}</small>
+      <h2>{owner.name}</h2>
+      <p>
+        if owner.caller is some(caller) {
+          "You hear from {with_number(caller)}."
+        } else {
+          "You start the calls."
+        }
+      </p>
+    </header>
+    if content.errands.is_empty() {
+      <p>"You have no regular calls to make."</p>
+    } else {
+      <h3>"Phone, in this order"</h3>
+      <ol>
+        for errand in content.errands { <ErrandLine owner={content.owner} errand={errand}/> }
+      </ol>
+    }
+    for duty in content.duties { <DutyLines owner={content.owner} duty={duty}/> }
+    <SmallPrint content={content}/>
+  </article>
+}
+
+view Contact(caller: Id, callee: Id) {
+  person = state.members[callee]
+  language =
+    common_language(state.members[caller], person) else panic("every call has a shared language")
+
+  <div class="contact"><b>{person.name}</b> <span>{person.phone}</span></div>
+  <small>"{language}, {hours.describe(person.hours)}"</small>
+}
+
+view ErrandLine(owner: Id, errand: Errand) {
+  <li>
+    <Contact caller={owner} callee={errand.callee}/>
+    if not errand.alerts.is_empty() {
+      <small class="fallback">
+        "No answer? Text their name to {wording.listed(errand.alerts.map(id => with_number(id)))}."
+      </small>
+    }
+  </li>
+}
+
+view DutyLines(owner: Id, duty: Duty) {
+  <h3 class="duty">"If {state.members[duty.head].name} doesn’t answer, also phone"</h3>
+  <ul>
+    for callee in duty.callees { <li><Contact caller={owner} callee={callee}/></li> }
+  </ul>
+}
+
+// Each backup duty fits within the owner's offer, but several at once may not.
+view SmallPrint(content: Card) {
+  starter = state.current.tree.starter
+
+  <footer>
+    if not content.errands.is_empty() {
+      "Skip anyone who is outside their hours, and come back to them. "
+    }
+    if not content.duties.is_empty() {
+      "Stop at {state.members[content.owner].offered.with_noun("call", "calls")} in all. "
+      if content.owner != starter { "Text any names left over to {with_number(starter)}." }
+    }
+  </footer>
+}
