@@ -1,5 +1,6 @@
 // A phone tree for volunteers: who should phone whom first, and what happens when someone doesn't
 // pick up.
+import widgets/dialog
 import widgets/shortcuts
 import widgets/tabs
 import widgets/toasts
@@ -14,6 +15,7 @@ import ./views/sidebar { Sidebar }
 import ./views/spread { Spread }
 import ./views/summary { Summary }
 import ./views/timeline { Timeline }
+import ./views/welcome { Welcome }
 
 table Section | label: Str {
   outline     | "Outline"
@@ -42,7 +44,15 @@ fn press(key: KeyEvent) {
 view Page() {
   <div class="page" on.keydown={press(event)}>
     <Masthead/>
-    <main><Sections/></main>
+    <main>
+      if state.is_unreadable {
+        <p class="alert warning">
+          "The tree saved in this browser couldn’t be read, so this is the example."
+        </p>
+      }
+      if state.members.is_empty() { <Welcome/> } else { <Sections/> }
+    </main>
+    <dialog.ConfirmDialog/>
     <MemberDialog/>
     <toasts.ToastList/>
     <tooltips.Tooltips/>

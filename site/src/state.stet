@@ -23,6 +23,8 @@ live forecast = @current.forecast()
 pub live usual = @forecast.usual
 pub live today = @forecast.today
 pub live standby = rescues.on_standby(@usual)
+pub live is_example = @current.tree == example.cooperative().tree
+pub live is_unreadable = @store.is_unreadable
 pub live can_undo = @history.can_undo()
 pub live can_redo = @history.can_redo()
 pub live selected: Id? = if @chosen is some(id) and @members.has(id) { id } else { none }
@@ -38,6 +40,11 @@ fn change<E>(make_change: pure fn(edit Plan) fails E) fails E {
   })
 
   if before != @current { @history.record(before) }
+}
+
+pub fn load(replacement: Plan) {
+  change(it => it = copy replacement)
+  @chosen = none
 }
 
 pub fn set_title(title: Str) { change(it => it.title = title.trim()) }

@@ -1,6 +1,7 @@
 // The tree's name, and the commands that apply to all of it.
 import icons { Icon }
 import ../state
+import ./file_menu { FileMenu }
 
 pub view Masthead() {
   <header class="masthead">
@@ -32,5 +33,6 @@ pub view Masthead() {
     >
       <Icon name={icons.redo_2}/>
     </button>
+    <FileMenu/>
   </header>
 }

@@ -3,6 +3,7 @@ import ../member { Id }
 import ../rescues
 import ../state
 import ./details { Details }
+import ./file_menu
 import ./rescue_list { RescueList }
 
 pub view Sidebar() {
@@ -12,6 +13,13 @@ pub view Sidebar() {
     } else {
       <Absences/>
       <WeakSpots/>
+      if state.is_example {
+        <section>
+          <h2>"This is an example"</h2>
+          <p class="muted">"Your own tree is saved in this browser, and isn’t sent anywhere."</p>
+          <button on.click={file_menu.start_afresh()}>"Start your own tree"</button>
+        </section>
+      }
     }
   </aside>
 }
