@@ -1,6 +1,7 @@
 import test_tabs { css, open_tab }
-import ./helpers { six }
-import ./page_helpers { figures, open_with, rows }
+import ./helpers { six, volunteer }
+import ./page_helpers { figures, open_with, rows, toggle_mark }
+import ./tree { Members }
 
 with test_tabs
 
@@ -38,4 +39,17 @@ test "a call length that makes no sense is turned down" {
     tab.press("enter")
     expect figures(tab)[0] == "9:15 am after 15 min"
   }
+}
+
+// Everyone but the last level phones six people, so the last hears after three rounds of six calls.
+test "a tree of 259 members is ordered and rerouted" {
+  var members = Members()
+  for id in 0..259 {
+    members[id] = volunteer("Member {id}", if id == 0 { none } else { (id - 1) / 6 }, 7)
+  }
+
+  tab = open_with(members)
+  expect figures(tab) == ["10:30 am after 1 h 30 min", "259 of 259", "0", "0"]
+  toggle_mark(tab, "Member 1")
+  expect figures(tab)[1..] == ["258 of 259", "6", "0"]
 }
