@@ -11,7 +11,7 @@
   --red: light-dark(#b3352b, #f59288);
 }
 
-body { background: var(--paper) }
+html, body { background: var(--paper) }
 
 /* Whatever shows a member's status takes its color from one of these. */
 .starts, .regular { --tone: var(--green) }
@@ -28,6 +28,10 @@ body { background: var(--paper) }
 .workspace { display: grid; grid-template-columns: minmax(0, 1.15fr) minmax(0, 1fr) 19rem; align-items: start; gap: 0.75rem }
 .workspace > :is(.spread, .sidebar) { position: sticky; top: 0.75rem }
 
+@media screen {
+  .workspace > .sidebar { max-height: calc(100dvh - 1.5rem); overflow: auto }
+}
+
 @media (max-width: 75rem) {
   .workspace { grid-template-columns: minmax(0, 1fr) 19rem }
   .workspace > .spread { position: static }
@@ -38,21 +42,21 @@ body { background: var(--paper) }
 @media (max-width: 48rem) {
   .workspace { grid-template-columns: minmax(0, 1fr) }
   .workspace:has(.has-member) { padding-bottom: 45dvh }
-  .workspace > .sidebar { position: static; grid-area: 2 / 1 }
+  .workspace > .sidebar { position: static; grid-area: 2 / 1; max-height: none }
 
   .workspace > .has-member {
     position: fixed;
     inset: auto 0 0;
     z-index: 5;
     max-height: 45dvh;
-    overflow: auto;
     border-radius: 16px 16px 0 0;
     box-shadow: 0 -6px 24px #0003;
   }
 }
 
 @media print {
-  body { background: none }
+  :root { color-scheme: light }
+  html, body { background: none }
   .page { padding: 0 }
   .page:has(.cards) :is(.masthead, .controls) { display: none }
 }

@@ -53,3 +53,22 @@ test "a tree of 259 members is ordered and rerouted" {
   toggle_mark(tab, "Member 1")
   expect figures(tab)[1..] == ["258 of 259", "6", "0"]
 }
+
+test "every section fits a phone, and so does the form" {
+  tab = open_tab("/")
+  tab.resize(360, 740)
+  for section in ["Outline", "Timeline", "Call list", "Cards"] {
+    tab.click(section)
+    expect not tab.overflows_horizontally(css("html"))
+  }
+
+  tab.click("Outline")
+  tab.click("Add member")
+  tab.click("Any time, day or night")
+  expect not tab.overflows_horizontally(css("dialog"))
+}
+
+test "clicking and typing at random never breaks the page" {
+  set_time_limit(120s)
+  open_with(six()).run_random_steps(80)
+}

@@ -3,7 +3,7 @@ import ./member { Id }
 import ./tree { Members, Refusal }
 
 // Gives "Ann", "Ann and Bo" or "Ann, Bo and Cy".
-pub fn listed(take items: List<Text>) -> Text {
+fn listed(take items: List<Text>) -> Text {
   last = items.pop() else return ""
   if items.is_empty() { last } else { "{items.join(", ")} and {last}" }
 }

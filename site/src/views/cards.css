@@ -26,9 +26,10 @@ ol li::marker { font-weight: 700 }
 small, footer { display: block; color: var(--muted-foreground); font-size: 0.72rem; line-height: 1.3 }
 footer:empty { display: none }
 .contact { display: flex; flex-wrap: wrap; justify-content: space-between; gap: 0 0.5rem }
+.phone { display: inline-block }
 .duty, .fallback { color: var(--amber) }
 
 @media print {
   .card-tools { display: none }
-  .cards { display: grid; grid-template-columns: repeat(2, 88mm); align-items: start; gap: 0 4mm }
+  .cards { max-width: 180mm; columns: 2; column-gap: 4mm }
 }

@@ -5,7 +5,6 @@ import ../clock
 import ../hours
 import ../member { Id, common_language }
 import ../state
-import ../wording
 
 pub view Cards() {
   var wanted: Id? = none
@@ -21,7 +20,7 @@ pub view Cards() {
       }
     </select>
     <p class="muted">
-      "The cards give the order for a {clock.time_of_day(state.usual.begins)} start, whoever is marked unreachable now."
+      "Ordered for a start at {clock.time_of_day(state.usual.begins)}. Marking someone unreachable doesn’t change the cards."
     </p>
   </div>
   <div class="cards">
@@ -31,9 +30,11 @@ pub view Cards() {
   </div>
 }
 
-fn with_number(id: Id) -> Text {
+view NameAndNumber(id: Id) {
   person = state.members[id]
-  if person.phone.is_empty() { person.name } else { "{person.name} ({person.phone})" }
+
+  {person.name}
+  if not person.phone.is_empty() { " " <span class="phone">"({person.phone})"</span> }
 }
 
 view CallingCard(content: Card) {
@@ -45,7 +46,7 @@ view CallingCard(content: Card) {
       <h2>{owner.name}</h2>
       <p>
         if owner.caller is some(caller) {
-          "You hear from {with_number(caller)}."
+          "You hear from " <NameAndNumber id={caller}/> "."
         } else {
           "You start the calls."
         }
@@ -78,7 +79,12 @@ view ErrandLine(owner: Id, errand: Errand) {
     <Contact caller={owner} callee={errand.callee}/>
     if not errand.alerts.is_empty() {
       <small class="fallback">
-        "No answer? Text their name to {wording.listed(errand.alerts.map(id => with_number(id)))}."
+        "No answer? Text their name to "
+        for index, id in errand.alerts key id {
+          if index > 0 { " and " }
+          <NameAndNumber id={id}/>
+        }
+        "."
       </small>
     }
   </li>
@@ -96,12 +102,14 @@ view SmallPrint(content: Card) {
   starter = state.current.tree.starter
 
   <footer>
-    if not content.errands.is_empty() {
+    if content.errands.size > 1 {
       "Skip anyone who is outside their hours, and come back to them. "
     }
     if not content.duties.is_empty() {
       "Stop at {state.members[content.owner].offered.with_noun("call", "calls")} in all. "
-      if content.owner != starter { "Text any names left over to {with_number(starter)}." }
+      if content.owner != starter {
+        "Text any names left over to " <NameAndNumber id={starter}/> "."
+      }
     }
   </footer>
 }

@@ -6,7 +6,7 @@ h3 { margin: 0; font: 600 0.875rem var(--font-sans) }
 
 .story { margin: 0 0 0.25rem; color: var(--tone); font-weight: 600 }
 
-.facts { display: grid; grid-template-columns: auto 1fr; gap: 0.25rem 1rem; margin: 0 }
+.facts { display: grid; grid-template-columns: auto 1fr; align-items: baseline; gap: 0.25rem 1rem; margin: 0 }
 .facts dt { color: var(--muted-foreground); font-weight: 400 }
 .facts dt, .facts dd { margin: 0 }
 

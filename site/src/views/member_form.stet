@@ -59,7 +59,7 @@ view MemberForm(id: Id?, original: Member) {
     </div>
     <LanguagesField languages={edit @draft.languages}/>
     <HoursField spans={edit @draft.hours}/>
-    <div class="pair">
+    <div class="pair uneven">
       <label>
         "Calls offered" <input type="number" min="0" required value={edit @draft.offered}/>
       </label>
@@ -150,7 +150,7 @@ view HoursField(edit spans: List<Span>) {
           "to"
           <SlotField label="Hours {index + 1} until" slot={edit @spans[index].until}/>
           if index == 0 {
-            <button type="button" class="ghost small" on.click={@spans.push(evening)}>
+            <button type="button" class="small" on.click={@spans.push(evening)}>
               "More hours"
             </button>
           } else {

@@ -37,4 +37,11 @@
 .arrival { min-width: 5.5rem; color: var(--tone); font-weight: 600 }
 .unreachable b { color: var(--tone); text-decoration: line-through }
 
-footer { display: flex; align-items: center; justify-content: space-between; gap: 0.5rem; padding: 0.625rem 0.25rem 0 0.5rem }
+header { display: flex; align-items: center; justify-content: space-between; gap: 0.5rem; padding: 0 0.25rem 0.625rem 0.5rem }
+
+/* A narrow outline keeps its room for names and times. The rest is in a member's details. */
+@container (max-width: 25rem) {
+  .load, .who small, .outline-head span:nth-child(2) { display: none }
+  .outline-head { grid-template-columns: 1fr auto }
+  .arrival { min-width: 0 }
+}

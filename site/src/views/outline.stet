@@ -40,6 +40,12 @@ pub view Outline() {
   )
 
   <section class="outline sheet" aria-label="Outline">
+    <header>
+      <small class="muted">"Drag a member onto a new caller."</small>
+      <button class="primary small" on.click={member_form.start_adding(none)}>
+        <Icon name={icons.user_plus}/>"Add member"
+      </button>
+    </header>
     <div class="outline-head" aria-hidden="true">
       <span>"Member, in calling order"</span><span>"Calls"</span><span>"Hears"</span>
     </div>
@@ -51,12 +57,6 @@ pub view Outline() {
         if row.id.to_int() is some(id) { <RowButtons id={id}/> }
       }
     </movable.Movable>
-    <footer>
-      <small class="muted">"Drag a member onto a new caller."</small>
-      <button class="primary" on.click={member_form.start_adding(none)}>
-        <Icon name={icons.user_plus}/>"Add member"
-      </button>
-    </footer>
   </section>
 }
 
@@ -66,7 +66,9 @@ view MemberRow(id: Id) {
 
   <span class="member {status.class}">
     <span class="turn">
-      if outlook.turn(state.today, id) is some(turn) {
+      if status == :rescued {
+        <Icon name={icons.life_buoy}/>
+      } else if outlook.turn(state.today, id) is some(turn) {
         "{turn}"
       } else if status == :starts {
         <Icon name={icons.megaphone}/>

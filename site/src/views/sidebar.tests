@@ -20,9 +20,9 @@ test "marking someone reroutes their branch, and unmarking them puts it back" {
   expect rows(tab) == [
     "Ann English 2 of 2 9:00 am",
     "1 Cy English 0 of 2 Unreachable",
-    "1 Ed via Bo 1 of 1 9:15 am",
+    "Ed via Bo 1 of 1 9:15 am",
     "1 Flo English 9:20 am",
-    "2 Di via Bo 0 of 1 9:20 am",
+    "Di via Bo 0 of 1 9:20 am",
     "2 Bo English 2 of 2 9:10 am",
   ]
   expect figures(tab) == ["9:20 am after 20 min", "5 of 6", "2", "0"]

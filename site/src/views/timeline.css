@@ -23,7 +23,7 @@ h2 {
   overflow-wrap: anywhere;
 }
 
-small { color: var(--muted-foreground); font-size: 0.72rem; font-weight: 400 }
+small { color: var(--muted-foreground); font-size: 0.66rem; font-weight: 400 }
 ol { position: relative; margin: 0; padding: 0 }
 
 li {
@@ -37,7 +37,7 @@ li {
   border-radius: 8px;
   background: var(--tone);
   color: var(--card);
-  font-size: 0.8125rem;
+  font-size: 0.75rem;
   line-height: 1.25;
 }
 li > * { overflow: hidden; color: inherit; text-overflow: ellipsis; white-space: nowrap }

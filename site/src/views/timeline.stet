@@ -7,7 +7,7 @@ import ../schedule { Call }
 import ../state
 
 // The least width of a call, in rem. A timeline that needs more room scrolls.
-const call_width = 7
+const call_width = 6
 
 live calls = state.today.calls()
 live scale = Axis.of(state.today)
@@ -36,7 +36,8 @@ view Ruler() {
   <div class="ruler" aria-hidden="true">
     for time in axis.ticks(state.today) {
       <span class="tick" style.left="{percent(@scale.offset(time))}%">
-        {clock.time_and_day(time)}
+        {clock.time_of_day(time)}
+        if time >= clock.minutes_a_day { <small>" day {time / clock.minutes_a_day + 1}"</small> }
       </span>
     }
     for wait in @scale.waits {
@@ -68,6 +69,7 @@ view Block(call: Call) {
   <li
     class={outlook.status(state.today, call.callee).class}
     style.left="{percent(@scale.offset(call.start))}%"
+    data-tip={callee.name}
     style.width="{percent(call.end - call.start)}%"
   >
     <b>{callee.name}</b>
