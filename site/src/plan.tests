@@ -42,8 +42,9 @@ test "a backup call fits in while the backup waits to make a regular one" {
 
 test "a backup who is free now is preferred to one who isn't" {
   var members = six()
-  members[bo].hours = between(17, 21)
   expect calls(at_nine(members, [ed])).has("9:15 am Di>Flo")
+  members[di].hours = between(17, 21)
+  expect calls(at_nine(members, [ed])).has("9:10 am Bo>Flo")
 }
 
 test "an unanswered last call doesn't count as someone hearing" {

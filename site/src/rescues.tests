@@ -1,4 +1,4 @@
-import ./helpers { ann, between, bo, cy, di, ed, flo, six }
+import ./helpers { ann, between, bo, cy, di, ed, flo, six, volunteer }
 import ./tree { Members, Tree }
 
 fn rescue_of_cy(members: Members, unreachable: [Id]) -> Rescue {
@@ -9,7 +9,7 @@ test "each caller but the starter has a rescue on standby" {
   standby = on_standby(plan.Plan { tree: Tree.of(six()) }.forecast().usual)
   expect standby == [
     Rescue { head: cy, shares: [Share { backup: bo, callees: [ed, di] }], stranded: [] },
-    Rescue { head: ed, shares: [Share { backup: bo, callees: [flo] }], stranded: [] },
+    Rescue { head: ed, shares: [Share { backup: di, callees: [flo] }], stranded: [] },
   ]
 }
 
@@ -40,4 +40,17 @@ test "a rescue fails if the only speaker of a language is unreachable too" {
   for id in [bo, cy] { members[id].languages.push("Somali") }
   members[di].languages = ["Somali"]
   expect rescue_of_cy(members, [cy, bo]).stranded[0] == Stranded { id: di, obstacle: :out_of_reach }
+}
+
+test "standby duties are shared out, and don't all land on the most generous member" {
+  var members = Members()
+  for id in 0..40 {
+    members[id] = volunteer("Member {id}", if id == 0 { none } else { (id - 1) / 3 }, 3)
+  }
+
+  members[13].offered = 9
+  standby = on_standby(plan.Plan { tree: Tree.of(members) }.forecast().usual)
+  backups = standby.flat_map(rescue => rescue.shares.map(share => share.backup))
+  expect standby.size == 12
+  expect backups.all(backup => backups.count(other => other == backup) <= 4)
 }

@@ -64,10 +64,13 @@ fn possible_backups(relay: Relay, callee: Id) -> List<Link> {
   links.filter(link => relay.allows(callee, link))
 }
 
+// The key lists the preferences, from the strongest. Preferring someone nearby in the tree shares
+// the standby duties out, which keeps the cards small.
 fn best_backup(relay: Relay, callee: Id, delay: fn(Link) -> Int) -> Link {
   members = relay.tree.members
   head = missing_caller(relay, callee) else panic("only an unreachable caller cuts someone off")
   helping = relay.links.values().filter(link => link.covering == head)
+  calls_left = members.count((id, person) => person.caller == head and relay.is_cut_off(id))
   best = possible_backups(relay, callee).min_by(link => {
     is_chosen = members[head].backup == link.caller
     is_needed_elsewhere = relay.unreachable.any(other => members.get(other)?.backup == link.caller)
@@ -79,7 +82,8 @@ fn best_backup(relay: Relay, callee: Id, delay: fn(Link) -> Int) -> Link {
       delay(link),
       not helping.has(link),
       not found_the_gap,
-      -spare,
+      spare < calls_left,
+      relay.tree.distance(head, link.caller),
     )
   })
 

@@ -60,7 +60,7 @@ test "someone's chosen backup isn't used up on another branch" {
 }
 
 test "a backup spends no call on someone who is known to be unreachable" {
-  expect calls(six(), [cy, ed])[2..] == ["Bo>Di for Cy", "Bo>Flo for Ed"]
+  expect calls(six(), [cy, ed])[2..] == ["Bo>Di for Cy", "Di>Flo for Ed"]
 }
 
 test "the people below someone who can't be rescued still are" {

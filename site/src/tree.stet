@@ -145,6 +145,12 @@ pub fn Tree.callers_above(self, id: Id) -> List<Id> {
   above
 }
 
+// How many regular calls lie between two members.
+pub fn Tree.distance(self, first: Id, second: Id) -> Int {
+  (one, other) = ([first] + @callers_above(first), [second] + @callers_above(second))
+  one.size + other.size - 2 * one.count(id => other.has(id))
+}
+
 // Each member's regular callees, in the order that they joined.
 pub fn Tree.call_lists(self) -> Map<Id, List<Id>> {
   var lists = Map.of(@members.keys(), id => (id, List<Id>()))

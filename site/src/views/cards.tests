@@ -26,10 +26,9 @@ test "the cards give the calls in order and the backup plan, whoever is marked" 
     "If Cy doesn’t answer, also phone",
     "Ed English, any time",
     "Di English, any time",
-    "If Ed doesn’t answer, also phone",
-    "Flo English, any time",
     "Stop at 2 calls in all. Text any names left over to Ann.",
   ]
+  expect card_for(tab, "Di")[2..4] == ["If Ed doesn’t answer, also phone", "Flo English, any time"]
 }
 
 test "a card has numbers, languages and hours, and alerts the starter to a weak spot" {

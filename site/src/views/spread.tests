@@ -41,5 +41,5 @@ test "a backup call is drawn from the backup to the person whom they phone" {
   tab.click(css(".node", showing: "Ed"))
   tab.click("Mark unreachable")
   path = tab.attribute(css(".wire.rescued"), "d") else ""
-  expect path.starts_with("M {place(tab, "Bo")} ") and path.ends_with(" {place(tab, "Flo")}")
+  expect path.starts_with("M {place(tab, "Di")} ") and path.ends_with(" {place(tab, "Flo")}")
 }
