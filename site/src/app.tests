@@ -1,6 +1,6 @@
-import test_tabs { css, open_tab }
+import test_tabs { css, open_tab, role }
 import ./helpers { six, volunteer }
-import ./page_helpers { figures, open_with, rows, toggle_mark }
+import ./page_helpers { figures, open_with, row, rows, toggle_mark }
 import ./tree { Members }
 
 with test_tabs
@@ -52,6 +52,20 @@ test "a tree of 259 members is ordered and rerouted" {
   expect figures(tab) == ["10:30 am after 1 h 30 min", "259 of 259", "0", "0"]
   toggle_mark(tab, "Member 1")
   expect figures(tab)[1..] == ["258 of 259", "6", "0"]
+}
+
+test "every section follows when another tab removes a member whom it shows" {
+  first = open_with(six())
+  toggle_mark(first, "Cy")
+  first.click(each("Outline", "Timeline", "Call list", "Cards"))
+  expect first.has_text(role(:tabpanel), "Flo")
+  second = open_tab("/")
+  for name in ["Flo", "Bo", "Ed"] {
+    second.click(row(name))
+    second.click("Remove")
+  }
+
+  expect first.has_text(role(:tabpanel), "Ann") and not first.has_text(role(:tabpanel), "Flo")
 }
 
 test "every section fits a phone, and so does the form" {

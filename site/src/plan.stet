@@ -44,7 +44,9 @@ pub fn Plan.forecast(self) -> Forecast {
   tree = Frozen.of(@tree)
   var orderer = Orderer(tree, @call_length)
   usual = timing.book_all(routing.route(tree, [], (_, _) => 0), @begins, edit orderer)
-  marked = @unreachable.filter(id => can_be_marked(@tree, id))
+
+  // A file may have been edited by hand, so its marks could be repeated or name nobody.
+  marked = @tree.members.keys().filter(id => @unreachable.has(id) and can_be_marked(@tree, id))
   today = timing.book_all(reroute(usual, marked), @begins, edit orderer)
   Forecast { usual, today }
 }

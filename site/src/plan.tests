@@ -51,6 +51,10 @@ test "an unanswered last call doesn't count as someone hearing" {
   expect at_nine(six(), [di, flo]).forecast().today.finish() == 9 * 60 + 10
 }
 
+test "marks that a file repeats or makes up are ignored" {
+  expect at_nine(six(), [di, ann, 99, di]).forecast().today.relay.unreachable == [di]
+}
+
 test "a mark goes when its member leaves or becomes the starter" {
   var plan = at_nine(six(), [])
   for id in [ann, bo, di, flo, flo, 99] { plan.mark(id, true) }
