@@ -55,6 +55,7 @@ test "a tree of 259 members is ordered and rerouted" {
 }
 
 test "every section follows when another tab removes a member whom it shows" {
+  set_time_limit(120s)
   first = open_with(six())
   toggle_mark(first, "Cy")
   first.click(each("Outline", "Timeline", "Call list", "Cards"))

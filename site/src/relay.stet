@@ -71,3 +71,12 @@ pub fn Relay.add(edit self, callee: Id, link: Link) -> Bool {
   @links[callee] = link
   true
 }
+
+// The message is never left with someone who isn't picking up, or who offered to make no calls.
+pub proof fn callers_are_willing_and_able(relay: Relay, callee: Id) {
+  require relay.links.has(callee)
+
+  spec caller = relay.links[callee].caller
+  claim caller == relay.tree.starter or not relay.unreachable.has(caller)
+  claim relay.tree.members[caller].offered > 0
+}

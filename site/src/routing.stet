@@ -5,6 +5,8 @@ import ./tree { Tree }
 
 // `delay` estimates how long a backup call would have to wait, in any unit.
 pub fn route(tree: Frozen<Tree>, unreachable: [Id], delay: fn(Id, Link) -> Int) -> Relay {
+  claim identical(result.tree, tree) and result.unreachable == unreachable
+
   // Nobody is left cut off while there's a backup whom the rules would let phone them.
   claim every id, _ in result.tree.members { not can_be_rescued(result, id) }
 
@@ -22,6 +24,8 @@ pub fn route(tree: Frozen<Tree>, unreachable: [Id], delay: fn(Id, Link) -> Int) 
 
 // Someone's regular calls are added as soon as they hear, so a backup only gives what's left over.
 fn pass_down(edit relay: Relay, lists: Map<Id, List<Id>>, caller: Id) {
+  claim identical(relay.tree, old relay.tree) and relay.unreachable == old relay.unreachable
+
   for callee in lists[caller] {
     if relay.add(callee, Link { caller }) { pass_down(edit relay, lists, callee) }
   }

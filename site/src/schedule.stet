@@ -97,3 +97,11 @@ pub fn Schedule.calls(self) -> List<Call> {
 pub fn Schedule.finish(self) -> Int {
   @starts.keys().filter_map(id => @heard_at(id)).max() else @begins
 }
+
+// Nobody gets a busy signal: two calls that share a person, at either end, never overlap.
+pub proof fn no_line_is_busy(schedule: Schedule, first: Id, second: Id, person: Id) {
+  require schedule.starts.has(first) and schedule.starts.has(second) and first != second
+  require person == first or person == schedule.relay.links[first].caller
+  require person == second or person == schedule.relay.links[second].caller
+  claim (schedule.starts[first] - schedule.starts[second]).abs() >= schedule.length
+}
