@@ -16,12 +16,11 @@ pub data Card { key owner: Id, errands: List<Errand>, duties: List<Duty> }
 pub fn deal(usual: Schedule, standby: [Rescue]) -> List<Card> {
   tree = usual.relay.tree
   var cards = Map.of(tree.members.keys(), owner => (owner, Card { owner, errands: [], duties: [] }))
+  needed = Map.of(standby, rescue => (rescue.head, needed_for(rescue, tree.starter)))
   for call in usual.calls() {
-    rescue = standby.first_where(it => it.head == call.callee)
-    helpers = rescue.map(it => needed_for(it, tree.starter)) else []
     cards[call.caller].errands.push(Errand {
       callee: call.callee,
-      alerts: helpers.filter(id => id != call.caller),
+      alerts: needed.get(call.callee)?.filter(id => id != call.caller) else [],
     })
   }
 

@@ -121,6 +121,7 @@ view Wire(call: Call, now: Int) {
   />
 }
 
+// A click on a member is a shortcut for the pointer. The keyboard selects them in the outline.
 view Node(id: Id, point: Point, now: Int) {
   person = state.members.get(id) else return
   is_ringing =
@@ -132,6 +133,7 @@ view Node(id: Id, point: Point, now: Int) {
     class.ringing={is_ringing}
     class.selected={state.selected == id}
     transform="translate({point.x} {point.y})"
+    role="presentation"
     on.click={state.select(id)}
   >
     <circle class="halo" r="20"/>
