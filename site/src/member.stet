@@ -27,3 +27,9 @@ pub fn common_language(caller: Member, callee: Member) -> Text? {
 pub fn can_talk(first: Member, second: Member) -> Bool {
   share_language(first, second) and hours.overlap(first.hours, second.hours)
 }
+
+test "a call is in the language that the callee listed first" {
+  caller = Member { name: "Ann", languages: ["English", "Somali"], offered: 1 }
+  callee = Member { name: "Bo", languages: ["Arabic", "Somali", "English"], offered: 0 }
+  expect common_language(caller, callee) == "Somali"
+}

@@ -10,7 +10,7 @@ fn card_for(tab: BrowserTab, name: Str) -> List<Text> {
 
 test "the cards give the calls in order and the backup plan, whoever is marked" {
   tab = open_with(six())
-  toggle_mark(tab, "Bo")
+  toggle_mark(tab, each("Bo", "Cy"))
   tab.click("Cards")
   expect tab.count(css(".calling-card")) == 6
   expect card_for(tab, "Ann") == [

@@ -27,6 +27,8 @@ test "marking someone reroutes their branch, and unmarking them puts it back" {
   ]
   expect figures(tab) == ["9:20 am after 20 min", "5 of 6", "2", "0"]
   expect tab.texts(css(".rescue li")) == ["Bo phones Ed and Di."]
+  tab.click(row("Ann"))
+  expect tab.texts(css(".their-calls li")) == ["9:00 am Cy (no answer)", "9:05 am Bo"]
   tab.click(row("Bo"))
   expect tab.texts(css(".their-calls li")) == ["9:10 am Ed (as backup)", "9:15 am Di (as backup)"]
   tab.click(row("Di"))
