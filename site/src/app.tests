@@ -41,6 +41,33 @@ test "a call length that makes no sense is turned down" {
   }
 }
 
+test "every section has Linh phone Walt before Carlos when she stands in for Marcus" {
+  tab = open_tab("/")
+  tab.type("First call at", "17:30")
+  tab.click(row("Marcus Bell"))
+  takeover = "Linh Tran phones Walt Jensen and Carlos Vega."
+  expect tab.texts(css(".rescue li")).has(takeover)
+  tab.click("Mark unreachable")
+  expect figures(tab) == ["6:15 pm after 45 min", "19 of 20", "3", "0"]
+  expect tab.texts(css(".rescue li")).has(takeover)
+  tab.click(row("Linh Tran"))
+  expect tab.texts(css(".their-calls li"))[2..]
+    == ["5:55 pm Walt Jensen (as backup)", "6:00 pm Carlos Vega (as backup)"]
+  tab.click("Close details")
+  expect tab.texts(css(".absences li")).has(takeover)
+
+  for (section, names) in [
+    ("Outline", ".member b"),
+    ("Timeline", ".lane li b"),
+    ("Call list", "tbody td:nth-child(3)"),
+    ("Cards", "[aria-label='Card for Linh Tran'] li b"),
+  ] {
+    tab.click(section)
+    expect tab.texts(css(names)).filter(name => name is "Walt Jensen" | "Carlos Vega")
+      == ["Walt Jensen", "Carlos Vega"]
+  }
+}
+
 // Everyone but the last level phones six people, so the last hears after three rounds of six calls.
 test "a tree of 259 members is ordered and rerouted" {
   var members = Members()

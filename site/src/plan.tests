@@ -1,5 +1,6 @@
 import random
 import ./clock
+import ./example
 import ./helpers { ann, between, bo, cy, di, ed, flo, random_tree, six, volunteer }
 import ./tree { Members }
 
@@ -45,6 +46,54 @@ test "a backup who is free now is preferred to one who isn't" {
   expect calls(at_nine(members, [ed])).has("9:15 am Di>Flo")
   members[di].hours = between(17, 21)
   expect calls(at_nine(members, [ed])).has("9:10 am Bo>Flo")
+}
+
+fn last_hears(plan: Plan) -> Text { clock.time_and_day(plan.forecast().today.finish()) }
+
+fn example_without(name: Str, begins: TimeOfDay) -> Plan {
+  usual = example.cooperative()
+  unreachable = usual.tree.members.keys().filter(id => usual.tree.name(id) == name)
+  Plan { ..usual, begins, unreachable }
+}
+
+test "a backup catches Walt before his hours end" {
+  plan = example_without("Marcus Bell", 17 * 60 + 30)
+  expect calls(plan).has("5:55 pm Linh Tran>Walt Jensen")
+  expect calls(plan).has("6:00 pm Linh Tran>Carlos Vega")
+  expect last_hears(plan) == "6:15 pm"
+}
+
+test "a backup with time for one call tonight leaves the one who is free in the morning" {
+  plan = example_without("Carlos Vega", 20 * 60 + 30)
+  expect calls(plan).has("8:55 pm Tess Moreau>Mateo Cruz")
+  expect calls(plan).has("9:00 am next day Tess Moreau>Inés Romero")
+  expect last_hears(plan) == "10:05 am next day"
+}
+
+// Bo stands in for Cy, and Di goes out at ten.
+fn racing_di(begins: TimeOfDay) -> Plan {
+  var members = six()
+  members[di].hours = between(8, 10)
+  members[di].offered = 0
+  Plan { tree: Tree.of(members), begins, unreachable: [cy] }
+}
+
+test "a backup phones someone who is about to go out before a longer branch" {
+  plan = racing_di(9 * 60 + 45)
+  expect calls(plan)
+    == ["9:45 am Ann>Cy", "9:50 am Ann>Bo", "9:55 am Bo>Di", "10:00 am Bo>Ed", "10:05 am Ed>Flo"]
+  expect last_hears(plan) == "10:10 am"
+}
+
+test "a backup with time for both phones the longer branch first" {
+  plan = racing_di(9 * 60)
+  expect calls(plan)[2..] == ["9:10 am Bo>Ed", "9:15 am Ed>Flo", "9:15 am Bo>Di"]
+  expect last_hears(plan) == "9:20 am"
+}
+
+test "nobody waits behind someone whom a backup has already missed" {
+  expect calls(racing_di(9 * 60 + 50))[2..]
+    == ["10:00 am Bo>Ed", "10:05 am Ed>Flo", "8:00 am next day Bo>Di"]
 }
 
 test "an unanswered last call doesn't count as someone hearing" {
