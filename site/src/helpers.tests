@@ -54,3 +54,15 @@ fn random_member(edit rng: random.Rng, others: Size) -> Member {
     backup: if others == 0 or rng.below(2) == 0 { none } else { 1 + rng.below(others) },
   }
 }
+
+// For the models, this goes through the day a minute at a time.
+pub fn slow_end_of_call(tree: Tree, caller: Id, callee: Id, from: Int, length: Int) -> Int {
+  var time = from, free_for = 0
+  while free_for < length {
+    are_free = [caller, callee].all(id => hours.is_free(tree.members[id].hours, time))
+    free_for = if are_free { free_for + 1 } else { 0 }
+    time += 1
+  }
+
+  time
+}

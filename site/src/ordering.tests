@@ -1,5 +1,5 @@
 import random
-import ./helpers { ann, between, bo, cy, di, ed, random_tree, six, volunteer }
+import ./helpers { ann, between, bo, cy, di, ed, random_tree, six, slow_end_of_call, volunteer }
 import ./tree { Members }
 
 fn order_at_nine(members: Members, caller: Id) -> List<Id> {
@@ -41,18 +41,6 @@ test "a long list catches someone who is about to go out" {
   for id in 7..=30 { members[id] = volunteer("Extra {id}", ann, 0) }
   members[30].hours = between(8, 10)
   expect order_at_nine(members, ann)[..12].has(30)
-}
-
-// The model goes through the day a minute at a time.
-fn slow_end_of_call(tree: Tree, caller: Id, callee: Id, from: Int, length: Int) -> Int {
-  var time = from, free_for = 0
-  while free_for < length {
-    are_free = [caller, callee].all(id => hours.is_free(tree.members[id].hours, time))
-    free_for = if are_free { free_for + 1 } else { 0 }
-    time += 1
-  }
-
-  time
 }
 
 // The earliest finish over every order of every call list.
