@@ -57,6 +57,40 @@ pub fn first_chance(first: [Span], second: [Span], earliest: Size, length: CallL
   start
 }
 
+// The same, for a caller who has other calls that start at the times in `busy`.
+pub fn first_opening(
+  first: [Span],
+  second: [Span],
+  busy: [Size],
+  earliest: Size,
+  length: CallLength,
+) -> Size {
+  claim result >= earliest and is_open(first, second, busy, result, length)
+  claim every time in earliest..result { not is_open(first, second, busy, time, length) }
+
+  var start = earliest
+  loop {
+    invariant start >= earliest
+    invariant every time in earliest..start { not is_open(first, second, busy, time, length) }
+
+    start = first_chance(first, second, start, length)
+    clash = busy.first_where(other => (other - start).abs() < length) else return start
+    start = clash + length
+  }
+}
+
+spec fn is_open(
+  first: [Span],
+  second: [Span],
+  busy: [Size],
+  start: Size,
+  length: CallLength,
+) -> Bool {
+  has_room(first, start, length)
+    and has_room(second, start, length)
+    and every other in busy { other + length <= start or start + length <= other }
+}
+
 // Gives "9 am" or "9:30 am".
 pub fn slot_name(slot: Int) -> Text { clock.time_of_day(slot * slot_minutes).replace(":00", "") }
 

@@ -13,6 +13,12 @@ test "hours can run past midnight, and so can a call" {
   expect first_chance([nights], [mornings], 8 * 60 + 1, 30) == (24 + 8) * 60
 }
 
+test "a call fits between two others only if there's room for all of it" {
+  expect first_opening([mornings], [all_day], [550, 540], 541, 5) == 545
+  expect first_opening([mornings], [all_day], [549, 540], 541, 5) == 554
+  expect first_opening([mornings], [all_day], [11 * 60 + 52], 11 * 60 + 50, 5) == (24 + 8) * 60
+}
+
 test "hours that only touch don't overlap" {
   expect not overlap([mornings], [Span { from: 24, until: 16 }])
   expect not overlap([], [all_day])

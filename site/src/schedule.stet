@@ -56,25 +56,25 @@ pub fn Schedule.book(edit self, callee: Id, not_before: Size) -> Size {
 
   caller = @caller_of(callee)
   heard = @heard_at(caller) else panic("a caller's own call is booked first")
-  var start: Size = max(heard, not_before)
-  loop {
-    invariant start >= heard
-
-    start = hours.first_chance(@hours_of(caller), @hours_of(callee), start, @length)
-    start = (@clash(caller, start) else break) + @length
-  }
-
+  earliest: Size = max(heard, not_before)
+  start =
+    hours.first_opening(@hours_of(caller), @hours_of(callee), @busy(caller), earliest, @length)
   @starts[callee] = start
   start + @length
 }
 
-// The start of another of the caller's calls, which one at `start` would overlap.
-fn Schedule.clash(self, caller: Id, start: Size) -> Size? {
-  for other, other_start in @starts {
-    if (other_start - start).abs() < @length and @caller_of(other) == caller { return other_start }
+// When each of the calls that someone is booked to make starts.
+pub fn Schedule.busy(self, caller: Id) -> List<Size> {
+  claim every callee, start in @starts {
+    if @caller_of(callee) == caller { result.has(start) }
   }
 
-  none
+  var times = List<Size>()
+  for callee, start in @starts {
+    if @caller_of(callee) == caller { times.push(start) }
+  }
+
+  times
 }
 
 pub data Call { key callee: Id, caller: Id, covering: Id?, start: Int, end: Int, is_answered: Bool }
