@@ -13,6 +13,10 @@ const longest_search = 6
 // each person does, which breaks ties.
 data Outcome { first: Id?, finish: Int, total: Int }
 
+// The beginning of a backup's list. `time` is when its last call ends, and `finish` and `total` are
+// an Outcome's, for those callees and their branches.
+data Draft { order: List<Id>, time: Size, finish: Int, total: Int }
+
 pub type Orderer {
   tree: Frozen<Tree>,
   lists: Map<Id, List<Id>>,
@@ -36,13 +40,43 @@ pub fn Orderer.order(edit self, caller: Id, heard_at: Size) -> List<Id> {
   order
 }
 
+// The order for a backup who can phone `callees` from `from` on, between the calls that start at
+// the times in `busy`.
+pub fn Orderer.backup_order(
+  edit self,
+  backup: Id,
+  callees: [Id],
+  from: Size,
+  busy: [Size],
+) -> List<Id> {
+  var drafts: List<Draft> = [Draft { order: [], time: from, finish: from, total: 0 }]
+  for _ in callees {
+    drafts = drafts.flat_map(draft => {
+      left = callees.filter(id => not draft.order.has(id))
+      @choices(backup, left, draft.time, busy).map(callee => @extended(draft, backup, callee, busy))
+    })
+  }
+
+  drafts.min_by(it => (it.finish, it.total))?.order else panic("there's always an order")
+}
+
+fn Orderer.extended(edit self, draft: Draft, backup: Id, callee: Id, busy: [Size]) -> Draft {
+  end = @end_of_call(backup, callee, draft.time, busy)
+  branch = @whole_branch(callee, end)
+  Draft {
+    order: draft.order + [callee],
+    time: end,
+    finish: max(draft.finish, branch.finish),
+    total: draft.total + end + branch.total,
+  }
+}
+
 fn Orderer.best(edit self, caller: Id, left: List<Id>, time: Size) -> Outcome {
   if left.is_empty() { return Outcome { first: none, finish: time, total: 0 } }
   situation = (copy left, time)
   if @known.get(situation) is some(outcome) { return outcome }
 
-  choices = if left.size > longest_search { [@most_urgent(caller, left, time)] } else { left }
-  outcomes = choices.map(callee => @starting_with(caller, callee, left, time))
+  outcomes = @choices(caller, left, time).map(callee => @starting_with(caller, callee, left, time))
   best = outcomes.min_by(it => (it.finish, it.total)) else panic("there's a call left")
   @known[situation] = best
   best
@@ -59,12 +93,17 @@ fn Orderer.starting_with(edit self, caller: Id, callee: Id, left: [Id], time: Si
   }
 }
 
+// The callees who are worth trying next.
+fn Orderer.choices(edit self, caller: Id, left: [Id], time: Size, busy: [Size] = []) -> List<Id> {
+  if left.size > longest_search { [@most_urgent(caller, left, time, busy)] } else { left }
+}
+
 // Of those who can talk soonest, picks one who would have gone out by the end of the list, and then
 // the one whose branch takes longest.
-fn Orderer.most_urgent(edit self, caller: Id, left: [Id], time: Size) -> Id {
-  last_turn = time + (left.size - 1) * @length
+fn Orderer.most_urgent(edit self, caller: Id, left: [Id], time: Size, busy: [Size]) -> Id {
+  last_turn = time + (left.size - 1 + busy.count(start => start >= time)) * @length
   ranked = left.map(callee => {
-    end = @end_of_call(caller, callee, time)
+    end = @end_of_call(caller, callee, time, busy)
     can_wait = @end_of_call(caller, callee, last_turn) == last_turn + @length
     (end, can_wait, -@whole_branch(callee, end).finish, callee)
   })
@@ -76,7 +115,8 @@ fn Orderer.whole_branch(edit self, head: Id, heard_at: Size) -> Outcome {
   @best(head, copy @lists[head], heard_at)
 }
 
-fn Orderer.end_of_call(self, caller: Id, callee: Id, earliest: Size) -> Size {
-  hours.first_chance(@tree.members[caller].hours, @tree.members[callee].hours, earliest, @length)
+fn Orderer.end_of_call(self, caller: Id, callee: Id, earliest: Size, busy: [Size] = []) -> Size {
+  members = @tree.members
+  hours.first_opening(members[caller].hours, members[callee].hours, busy, earliest, @length)
     + @length
 }

@@ -2,6 +2,7 @@ import random
 import ./clock
 import ./example
 import ./helpers { ann, between, bo, cy, di, ed, flo, random_tree, six, volunteer }
+import ./hours { Span }
 import ./tree { Members }
 
 fn at_nine(members: Members, unreachable: List<Id>) -> Plan {
@@ -94,6 +95,40 @@ test "a backup with time for both phones the longer branch first" {
 test "nobody waits behind someone whom a backup has already missed" {
   expect calls(racing_di(9 * 60 + 50))[2..]
     == ["10:00 am Bo>Ed", "10:05 am Ed>Flo", "8:00 am next day Bo>Di"]
+}
+
+test "a backup's order allows for the regular call that they have to stop for" {
+  var members = racing_di(0).tree.members
+  members[bo].offered = 3
+  members[7] = volunteer("Gus", bo, 0)
+  members[7].hours = [Span { from: 19, until: 20 }]
+
+  // Bo has time for one call before Gus is free at 9:30. After Gus, there's none left for Di.
+  plan = Plan { tree: Tree.of(members), begins: 8 * 60 + 30, call_length: 20, unreachable: [cy] }
+  expect calls(plan)[2..] == ["9:10 am Bo>Di", "9:30 am Bo>Gus", "9:50 am Bo>Ed", "10:10 am Ed>Flo"]
+}
+
+test "a backup's long list catches someone who is about to go out, and then its longest branch" {
+  var members = six()
+  for id in [bo, cy] { members[id].offered = 30 }
+  for id in 7..=30 { members[id] = volunteer("Extra {id}", cy, 0) }
+  members[30].hours = between(8, 10)
+  plan = at_nine(members, [cy])
+  expect calls(plan)[2..4] == ["9:10 am Bo>Extra 30", "9:15 am Bo>Ed"]
+  expect last_hears(plan) == "11:20 am"
+}
+
+test "a backup for two absences takes them one at a time, and orders each" {
+  var members = racing_di(0).tree.members
+  members[ann].offered = 3
+  members[bo].offered = 4
+  members[7] = volunteer("Gus", ann, 2)
+  members[8] = volunteer("Hal", 7, 0)
+  members[9] = volunteer("Ivy", 7, 0)
+  members[9].hours = [Span { from: 16, until: 21 }]
+  plan = Plan { tree: Tree.of(members), begins: 9 * 60, call_length: 15, unreachable: [cy, 7] }
+  expect calls(plan).filter(call => call.contains("Bo>"))
+    == ["9:45 am Bo>Di", "10:00 am Bo>Ed", "10:15 am Bo>Ivy", "10:30 am Bo>Hal"]
 }
 
 test "an unanswered last call doesn't count as someone hearing" {

@@ -70,8 +70,8 @@ pub fn Schedule.busy(self, caller: Id) -> List<Size> {
   }
 
   var times = List<Size>()
-  for callee, start in @starts {
-    if @caller_of(callee) == caller { times.push(start) }
+  for callee, link in @relay.links {
+    if link.caller == caller and @starts.get(callee) is some(start) { times.push(start) }
   }
 
   times

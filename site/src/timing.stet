@@ -9,15 +9,32 @@ pub fn book_all(take relay: Relay, begins: Size, edit orderer: Orderer) -> Sched
   if relay.tree.members.is_empty() { return booked }
   book_branch(edit booked, edit orderer, relay.tree.starter, begins)
 
-  // Backup calls fit around the regular ones. They're in the order that they were found, so each
+  // A backup takes one absence at a time. The calls are in the order that they were found, so each
   // backup has already been reached.
-  for callee, link in relay.links {
-    if link.covering is none { continue }
-    heard_at = booked.book(callee, gap_found_at(booked, callee))
-    book_branch(edit booked, edit orderer, callee, heard_at)
+  var waiting = relay.links.keys().filter(id => relay.links[id].covering is not none)
+  while waiting.first() is some(first) {
+    callees = if booked.starts.has(missed_call(relay, first)) {
+      waiting.filter(id => relay.links[id] == relay.links[first])
+    } else {
+      [first]
+    }
+
+    book_duty(edit booked, edit orderer, callees)
+    waiting.retain(id => not callees.has(id))
   }
 
   booked
+}
+
+// Books the calls that one backup makes for one absence, around those that they have already.
+fn book_duty(edit booked: Schedule, edit orderer: Orderer, callees: [Id]) {
+  backup = booked.relay.links[callees[0]].caller
+  heard_at = booked.heard_at(backup) else panic("a backup's own call is booked first")
+  var time: Size = max(heard_at, gap_found_at(booked, callees[0]))
+  for callee in orderer.backup_order(backup, callees, time, booked.busy(backup)) {
+    time = booked.book(callee, time)
+    book_branch(edit booked, edit orderer, callee, time)
+  }
 }
 
 // A caller can't know who won't pick up, so their order is the best one if everybody does.
@@ -36,4 +53,10 @@ fn gap_found_at(booked: Schedule, callee: Id) -> Size {
   missed = above.first_where(id => booked.starts.has(id) and not booked.relay.hears(id))
     else panic("the highest unreachable member is phoned as usual")
   booked.starts[missed] + booked.length
+}
+
+// The nearest member above someone who is phoned and doesn't answer.
+fn missed_call(relay: Relay, callee: Id) -> Id {
+  relay.tree.callers_above(callee).first_where(id => relay.links.has(id) and not relay.hears(id))
+    else panic("the highest unreachable member is phoned as usual")
 }
