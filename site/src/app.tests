@@ -60,7 +60,7 @@ test "every section has Linh phone Walt before Carlos when she stands in for Mar
     ("Outline", ".member b"),
     ("Timeline", ".lane li b"),
     ("Call list", "tbody td:nth-child(3)"),
-    ("Cards", "[aria-label='Card for Linh Tran'] li b"),
+    ("Cards", "[aria-label='Card for Linh Tran'] ol b"),
   ] {
     tab.click(section)
     expect tab.texts(css(names)).filter(name => name is "Walt Jensen" | "Carlos Vega")

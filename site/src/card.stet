@@ -8,7 +8,7 @@ import ./schedule { Schedule }
 // know.
 pub data Errand { key callee: Id, alerts: List<Id> }
 
-// The people to phone as a backup, if `head` doesn't answer.
+// The people to phone as a backup, in order, if `head` alone doesn't answer.
 pub data Duty { key head: Id, callees: List<Id> }
 
 pub data Card { key owner: Id, errands: List<Errand>, duties: List<Duty> }

@@ -1,9 +1,11 @@
 // Reports of who takes over a branch, and of why someone can't be reached.
 import ./member { Id, can_talk, share_language }
+import ./ordering { Orderer }
 import ./plan
 import ./relay { Relay }
 import ./routing
 import ./schedule { Schedule }
+import ./timing
 
 pub table Obstacle | explanation: Str {
   language         | "Nobody outside the branch shares a language with them."
@@ -12,7 +14,7 @@ pub table Obstacle | explanation: Str {
   no_spare_calls   | "Nobody outside the branch who could phone them has a call to spare."
 }
 
-// The part of a rescue that one backup takes.
+// The part of a rescue that one backup takes, in the order that they phone.
 pub data Share { key backup: Id, callees: List<Id> }
 
 pub data Stranded { key id: Id, obstacle: Obstacle }
@@ -20,7 +22,8 @@ pub data Stranded { key id: Id, obstacle: Obstacle }
 // What becomes of the branch of `head`, who is unreachable.
 pub data Rescue { key head: Id, shares: List<Share>, stranded: List<Stranded> }
 
-pub fn rescue_of(relay: Relay, head: Id) -> Rescue {
+pub fn rescue_of(booked: Schedule, head: Id) -> Rescue {
+  relay = booked.relay
   var callees_by_backup = Map<Id, List<Id>>()
   for callee, link in relay.links {
     if link.covering == head {
@@ -32,7 +35,10 @@ pub fn rescue_of(relay: Relay, head: Id) -> Rescue {
     .filter(id => relay.is_cut_off(id) and routing.missing_caller(relay, id) == head)
   Rescue {
     head,
-    shares: callees_by_backup.map((backup, callees) => Share { backup, callees }),
+    shares: callees_by_backup.map((backup, callees) => Share {
+      backup,
+      callees: callees.sorted_by(id => booked.starts[id]),
+    }),
     stranded: cut_off.map(id => Stranded { id, obstacle: obstacle(relay, id, head) }),
   }
 }
@@ -53,5 +59,8 @@ fn obstacle(relay: Relay, id: Id, head: Id) -> Obstacle {
 pub fn on_standby(usual: Schedule) -> List<Rescue> {
   tree = usual.relay.tree
   callers = tree.members.keys().filter(id => id != tree.starter and usual.relay.load(id) > 0)
-  callers.map(head => rescue_of(plan.reroute(usual, [head]), head))
+  var orderer = Orderer(tree, usual.length)
+  callers.map(head => {
+    rescue_of(timing.book_all(plan.reroute(usual, [head]), usual.begins, edit orderer), head)
+  })
 }

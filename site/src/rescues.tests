@@ -2,7 +2,7 @@ import ./helpers { ann, between, bo, cy, di, ed, flo, six, volunteer }
 import ./tree { Members, Tree }
 
 fn rescue_of_cy(members: Members, unreachable: [Id]) -> Rescue {
-  rescue_of(routing.route(Frozen.of(Tree.of(members)), unreachable, (_, _) => 0), cy)
+  rescue_of(plan.Plan { tree: Tree.of(members), unreachable }.forecast().today, cy)
 }
 
 test "each caller but the starter has a rescue on standby" {

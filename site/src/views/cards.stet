@@ -92,9 +92,9 @@ view ErrandLine(owner: Id, errand: Errand) {
 
 view DutyLines(owner: Id, duty: Duty) {
   <h3 class="duty">"If {state.members[duty.head].name} doesn’t answer, also phone"</h3>
-  <ul>
+  <ol>
     for callee in duty.callees { <li><Contact caller={owner} callee={callee}/></li> }
-  </ul>
+  </ol>
 }
 
 // Each backup duty fits within the owner's offer, but several at once may not.

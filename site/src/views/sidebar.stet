@@ -38,7 +38,7 @@ view Absences() {
       for head in relay.unreachable {
         <div>
           <h3><MemberLink id={head}/></h3>
-          <RescueList rescue={rescues.rescue_of(relay, head)}/>
+          <RescueList rescue={rescues.rescue_of(state.today, head)}/>
         </div>
       }
       <button on.click={state.clear_marks()}>"Mark everyone reachable"</button>
