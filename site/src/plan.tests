@@ -131,6 +131,38 @@ test "a backup for two absences takes them one at a time, and orders each" {
     == ["9:45 am Bo>Di", "10:00 am Bo>Ed", "10:15 am Bo>Ivy", "10:30 am Bo>Hal"]
 }
 
+// Cy, Flo and Jo are unreachable. Ed, who phones Flo, can only be rescued by Lu, and Lu is the last
+// to be rescued from Jo's branch. Bo stands in for Flo.
+fn with_a_late_rescue() -> Members {
+  var members = six()
+  (gus, hal, jo, kit, lu) = (7, 8, 9, 10, 11)
+  members[gus] = volunteer("Gus", flo, 0)
+  members[hal] = volunteer("Hal", flo, 0)
+  members[jo] = volunteer("Jo", ann, 1)
+  members[kit] = volunteer("Kit", jo, 1)
+  members[lu] = volunteer("Lu", kit, 1)
+  for id in [cy, flo, lu] { members[id].languages.push("Somali") }
+  for id in [jo, lu] { members[id].languages.push("Spanish") }
+  members[ed].languages = ["Somali"]
+  members[kit].languages = ["Spanish"]
+  members[ann].offered = 3
+  members[bo].offered = 4
+  members[di].offered = 0
+  members[flo].offered = 2
+  members
+}
+
+test "a backup waits for an unanswered call that comes of a later rescue" {
+  expect calls(at_nine(with_a_late_rescue(), [cy, flo, 9]))[3..] == [
+    "9:15 am Bo>Di",
+    "9:20 am Bo>Lu",
+    "9:25 am Lu>Ed",
+    "9:30 am Ed>Flo",
+    "9:35 am Bo>Gus",
+    "9:40 am Bo>Hal",
+  ]
+}
+
 test "an unanswered last call doesn't count as someone hearing" {
   expect at_nine(six(), [di, flo]).forecast().today.finish() == 9 * 60 + 10
 }
