@@ -5,7 +5,8 @@ import ./helpers { random_tree, slow_end_of_call, volunteer }
 import ./hours { CallLength, Span }
 import ./plan { Plan }
 import ./rescues
-import ./tree { Tree }
+import ./routing
+import ./tree { Members, Tree }
 
 // A morning when the order matters. Member 2 has up to six callees, the few backups have regular
 // calls of their own, and people come and go while the calls are being made.
@@ -125,5 +126,59 @@ test "each duty on a card has the calls of that one absence, in their order" (
       duty = it.duties.filter(duty => duty.head == head).flat_map(duty => duty.callees)
       expect duty == backup_calls(today, it.owner)
     }
+  }
+}
+
+// Three long chains with many absences, whose rescues are found in any order that the rules allow.
+// Routing gets to such orders too, but only with a rare mix of languages.
+fn tangled_relay(edit rng: random.Rng) -> Relay {
+  var members = Members()
+  for id in 0..24 {
+    members[id] = volunteer("Member {id}", if id == 0 { none } else { max(id - 3, 0) }, 3)
+  }
+
+  unreachable = members.keys().filter(id => id > 0 and rng.below(3) == 0)
+  var tangle = Relay(Frozen.of(Tree.of(members)), unreachable)
+  for _ in 0..100 {
+    for id in 1..24 { _ = tangle.add(id, Link { caller: max(id - 3, 0) }) }
+    callee = rng.below(24)
+    covering = routing.missing_caller(tangle, callee) else continue
+    if tangle.is_cut_off(callee) {
+      _ = tangle.add(callee, Link { caller: rng.below(24), covering })
+    }
+  }
+
+  tangle
+}
+
+// The unanswered calls above someone, from the nearest.
+fn unanswered_above(relay: Relay, id: Id) -> List<Id> {
+  relay.tree.callers_above(id).filter(it => relay.links.has(it) and relay.unreachable.has(it))
+}
+
+// Who would be phoned if every backup waited. It leaves out calls that wait for each other.
+fn phoned_in_turn(relay: Relay) -> List<Id> {
+  var phoned: List<Id> = [relay.tree.starter]
+  for _ in 0..relay.links.size {
+    for callee, link in relay.links {
+      is_alerted = link.covering is none or phoned.has(unanswered_above(relay, callee)[0])
+      if is_alerted and phoned.has(link.caller) and not phoned.has(callee) { phoned.push(callee) }
+    }
+  }
+
+  phoned
+}
+
+test "with many absences, every backup waits until the call has gone unanswered" (seed: u32) {
+  var rng = random.new(seed)
+  tangle = tangled_relay(edit rng)
+  var orderer = Orderer(tangle.tree, 5)
+  today = book_all(tangle, 9 * 60, edit orderer)
+  expect today.starts.keys().sorted() == today.relay.links.keys().sorted()
+  in_turn = phoned_in_turn(today.relay)
+  for call in today.calls().filter(it => it.covering is not none) {
+    ends = unanswered_above(today.relay, call.callee).map(id => today.starts[id] + today.length)
+    expect ends.any(end => end <= call.start)
+    if in_turn.has(call.callee) { expect ends[0] <= call.start }
   }
 }
