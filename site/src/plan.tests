@@ -131,11 +131,16 @@ test "a backup for two absences takes them one at a time, and orders each" {
     == ["9:45 am Bo>Di", "10:00 am Bo>Ed", "10:15 am Bo>Ivy", "10:30 am Bo>Hal"]
 }
 
+const gus = 7
+const hal = 8
+const jo = 9
+const kit = 10
+const lu = 11
+
 // Cy, Flo and Jo are unreachable. Ed, who phones Flo, can only be rescued by Lu, and Lu is the last
 // to be rescued from Jo's branch. Bo stands in for Flo.
 fn with_a_late_rescue() -> Members {
   var members = six()
-  (gus, hal, jo, kit, lu) = (7, 8, 9, 10, 11)
   members[gus] = volunteer("Gus", flo, 0)
   members[hal] = volunteer("Hal", flo, 0)
   members[jo] = volunteer("Jo", ann, 1)
@@ -153,12 +158,31 @@ fn with_a_late_rescue() -> Members {
 }
 
 test "a backup waits for an unanswered call that comes of a later rescue" {
-  expect calls(at_nine(with_a_late_rescue(), [cy, flo, 9]))[3..] == [
+  expect calls(at_nine(with_a_late_rescue(), [cy, flo, jo]))[3..] == [
     "9:15 am Bo>Di",
     "9:20 am Bo>Lu",
     "9:25 am Lu>Ed",
     "9:30 am Ed>Flo",
     "9:35 am Bo>Gus",
+    "9:40 am Bo>Hal",
+  ]
+}
+
+test "when backups would wait for each other, one call goes ahead and the rest still wait" {
+  var members = with_a_late_rescue()
+
+  // Now only Gus can rescue Lu, so Flo isn't tried until Gus has heard.
+  members[lu].languages = ["Spanish", "Somali"]
+  members[kit].languages = ["Arabic"]
+  for id in [jo, lu] { members[id].languages.push("Arabic") }
+  members[gus].languages.push("Spanish")
+  members[gus].offered = 1
+  expect calls(at_nine(members, [cy, flo, jo]))[3..] == [
+    "9:15 am Bo>Di",
+    "9:20 am Bo>Gus",
+    "9:25 am Gus>Lu",
+    "9:30 am Lu>Ed",
+    "9:35 am Ed>Flo",
     "9:40 am Bo>Hal",
   ]
 }

@@ -9,14 +9,13 @@ pub fn book_all(take relay: Relay, begins: Size, edit orderer: Orderer) -> Sched
   if relay.tree.members.is_empty() { return booked }
   book_branch(edit booked, edit orderer, relay.tree.starter, begins)
 
-  // A backup takes one absence at a time. The calls are in the order that they were found, so each
-  // backup has already been reached.
+  // A backup takes one absence at a time.
   var waiting = relay.links.keys().filter(id => relay.links[id].covering is not none)
-  while waiting.first() is some(first) {
-    callees = if booked.starts.has(missed_call(relay, first)) {
-      waiting.filter(id => relay.links[id] == relay.links[first])
-    } else {
-      [first]
+  while not waiting.is_empty() {
+    callees = match waiting.first_where(id => can_go_ahead(booked, id)) {
+      some(next) => waiting.filter(id => relay.links[id] == relay.links[next])
+      // The calls are waiting for each other. The first that was found has a backup who has heard.
+      none => [waiting[0]]
     }
 
     book_duty(edit booked, edit orderer, callees)
@@ -47,16 +46,20 @@ fn book_branch(edit booked: Schedule, edit orderer: Orderer, caller: Id, heard_a
   }
 }
 
+// Whether a backup call's caller has been reached, and the call that it makes up for is booked.
+fn can_go_ahead(booked: Schedule, callee: Id) -> Bool {
+  booked.heard_at(booked.relay.links[callee].caller) is not none
+    and booked.starts.has(missed_calls(booked.relay, callee)[0])
+}
+
 // Nobody knows that a backup is needed until a call has gone unanswered.
 fn gap_found_at(booked: Schedule, callee: Id) -> Size {
-  above = booked.relay.tree.callers_above(callee)
-  missed = above.first_where(id => booked.starts.has(id) and not booked.relay.hears(id))
+  missed = missed_calls(booked.relay, callee).first_where(id => booked.starts.has(id))
     else panic("the highest unreachable member is phoned as usual")
   booked.starts[missed] + booked.length
 }
 
-// The nearest member above someone who is phoned and doesn't answer.
-fn missed_call(relay: Relay, callee: Id) -> Id {
-  relay.tree.callers_above(callee).first_where(id => relay.links.has(id) and not relay.hears(id))
-    else panic("the highest unreachable member is phoned as usual")
+// Those above someone who are phoned and don't answer, from the nearest.
+fn missed_calls(relay: Relay, callee: Id) -> List<Id> {
+  relay.tree.callers_above(callee).filter(id => relay.links.has(id) and not relay.hears(id))
 }
