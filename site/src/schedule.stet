@@ -71,6 +71,10 @@ pub fn Schedule.busy(self, caller: Id) -> List<Size> {
 
   var times = List<Size>()
   for callee, link in @relay.links {
+    invariant every other, start in @starts {
+      if @caller_of(other) == caller and not _rest.has(other) { times.has(start) }
+    }
+
     if link.caller == caller and @starts.get(callee) is some(start) { times.push(start) }
   }
 
