@@ -118,6 +118,30 @@ test "a backup's long list catches someone who is about to go out, and then its 
   expect last_hears(plan) == "11:20 am"
 }
 
+// Bo has six regular calls that begin at `regular_slot`, and ten as a backup. Extra 20 goes out
+// at `leaving_slot`.
+fn long_list_around(regular_slot: hours.Slot, leaving_slot: hours.Slot) -> Plan {
+  var members = six()
+  for id in [bo, cy] { members[id].offered = 30 }
+  for id in 7..=20 {
+    members[id] = volunteer("Extra {id}", if id < 13 { bo } else { cy }, 0)
+  }
+
+  for id in 7..13 { members[id].hours = [Span { from: regular_slot, until: 0 }] }
+  members[20].hours = [Span { from: 16, until: leaving_slot }]
+  at_nine(members, [cy])
+}
+
+test "a backup's long list catches someone who would go out during the regular calls" {
+  expect calls(long_list_around(19, 20)).has("9:10 am Bo>Extra 20")
+}
+
+test "a backup's long list doesn't wait behind someone who went out during the regular calls" {
+  listed = calls(long_list_around(18, 19))
+  expect listed.has("9:40 am Bo>Ed")
+  expect listed.filter(call => call.contains("next day")) == ["8:00 am next day Bo>Extra 20"]
+}
+
 test "a backup for two absences takes them one at a time, and orders each" {
   var members = racing_di(0).tree.members
   members[ann].offered = 3
