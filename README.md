@@ -25,7 +25,9 @@ It opens on an example. Choose **Start your own tree**, and add each member with
 - The starter can't be marked unreachable, since nobody is outside their branch. Use **Make starter** on someone else.
 - A branch may be shared among several backups. The coordinator's choice goes first, and takes the calls that the rules allow. That choice lapses, with a notice, if the backup leaves or moves into the branch.
 - If one unreachable member is below another, each has a rescue of their own. Someone outside the lower branch may be its backup, once they've heard.
-- A card plans for one absence at a time, and tells a backup to stop at the number of calls that they offered. For several absences, mark them on the page. The cards are in English.
+- A backup waits until the call has gone unanswered, and fits backup calls around their regular ones. They phone in the order that reaches the last of those people and their branches soonest, and on a tie the one with the smallest sum of their hearing times.
+- With several absences, a backup takes them one at a time, and fits each one's calls around those that they have already. Which absence goes first follows the order in which the rescues were found, so the other way round may be quicker. Like any caller, they order their calls as if everyone further down will answer. Rarely, the unanswered call can itself only come of a backup call that's waiting for it. Then backup calls go ahead singly, on the strength of an unanswered call further up, until the rest can wait their turn.
+- A card plans for one absence at a time, numbers each duty's calls in the order for that absence, and tells a backup to stop at the number of calls that they offered. For several absences, mark them on the page. The cards are in English.
 
 ## The rules, and what's proved
 
@@ -45,7 +47,8 @@ It's also proved that the check accepts every tree that keeps these rules and ha
 **Only tested:**
 
 - When everyone answers, everyone hears, and no other order reaches the last person sooner. That's compared with trying every order, on small random trees. For someone with more than six calls, the first ones are ordered by a rule of thumb.
-- An absence delays nobody outside its own branch, and a backup waits until the call has gone unanswered.
+- With one absence, no other order of a backup's calls reaches the last of those people and their branches sooner, or as soon with a smaller sum. That's compared with trying every order too, and the cards are compared with the calls. For a backup with more than six calls for one absence, the first ones are ordered by the same rule of thumb.
+- An absence delays nobody outside its own branch, though two absent branches may have to share a backup's time. A backup waits until the call has gone unanswered.
 - Which backup is picked. The page serves first whoever has the fewest possible backups, and doesn't go back on a choice. So when spare calls are scarce, another arrangement may reach more people, or reach them sooner.
 - What edits do, how languages are respelled, saving, and all that's drawn or printed. The largest tree tested has 259 members.
 

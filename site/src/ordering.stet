@@ -41,7 +41,8 @@ pub fn Orderer.order(edit self, caller: Id, heard_at: Size) -> List<Id> {
 }
 
 // The order for a backup who can phone `callees` from `from` on, between the calls that start at
-// the times in `busy`.
+// the times in `busy`. Unlike `best`, it compares whole orders, since the way to finish a list with
+// the smallest sum depends on how late its first branches run.
 pub fn Orderer.backup_order(
   edit self,
   backup: Id,
