@@ -1,4 +1,4 @@
-// Turns what a coordinator types about someone into a member.
+// Turns what a coordinator types about someone, in the form or in a file, into a member.
 import unicode
 import ./edits
 import ./member { Id, Member }
@@ -8,6 +8,7 @@ pub table Problem | explanation: Str {
   no_name         | "Give this member a name."
   name_taken      | "Another member has that name. Add a surname or an initial."
   no_language     | "Add at least one language."
+  no_hours        | "Add some hours when they can be phoned."
 }
 
 const usual_offer = 3
@@ -23,9 +24,11 @@ pub fn known_languages(members: Members) -> List<Text> {
   without_repeats(members.values().flat_map(person => person.languages) + common_languages)
 }
 
-fn is_same(first: Str, second: Str) -> Bool { unicode.name_key(first) == unicode.name_key(second) }
+pub fn is_same(first: Str, second: Str) -> Bool { unicode.name_key(first) == unicode.name_key(second) }
 
 fn without_repeats(languages: [Text]) -> List<Text> {
+  claim result.is_empty() == languages.is_empty()
+
   var kept = List<Text>()
   for language in languages {
     if not kept.any(other => is_same(other, language)) { kept.push(language) }
@@ -45,9 +48,18 @@ fn most_spoken(members: Members, languages: [Text]) -> Text {
   languages.max_by(it => members.count((_, person) => person.languages.has(it))) else "English"
 }
 
+pub spec fn is_filled_in(person: Member) -> Bool {
+  not person.name.is_empty() and not person.languages.is_empty() and not person.hours.is_empty()
+}
+
 // The rules compare languages by their spelling, so "spanish" is respelled as the tree has it.
 // `id` is none for a new member.
 pub fn tidy(members: Members, id: Id?, typed: Member) -> Member {
+  claim if succeeds { is_filled_in(result) }
+  claim if succeeds {
+    every other, person in members { other == id or not is_same(person.name, result.name) }
+  }
+
   name = unicode.trim(typed.name)
   if name.is_empty() { fail Problem.no_name }
   if members.any((other, person) => other != id and is_same(person.name, name)) {
@@ -58,6 +70,7 @@ pub fn tidy(members: Members, id: Id?, typed: Member) -> Member {
   trimmed = typed.languages.map(it => Text(unicode.trim(it))).filter(it => not it.is_empty())
   languages = trimmed.map(language => known.first_where(it => is_same(it, language)) else language)
   if languages.is_empty() { fail Problem.no_language }
+  if typed.hours.is_empty() { fail Problem.no_hours }
 
   Member { ..typed, name, phone: typed.phone.trim(), languages: without_repeats(languages) }
 }

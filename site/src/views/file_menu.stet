@@ -7,6 +7,7 @@ import widgets/dialog
 import widgets/menus
 import widgets/toasts
 import ../plan { Plan }
+import ../plan_file
 import ../state
 import ../tree { Tree }
 
@@ -33,13 +34,12 @@ action open_file(file: File) {
   queue if running
 
   text = (await Files.read_text(file)) else ""
-  match json.try_decode<Plan>(text) {
-    some(opened) => replace_with(opened)
-    none => toasts.show(
-      "That file isn’t a phone tree that keeps the rules, so nothing has changed.",
-      kind: :error,
-    )
+  opened = plan_file.read(text) catch fault {
+    toasts.show("{plan_file.explain(fault)}, so nothing has changed.", kind: :error)
+    return
   }
+
+  replace_with(opened)
 }
 
 fn save_file() {

@@ -63,6 +63,24 @@ test "a file that breaks a rule, or isn't a tree, is refused" {
   expect tab.is_disabled("Undo")
 }
 
+test "a file that the form would refuse is refused, with the reason" {
+  tab = open_with(six())
+  open_text(tab, saved_text(tab).replace(`"Flo"`, `"bo"`))
+  expect tab.is_visible("Two members in that file are called bo, so nothing has changed.")
+  expect tab.is_disabled("Undo")
+}
+
+test "a tree that came from such a file earlier still opens, and can be mended" {
+  var members = six()
+  members[helpers.flo].name = "bo"
+  tab = open_with(members)
+  tab.click(css(".member b", text: "Ed"))
+  tab.click("Edit")
+  tab.type("Name", "Edward")
+  tab.click("Save")
+  expect tab.texts(css(".member b")) == ["Ann", "Cy", "Edward", "bo", "Di", "Bo"]
+}
+
 test "the page says so if the saved tree can't be read" {
   tab = open_blank_tab()
   tab.store(:local, "phone-tree", "damaged")
