@@ -24,7 +24,9 @@ pub fn known_languages(members: Members) -> List<Text> {
   without_repeats(members.values().flat_map(person => person.languages) + common_languages)
 }
 
-pub fn is_same(first: Str, second: Str) -> Bool { unicode.name_key(first) == unicode.name_key(second) }
+pub fn is_same(first: Str, second: Str) -> Bool {
+  unicode.name_key(first) == unicode.name_key(second)
+}
 
 fn without_repeats(languages: [Text]) -> List<Text> {
   claim result.is_empty() == languages.is_empty()

@@ -49,6 +49,19 @@ pub fn Relay.hears(self, id: Id) -> Bool {
 // Whether someone could pick up, but has nobody to phone them.
 pub fn Relay.is_cut_off(self, id: Id) -> Bool { not @hears(id) and not @unreachable.has(id) }
 
+// Whether someone is cut off below an absence, although a member outside that branch has the
+// message, could talk to them and has a call to spare.
+pub spec fn Relay.is_needlessly_cut_off(self, id: Id) -> Bool {
+  @is_cut_off(id) and any head in @unreachable {
+    @tree.is_in_branch(id, head) and any backup, person in @tree.members {
+      not @tree.is_in_branch(backup, head)
+        and @hears(backup)
+        and are_matched(@tree, backup, id)
+        and calls_by(@links, backup) < person.offered
+    }
+  }
+}
+
 pub fn Relay.load(self, id: Id) -> Int { @loads.get(id) else 0 }
 
 pub fn Relay.allows(self, callee: Id, link: Link) -> Bool {

@@ -1,7 +1,7 @@
 // Passes the message down the tree, and finds backups for the branches that are cut off.
 import ./member { Id }
 import ./relay { Link, Relay }
-import ./tree { Tree }
+import ./tree { Tree, branches_nest }
 
 // `delay` estimates how long a backup call would have to wait, in any unit.
 pub fn route(tree: Frozen<Tree>, unreachable: [Id], delay: fn(Id, Link) -> Int) -> Relay {
@@ -9,6 +9,7 @@ pub fn route(tree: Frozen<Tree>, unreachable: [Id], delay: fn(Id, Link) -> Int) 
 
   // Nobody is left cut off while there's a backup whom the rules would let phone them.
   claim every id, _ in result.tree.members { not can_be_rescued(result, id) }
+  claim every id, _ in result.tree.members { not result.is_needlessly_cut_off(id) }
 
   var relay = Relay(tree, unreachable)
   lists = tree.call_lists()
@@ -37,6 +38,7 @@ fn pass_down(edit relay: Relay, lists: Map<Id, List<Id>>, caller: Id) {
 fn next_to_rescue(relay: Relay) -> Id? {
   claim if result is none {
     every id, _ in relay.tree.members { not can_be_rescued(relay, id) }
+      and every id, _ in relay.tree.members { not relay.is_needlessly_cut_off(id) }
   }
 
   waiting = relay.tree.members.keys().filter(id => can_be_rescued(relay, id))
@@ -53,10 +55,24 @@ fn depth_in_gap(relay: Relay, id: Id) -> Size {
 
 // The nearest unreachable member above someone, whose branch a backup would be rescuing.
 pub fn missing_caller(relay: Relay, id: Id) -> Id? {
+  claim if result is some(head) {
+    relay.unreachable.has(head) and relay.tree.is_below(id, head)
+  }
+
+  claim every other in relay.unreachable {
+    if relay.tree.is_below(id, other) {
+      result is some(head) and relay.tree.is_in_branch(head, other)
+    }
+  }
+
   relay.tree.callers_above(id).first_where(above => relay.unreachable.has(above))
 }
 
 fn can_be_rescued(relay: Relay, id: Id) -> Bool {
+  claim if relay.is_needlessly_cut_off(id) { result }
+
+  // Whoever is outside a branch is outside the branches within it, so the nearest absence will do.
+  proof branches_nest(relay.tree)
   if not relay.is_cut_off(id) { return false }
   covering = missing_caller(relay, id)
   relay.tree.members.any((caller, _) => relay.allows(id, Link { caller, covering }))

@@ -3,6 +3,8 @@
 import ./hours
 import ./member { Id, Member, can_talk, share_language }
 
+part proofs/tree
+
 pub type Members = Map<Id, Member>
 
 pub type Tree { pub readonly members: Members, pub readonly starter: Id }
@@ -130,18 +132,38 @@ pub fn Tree.name(self, id: Id) -> Str { @members[id].name }
 // Someone's branch is themselves, and everyone who regularly hears through them.
 pub fn Tree.is_in_branch(self, id: Id, head: Id) -> Bool { leads_to(@members, id, head) }
 
+pub spec fn Tree.is_below(self, id: Id, head: Id) -> Bool { id != head and @is_in_branch(id, head) }
+
 pub fn Tree.branch_size(self, head: Id) -> Size {
   @members.count((id, _) => @is_in_branch(id, head))
 }
 
 // Someone's caller, their caller's caller, and so on up to the starter.
 pub fn Tree.callers_above(self, id: Id) -> List<Id> {
+  claim every other: Id { result.has(other) == @is_below(id, other) }
+  claim every far in 0..result.size {
+    every near in 0..far { @is_below(result[near], result[far]) }
+  }
+
   var above = List<Id>(), current = id
   while @members[current].caller is some(caller) {
+    invariant @is_in_branch(id, current)
+    invariant every other: Id {
+      @is_below(id, other) == (above.has(other) or @is_below(current, other))
+    }
+
+    invariant every other in above { @is_in_branch(other, current) }
+    invariant every far in 0..above.size {
+      every near in 0..far { @is_below(above[near], above[far]) }
+    }
+
+    proof branches_nest(self)
+    proof below_means_in_the_callers_branch(self, current)
     above.push(caller)
     current = caller
   }
 
+  proof below_means_in_the_callers_branch(self, current)
   above
 }
 
@@ -177,14 +199,4 @@ pub proof fn branches_are_whole(tree: Tree, id: Id, head: Id, steps: Size) {
   claim tree.is_in_branch(id, head)
 
   is_passed_on_the_way_up(tree, id, head, steps, tree.members.size)
-}
-
-proof fn is_passed_on_the_way_up(tree: Tree, id: Id, head: Id, steps: Size, limit: Size) {
-  require is_within(tree.members, id, head, steps)
-  require is_within(tree.members, id, tree.starter, limit)
-  claim is_within(tree.members, id, head, limit)
-
-  if id != head and steps > 0 and limit > 0 and tree.members.get(id)?.caller is some(caller) {
-    is_passed_on_the_way_up(tree, caller, head, steps - 1, limit - 1)
-  }
 }
