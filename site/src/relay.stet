@@ -1,7 +1,7 @@
 // Who phones whom on the day, when some people can't be reached. This file keeps the rules, and
 // routing.stet chooses among the calls that they allow.
 import ./member { Id, can_talk }
-import ./tree { Tree }
+import ./tree { Tree, below_means_in_the_callers_branch, callers_are_one_step_up }
 
 // `covering` is the unreachable member whom the caller stands in for, or none for a regular call.
 pub data Link { caller: Id, covering: Id? = none }
@@ -35,6 +35,7 @@ fn are_matched(tree: Tree, caller: Id, callee: Id) -> Bool {
 fn is_entitled(tree: Tree, unreachable: [Id], callee: Id, link: Link) -> Bool {
   head = link.covering else return tree.members.get(callee)?.caller == link.caller
   unreachable.has(head)
+    and callee != head
     and tree.is_in_branch(callee, head)
     and not tree.is_in_branch(link.caller, head)
 }
@@ -48,6 +49,23 @@ pub fn Relay.hears(self, id: Id) -> Bool {
 
 // Whether someone could pick up, but has nobody to phone them.
 pub fn Relay.is_cut_off(self, id: Id) -> Bool { not @hears(id) and not @unreachable.has(id) }
+
+// If this member has the message, then each of their regular callees is phoned.
+pub spec fn Relay.passes_on(self, caller: Id) -> Bool {
+  every callee, person in @tree.members {
+    if person.caller == caller and @hears(caller) { @links.has(callee) }
+  }
+}
+
+pub spec fn Relay.is_passed_on(self) -> Bool {
+  every caller: Id { @passes_on(caller) }
+}
+
+pub spec fn Relay.adds_to(self, earlier: Relay) -> Bool {
+  identical(@tree, earlier.tree)
+    and @unreachable == earlier.unreachable
+    and every callee, link in earlier.links { @links.get(callee) == link }
+}
 
 // Whether someone is cut off below an absence, although a member outside that branch has the
 // message, could talk to them and has a call to spare.
@@ -78,6 +96,10 @@ pub fn Relay.allows(self, callee: Id, link: Link) -> Bool {
 pub fn Relay.add(edit self, callee: Id, link: Link) -> Bool {
   claim result == old @allows(callee, link)
   claim if result { @links.get(callee) == link } else { identical(self, old self) }
+  claim if result { @load(callee) == 0 }
+  claim every id: Id {
+    if id != callee and (old self).passes_on(id) { @passes_on(id) }
+  }
 
   if not @allows(callee, link) { return false }
   @loads[link.caller] = @load(link.caller) + 1
@@ -92,4 +114,22 @@ pub proof fn callers_are_willing_and_able(relay: Relay, callee: Id) {
   spec caller = relay.links[callee].caller
   claim caller == relay.tree.starter or not relay.unreachable.has(caller)
   claim relay.tree.members[caller].offered > 0
+}
+
+// An absence changes nothing outside its own branch. So if everyone answers, everyone is phoned.
+pub proof fn only_an_absence_above_changes_a_call(relay: Relay, id: Id) {
+  require relay.is_passed_on() and relay.tree.members.has(id)
+  require every head in relay.unreachable { not relay.tree.is_below(id, head) }
+  claim if relay.tree.members[id].caller is some(caller) {
+    relay.links.get(id) == (Link { caller })
+  }
+
+  decreases relay.tree.depth(id)
+
+  callers_are_one_step_up(relay.tree, id)
+  below_means_in_the_callers_branch(relay.tree, id)
+  if relay.tree.members[id].caller is some(caller) {
+    only_an_absence_above_changes_a_call(relay, caller)
+    prove relay.passes_on(caller)
+  }
 }

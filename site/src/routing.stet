@@ -1,20 +1,21 @@
 // Passes the message down the tree, and finds backups for the branches that are cut off.
 import ./member { Id }
 import ./relay { Link, Relay }
-import ./tree { Tree, branches_nest }
+import ./tree { Tree, branches_nest, call_lists_fit }
 
 // `delay` estimates how long a backup call would have to wait, in any unit.
 pub fn route(tree: Frozen<Tree>, unreachable: [Id], delay: fn(Id, Link) -> Int) -> Relay {
   claim identical(result.tree, tree) and result.unreachable == unreachable
 
-  // Nobody is left cut off while there's a backup whom the rules would let phone them.
-  claim every id, _ in result.tree.members { not can_be_rescued(result, id) }
+  claim result.is_passed_on()
   claim every id, _ in result.tree.members { not result.is_needlessly_cut_off(id) }
 
   var relay = Relay(tree, unreachable)
   lists = tree.call_lists()
   if not tree.members.is_empty() { pass_down(edit relay, lists, tree.starter) }
   while next_to_rescue(relay) is some(callee) {
+    invariant relay.is_passed_on()
+
     link = best_backup(relay, callee, it => delay(callee, it))
     if not relay.add(callee, link) { panic("the rules allowed this backup") }
     pass_down(edit relay, lists, callee)
@@ -25,9 +26,32 @@ pub fn route(tree: Frozen<Tree>, unreachable: [Id], delay: fn(Id, Link) -> Int) 
 
 // Someone's regular calls are added as soon as they hear, so a backup only gives what's left over.
 fn pass_down(edit relay: Relay, lists: Map<Id, List<Id>>, caller: Id) {
-  claim identical(relay.tree, old relay.tree) and relay.unreachable == old relay.unreachable
+  proved require relay.tree.has_call_lists(lists) and relay.tree.members.has(caller)
+  proved require relay.load(caller) == 0
+  claim relay.adds_to(old relay)
+  claim every id: Id {
+    if id != caller and (old relay).hears(id) { relay.load(id) == (old relay).load(id) }
+  }
 
-  for callee in lists[caller] {
+  claim every id: Id {
+    if id == caller or (old relay).passes_on(id) { relay.passes_on(id) }
+  }
+
+  proof call_lists_fit(relay.tree, caller, lists[caller])
+  for done, callee in lists[caller] {
+    invariant relay.adds_to(old relay) and relay.load(caller) <= done
+    invariant if relay.hears(caller) {
+      every id in lists[caller][..done] { relay.links.has(id) }
+    }
+
+    invariant every id: Id {
+      if id != caller and (old relay).hears(id) { relay.load(id) == (old relay).load(id) }
+    }
+
+    invariant every id: Id {
+      if (old relay).passes_on(id) { relay.passes_on(id) }
+    }
+
     if relay.add(callee, Link { caller }) { pass_down(edit relay, lists, callee) }
   }
 }
@@ -37,8 +61,7 @@ fn pass_down(edit relay: Relay, lists: Map<Id, List<Id>>, caller: Id) {
 // then whoever has the largest branch.
 fn next_to_rescue(relay: Relay) -> Id? {
   claim if result is none {
-    every id, _ in relay.tree.members { not can_be_rescued(relay, id) }
-      and every id, _ in relay.tree.members { not relay.is_needlessly_cut_off(id) }
+    every id, _ in relay.tree.members { not relay.is_needlessly_cut_off(id) }
   }
 
   waiting = relay.tree.members.keys().filter(id => can_be_rescued(relay, id))
@@ -69,12 +92,12 @@ pub fn missing_caller(relay: Relay, id: Id) -> Id? {
 }
 
 fn can_be_rescued(relay: Relay, id: Id) -> Bool {
-  claim if relay.is_needlessly_cut_off(id) { result }
+  claim result == relay.is_needlessly_cut_off(id)
 
   // Whoever is outside a branch is outside the branches within it, so the nearest absence will do.
   proof branches_nest(relay.tree)
   if not relay.is_cut_off(id) { return false }
-  covering = missing_caller(relay, id)
+  covering = missing_caller(relay, id) else return false
   relay.tree.members.any((caller, _) => relay.allows(id, Link { caller, covering }))
 }
 

@@ -175,12 +175,35 @@ pub fn Tree.distance(self, first: Id, second: Id) -> Int {
 
 // Each member's regular callees, in the order that they joined.
 pub fn Tree.call_lists(self) -> Map<Id, List<Id>> {
+  claim @has_call_lists(result)
+
   var lists = Map.of(@members.keys(), id => (id, List<Id>()))
   for id, person in @members {
+    invariant every caller, _ in @members { lists.has(caller) }
+    invariant every caller, list in lists {
+      every other: Id {
+        list.has(other) == (@members.get(other)?.caller == caller and not _rest.has(other))
+      }
+    }
+
+    invariant every _, list in lists { list.all_distinct(it => it) }
+
     if person.caller is some(caller) { lists[caller].push(id) }
   }
 
   lists
+}
+
+pub spec fn Tree.has_call_lists(self, lists: Map<Id, List<Id>>) -> Bool {
+  every caller, _ in @members {
+    lists.get(caller) is some(list) and @is_call_list(caller, list)
+  }
+}
+
+// Whether `list` has each of someone's regular callees once, and nobody else.
+pub spec fn Tree.is_call_list(self, caller: Id, list: [Id]) -> Bool {
+  list.all_distinct(id => id)
+    and every id: Id { list.has(id) == (@members.get(id)?.caller == caller) }
 }
 
 pub Tree is StandIn {
