@@ -18,10 +18,24 @@ data Outcome { first: Id?, finish: Int, total: Int }
 data Draft { order: List<Id>, time: Size, finish: Int, total: Int }
 
 pub type Orderer {
-  tree: Frozen<Tree>,
+  pub readonly tree: Frozen<Tree>,
   lists: Map<Id, List<Id>>,
   pub readonly length: CallLength,
   known: Map<(List<Id>, Size), Outcome> = Map(),
+}
+  claim @tree.has_call_lists(@lists)
+  claim every situation, outcome in @known { begins_with_one_of(outcome, situation.0) }
+
+spec fn begins_with_one_of(outcome: Outcome, left: [Id]) -> Bool {
+  match outcome.first {
+    some(callee) => left.has(callee)
+    none => left.is_empty()
+  }
+}
+
+// Only what it remembers ever changes.
+pub spec fn Orderer.is_set_like(self, earlier: Orderer) -> Bool {
+  identical(@tree, earlier.tree) and @length == earlier.length
 }
 
 pub fn Orderer.new(tree: Frozen<Tree>, length: CallLength) -> Orderer {
@@ -30,8 +44,18 @@ pub fn Orderer.new(tree: Frozen<Tree>, length: CallLength) -> Orderer {
 
 // The regular callees of someone who hears at `heard_at`, in the order to phone them.
 pub fn Orderer.order(edit self, caller: Id, heard_at: Size) -> List<Id> {
+  proved require @tree.members.has(caller)
+  claim @is_set_like(old self) and @tree.is_call_list(caller, result)
+
   var order = List<Id>(), left = copy @lists[caller], time = heard_at
   while @best(caller, left, time).first is some(callee) {
+    invariant @is_set_like(old self) and order.all_distinct(id => id)
+    invariant every id: Id {
+      (@tree.members.get(id)?.caller == caller) == (order.has(id) or left.has(id))
+    }
+
+    invariant every id in order { not left.has(id) }
+
     order.push(callee)
     left.retain(id => id != callee)
     time = @end_of_call(caller, callee, time)
@@ -50,18 +74,34 @@ pub fn Orderer.backup_order(
   from: Size,
   busy: [Size],
 ) -> List<Id> {
+  claim @is_set_like(old self)
+  claim result.all_distinct(id => id) and every id: Id { result.has(id) == callees.has(id) }
+
   var drafts: List<Draft> = [Draft { order: [], time: from, finish: from, total: 0 }]
-  for _ in callees {
+  for done, _ in callees {
+    invariant @is_set_like(old self)
+    invariant every draft in drafts { is_draft_of(draft, callees, done) }
+
     drafts = drafts.flat_map(draft => {
       left = callees.filter(id => not draft.order.has(id))
       @choices(backup, left, draft.time, busy).map(callee => @extended(draft, backup, callee, busy))
     })
   }
 
-  drafts.min_by(it => (it.finish, it.total))?.order else panic("there's always an order")
+  best = drafts.min_by(it => (it.finish, it.total)) else panic("there's always an order")
+  proof pigeonhole(best.order, id => id, callees)
+  best.order
+}
+
+spec fn is_draft_of(draft: Draft, callees: [Id], size: Int) -> Bool {
+  draft.order.size == size
+    and draft.order.all_distinct(id => id)
+    and every id in draft.order { callees.has(id) }
 }
 
 fn Orderer.extended(edit self, draft: Draft, backup: Id, callee: Id, busy: [Size]) -> Draft {
+  claim @is_set_like(old self) and result.order == draft.order + [callee]
+
   end = @end_of_call(backup, callee, draft.time, busy)
   branch = @whole_branch(callee, end)
   Draft {
@@ -73,6 +113,8 @@ fn Orderer.extended(edit self, draft: Draft, backup: Id, callee: Id, busy: [Size
 }
 
 fn Orderer.best(edit self, caller: Id, left: List<Id>, time: Size) -> Outcome {
+  claim @is_set_like(old self) and begins_with_one_of(result, left)
+
   if left.is_empty() { return Outcome { first: none, finish: time, total: 0 } }
   situation = (copy left, time)
   if @known.get(situation) is some(outcome) { return outcome }
@@ -84,6 +126,8 @@ fn Orderer.best(edit self, caller: Id, left: List<Id>, time: Size) -> Outcome {
 }
 
 fn Orderer.starting_with(edit self, caller: Id, callee: Id, left: [Id], time: Size) -> Outcome {
+  claim @is_set_like(old self) and result.first == callee
+
   end = @end_of_call(caller, callee, time)
   branch = @whole_branch(callee, end)
   rest = @best(caller, left.filter(id => id != callee), end)
@@ -96,12 +140,17 @@ fn Orderer.starting_with(edit self, caller: Id, callee: Id, left: [Id], time: Si
 
 // The callees who are worth trying next.
 fn Orderer.choices(edit self, caller: Id, left: [Id], time: Size, busy: [Size] = []) -> List<Id> {
+  claim @is_set_like(old self) and result.is_empty() == left.is_empty()
+  claim every id in result { left.has(id) }
+
   if left.size > longest_search { [@most_urgent(caller, left, time, busy)] } else { left }
 }
 
 // Of those who can talk soonest, picks one who would have gone out by the end of the list, and then
 // the one whose branch takes longest.
 fn Orderer.most_urgent(edit self, caller: Id, left: [Id], time: Size, busy: [Size]) -> Id {
+  claim @is_set_like(old self) and left.has(result)
+
   last_turn = time + (left.size - 1 + busy.count(start => start >= time)) * @length
   ranked = left.map(callee => {
     end = @end_of_call(caller, callee, time, busy)
@@ -113,6 +162,8 @@ fn Orderer.most_urgent(edit self, caller: Id, left: [Id], time: Size, busy: [Siz
 }
 
 fn Orderer.whole_branch(edit self, head: Id, heard_at: Size) -> Outcome {
+  claim @is_set_like(old self)
+
   @best(head, copy @lists[head], heard_at)
 }
 

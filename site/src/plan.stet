@@ -5,7 +5,7 @@ import ./edits { Edit }
 import ./hours { CallLength }
 import ./member { Id }
 import ./ordering { Orderer }
-import ./relay { Link, Relay }
+import ./relay { Link, Relay, only_absences_change_calls }
 import ./routing
 import ./schedule { Schedule }
 import ./timing
@@ -41,6 +41,24 @@ pub fn Plan.mark(edit self, id: Id, is_unreachable: Bool) {
 pub data Forecast { usual: Schedule, today: Schedule }
 
 pub fn Plan.forecast(self) -> Forecast {
+  claim @is_followed_by(result.usual) and @is_followed_by(result.today)
+  claim result.usual.relay.unreachable.is_empty()
+  claim every id: Id {
+    result.today.relay.unreachable.has(id) == (@unreachable.has(id) and can_be_marked(@tree, id))
+  }
+
+  // When everyone answers, everyone hears.
+  claim every id, _ in @tree.members { result.usual.heard_at(id) is not none }
+
+  // Otherwise, whoever picks up and doesn't hear is below an absence, and no backup could help.
+  claim every id, _ in @tree.members {
+    relay = result.today.relay
+    if result.today.heard_at(id) is none and not relay.unreachable.has(id) {
+      not relay.is_needlessly_cut_off(id)
+        and any head in relay.unreachable { @tree.is_below(id, head) }
+    }
+  }
+
   tree = Frozen.of(@tree)
   var orderer = Orderer(tree, @call_length)
   usual = timing.book_all(routing.route(tree, [], (_, _) => 0), @begins, edit orderer)
@@ -48,7 +66,17 @@ pub fn Plan.forecast(self) -> Forecast {
   // A file may have been edited by hand, so its marks could be repeated or name nobody.
   marked = @tree.members.keys().filter(id => @unreachable.has(id) and can_be_marked(@tree, id))
   today = timing.book_all(reroute(usual, marked), @begins, edit orderer)
+  proof only_absences_change_calls(usual.relay)
+  proof only_absences_change_calls(today.relay)
   Forecast { usual, today }
+}
+
+// Every call is booked, for this plan's tree, start and length of call.
+spec fn Plan.is_followed_by(self, booked: Schedule) -> Bool {
+  identical(booked.relay.tree, Frozen.of(@tree))
+    and booked.begins == @begins
+    and booked.length == @call_length
+    and booked.is_complete()
 }
 
 pub fn reroute(usual: Schedule, unreachable: [Id]) -> Relay {

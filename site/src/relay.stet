@@ -117,7 +117,19 @@ pub proof fn callers_are_willing_and_able(relay: Relay, callee: Id) {
 }
 
 // An absence changes nothing outside its own branch. So if everyone answers, everyone is phoned.
-pub proof fn only_an_absence_above_changes_a_call(relay: Relay, id: Id) {
+pub proof fn only_absences_change_calls(relay: Relay) {
+  require relay.is_passed_on()
+  claim every id, person in relay.tree.members {
+    if person.caller is some(caller)
+        and every head in relay.unreachable { not relay.tree.is_below(id, head) } {
+      relay.links.get(id) == (Link { caller })
+    }
+  } by {
+    only_an_absence_above_changes_a_call(relay, id)
+  }
+}
+
+proof fn only_an_absence_above_changes_a_call(relay: Relay, id: Id) {
   require relay.is_passed_on() and relay.tree.members.has(id)
   require every head in relay.unreachable { not relay.tree.is_below(id, head) }
   claim if relay.tree.members[id].caller is some(caller) {

@@ -1,7 +1,7 @@
 // When each call of a relay happens. This file keeps the rules, and timing.stet books the calls.
 import ./hours { CallLength }
 import ./member { Id }
-import ./relay { Relay }
+import ./relay { Link, Relay }
 
 pub type Schedule {
   pub readonly relay: Relay,
@@ -49,10 +49,40 @@ pub fn Schedule.heard_at(self, id: Id) -> Int? {
   (try @starts.get(id)) + @length
 }
 
+pub spec fn Schedule.is_phoned(self, id: Id) -> Bool {
+  id == @relay.tree.starter or @starts.has(id)
+}
+
+// Once the call to this member is booked, so are the regular calls that they make.
+pub spec fn Schedule.passes_on(self, caller: Id) -> Bool {
+  every callee, link in @relay.links {
+    if link == (Link { caller }) and @is_phoned(caller) { @starts.has(callee) }
+  }
+}
+
+pub spec fn Schedule.is_complete(self) -> Bool {
+  every callee, _ in @relay.links { @starts.has(callee) }
+}
+
+pub spec fn Schedule.adds_to(self, earlier: Schedule) -> Bool {
+  identical(@relay, earlier.relay)
+    and @begins == earlier.begins
+    and @length == earlier.length
+    and every callee, start in earlier.starts { @starts.get(callee) == start }
+}
+
 // Gives the call to `callee` the caller's first free time from `not_before` on, and returns its
 // end.
 pub fn Schedule.book(edit self, callee: Id, not_before: Size) -> Size {
   require @relay.links.has(callee) and not @starts.has(callee)
+  claim @adds_to(old self) and @starts.has(callee)
+  claim every id: Id {
+    if id != callee { @starts.has(id) == (old @starts).has(id) }
+  }
+
+  claim every id: Id {
+    if id != callee and (old self).passes_on(id) { @passes_on(id) }
+  }
 
   caller = @caller_of(callee)
   heard = @heard_at(caller) else panic("a caller's own call is booked first")
