@@ -33,6 +33,19 @@ pub type Schedule {
     hours.has_room(members[callee].hours, start, @length)
       and hours.has_room(members[@relay.links[callee].caller].hours, start, @length)
   }
+  // A backup doesn't phone until a call has gone unanswered, to the member whom they stand in for
+  // or to someone above that member.
+  claim every callee, start in @starts {
+    if @relay.links[callee].covering is some(head) { @knows_of_gap(head, start) }
+  }
+
+pub spec fn Schedule.knows_of_gap(self, head: Id, time: Int) -> Bool {
+  any missed in @relay.unreachable {
+    @relay.tree.is_in_branch(head, missed)
+      and @starts.get(missed) is some(start)
+      and start + @length <= time
+  }
+}
 
 pub fn Schedule.new(take relay: Relay, begins: Size, length: CallLength) -> Schedule {
   Schedule { relay, begins, length }
@@ -75,7 +88,8 @@ pub spec fn Schedule.adds_to(self, earlier: Schedule) -> Bool {
 // end.
 pub fn Schedule.book(edit self, callee: Id, not_before: Size) -> Size {
   require @relay.links.has(callee) and not @starts.has(callee)
-  claim @adds_to(old self) and @starts.has(callee)
+  proved require if @relay.links[callee].covering is some(head) { @knows_of_gap(head, not_before) }
+  claim @adds_to(old self) and @starts.has(callee) and result >= not_before
   claim every id: Id {
     if id != callee { @starts.has(id) == (old @starts).has(id) }
   }
@@ -96,13 +110,13 @@ pub fn Schedule.book(edit self, callee: Id, not_before: Size) -> Size {
 // When each of the calls that someone is booked to make starts.
 pub fn Schedule.busy(self, caller: Id) -> List<Size> {
   claim every callee, start in @starts {
-    if @caller_of(callee) == caller { result.has(start) }
+    if @relay.links[callee].caller == caller { result.has(start) }
   }
 
   var times = List<Size>()
   for callee, link in @relay.links {
     invariant every other, start in @starts {
-      if @caller_of(other) == caller and not _rest.has(other) { times.has(start) }
+      if @relay.links[other].caller == caller and not _rest.has(other) { times.has(start) }
     }
 
     if link.caller == caller and @starts.get(callee) is some(start) { times.push(start) }
@@ -138,4 +152,16 @@ pub proof fn no_line_is_busy(schedule: Schedule, first: Id, second: Id, person: 
   require person == first or person == schedule.relay.links[first].caller
   require person == second or person == schedule.relay.links[second].caller
   claim (schedule.starts[first] - schedule.starts[second]).abs() >= schedule.length
+}
+
+// Unless there's another absence above theirs, a backup waits for the very call that they make up
+// for.
+pub proof fn backups_wait_for_their_own_call(schedule: Schedule, callee: Id, head: Id) {
+  require schedule.starts.has(callee) and schedule.relay.links[callee].covering == head
+  require every other in schedule.relay.unreachable {
+    not schedule.relay.tree.is_below(head, other)
+  }
+
+  claim schedule.starts.get(head) is some(tried)
+    and tried + schedule.length <= schedule.starts[callee]
 }

@@ -45,6 +45,10 @@ pub fn book_all(take relay: Relay, begins: Size, edit orderer: Orderer) -> Sched
 // Books the calls that one backup makes for one absence, around those that they have already.
 fn book_duty(edit booked: Schedule, edit orderer: Orderer, callees: [Id]) {
   proved require identical(orderer.tree, booked.relay.tree)
+  proved require every id in callees {
+    booked.relay.links.get(id) == booked.relay.links.get(callees[0])
+  }
+
   claim booked.adds_to(old booked) and orderer.is_set_like(old orderer)
   claim every id: Id {
     if (old booked).passes_on(id) { booked.passes_on(id) }
@@ -63,6 +67,9 @@ fn book_duty(edit booked: Schedule, edit orderer: Orderer, callees: [Id]) {
     }
 
     invariant every id in order[..done] { booked.starts.has(id) }
+    invariant if booked.relay.links[callees[0]].covering is some(head) {
+      booked.knows_of_gap(head, time)
+    }
 
     time = booked.book(callee, time)
     book_branch(edit booked, edit orderer, callee, time)
@@ -103,12 +110,17 @@ fn can_go_ahead(booked: Schedule, callee: Id) -> Bool {
 
 // Nobody knows that a backup is needed until a call has gone unanswered.
 fn gap_found_at(booked: Schedule, callee: Id) -> Size {
+  claim booked.relay.links.get(callee)?.covering is some(head) and booked.knows_of_gap(head, result)
+
   missed = missed_calls(booked.relay, callee).first_where(id => booked.starts.has(id))
     else panic("the highest unreachable member is phoned as usual")
   booked.starts[missed] + booked.length
 }
 
-// Those above someone who are phoned and don't answer, from the nearest.
+// The calls that go unanswered, from the member whom this callee's backup stands in for upward.
 fn missed_calls(relay: Relay, callee: Id) -> List<Id> {
-  relay.tree.callers_above(callee).filter(id => relay.links.has(id) and not relay.hears(id))
+  head = relay.links[callee].covering else panic("this is a backup call")
+  ([head] + relay.tree.callers_above(head)).filter(
+    id => relay.links.has(id) and not relay.hears(id)
+  )
 }
