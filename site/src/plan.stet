@@ -37,20 +37,21 @@ pub fn Plan.mark(edit self, id: Id, is_unreachable: Bool) {
   if is_unreachable and can_be_marked(@tree, id) { @unreachable.push(id) }
 }
 
-// `usual` is what happens if everyone answers, and `today` is what happens with the plan's marks.
-pub data Forecast { usual: Schedule, today: Schedule }
+// What happens if everyone answers.
+pub type Usual = Schedule
+  where it.relay.unreachable.is_empty()
+    and every id, _ in it.relay.tree.members { it.heard_at(id) is not none }
+
+// `today` is what happens with the plan's marks.
+pub data Forecast { usual: Usual, today: Schedule }
 
 pub fn Plan.forecast(self) -> Forecast {
   claim @is_followed_by(result.usual) and @is_followed_by(result.today)
-  claim result.usual.relay.unreachable.is_empty()
   claim every id: Id {
     result.today.relay.unreachable.has(id) == (@unreachable.has(id) and can_be_marked(@tree, id))
   }
 
-  // When everyone answers, everyone hears.
-  claim every id, _ in @tree.members { result.usual.heard_at(id) is not none }
-
-  // Otherwise, whoever picks up and doesn't hear is below an absence, and no backup could help.
+  // Whoever picks up and doesn't hear is below an absence, and no backup could help.
   claim every id, _ in @tree.members {
     relay = result.today.relay
     if result.today.heard_at(id) is none and not relay.unreachable.has(id) {
@@ -61,14 +62,23 @@ pub fn Plan.forecast(self) -> Forecast {
 
   tree = Frozen.of(@tree)
   var orderer = Orderer(tree, @call_length)
-  usual = timing.book_all(routing.route(tree, [], (_, _) => 0), @begins, edit orderer)
+  usual: Usual = book_as_usual(@begins, edit orderer)
 
   // A file may have been edited by hand, so its marks could be repeated or name nobody.
   marked = @tree.members.keys().filter(id => @unreachable.has(id) and can_be_marked(@tree, id))
   today = timing.book_all(reroute(usual, marked), @begins, edit orderer)
-  proof only_absences_change_calls(usual.relay)
   proof only_absences_change_calls(today.relay)
   Forecast { usual, today }
+}
+
+fn book_as_usual(begins: Size, edit orderer: Orderer) -> Schedule {
+  // When everyone answers, everyone hears.
+  claim every id, _ in orderer.tree.members { result.heard_at(id) is not none }
+  claim result.relay.unreachable.is_empty()
+
+  usual = timing.book_all(routing.route(orderer.tree, [], (_, _) => 0), begins, edit orderer)
+  proof only_absences_change_calls(usual.relay)
+  usual
 }
 
 // Every call is booked, for this plan's tree, start and length of call.
@@ -79,12 +89,15 @@ spec fn Plan.is_followed_by(self, booked: Schedule) -> Bool {
     and booked.is_complete()
 }
 
-pub fn reroute(usual: Schedule, unreachable: [Id]) -> Relay {
+pub fn reroute(usual: Usual, unreachable: [Id]) -> Relay {
+  // The two that are let off only estimate a delay, to choose among the backups.
+  claim never panics except ["deep recursion", likely_delay, hours.first_chance]
+
   routing.route(usual.relay.tree, unreachable, (callee, link) => likely_delay(usual, callee, link))
 }
 
 // This counts quarters of an hour, so that a few minutes' gain doesn't split a branch up.
-fn likely_delay(usual: Schedule, callee: Id, link: Link) -> Int {
+fn likely_delay(usual: Usual, callee: Id, link: Link) -> Int {
   members = usual.relay.tree.members
   needed_at = usual_time(usual, link.covering else panic("a backup covers for someone"))
   ready_at = max(needed_at, usual_time(usual, link.caller))
@@ -93,6 +106,9 @@ fn likely_delay(usual: Schedule, callee: Id, link: Link) -> Int {
   (start - needed_at) / 15
 }
 
-pub fn usual_time(usual: Schedule, id: Id) -> Int {
+pub fn usual_time(usual: Usual, id: Id) -> Int {
+  require usual.relay.tree.members.has(id)
+  claim never panics
+
   usual.heard_at(id) else panic("everyone hears if everyone answers")
 }

@@ -20,6 +20,7 @@ pub type Relay {
   claim every id, person in @tree.members { calls_by(@links, id) <= person.offered }
   // A call is from the regular caller, or from a backup who is outside the branch being rescued.
   claim every callee, link in @links { is_entitled(@tree, @unreachable, callee, link) }
+  claim @links.size <= @tree.members.size
   claim every id: Id { (@loads.get(id) else 0) == calls_by(@links, id) }
 
 spec fn calls_by(links: Map<Id, Link>, id: Id) -> Int {
@@ -64,6 +65,7 @@ pub spec fn Relay.is_passed_on(self) -> Bool {
 pub spec fn Relay.adds_to(self, earlier: Relay) -> Bool {
   identical(@tree, earlier.tree)
     and @unreachable == earlier.unreachable
+    and @links.size >= earlier.links.size
     and every callee, link in earlier.links { @links.get(callee) == link }
 }
 
@@ -80,7 +82,11 @@ pub spec fn Relay.is_needlessly_cut_off(self, id: Id) -> Bool {
   }
 }
 
-pub fn Relay.load(self, id: Id) -> Int { @loads.get(id) else 0 }
+pub fn Relay.load(self, id: Id) -> Int {
+  claim 0 <= result <= @links.size
+
+  @loads.get(id) else 0
+}
 
 pub fn Relay.allows(self, callee: Id, link: Link) -> Bool {
   caller = @tree.members.get(link.caller) else return false
@@ -96,14 +102,17 @@ pub fn Relay.allows(self, callee: Id, link: Link) -> Bool {
 pub fn Relay.add(edit self, callee: Id, link: Link) -> Bool {
   claim result == old @allows(callee, link)
   claim if result { @links.get(callee) == link } else { identical(self, old self) }
-  claim if result { @load(callee) == 0 }
+  claim if result { @load(callee) == 0 and @links.size == (old @links).size + 1 }
   claim every id: Id {
     if id != callee and (old self).passes_on(id) { @passes_on(id) }
   }
 
   if not @allows(callee, link) { return false }
+  prove every _, other in @links { other.caller != callee }
+  prove calls_by(@links, callee) == 0
   @loads[link.caller] = @load(link.caller) + 1
   @links[callee] = link
+  proof pigeonhole(@links.keys(), id => id, @tree.members.keys())
   true
 }
 

@@ -1,7 +1,7 @@
 // Reports of who takes over a branch, and of why someone can't be reached.
 import ./member { Id, can_talk, share_language }
 import ./ordering { Orderer }
-import ./plan
+import ./plan { Usual }
 import ./relay { Relay }
 import ./routing
 import ./schedule { Schedule }
@@ -56,7 +56,7 @@ fn obstacle(relay: Relay, id: Id, head: Id) -> Obstacle {
 }
 
 // For each caller but the starter, the rescue if they alone are unreachable.
-pub fn on_standby(usual: Schedule) -> List<Rescue> {
+pub fn on_standby(usual: Usual) -> List<Rescue> {
   tree = usual.relay.tree
   callers = tree.members.keys().filter(id => id != tree.starter and usual.relay.load(id) > 0)
   var orderer = Orderer(tree, usual.length)

@@ -8,6 +8,7 @@ pub fn route(tree: Frozen<Tree>, unreachable: [Id], delay: fn(Id, Link) -> Int) 
   claim identical(result.tree, tree) and result.unreachable == unreachable
 
   claim result.is_passed_on()
+  claim terminates
   claim every id, _ in result.tree.members { not result.is_needlessly_cut_off(id) }
 
   var relay = Relay(tree, unreachable)
@@ -15,6 +16,7 @@ pub fn route(tree: Frozen<Tree>, unreachable: [Id], delay: fn(Id, Link) -> Int) 
   if not tree.members.is_empty() { pass_down(edit relay, lists, tree.starter) }
   while next_to_rescue(relay) is some(callee) {
     invariant relay.is_passed_on()
+    decreases tree.members.size - relay.links.size
 
     link = best_backup(relay, callee, it => delay(callee, it))
     if not relay.add(callee, link) { panic("the rules allowed this backup") }
@@ -28,6 +30,8 @@ pub fn route(tree: Frozen<Tree>, unreachable: [Id], delay: fn(Id, Link) -> Int) 
 fn pass_down(edit relay: Relay, lists: Map<Id, List<Id>>, caller: Id) {
   proved require relay.tree.has_call_lists(lists) and relay.tree.members.has(caller)
   proved require relay.load(caller) == 0
+  decreases relay.tree.members.size - relay.links.size
+  claim never panics except ["deep recursion"]
   claim relay.adds_to(old relay)
   claim every id: Id {
     if id != caller and (old relay).hears(id) { relay.load(id) == (old relay).load(id) }
@@ -60,6 +64,11 @@ fn pass_down(edit relay: Relay, lists: Map<Id, List<Id>>, caller: Id) {
 // has the fewest possible backups does, so that a rare language isn't spent on someone else, and
 // then whoever has the largest branch.
 fn next_to_rescue(relay: Relay) -> Id? {
+  claim never panics except ["deep recursion"]
+  claim if result is some(id) {
+    relay.tree.members.has(id) and relay.is_needlessly_cut_off(id)
+  }
+
   claim if result is none {
     every id, _ in relay.tree.members { not relay.is_needlessly_cut_off(id) }
   }
@@ -102,6 +111,11 @@ fn can_be_rescued(relay: Relay, id: Id) -> Bool {
 }
 
 fn possible_backups(relay: Relay, callee: Id) -> List<Link> {
+  claim every link in result { relay.allows(callee, link) }
+  claim every link in result { link.covering == missing_caller(relay, callee) }
+  claim if relay.is_needlessly_cut_off(callee) { not result.is_empty() }
+
+  proof branches_nest(relay.tree)
   covering = missing_caller(relay, callee)
   links = relay.tree.members.map((caller, _) => Link { caller, covering })
   links.filter(link => relay.allows(callee, link))
@@ -110,6 +124,10 @@ fn possible_backups(relay: Relay, callee: Id) -> List<Link> {
 // The key lists the preferences, from the strongest. Preferring someone nearby in the tree shares
 // the standby duties out, which keeps the cards small.
 fn best_backup(relay: Relay, callee: Id, delay: fn(Link) -> Int) -> Link {
+  proved require relay.is_needlessly_cut_off(callee)
+  claim relay.allows(callee, result)
+
+  proof branches_nest(relay.tree)
   members = relay.tree.members
   head = missing_caller(relay, callee) else panic("only an unreachable caller cuts someone off")
   helping = relay.links.values().filter(link => link.covering == head)

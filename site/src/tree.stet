@@ -140,13 +140,16 @@ pub fn Tree.branch_size(self, head: Id) -> Size {
 
 // Someone's caller, their caller's caller, and so on up to the starter.
 pub fn Tree.callers_above(self, id: Id) -> List<Id> {
+  claim never panics
+  claim terminates
   claim every other: Id { result.has(other) == @is_below(id, other) }
   claim every far in 0..result.size {
     every near in 0..far { @is_below(result[near], result[far]) }
   }
 
   var above = List<Id>(), current = id
-  while @members[current].caller is some(caller) {
+  while @members.get(current)?.caller is some(caller) {
+    decreases @depth(current)
     invariant @is_in_branch(id, current)
     invariant every other: Id {
       @is_below(id, other) == (above.has(other) or @is_below(current, other))
@@ -158,6 +161,7 @@ pub fn Tree.callers_above(self, id: Id) -> List<Id> {
     }
 
     proof branches_nest(self)
+    proof callers_are_one_step_up(self, current)
     proof below_means_in_the_callers_branch(self, current)
     above.push(caller)
     current = caller
