@@ -74,13 +74,20 @@ pub fn Orderer.backup_order(
   from: Size,
   busy: [Size],
 ) -> List<Id> {
+  proved require callees.all_distinct(id => id)
   claim @is_set_like(old self)
   claim result.all_distinct(id => id) and every id: Id { result.has(id) == callees.has(id) }
 
   var drafts: List<Draft> = [Draft { order: [], time: from, finish: from, total: 0 }]
   for done, _ in callees {
-    invariant @is_set_like(old self)
+    invariant @is_set_like(old self) and not drafts.is_empty()
     invariant every draft in drafts { is_draft_of(draft, callees, done) }
+
+    prove any id in callees { not drafts[0].order.has(id) } by {
+      if callees.all(id => drafts[0].order.has(id)) {
+        pigeonhole(callees, id => id, drafts[0].order)
+      }
+    }
 
     drafts = drafts.flat_map(draft => {
       left = callees.filter(id => not draft.order.has(id))

@@ -90,6 +90,8 @@ spec fn Plan.is_followed_by(self, booked: Schedule) -> Bool {
 }
 
 pub fn reroute(usual: Usual, unreachable: [Id]) -> Relay {
+  proved require not unreachable.has(usual.relay.tree.starter)
+
   // The two that are let off only estimate a delay, to choose among the backups.
   claim never panics except ["deep recursion", likely_delay, hours.first_chance]
 

@@ -20,11 +20,22 @@ pub type Relay {
   claim every id, person in @tree.members { calls_by(@links, id) <= person.offered }
   // A call is from the regular caller, or from a backup who is outside the branch being rescued.
   claim every callee, link in @links { is_entitled(@tree, @unreachable, callee, link) }
+  // The calls never go round in a circle.
+  claim callers_come_first(@links, @tree.starter)
+  claim not @unreachable.has(@tree.starter)
   claim @links.size <= @tree.members.size
   claim every id: Id { (@loads.get(id) else 0) == calls_by(@links, id) }
 
 spec fn calls_by(links: Map<Id, Link>, id: Id) -> Int {
   links.count((_, link) => link.caller == id)
+}
+
+pub spec fn callers_come_first(links: Map<Id, Link>, starter: Id) -> Bool {
+  opaque
+
+  every at, callee in links.keys() {
+    links[callee].caller == starter or links.keys()[..at].has(links[callee].caller)
+  }
 }
 
 fn are_matched(tree: Tree, caller: Id, callee: Id) -> Bool {
@@ -42,7 +53,11 @@ fn is_entitled(tree: Tree, unreachable: [Id], callee: Id, link: Link) -> Bool {
 }
 
 // At first only the starter knows.
-pub fn Relay.new(tree: Frozen<Tree>, unreachable: [Id]) -> Relay { Relay { tree, unreachable } }
+pub fn Relay.new(tree: Frozen<Tree>, unreachable: [Id]) -> Relay {
+  proved require not unreachable.has(tree.starter)
+
+  Relay { tree, unreachable }
+}
 
 pub fn Relay.hears(self, id: Id) -> Bool {
   id == @tree.starter or (@links.has(id) and not @unreachable.has(id))
@@ -102,6 +117,11 @@ pub fn Relay.allows(self, callee: Id, link: Link) -> Bool {
 pub fn Relay.add(edit self, callee: Id, link: Link) -> Bool {
   claim result == old @allows(callee, link)
   claim if result { @links.get(callee) == link } else { identical(self, old self) }
+  claim @adds_to(old self)
+  claim every id: Id {
+    @load(id) == (old self).load(id) + Int(result and id == link.caller)
+  }
+
   claim if result { @load(callee) == 0 and @links.size == (old @links).size + 1 }
   claim every id: Id {
     if id != callee and (old self).passes_on(id) { @passes_on(id) }

@@ -60,7 +60,13 @@ pub fn on_standby(usual: Usual) -> List<Rescue> {
   tree = usual.relay.tree
   callers = tree.members.keys().filter(id => id != tree.starter and usual.relay.load(id) > 0)
   var orderer = Orderer(tree, usual.length)
-  callers.map(head => {
-    rescue_of(timing.book_all(plan.reroute(usual, [head]), usual.begins, edit orderer), head)
-  })
+  var rescues = List<Rescue>()
+  for head in callers {
+    invariant identical(orderer.tree, tree)
+
+    booked = timing.book_all(plan.reroute(usual, [head]), usual.begins, edit orderer)
+    rescues.push(rescue_of(booked, head))
+  }
+
+  rescues
 }

@@ -5,8 +5,8 @@ import ./tree { Tree, branches_nest, call_lists_fit }
 
 // `delay` estimates how long a backup call would have to wait, in any unit.
 pub fn route(tree: Frozen<Tree>, unreachable: [Id], delay: fn(Id, Link) -> Int) -> Relay {
+  proved require not unreachable.has(tree.starter)
   claim identical(result.tree, tree) and result.unreachable == unreachable
-
   claim result.is_passed_on()
   claim terminates
   claim every id, _ in result.tree.members { not result.is_needlessly_cut_off(id) }
@@ -32,6 +32,7 @@ fn pass_down(edit relay: Relay, lists: Map<Id, List<Id>>, caller: Id) {
   proved require relay.load(caller) == 0
   decreases relay.tree.members.size - relay.links.size
   claim never panics except ["deep recursion"]
+  claim terminates
   claim relay.adds_to(old relay)
   claim every id: Id {
     if id != caller and (old relay).hears(id) { relay.load(id) == (old relay).load(id) }
@@ -54,6 +55,10 @@ fn pass_down(edit relay: Relay, lists: Map<Id, List<Id>>, caller: Id) {
 
     invariant every id: Id {
       if (old relay).passes_on(id) { relay.passes_on(id) }
+    }
+
+    prove if relay.hears(caller) and not relay.links.has(callee) {
+      relay.allows(callee, Link { caller })
     }
 
     if relay.add(callee, Link { caller }) { pass_down(edit relay, lists, callee) }
@@ -115,8 +120,13 @@ fn possible_backups(relay: Relay, callee: Id) -> List<Link> {
   claim every link in result { link.covering == missing_caller(relay, callee) }
   claim if relay.is_needlessly_cut_off(callee) { not result.is_empty() }
 
-  proof branches_nest(relay.tree)
   covering = missing_caller(relay, callee)
+  prove if relay.is_needlessly_cut_off(callee) {
+    any caller, _ in relay.tree.members { relay.allows(callee, Link { caller, covering }) }
+  } by {
+    branches_nest(relay.tree)
+  }
+
   links = relay.tree.members.map((caller, _) => Link { caller, covering })
   links.filter(link => relay.allows(callee, link))
 }

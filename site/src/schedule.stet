@@ -9,7 +9,9 @@ pub type Schedule {
   pub readonly length: CallLength,
   pub readonly starts: Map<Id, Size> = Map(),  // When each callee's phone rings.
 }
-  claim every callee, _ in @starts { @relay.links.has(callee) }
+  claim every callee, start in @starts {
+    @relay.links.has(callee) and Size.of(start + @length) is not none
+  }
   // Nobody passes the message on before the call that brings it to them has ended.
   claim every callee, start in @starts {
     caller = @relay.links[callee].caller
@@ -88,6 +90,8 @@ pub spec fn Schedule.adds_to(self, earlier: Schedule) -> Bool {
 // end.
 pub fn Schedule.book(edit self, callee: Id, not_before: Size) -> Size {
   require @relay.links.has(callee) and not @starts.has(callee)
+  proved require @relay.links.has(callee) and not @starts.has(callee)
+  proved require @is_phoned(@relay.links[callee].caller)
   proved require if @relay.links[callee].covering is some(head) { @knows_of_gap(head, not_before) }
   claim @adds_to(old self) and @starts.has(callee) and result >= not_before
   claim every id: Id {
