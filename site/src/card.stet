@@ -1,8 +1,7 @@
 // What goes on each volunteer's card. A card stays on a fridge for months, so it comes from the
 // usual schedule, and ignores who is marked unreachable today.
 import ./member { Id }
-import ./rescues { Rescue }
-import ./schedule { Schedule }
+import ./rescues { Rescue, Standby }
 
 // If this callee doesn't answer, the caller alerts `alerts`. It's empty if nobody else needs to
 // know.
@@ -13,10 +12,11 @@ pub data Duty { key head: Id, callees: List<Id> }
 
 pub data Card { key owner: Id, errands: List<Errand>, duties: List<Duty> }
 
-pub fn deal(usual: Schedule, standby: [Rescue]) -> List<Card> {
+pub fn deal(standby: Standby) -> List<Card> {
+  usual = standby.usual
   tree = usual.relay.tree
   var cards = Map.of(tree.members.keys(), owner => (owner, Card { owner, errands: [], duties: [] }))
-  needed = Map.of(standby, rescue => (rescue.head, needed_for(rescue, tree.starter)))
+  needed = Map.of(standby.rescues, rescue => (rescue.head, needed_for(rescue, tree.starter)))
   for call in usual.calls() {
     cards[call.caller].errands.push(Errand {
       callee: call.callee,
@@ -24,7 +24,7 @@ pub fn deal(usual: Schedule, standby: [Rescue]) -> List<Card> {
     })
   }
 
-  for rescue in standby {
+  for rescue in standby.rescues {
     for share in rescue.shares {
       cards[share.backup].duties.push(Duty { head: rescue.head, callees: share.callees })
     }

@@ -84,6 +84,13 @@ pub spec fn Relay.adds_to(self, earlier: Relay) -> Bool {
     and every callee, link in earlier.links { @links.get(callee) == link }
 }
 
+// Whether `head` is unreachable and above `id`, with no other absence between them.
+pub spec fn Relay.is_nearest_absence(self, head: Id, id: Id) -> Bool {
+  @unreachable.has(head) and @tree.is_below(id, head) and every other in @unreachable {
+    if @tree.is_below(id, other) { @tree.is_in_branch(head, other) }
+  }
+}
+
 // Whether someone is cut off below an absence, although a member outside that branch has the
 // message, could talk to them and has a call to spare.
 pub spec fn Relay.is_needlessly_cut_off(self, id: Id) -> Bool {

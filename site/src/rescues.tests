@@ -6,7 +6,7 @@ fn rescue_of_cy(members: Members, unreachable: [Id]) -> Rescue {
 }
 
 test "each caller but the starter has a rescue on standby" {
-  standby = on_standby(plan.Plan { tree: Tree.of(six()) }.forecast().usual)
+  standby = on_standby(plan.Plan { tree: Tree.of(six()) }.forecast().usual).rescues
   expect standby == [
     Rescue { head: cy, shares: [Share { backup: bo, callees: [ed, di] }], stranded: [] },
     Rescue { head: ed, shares: [Share { backup: di, callees: [flo] }], stranded: [] },
@@ -49,7 +49,7 @@ test "standby duties are shared out, and don't all land on the most generous mem
   }
 
   members[13].offered = 9
-  standby = on_standby(plan.Plan { tree: Tree.of(members) }.forecast().usual)
+  standby = on_standby(plan.Plan { tree: Tree.of(members) }.forecast().usual).rescues
   backups = standby.flat_map(rescue => rescue.shares.map(share => share.backup))
   expect standby.size == 12
   expect backups.all(backup => backups.count(other => other == backup) <= 4)

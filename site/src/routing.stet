@@ -92,16 +92,12 @@ fn depth_in_gap(relay: Relay, id: Id) -> Size {
 
 // The nearest unreachable member above someone, whose branch a backup would be rescuing.
 pub fn missing_caller(relay: Relay, id: Id) -> Id? {
-  claim if result is some(head) {
-    relay.unreachable.has(head) and relay.tree.is_below(id, head)
+  claim every head: Id { (result == head) == relay.is_nearest_absence(head, id) }
+  claim if result is none {
+    every head in relay.unreachable { not relay.tree.is_below(id, head) }
   }
 
-  claim every other in relay.unreachable {
-    if relay.tree.is_below(id, other) {
-      result is some(head) and relay.tree.is_in_branch(head, other)
-    }
-  }
-
+  proof branches_nest(relay.tree)
   relay.tree.callers_above(id).first_where(above => relay.unreachable.has(above))
 }
 

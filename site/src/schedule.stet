@@ -129,6 +129,21 @@ pub fn Schedule.busy(self, caller: Id) -> List<Size> {
   times
 }
 
+pub spec fn Schedule.is_in_order(self, callees: [Id]) -> Bool {
+  every at in 1..callees.size {
+    if @starts.get(callees[at - 1]) is some(earlier) and @starts.get(callees[at]) is some(later) {
+      earlier <= later
+    }
+  }
+}
+
+// These callees, in the order that their phones ring.
+pub fn Schedule.in_order(self, callees: [Id]) -> List<Id> {
+  claim is_permutation(result, callees) and @is_in_order(result)
+
+  callees.sorted_by(id => @starts[id])
+}
+
 pub data Call { key callee: Id, caller: Id, covering: Id?, start: Int, end: Int, is_answered: Bool }
 
 // Every call, from the earliest.

@@ -119,7 +119,7 @@ test "each duty on a card has the calls of that one absence, in their order" (
   var rng = random.new(seed)
   drawn = random_plan(edit rng, call_length)
   usual = drawn.forecast().usual
-  cards = card.deal(usual, rescues.on_standby(usual))
+  cards = card.deal(rescues.on_standby(usual))
   for head in drawn.tree.members.keys() {
     today = Plan { ..drawn, unreachable: [head] }.forecast().today
     for it in cards {

@@ -8,7 +8,7 @@ import ../state
 
 pub view Cards() {
   var wanted: Id? = none
-  live cards = card.deal(state.usual, state.standby).sorted_by(it => state.members[it.owner].name)
+  live cards = card.deal(state.standby).sorted_by(it => state.members[it.owner].name)
   live only: Id? = if @wanted is some(id) and state.members.has(id) { id } else { none }
 
   <div class="card-tools">

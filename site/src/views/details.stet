@@ -84,7 +84,7 @@ view TheirRescue(id: Id, is_marked: Bool) {
     <section>
       <h3>"Who takes over"</h3><RescueList rescue={rescues.rescue_of(state.today, id)}/>
     </section>
-  } else if state.standby.first_where(it => it.head == id) is some(rescue) {
+  } else if state.standby.rescues.first_where(it => it.head == id) is some(rescue) {
     <section><h3>"If they alone don’t pick up"</h3><RescueList rescue={rescue}/></section>
   }
 }

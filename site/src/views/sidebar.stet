@@ -47,7 +47,7 @@ view Absences() {
 }
 
 view WeakSpots() {
-  live weak = state.standby.filter(rescue => not rescue.stranded.is_empty())
+  live weak = state.standby.rescues.filter(rescue => not rescue.stranded.is_empty())
 
   <section class="weak-spots">
     <h2>"Weak spots"</h2>
