@@ -1,7 +1,11 @@
 // What goes on each volunteer's card. A card stays on a fridge for months, so it comes from the
 // usual schedule, and ignores who is marked unreachable today.
 import ./member { Id }
-import ./rescues { Rescue, Standby }
+import ./relay { are_matched }
+import ./rescues { Rescue, Share, Standby, is_accounted_for, is_stranded, keeps_the_rules }
+import ./tree { Tree, call_lists_fit }
+
+part proofs/card
 
 // If this callee doesn't answer, the caller alerts `alerts`. It's empty if nobody else needs to
 // know.
@@ -13,28 +17,116 @@ pub data Duty { key head: Id, callees: List<Id> }
 pub data Card { key owner: Id, errands: List<Errand>, duties: List<Duty> }
 
 pub fn deal(standby: Standby) -> List<Card> {
-  usual = standby.usual
-  tree = usual.relay.tree
-  var cards = Map.of(tree.members.keys(), owner => (owner, Card { owner, errands: [], duties: [] }))
-  needed = Map.of(standby.rescues, rescue => (rescue.head, needed_for(rescue, tree.starter)))
-  for call in usual.calls() {
-    cards[call.caller].errands.push(Errand {
-      callee: call.callee,
-      alerts: needed.get(call.callee)?.filter(id => id != call.caller) else [],
-    })
+  spec tree = standby.usual.relay.tree
+  claim result.map(it => it.owner) == tree.members.keys()
+
+  // Everyone but the starter is a regular call on their own caller's card, once, and on no other.
+  claim every it in result { tree.is_call_list(it.owner, it.regular_calls()) }
+  claim every it in result { standby.usual.is_in_order(it.regular_calls()) }
+  claim every it in result { it.keeps_to_the_brief(tree) }
+
+  // Whoever gets no answer is told to text every backup who is needed.
+  claim every it in result {
+    every errand in it.errands { alerts_every_backup(result, it.owner, errand) }
   }
 
-  for rescue in standby.rescues {
-    for share in rescue.shares {
-      cards[share.backup].duties.push(Duty { head: rescue.head, callees: share.callees })
+  claim every it in result {
+    every errand in it.errands { leaves_nobody_out(tree, result, it.owner, errand) }
+  }
+
+  lists = standby.usual.relay.tree.call_lists()
+  cards = standby.usual.relay.tree.members.keys().map(owner => Card {
+    owner,
+    errands: errands_for(standby, owner, lists[owner]),
+    duties: duties_for(standby, owner),
+  })
+
+  prove every it in cards { is_dealt_from(standby, it) }
+  prove every it in cards { it.keeps_to_the_brief(tree) } by {
+    cards_keep_to_the_brief(standby, it)
+  }
+
+  prove every it in cards {
+    every errand in it.errands {
+      alerts_every_backup(cards, it.owner, errand)
+        and leaves_nobody_out(tree, cards, it.owner, errand)
+    }
+  } by {
+    alerts_are_enough(standby, cards, it.owner, errand)
+  }
+
+  cards
+}
+
+spec fn Card.regular_calls(self) -> [Id] { @errands.map(errand => errand.callee) }
+
+// A card asks only for calls to people whom its owner can talk to. Its regular calls and any one
+// duty are within their offer, and no duty is for a branch that they're in.
+spec fn Card.keeps_to_the_brief(self, tree: Tree) -> Bool {
+  tree.members.get(@owner) is some(person)
+    and @errands.size <= person.offered
+    and every errand in @errands { are_matched(tree, @owner, errand.callee) }
+    and every duty in @duties {
+      @errands.size + duty.callees.size <= person.offered
+        and not tree.is_in_branch(@owner, duty.head)
+        and every callee in duty.callees {
+          are_matched(tree, @owner, callee) and tree.is_below(callee, duty.head)
+        }
+    }
+}
+
+// Whether `id` learns that this call went unanswered, by making it or by a text.
+spec fn Errand.informs(self, caller: Id, id: Id) -> Bool { id == caller or @alerts.has(id) }
+
+spec fn alerts_every_backup(cards: [Card], caller: Id, errand: Errand) -> Bool {
+  every other in cards {
+    every duty in other.duties {
+      if duty.head == errand.callee { errand.informs(caller, other.owner) }
     }
   }
+}
 
-  cards.values()
+// Unless the starter is told, everyone whom the absent member would have phoned is on a duty for
+// that absence.
+spec fn leaves_nobody_out(tree: Tree, cards: [Card], caller: Id, errand: Errand) -> Bool {
+  errand.informs(caller, tree.starter) or every id, person in tree.members {
+    if person.caller == errand.callee { has_duty_for(cards, errand.callee, id) }
+  }
+}
+
+spec fn has_duty_for(cards: [Card], head: Id, callee: Id) -> Bool {
+  any it in cards {
+    any duty in it.duties { duty.head == head and duty.callees.has(callee) }
+  }
+}
+
+fn errands_for(standby: Standby, owner: Id, callees: [Id]) -> List<Errand> {
+  claim is_permutation(result.map(errand => errand.callee), callees)
+    and standby.usual.is_in_order(result.map(errand => errand.callee))
+  claim every errand in result { has_the_alerts(standby, owner, errand) }
+
+  order = standby.usual.in_order(callees)
+  errands = order.map(callee => Errand { callee, alerts: alerts_for(standby, owner, callee) })
+  prove errands.map(errand => errand.callee) == order
+  errands
 }
 
 // The backups, and the starter too if the backups can't reach everyone.
-fn needed_for(rescue: Rescue, starter: Id) -> List<Id> {
-  backups = rescue.shares.map(share => share.backup)
-  if rescue.stranded.is_empty() or backups.has(starter) { backups } else { backups + [starter] }
+fn alerts_for(standby: Standby, caller: Id, callee: Id) -> List<Id> {
+  claim has_the_alerts(standby, caller, Errand { callee, alerts: result })
+
+  rescue = standby.rescues.first_where(it => it.head == callee) else return []
+  starter = standby.usual.relay.tree.starter
+  var needed = rescue.shares.map(share => share.backup)
+  if not rescue.stranded.is_empty() and not needed.has(starter) { needed.push(starter) }
+  needed.filter(id => id != caller)
+}
+
+fn duties_for(standby: Standby, owner: Id) -> List<Duty> {
+  claim are_the_duties(standby, owner, result)
+
+  standby.rescues.filter_map(rescue => {
+    share = try rescue.shares.first_where(it => it.backup == owner)
+    Duty { head: rescue.head, callees: share.callees }
+  })
 }

@@ -38,7 +38,7 @@ pub spec fn callers_come_first(links: Map<Id, Link>, starter: Id) -> Bool {
   }
 }
 
-fn are_matched(tree: Tree, caller: Id, callee: Id) -> Bool {
+pub fn are_matched(tree: Tree, caller: Id, callee: Id) -> Bool {
   tree.members.get(caller) is some(first)
     and tree.members.get(callee) is some(second)
     and can_talk(first, second)
@@ -82,6 +82,18 @@ pub spec fn Relay.adds_to(self, earlier: Relay) -> Bool {
     and @unreachable == earlier.unreachable
     and @links.size >= earlier.links.size
     and every callee, link in earlier.links { @links.get(callee) == link }
+}
+
+// Since `earlier`, the only new calls are by `caller` and by people who hadn't heard, and all of
+// those people have passed the message on.
+pub spec fn Relay.spreads_from(self, earlier: Relay, caller: Id) -> Bool {
+  @adds_to(earlier)
+    and every id: Id {
+      if id != caller and earlier.hears(id) { @load(id) == earlier.load(id) }
+    }
+    and every id: Id {
+      if earlier.passes_on(id) { @passes_on(id) }
+    }
 }
 
 // Whether `head` is unreachable and above `id`, with no other absence between them.
@@ -180,4 +192,11 @@ proof fn only_an_absence_above_changes_a_call(relay: Relay, id: Id) {
     only_an_absence_above_changes_a_call(relay, caller)
     prove relay.passes_on(caller)
   }
+}
+
+pub proof fn regular_calls_are_allowed(relay: Relay, caller: Id, callee: Id) {
+  require relay.tree.members.get(callee)?.caller == caller
+  require relay.tree.members.get(caller) is some(person) and relay.load(caller) < person.offered
+  claim relay.allows(callee, Link { caller })
+    == (relay.hears(caller) and not relay.links.has(callee))
 }

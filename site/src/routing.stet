@@ -1,6 +1,6 @@
 // Passes the message down the tree, and finds backups for the branches that are cut off.
 import ./member { Id }
-import ./relay { Link, Relay }
+import ./relay { Link, Relay, regular_calls_are_allowed }
 import ./tree { Tree, branches_nest, call_lists_fit }
 
 // `delay` estimates how long a backup call would have to wait, in any unit.
@@ -33,35 +33,24 @@ fn pass_down(edit relay: Relay, lists: Map<Id, List<Id>>, caller: Id) {
   decreases relay.tree.members.size - relay.links.size
   claim never panics except ["deep recursion"]
   claim terminates
-  claim relay.adds_to(old relay)
-  claim every id: Id {
-    if id != caller and (old relay).hears(id) { relay.load(id) == (old relay).load(id) }
-  }
+  claim relay.spreads_from(old relay, caller) and relay.passes_on(caller)
 
-  claim every id: Id {
-    if id == caller or (old relay).passes_on(id) { relay.passes_on(id) }
-  }
+  callees = lists[caller]
+  proof call_lists_fit(relay.tree, caller, callees)
+  for done, callee in callees {
+    invariant relay.spreads_from(old relay, caller) and relay.load(caller) <= done
+    invariant not relay.hears(caller) or every id in callees[..done] { relay.links.has(id) }
 
-  proof call_lists_fit(relay.tree, caller, lists[caller])
-  for done, callee in lists[caller] {
-    invariant relay.adds_to(old relay) and relay.load(caller) <= done
-    invariant if relay.hears(caller) {
-      every id in lists[caller][..done] { relay.links.has(id) }
+    proof regular_calls_are_allowed(relay, caller, callee)
+    spec earlier = relay
+    if relay.add(callee, Link { caller }) {
+      prove earlier.hears(caller) and not earlier.hears(callee)
+      pass_down(edit relay, lists, callee)
     }
 
-    invariant every id: Id {
-      if id != caller and (old relay).hears(id) { relay.load(id) == (old relay).load(id) }
-    }
-
-    invariant every id: Id {
-      if (old relay).passes_on(id) { relay.passes_on(id) }
-    }
-
-    prove if relay.hears(caller) and not relay.links.has(callee) {
-      relay.allows(callee, Link { caller })
-    }
-
-    if relay.add(callee, Link { caller }) { pass_down(edit relay, lists, callee) }
+    // These two steps keep the proof quick.
+    prove relay.adds_to(earlier) and relay.hears(caller) == earlier.hears(caller)
+    prove not relay.hears(caller) or relay.links.has(callee)
   }
 }
 

@@ -119,7 +119,7 @@ pub proof fn branches_nest(tree: Tree) {
 
 pub proof fn call_lists_fit(tree: Tree, caller: Id, list: [Id]) {
   require tree.members.has(caller) and tree.is_call_list(caller, list)
-  claim list.size <= tree.members[caller].offered
+  claim list.size <= call_count(tree.members, caller) <= tree.members[caller].offered
 
   callees = tree.members.entry_list().filter(it => it.value.caller == caller).map(it => it.key)
   prove callees.size == call_count(tree.members, caller)

@@ -1,0 +1,79 @@
+// How a card follows from the rescues on standby, and why it then keeps their rules.
+part of card
+
+spec fn is_dealt_from(standby: Standby, it: Card) -> Bool {
+  standby.usual.relay.tree.members.has(it.owner)
+    and standby.usual.relay.tree.is_call_list(it.owner, it.regular_calls())
+    and every errand in it.errands { has_the_alerts(standby, it.owner, errand) }
+    and are_the_duties(standby, it.owner, it.duties)
+}
+
+spec fn has_the_alerts(standby: Standby, caller: Id, errand: Errand) -> Bool {
+  every rescue in standby.rescues {
+    if rescue.head == errand.callee {
+      every share in rescue.shares { errand.informs(caller, share.backup) }
+        and (rescue.stranded.is_empty() or errand.informs(caller, standby.usual.relay.tree.starter))
+    }
+  }
+}
+
+spec fn are_the_duties(standby: Standby, owner: Id, duties: [Duty]) -> Bool {
+  every duty in duties {
+    any rescue in standby.rescues {
+      rescue.head == duty.head
+        and any share in rescue.shares { share.backup == owner and share.callees == duty.callees }
+    }
+  }
+    and every rescue in standby.rescues {
+      every share in rescue.shares {
+        if share.backup == owner {
+          any duty in duties { duty.head == rescue.head and duty.callees == share.callees }
+        }
+      }
+    }
+}
+
+proof fn cards_keep_to_the_brief(standby: Standby, it: Card) {
+  require is_dealt_from(standby, it)
+  claim it.keeps_to_the_brief(standby.usual.relay.tree)
+
+  tree = standby.usual.relay.tree
+  call_lists_fit(tree, it.owner, it.regular_calls())
+  prove every errand in it.errands { it.regular_calls().has(errand.callee) }
+}
+
+proof fn alerts_are_enough(standby: Standby, cards: [Card], caller: Id, errand: Errand) {
+  require cards.map(it => it.owner) == standby.usual.relay.tree.members.keys()
+  require every it in cards { are_the_duties(standby, it.owner, it.duties) }
+  require has_the_alerts(standby, caller, errand)
+    and errand.callee != standby.usual.relay.tree.starter
+  claim alerts_every_backup(cards, caller, errand)
+  claim leaves_nobody_out(standby.usual.relay.tree, cards, caller, errand)
+
+  tree = standby.usual.relay.tree
+  if not errand.informs(caller, tree.starter)
+      and standby.rescues.first_where(it => it.head == errand.callee) is some(rescue) {
+    prove every id, person in tree.members {
+      if person.caller == errand.callee { has_duty_for(cards, errand.callee, id) }
+    } by {
+      prove is_accounted_for(tree, rescue, id) and not is_stranded(rescue, id)
+      if rescue.shares.first_where(it => it.callees.has(id)) is some(share) {
+        shares_are_dealt(standby, cards, rescue, share, id)
+      }
+    }
+  }
+}
+
+proof fn shares_are_dealt(standby: Standby, cards: [Card], rescue: Rescue, share: Share, id: Id) {
+  require cards.map(it => it.owner) == standby.usual.relay.tree.members.keys()
+  require every it in cards { are_the_duties(standby, it.owner, it.duties) }
+  require any it in standby.rescues { identical(it, rescue) }
+  require rescue.shares.has(share) and share.callees.has(id)
+  claim has_duty_for(cards, rescue.head, id)
+
+  prove keeps_the_rules(standby.usual.relay.tree, rescue.head, share)
+
+  at = standby.usual.relay.tree.members.keys().find(share.backup) else never
+  prove cards[at].owner == share.backup
+  prove any duty in cards[at].duties { duty.head == rescue.head and duty.callees == share.callees }
+}
