@@ -1,6 +1,10 @@
 import test_tabs { BrowserTab, css, open_tab }
-import ../helpers { six }
+import ../example
+import ../helpers { bo, di, six, volunteer }
+import ../member { Member }
 import ../page_helpers { open_with, toggle_mark }
+import ../rescues
+import ../tree { Tree }
 
 with test_tabs
 
@@ -36,6 +40,49 @@ test "a card has numbers, languages and hours, and alerts the starter to a weak 
   tab.click("Cards")
   expect card_for(tab, "Amina Warsame")[2]
     == "Yusuf Noor 555-0106 Somali, 8 am–10 pm No answer? Text their name to Rosa Delgado (555-0101)."
+}
+
+test "a card names every backup to text, and each backup's card has their share" {
+  var members = six()
+  members[7] = Member {
+    ..volunteer("Gus", bo, 1),
+    phone: "555-0107",
+    languages: ["English", "Twi"],
+  }
+
+  members[di].languages = ["Twi", "English"]
+  tab = open_with(members)
+  tab.click("Cards")
+  expect card_for(tab, "Ann")[2]
+    == "Cy English, any time No answer? Text their name to Bo and Gus (555-0107)."
+  expect card_for(tab, "Bo") == [
+    "You hear from Ann.",
+    "Phone, in this order",
+    "Gus 555-0107 English, any time",
+    "If Cy doesn’t answer, also phone",
+    "Ed English, any time",
+    "Stop at 2 calls in all. Text any names left over to Ann.",
+  ]
+  expect card_for(tab, "Gus")[2..4] == ["If Cy doesn’t answer, also phone", "Di Twi, any time"]
+}
+
+test "the example's printed cards have every call, text and duty that was dealt" {
+  cooperative = example.cooperative()
+  tree = cooperative.tree
+  tab = open_tab("/")
+  tab.click("Cards")
+  for dealt in card.deal(rescues.on_standby(cooperative.forecast().usual)) {
+    expected = dealt.errands.flat_map(errand => [errand.callee] + errand.alerts)
+      + dealt.duties.flat_map(duty => [duty.head] + duty.callees)
+    printed = tab.texts(css("[aria-label='Card for {tree.name(dealt.owner)}'] :is(h3, li)"))
+    expect printed.flat_map(line => members_named(tree, line)) == expected
+  }
+}
+
+// In the order that the line names them.
+fn members_named(tree: Tree, line: Str) -> List<Id> {
+  named = tree.members.keys().filter(id => line.contains(tree.name(id)))
+  named.sorted_by(id => line.cut_text(tree.name(id)).0.size)
 }
 
 test "one card can be printed by itself, without the controls" {

@@ -1,0 +1,114 @@
+import random
+import ./clock { TimeOfDay }
+import ./helpers { ann, bo, cy, di, ed, random_tree, six, volunteer }
+import ./plan { Plan }
+import ./tree { Members }
+
+fn cards_for(drawn: Plan) -> Map<Id, Card> {
+  Map.of(deal(rescues.on_standby(drawn.forecast().usual)), it => (it.owner, copy it))
+}
+
+fn alerts_about(members: Members, head: Id) -> List<Id> {
+  errands = cards_for(Plan { tree: Tree.of(members) }).values().flat_map(it => it.errands)
+  errands.filter(errand => errand.callee == head).flat_map(errand => errand.alerts)
+}
+
+// Bo and Gus each have one call to spare, so Cy's two callees take both of them.
+fn with_two_backups() -> Members {
+  var members = six()
+  members[7] = volunteer("Gus", bo, 1)
+  members
+}
+
+test "every backup for a shared branch is texted" {
+  expect alerts_about(with_two_backups(), cy) == [bo, 7]
+}
+
+test "a caller who is a backup too texts only the others" {
+  var members = six()
+  members[ann].offered = 3
+  expect alerts_about(members, cy) == [bo]
+  members[ann].offered = 4
+  expect alerts_about(members, cy) == []
+}
+
+test "the starter is texted once if someone would be cut off, even if they're a backup" {
+  var members = six()
+  members[7] = volunteer("Gus", ed, 0)
+  members[7].languages = ["Somali"]
+  members[ed].languages.push("Somali")
+  members[ed].offered = 2
+  members[ed].backup = di
+  expect alerts_about(members, ed) == [di, ann]
+  members[ann].offered = 3
+  members[ed].backup = ann
+  expect alerts_about(members, ed) == [ann]
+}
+
+test "an empty tree has no cards" { expect cards_for(Plan { tree: Tree.empty() }).is_empty() }
+
+// What happens if `absent` doesn't answer, and the others do just what their cards say.
+data Drill { calls: List<(Id, Id)> = [], informed: List<Id> = [] }
+
+fn follow_cards(cards: Map<Id, Card>, starter: Id, absent: Id) -> Drill {
+  var drill = Drill {}
+  phone_round(edit drill, cards, starter, absent)
+  for backup in copy drill.informed {
+    for duty in cards[backup].duties.filter(it => it.head == absent) {
+      for callee in duty.callees {
+        drill.calls.push((backup, callee))
+        phone_round(edit drill, cards, callee, absent)
+      }
+    }
+  }
+
+  drill
+}
+
+fn phone_round(edit drill: Drill, cards: Map<Id, Card>, caller: Id, absent: Id) {
+  for errand in cards[caller].errands {
+    drill.calls.push((caller, errand.callee))
+    if errand.callee == absent {
+      drill.informed = [caller] + errand.alerts
+    } else {
+      phone_round(edit drill, cards, errand.callee, absent)
+    }
+  }
+}
+
+test "volunteers who have only their cards make the calls that the page shows" (
+  seed: u32,
+  begins: TimeOfDay,
+) {
+  var rng = random.new(seed)
+  drawn = Plan { tree: random_tree(edit rng, 14), begins }
+  (tree, cards) = (drawn.tree, cards_for(drawn))
+  for absent in tree.members.keys().filter(id => id != tree.starter) {
+    drill = follow_cards(cards, tree.starter, absent)
+    shown = Plan { ..drawn, unreachable: [absent] }.forecast().today.calls()
+    expect drill.calls.sorted() == shown.map(call => (call.caller, call.callee)).sorted()
+
+    // Nobody is texted twice or for nothing, and the starter learns of anyone who is left out.
+    is_someone_left_out = drill.calls.size < tree.members.size - 1
+    needed = tree.members.keys().filter(id => {
+      id == tree.members[absent].caller
+        or shown.any(call => call.caller == id and call.covering == absent)
+        or (id == tree.starter and is_someone_left_out)
+    })
+
+    expect drill.informed.sorted() == needed
+  }
+}
+
+test "a card's regular calls are those of the usual day, in their order" (
+  seed: u32,
+  begins: TimeOfDay,
+) {
+  var rng = random.new(seed)
+  drawn = Plan { tree: random_tree(edit rng, 14), begins, unreachable: [2] }
+  calls = Plan { ..drawn, unreachable: [] }.forecast().today.calls()
+  for owner, it in cards_for(drawn) {
+    expect it.errands.map(errand => errand.callee)
+      == calls.filter(call => call.caller == owner).map(call => call.callee)
+  }
+}
