@@ -10,6 +10,17 @@ pub type Edit =
   | remove(Id)
 
 pub fn apply(tree: Tree, change: Edit) -> Tree {
+  // No edit loses a member but the one who is removed, or changes what anyone else volunteered.
+  claim if succeeds {
+    every id, person in tree.members {
+      match change {
+        :remove(other) if other == id => not result.members.has(id)
+        :update(other, _) if other == id => result.members.has(id)
+        else => is_kept(result.members, id, person)
+      }
+    }
+  }
+
   var members = copy tree.members
   match change {
     :add(person) => members[next_id(tree)] = person
@@ -20,6 +31,11 @@ pub fn apply(tree: Tree, change: Edit) -> Tree {
   }
 
   Tree.of(members)
+}
+
+spec fn is_kept(members: Members, id: Id, person: Member) -> Bool {
+  members.get(id) is some(now)
+    and now == (Member { ..person, caller: now.caller, backup: now.backup })
 }
 
 // The id that the next member to be added will get.
@@ -84,6 +100,9 @@ pub fn spare_calls(members: Members, id: Id) -> Int {
 
 // A chosen backup lapses when they leave, or end up inside the branch that they were to rescue.
 fn drop_stale_backups(edit members: Members) {
+  claim every id, person in old members { is_kept(members, id, person) }
+  claim every id, _ in members { (old members).has(id) }
+
   for id in members.keys() {
     backup = members[id].backup else continue
     if not members.has(backup) or leads_to(members, backup, id) { members[id].backup = none }

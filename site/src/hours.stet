@@ -15,12 +15,23 @@ pub data Span { from: Slot, until: Slot }
 pub const all_day = Span { from: 0, until: 0 }
 
 fn Span.covers(self, slot: Int) -> Bool {
+  // Going forward from `from`, round midnight if need be, the slot comes before `until` does.
+  claim if 0 <= slot < slots_a_day {
+    result
+      == (@from == @until
+        or (slot - @from).floor_mod(slots_a_day) < (@until - @from).floor_mod(slots_a_day))
+  }
+
   if @from < @until { @from <= slot < @until } else { slot >= @from or slot < @until }
 }
 
 fn has_slot(hours: [Span], slot: Int) -> Bool { hours.any(span => span.covers(slot)) }
 
 pub fn is_free(hours: [Span], time: Int) -> Bool {
+  claim if time >= 0 {
+    result == any span in hours { span.covers(time % clock.minutes_a_day / slot_minutes) }
+  }
+
   has_slot(hours, time / slot_minutes % slots_a_day)
 }
 

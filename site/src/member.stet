@@ -21,6 +21,8 @@ pub fn share_language(first: Member, second: Member) -> Bool {
 
 // The first of the callee's languages that the caller speaks.
 pub fn common_language(caller: Member, callee: Member) -> Text? {
+  claim if result is some(it) { caller.languages.has(it) and callee.languages.has(it) }
+
   callee.languages.first_where(language => caller.languages.has(language))
 }
 

@@ -164,6 +164,21 @@ pub proof fn callers_are_willing_and_able(relay: Relay, callee: Id) {
   claim relay.tree.members[caller].offered > 0
 }
 
+// Relay's claims share their helpers with `allows`, so this says the same without them.
+pub proof fn calls_keep_to_the_brief(relay: Relay, callee: Id) {
+  require relay.links.has(callee)
+
+  spec link = relay.links[callee]
+  spec members = relay.tree.members
+  claim any language in members[callee].languages { members[link.caller].languages.has(language) }
+  claim match link.covering {
+    none => members[callee].caller == link.caller
+    some(head) => relay.unreachable.has(head)
+      and relay.tree.is_below(callee, head)
+      and not relay.tree.is_in_branch(link.caller, head)
+  }
+}
+
 // An absence changes nothing outside its own branch. So if everyone answers, everyone is phoned.
 pub proof fn only_absences_change_calls(relay: Relay) {
   require relay.is_passed_on()

@@ -59,6 +59,8 @@ fn Schedule.hours_of(self, id: Id) -> [hours.Span] { @relay.tree.members[id].hou
 
 // Someone has heard once the call to them is over.
 pub fn Schedule.heard_at(self, id: Id) -> Int? {
+  claim (result is not none) == (@is_phoned(id) and not @relay.unreachable.has(id))
+
   if id == @relay.tree.starter { return @begins }
   if @relay.unreachable.has(id) { return none }
   (try @starts.get(id)) + @length
@@ -148,6 +150,15 @@ pub data Call { key callee: Id, caller: Id, covering: Id?, start: Int, end: Int,
 
 // Every call, from the earliest.
 pub fn Schedule.calls(self) -> List<Call> {
+  claim is_permutation(result.map(call => call.callee), @starts.keys())
+  claim every at in 1..result.size { result[at - 1].start <= result[at].start }
+  claim every call in result {
+    @relay.links.get(call.callee) == (Link { caller: call.caller, covering: call.covering })
+      and @starts.get(call.callee) == call.start
+      and call.end == call.start + @length
+      and call.is_answered == not @relay.unreachable.has(call.callee)
+  }
+
   calls = @starts.map((callee, start) => Call {
     callee,
     caller: @caller_of(callee),
@@ -162,6 +173,12 @@ pub fn Schedule.calls(self) -> List<Call> {
 
 // When the last of the people who hear does.
 pub fn Schedule.finish(self) -> Int {
+  claim every id, _ in @starts {
+    if @heard_at(id) is some(time) { time <= result }
+  }
+
+  claim result == @begins or any id, _ in @starts { @heard_at(id) == result }
+
   @starts.keys().filter_map(id => @heard_at(id)).max() else @begins
 }
 

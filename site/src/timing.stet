@@ -163,7 +163,9 @@ fn book_branch(edit booked: Schedule, edit orderer: Orderer, caller: Id, heard_a
 
 // Whether a backup call's caller has been reached, and the call that it makes up for is booked.
 fn can_go_ahead(booked: Schedule, callee: Id) -> Bool {
-  backup_has_heard(booked, callee) and booked.starts.has(missed_calls(booked.relay, callee)[0])
+  backup_has_heard(booked, callee)
+    and missed_calls(booked.relay, callee).first() is some(missed)
+    and booked.starts.has(missed)
 }
 
 fn backup_has_heard(booked: Schedule, callee: Id) -> Bool {

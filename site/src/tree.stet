@@ -220,6 +220,18 @@ pub Tree is StandIn {
   }
 }
 
+// Tree's claims share their helpers with its check, so this says the same without them.
+pub proof fn trees_keep_to_the_brief(tree: Tree, id: Id) {
+  require tree.members.has(id)
+
+  spec person = tree.members[id]
+  claim id == tree.starter
+    or (person.caller is some(caller)
+      and any language in person.languages { tree.members[caller].languages.has(language) })
+  claim tree.members.count((_, other) => other.caller == id) <= person.offered
+  claim if person.backup is some(backup) { not tree.is_in_branch(backup, id) }
+}
+
 // Limiting the steps loses nobody: whoever is below `head`, however far, is in that branch.
 pub proof fn branches_are_whole(tree: Tree, id: Id, head: Id, steps: Size) {
   require tree.members.has(id) and is_within(tree.members, id, head, steps)
