@@ -1,4 +1,5 @@
-import ./helpers { ann, bo, cy, di, ed, flo, six, volunteer }
+import random
+import ./helpers { ann, bo, cy, di, ed, flo, random_tree, six, volunteer }
 
 fn callers(tree: Tree) -> List<Id?> { tree.members.values().map(person => person.caller) }
 
@@ -54,4 +55,33 @@ test "an edit to someone who has gone is refused" {
   change =
     each(Edit.update(99, volunteer("Gus", bo, 0)), :move(99, bo), :make_starter(99), :remove(99))
   expect apply(Tree.of(six()), change) fails :missing_member
+}
+
+test "a removed member's callee isn't handed to someone in their own branch" {
+  var members = six()
+  members[ed].offered = 9
+  members[flo].offered = 9
+  expect callers(apply(Tree.of(members), :remove(cy))) == [none, ann, ann, bo, ed]
+}
+
+test "a chosen backup lapses just when they leave or end up in the branch, and never blocks an edit" (
+  seed: u32,
+) {
+  var rng = random.new(seed)
+  tree = random_tree(edit rng, 10)
+  ids = tree.members.keys()
+  for id in ids {
+    for change in [Edit.remove(id), :make_starter(id), :move(id, ids[rng.below(ids.size)])] {
+      changed = apply(tree, change) catch refusal {
+        expect refusal is not (:backup_inside(_, _) | :missing_member)
+        continue
+      }
+
+      for head, person in changed.members {
+        chosen = tree.members[head].backup else continue
+        can_stay = changed.members.has(chosen) and not changed.is_in_branch(chosen, head)
+        expect person.backup == if can_stay { chosen } else { none }
+      }
+    }
+  }
 }

@@ -228,6 +228,12 @@ test "a mark goes when its member leaves or becomes the starter" {
   expect plan.unreachable == [di]
 }
 
+test "a newcomer doesn't inherit a mark that a file made up" {
+  var plan = at_nine(six(), [gus])
+  plan.apply(:add(volunteer("Gus", bo, 0)))
+  expect plan.tree.name(gus) == "Gus" and plan.unreachable == []
+}
+
 test "every call is booked, and everyone hears if everyone answers" (
   seed: u32,
   begins: TimeOfDay,

@@ -63,7 +63,14 @@ test "any tree that the form made comes back from a file as it was" (seed: u32) 
   var rng = random.new(seed)
   var members = random_tree(edit rng, 10).members
   for id in members.keys() { members[id] = entry.tidy(members, id, members[id]) }
-  saved = Plan { title: "Elm Street", tree: Tree.of(members), begins: 1, unreachable: [2] }
+  saved = Plan {
+    title: "Elm Street",
+    tree: Tree.of(members),
+    begins: 1,
+    call_length: 7,
+    unreachable: [2],
+  }
+
   opened = read(json.encode(saved))
   expect opened == saved and opened.tree.members.keys() == members.keys()
 }

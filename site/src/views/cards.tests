@@ -42,6 +42,20 @@ test "a card has numbers, languages and hours, and alerts the starter to a weak 
     == "Yusuf Noor 555-0106 Somali, 8 am–10 pm No answer? Text their name to Rosa Delgado (555-0101)."
 }
 
+test "a card names its owner's own caller, and stops them at their offer" {
+  var members = six()
+  members[di].offered = 5
+  tab = open_with(members)
+  tab.click("Cards")
+  expect card_for(tab, "Di") == [
+    "You hear from Cy.",
+    "You have no regular calls to make.",
+    "If Ed doesn’t answer, also phone",
+    "Flo English, any time",
+    "Stop at 5 calls in all. Text any names left over to Ann.",
+  ]
+}
+
 test "a card names every backup to text, and each backup's card has their share" {
   var members = six()
   members[7] = Member {

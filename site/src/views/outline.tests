@@ -17,6 +17,9 @@ test "dragging a member onto a caller moves their branch, and can be undone and 
   expect names(tab) == "Ann Cy Ed Flo Di Bo"
   tab.click("Redo")
   expect names(tab) == "Ann Cy Di Ed Flo Bo"
+  tab.click("Undo")
+  tab.press("ctrl+shift+z")
+  expect names(tab) == "Ann Cy Di Ed Flo Bo"
 }
 
 test "a move that breaks a rule is explained, and changes nothing" {
