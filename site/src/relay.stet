@@ -3,6 +3,8 @@
 import ./member { Id, can_talk }
 import ./tree { Tree, below_means_in_the_callers_branch, callers_are_one_step_up }
 
+part proofs/relay
+
 // `covering` is the unreachable member whom the caller stands in for, or none for a regular call.
 pub data Link { caller: Id, covering: Id? = none }
 
@@ -190,28 +192,4 @@ pub proof fn only_absences_change_calls(relay: Relay) {
   } by {
     only_an_absence_above_changes_a_call(relay, id)
   }
-}
-
-proof fn only_an_absence_above_changes_a_call(relay: Relay, id: Id) {
-  require relay.is_passed_on() and relay.tree.members.has(id)
-  require every head in relay.unreachable { not relay.tree.is_below(id, head) }
-  claim if relay.tree.members[id].caller is some(caller) {
-    relay.links.get(id) == (Link { caller })
-  }
-
-  decreases relay.tree.depth(id)
-
-  callers_are_one_step_up(relay.tree, id)
-  below_means_in_the_callers_branch(relay.tree, id)
-  if relay.tree.members[id].caller is some(caller) {
-    only_an_absence_above_changes_a_call(relay, caller)
-    prove relay.passes_on(caller)
-  }
-}
-
-pub proof fn regular_calls_are_allowed(relay: Relay, caller: Id, callee: Id) {
-  require relay.tree.members.get(callee)?.caller == caller
-  require relay.tree.members.get(caller) is some(person) and relay.load(caller) < person.offered
-  claim relay.allows(callee, Link { caller })
-    == (relay.hears(caller) and not relay.links.has(callee))
 }
