@@ -1,7 +1,7 @@
 // Who phones whom on the day, when some people can't be reached. This file keeps the rules, and
 // routing.stet chooses among the calls that they allow.
 import ./member { Id, can_talk }
-import ./tree { Tree, below_means_in_the_callers_branch, callers_are_one_step_up }
+import ./tree { Tree, below_means_in_the_callers_branch, branches_nest, callers_are_one_step_up }
 
 part proofs/relay
 

@@ -1,6 +1,8 @@
 // Passes the message down the tree, and finds backups for the branches that are cut off.
 import ./member { Id }
-import ./relay { Link, Relay, regular_calls_are_allowed }
+import ./relay {
+  Link, Relay, regular_calls_are_allowed, spreading_adds_up, the_nearest_absence_will_do,
+}
 import ./tree { Tree, branches_nest, call_lists_fit }
 
 // `delay` estimates how long a backup call would have to wait, in any unit.
@@ -45,7 +47,9 @@ fn pass_down(edit relay: Relay, lists: Map<Id, List<Id>>, caller: Id) {
     spec earlier = relay
     if relay.add(callee, Link { caller }) {
       prove earlier.hears(caller) and not earlier.hears(callee)
+      spec added = relay
       pass_down(edit relay, lists, callee)
+      proof spreading_adds_up(old relay, earlier, added, relay, caller, callee)
     }
 
     // These two steps keep the proof quick.
@@ -93,10 +97,9 @@ pub fn missing_caller(relay: Relay, id: Id) -> Id? {
 fn can_be_rescued(relay: Relay, id: Id) -> Bool {
   claim result == relay.is_needlessly_cut_off(id)
 
-  // Whoever is outside a branch is outside the branches within it, so the nearest absence will do.
-  proof branches_nest(relay.tree)
   if not relay.is_cut_off(id) { return false }
   covering = missing_caller(relay, id) else return false
+  proof the_nearest_absence_will_do(relay, covering, id)
   relay.tree.members.any((caller, _) => relay.allows(id, Link { caller, covering }))
 }
 
@@ -109,7 +112,7 @@ fn possible_backups(relay: Relay, callee: Id) -> List<Link> {
   prove if relay.is_needlessly_cut_off(callee) {
     any caller, _ in relay.tree.members { relay.allows(callee, Link { caller, covering }) }
   } by {
-    branches_nest(relay.tree)
+    the_nearest_absence_will_do(relay, covering else never, callee)
   }
 
   links = relay.tree.members.map((caller, _) => Link { caller, covering })

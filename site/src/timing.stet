@@ -109,6 +109,10 @@ fn book_duty(edit booked: Schedule, edit orderer: Orderer, callees: [Id]) {
       booked.knows_of_gap(head, time)
     }
 
+    // This step keeps the proof quick.
+    prove callees.has(callee)
+      and booked.relay.links[callee].caller == backup
+      and booked.is_phoned(backup)
     time = booked.book(callee, time)
     book_branch(edit booked, edit orderer, callee, time)
   }
