@@ -106,9 +106,7 @@ fn errands_for(standby: Standby, owner: Id, callees: [Id]) -> List<Errand> {
   claim every errand in result { has_the_alerts(standby, owner, errand) }
 
   order = standby.usual.in_order(callees)
-  errands = order.map(callee => Errand { callee, alerts: alerts_for(standby, owner, callee) })
-  prove errands.map(errand => errand.callee) == order
-  errands
+  order.map(callee => Errand { callee, alerts: alerts_for(standby, owner, callee) })
 }
 
 // The backups, and the starter too if the backups can't reach everyone.

@@ -81,6 +81,7 @@ pub fn first_opening(
 
   var start = earliest
   loop {
+    // No time that has been passed over was open.
     invariant start >= earliest
     invariant every time in earliest..start { not is_open(first, second, busy, time, length) }
 

@@ -32,8 +32,6 @@ fn tidy_all(members: Members) -> Members {
 
   var tidied = Members()
   for id, person in members {
-    invariant would_pass_the_form(tidied)
-
     tidied[id] = entry.tidy(tidied, id, person) catch problem {
       fail Fault.bad_member(unicode.trim(person.name), problem)
     }

@@ -114,7 +114,13 @@ fn book_duty(edit booked: Schedule, edit orderer: Orderer, callees: [Id]) {
       and booked.relay.links[callee].caller == backup
       and booked.is_phoned(backup)
     time = booked.book(callee, time)
+    spec with_callee = booked
     book_branch(edit booked, edit orderer, callee, time)
+
+    // The rest of the branch is phoned as usual, so no other backup call has been booked.
+    prove every id, link in booked.relay.links {
+      if link.covering is not none { booked.starts.has(id) == with_callee.starts.has(id) }
+    }
   }
 }
 

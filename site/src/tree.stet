@@ -150,6 +150,8 @@ pub fn Tree.callers_above(self, id: Id) -> List<Id> {
   var above = List<Id>(), current = id
   while @members.get(current)?.caller is some(caller) {
     decreases @depth(current)
+
+    // `above` has everyone from the caller of `id` up to `current`, in that order.
     invariant @is_in_branch(id, current)
     invariant every other: Id {
       @is_below(id, other) == (above.has(other) or @is_below(current, other))
@@ -167,6 +169,7 @@ pub fn Tree.callers_above(self, id: Id) -> List<Id> {
     current = caller
   }
 
+  // The starter is below nobody.
   proof below_means_in_the_callers_branch(self, current)
   above
 }

@@ -75,5 +75,4 @@ proof fn shares_are_dealt(standby: Standby, cards: [Card], rescue: Rescue, share
 
   at = standby.usual.relay.tree.members.keys().find(share.backup) else never
   prove cards[at].owner == share.backup
-  prove any duty in cards[at].duties { duty.head == rescue.head and duty.callees == share.callees }
 }

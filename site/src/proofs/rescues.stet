@@ -39,7 +39,6 @@ proof fn backup_calls_come_on_top(relay: Relay, caller: Id, callees: [Id]) {
     relay.tree.members.entry_list().filter(it => it.value.caller == caller).map(it => it.key)
   booked = relay.links.entry_list().filter(it => it.value.caller == caller).map(it => it.key)
   prove regular.size == call_count(relay.tree.members, caller)
-  prove booked.size == relay.load(caller)
   prove regular.all_distinct(id => id)
   prove every id in regular { relay.links.get(id) == (Link { caller }) }
   pigeonhole(regular + callees, id => id, booked)

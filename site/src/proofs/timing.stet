@@ -13,8 +13,6 @@ proof fn regular_calls_follow(booked: Schedule, callee: Id) {
   if link.covering is none and link.caller != booked.relay.tree.starter {
     regular_calls_follow(booked, link.caller)
   }
-
-  prove booked.passes_on(link.caller)
 }
 
 // Whether `waiting` has each backup call that isn't booked yet, once.

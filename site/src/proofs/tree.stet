@@ -51,10 +51,6 @@ proof fn one_step_up(tree: Tree, id: Id, head: Id) {
     == (tree.members.get(id)?.caller is some(caller) and tree.is_in_branch(caller, head))
 
   if tree.members.get(id)?.caller is some(caller) {
-    if tree.is_in_branch(id, head) {
-      branches_are_whole(tree, caller, head, tree.members.size - 1)
-    }
-
     if tree.is_in_branch(caller, head) { branches_are_whole(tree, id, head, tree.members.size + 1) }
   }
 }
@@ -112,7 +108,6 @@ pub proof fn branches_nest(tree: Tree) {
       tree.members.has(id) and tree.members.has(head) and not tree.is_in_branch(head, id)
     }
   } by {
-    below_is_deeper(tree, id, head)
     if tree.is_below(head, id) { below_is_deeper(tree, head, id) }
   }
 }
@@ -122,6 +117,5 @@ pub proof fn call_lists_fit(tree: Tree, caller: Id, list: [Id]) {
   claim list.size <= call_count(tree.members, caller) <= tree.members[caller].offered
 
   callees = tree.members.entry_list().filter(it => it.value.caller == caller).map(it => it.key)
-  prove callees.size == call_count(tree.members, caller)
   pigeonhole(list, id => id, callees)
 }
