@@ -25,35 +25,52 @@ It opens on an example. Choose **Start your own tree**, and add each member with
 - The starter can't be marked unreachable, since nobody is outside their branch. Use **Make starter** on someone else.
 - A branch may be shared among several backups. The coordinator's choice goes first, and takes the calls that the rules allow. That choice lapses, with a notice, if the backup leaves or moves into the branch.
 - If one unreachable member is below another, each has a rescue of their own. Someone outside the lower branch may be its backup, once they've heard.
-- A backup waits until the call has gone unanswered, and fits backup calls around their regular ones. They phone in the order that reaches the last of those people and their branches soonest, and on a tie the one with the smallest sum of their hearing times.
+- A backup waits until the call has gone unanswered, with the rare exception in the next point, and fits backup calls around their regular ones. They phone in the order that reaches the last of those people and their branches soonest, and on a tie the one with the smallest sum of their hearing times.
 - With several absences, a backup takes them one at a time, and fits each one's calls around those that they have already. Which absence goes first follows the order in which the rescues were found, so the other way round may be quicker. Like any caller, they order their calls as if everyone further down will answer. Rarely, the unanswered call can itself only come of a backup call that's waiting for it. Then backup calls go ahead singly, on the strength of an unanswered call further up, until the rest can wait their turn.
 - A card plans for one absence at a time, numbers each duty's calls in the order for that absence, and tells a backup to stop at the number of calls that they offered. For several absences, mark them on the page. The cards are in English.
+- Everyone needs a name of their own, a language and some hours. A file that breaks that is refused with the reason, and its languages are respelled as the form does. A tree that the browser has saved isn't checked for that again, so one that came from such a file in the past still opens, and can be mended.
 
 ## The rules, and what's proved
 
-These are proved of every tree, rerouting and schedule that the page can hold. Each edit, file and call goes through a check that refuses it otherwise.
+The brief's rules are proved of every tree, rerouting and schedule that the page can hold, and of the cards that it deals. Each edit, file and call goes through a check that refuses it otherwise, and that check is proved to accept every tree that keeps these rules and has overlapping hours.
 
 | Rule | In site/src |
 |-|-|
-| Every member but the starter has exactly one regular caller, and following callers leads to the starter. | tree.stet |
-| Nobody phones someone with whom they share no language, as a regular caller or as a backup. | tree.stet, relay.stet |
-| Nobody has more calls than they offered, however many people are unreachable. | tree.stet, relay.stet |
-| A backup, whether chosen or found, is never in the branch that they'd rescue. | tree.stet, relay.stet |
-| Nobody is on two calls at once, or passes the message on before they have it. | schedule.stet |
-| The whole of each call is within both people's hours. Which half hours a span such as 10 pm–6 am covers is only tested. | schedule.stet, hours.stet |
+| Every member but the starter has exactly one regular caller, and following callers leads to the starter. They're a regular call on that caller's card, once, and on no other. | tree.stet, card.stet |
+| Nobody phones someone with whom they share no language, as a regular caller or as a backup. No card asks them to. | tree.stet, relay.stet, card.stet |
+| Nobody has more calls than they offered, however many people are unreachable. A card's regular calls and any one of its duties fit that offer, though several duties together may not. | tree.stet, relay.stet, card.stet |
+| A backup, whether chosen or found, is never in the branch that they'd rescue. No card has a duty for a branch that its owner is in. | tree.stet, relay.stet, card.stet |
 
-It's also proved that the check accepts every tree that keeps these rules and has overlapping hours, and that rerouting doesn't stop while a backup could still phone someone who is cut off. Finding the unreachable member whom that backup would stand in for is only tested. The proofs don't say that the code never panics.
+**Also proved:**
+
+| Rule | In site/src |
+|-|-|
+| When everyone answers, everyone hears. | plan.stet |
+| Anyone but the starter who has no absence above them is phoned by their regular caller. | relay.stet, routing.stet |
+| Someone who would pick up is only cut off below an absence, and only if everyone outside that branch who has the message and could talk to them has used up their offer. | plan.stet, routing.stet |
+| Every call is given a time, and the list of calls has each one once, from the earliest. | timing.stet, schedule.stet |
+| Nobody is on two calls at once, or passes the message on before they have it. | schedule.stet |
+| The whole of each call is within both people's hours, including those that run past midnight. | schedule.stet, hours.stet |
+| A backup doesn't phone until a call has gone unanswered, to the member whom they stand in for or to someone above that member. If no other absence is above, it's the call to that member. | schedule.stet |
+| A card's regular calls are in the order of the day when everyone answers. | card.stet |
+| Whoever gets no answer is told to text everyone else who has a duty for that absence. Those duties have all of the absent member's regular callees, or else the starter is texted too, or is the one who phoned. | card.stet, rescues.stet |
+| Everyone in a file that opens has a language, some hours and a name of their own. | plan_file.stet, entry.stet |
+| No edit loses a member, or changes their name, number, languages, hours or offer, unless it's that member who is removed or edited. | edits.stet |
+
+**Where the proofs stop.** They're about the values that the views are given, and not what's drawn or printed. They're about calls that return, too. Rerouting is proved to end without a panic, apart from its estimate of a backup's delay. Booking is proved never to be left with a call that nobody is ready to make, but isn't proved to end, and its work on times could panic. That work includes finding an opening in two people's hours, which is tested to come within a day. Nothing rules out running out of stack on a very long chain, or a panic in the rest of the code.
 
 **Only tested:**
 
-- When everyone answers, everyone hears, and no other order reaches the last person sooner. That's compared with trying every order, on small random trees. For someone with more than six calls, the first ones are ordered by a rule of thumb.
-- With one absence, no other order of a backup's calls reaches the last of those people and their branches sooner, or as soon with a smaller sum. That's compared with trying every order too, and the cards are compared with the calls. For a backup with more than six calls for one absence, the first ones are ordered by the same rule of thumb.
-- An absence delays nobody outside its own branch, though two absent branches may have to share a backup's time. A backup waits until the call has gone unanswered.
+- When everyone answers, no other order reaches the last person sooner. That's compared with trying every order, on small random trees. For someone with more than six calls, the first ones are ordered by a rule of thumb.
+- With one absence, no other order of a backup's calls reaches the last of those people and their branches sooner, or as soon with a smaller sum. That's compared with trying every order too. For a backup with more than six calls for one absence, the first ones are ordered by the same rule of thumb.
+- With one absence, volunteers who follow only their cards make just the calls that the page shows, and each duty is in the page's order. Nobody is texted for nothing, and the starter learns of the absence if it cuts anyone off.
+- An absence delays nobody outside its own branch, though two absent branches may have to share a backup's time.
+- With one absence below another, a backup waits for the nearest unanswered call above the person whom they phone. The exception is when that call can only come of a backup call that's waiting. Then just the proved rule holds, that some call above has gone unanswered.
 - Which backup is picked. The page serves first whoever has the fewest possible backups, and doesn't go back on a choice. So when spare calls are scarce, another arrangement may reach more people, or reach them sooner.
-- What edits do, how languages are respelled, saving, and all that's drawn or printed. The largest tree tested has 259 members.
+- The rest of what edits do, the reason given for someone being cut off, which names count as the same, how languages are respelled, that a saved file opens unchanged, saving in the browser, and all that's drawn or printed. The largest tree tested has 259 members.
 
 ## The code
 
-The rules are plain functions in site/src: `tree` → `routing` (a `relay`) → `ordering` and `timing` (a `schedule`), joined up in `plan`. `state` saves the plan, and site/src/views draws it.
+The rules are plain functions in site/src: `tree` → `routing` (a `relay`) → `ordering` and `timing` (a `schedule`), joined up in `plan`. `rescues` tries each absence alone, and `card` deals the cards from that. `state` saves the plan, `plan_file` reads one from a file, and site/src/views draws it. Helper lemmas are in site/src/proofs, and proofs/found has the proofs that took a long search.
 
 It uses Stet's look, tree_view, data_table, zoomable, undo, uploads, icons, avatar, dialog, toasts, tabs, menus, tooltips, shortcuts and combobox. It leaves out sortable, since the page orders the calls and tree_view does the dragging; panes, since the columns have to stack on a phone; and range_slider, since hours can run past midnight.
