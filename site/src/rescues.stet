@@ -171,7 +171,7 @@ pub fn on_standby(usual: Usual) -> Standby {
   prove every id, person in tree.members {
     if person.caller is some(caller) { usual.relay.load(caller) > 0 }
   } by {
-    prove usual.heard_at(id) is not none
+    usual_callers_have_calls(usual, id)
   }
 
   Standby { usual, rescues }

@@ -60,6 +60,7 @@ fn Schedule.hours_of(self, id: Id) -> [hours.Span] { @relay.tree.members[id].hou
 // Someone has heard once the call to them is over.
 pub fn Schedule.heard_at(self, id: Id) -> Int? {
   claim (result is not none) == (@is_phoned(id) and not @relay.unreachable.has(id))
+  claim if result is some(time) { Size.of(time) is not none }
 
   if id == @relay.tree.starter { return @begins }
   if @relay.unreachable.has(id) { return none }

@@ -65,3 +65,18 @@ proof fn nobody_is_forgotten(booked: Schedule, rescue: Rescue, id: Id) {
     }
   }
 }
+
+proof fn usual_callers_have_calls(usual: Usual, id: Id) {
+  claim if usual.relay.tree.members.get(id)?.caller is some(caller) { usual.relay.load(caller) > 0 }
+
+  if usual.relay.tree.members.get(id)?.caller is some(caller) {
+    prove usual.heard_at(id) is not none
+    prove usual.relay.links.get(id) == (Link { caller })
+    callers_have_a_load(usual.relay, id)
+  }
+}
+
+proof fn callers_have_a_load(relay: Relay, callee: Id) {
+  require relay.links.has(callee)
+  claim relay.load(relay.links[callee].caller) > 0
+}
