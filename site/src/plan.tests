@@ -155,6 +155,17 @@ test "a backup for two absences takes them one at a time, and orders each" {
     == ["9:45 am Bo>Di", "10:00 am Bo>Ed", "10:15 am Bo>Ivy", "10:30 am Bo>Hal"]
 }
 
+test "a backup isn't held back for an absent member who has no calls to take over" {
+  var members = six()
+  members[ann].offered = 4
+  members[gus] = volunteer("Gus", ann, 2)
+  members[gus].hours = between(7, 9)
+  members[hal] = volunteer("Hal", ann, 0)
+  members[hal].backup = bo
+  expect calls(at_nine(members, [cy])).has("9:10 am Bo>Ed")
+  expect calls(at_nine(members, [cy, hal])) == calls(at_nine(members, [cy]))
+}
+
 const gus = 7
 const hal = 8
 const jo = 9
