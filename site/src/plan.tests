@@ -268,3 +268,30 @@ test "every call is booked, and everyone hears if everyone answers" (
 
   expect json.try_decode<Plan>(json.encode(plan)) == plan
 }
+
+fn callers_outside(plan: Plan, head: Id) -> Map<Id, Link> {
+  var links = plan.forecast().today.relay.links
+  links.retain((id, _) => not plan.tree.is_in_branch(id, head))
+  links
+}
+
+test "a chosen backup who has calls enough is as free to help other branches as anyone" (
+  seed: u32,
+  begins: TimeOfDay,
+) {
+  var rng = random.new(seed)
+  var members = random_tree(edit rng, 12).members
+  for id in members.keys() { members[id].offered += 12 }
+  plan = Plan {
+    tree: Tree.of(members),
+    begins,
+    unreachable: members.keys().filter(_ => rng.below(3) == 0),
+  }
+
+  for head in plan.unreachable {
+    var without_choice = members
+    without_choice[head].backup = none
+    other = Plan { ..plan, tree: Tree.of(without_choice) }
+    expect callers_outside(plan, head) == callers_outside(other, head)
+  }
+}
