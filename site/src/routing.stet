@@ -119,6 +119,25 @@ fn possible_backups(relay: Relay, callee: Id) -> List<Link> {
   links.filter(link => relay.allows(callee, link))
 }
 
+// Those who can be rescued, apart from any who would then hear through another of them.
+fn needing_backups(relay: Relay) -> List<Id> {
+  waiting = relay.tree.members.keys().filter(id => can_be_rescued(relay, id))
+  waiting.filter(id => {
+    head = missing_caller(relay, id)
+    not relay.tree.callers_above(id)
+      .any(above => waiting.has(above) and missing_caller(relay, above) == head)
+  })
+}
+
+// The calls that the coordinator's choices could make for these callees.
+fn chosen_links(relay: Relay, callees: [Id]) -> List<Link> {
+  callees.filter_map(callee => {
+    head = try missing_caller(relay, callee)
+    link = Link { caller: try relay.tree.members.get(head)?.backup, covering: head }
+    if relay.allows(callee, link) { link } else { none }
+  })
+}
+
 // The key lists the preferences, from the strongest. Preferring someone nearby in the tree shares
 // the standby duties out, which keeps the cards small.
 fn best_backup(relay: Relay, callee: Id, delay: fn(Link) -> Int) -> Link {
@@ -130,11 +149,12 @@ fn best_backup(relay: Relay, callee: Id, delay: fn(Link) -> Int) -> Link {
   head = missing_caller(relay, callee) else panic("only an unreachable caller cuts someone off")
   helping = relay.links.values().filter(link => link.covering == head)
   calls_left = members.count((id, person) => person.caller == head and relay.is_cut_off(id))
+  promised = chosen_links(relay, needing_backups(relay)).filter(link => link.covering != head)
   best = possible_backups(relay, callee).min_by(link => {
     is_chosen = members[head].backup == link.caller
-    is_needed_elsewhere = relay.unreachable.any(other => members.get(other)?.backup == link.caller)
     found_the_gap = members[head].caller == link.caller
     spare = members[link.caller].offered - relay.load(link.caller)
+    is_needed_elsewhere = spare <= promised.count(other => other.caller == link.caller)
     (
       not is_chosen,
       is_needed_elsewhere,
