@@ -16,6 +16,10 @@ pub fn volunteer(name: Str, caller: Id?, offered: Size) -> Member {
   Member { name, languages: ["English"], offered, caller }
 }
 
+pub fn speaker(name: Str, caller: Id?, offered: Size, languages: List<Text>) -> Member {
+  Member { name, languages, offered, caller }
+}
+
 // Ann calls Bo and Cy, Cy calls Di and Ed, and Ed calls Flo. Bo has two calls to spare, and Di one.
 pub fn six() -> Members {
   var members = Members()

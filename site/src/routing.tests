@@ -1,5 +1,5 @@
 import random
-import ./helpers { ann, bo, cy, di, ed, flo, random_tree, six, volunteer }
+import ./helpers { ann, bo, cy, di, ed, flo, random_tree, six, speaker, volunteer }
 import ./member { Member }
 import ./tree { Members }
 
@@ -48,6 +48,20 @@ test "the only speaker of a language is kept for the person who needs them" {
   for id in [bo, cy] { members[id].languages.push("Somali") }
   members[di].languages = ["Somali"]
   expect calls(members, [cy])[2..] == ["Bo>Di for Cy", "Ann>Ed for Cy", "Ed>Flo"]
+}
+
+// Each of Cy's three callees has two possible backups, but Ed and Flo have the same two.
+test "a backup isn't spent on someone who has another, if that cuts somebody off" {
+  var members = Members()
+  members[ann] = volunteer("Ann", none, 4)
+  members[bo] = speaker("Bo", ann, 1, ["English", "Somali", "Spanish"])
+  members[cy] = speaker("Cy", ann, 3, ["English", "Somali", "Spanish"])
+  members[di] = speaker("Di", cy, 0, ["Somali"])
+  members[ed] = speaker("Ed", cy, 0, ["Spanish"])
+  members[flo] = speaker("Flo", cy, 0, ["Spanish"])
+  members[7] = speaker("Gus", ann, 1, ["English", "Somali"])
+  members[8] = speaker("Hal", ann, 1, ["English", "Spanish"])
+  expect calls(members, [cy])[4..] == ["Gus>Di for Cy", "Bo>Ed for Cy", "Hal>Flo for Cy"]
 }
 
 test "someone's chosen backup isn't used up on another branch" {
