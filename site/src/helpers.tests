@@ -59,6 +59,26 @@ fn random_member(edit rng: random.Rng, others: Size) -> Member {
   }
 }
 
+// A tree in which it matters who is given whom. Member 2 phones up to six people, who each have a
+// different language, and about as many others have one call to spare and some of those languages.
+pub fn stretched_tree(edit rng: random.Rng) -> Tree {
+  languages: List<Text> = ["Arabic", "Polish", "Somali", "Spanish", "Twi", "Urdu"]
+  var members = Members()
+  members[1] = speaker("Member 1", none, 1, ["English"] + languages)
+  members[2] = speaker("Member 2", 1, 0, languages)
+  for language in languages[..2 + rng.below(5)] {
+    (callee, other) = (members.size + 1, members.size + 2)
+    spoken = languages.filter(it => it == language or rng.below(4) == 0)
+    members[callee] = speaker("Member {callee}", 2, Int(rng.below(3) == 0), [language])
+    caller = if rng.below(8) == 0 { callee } else { 1 }
+    offered = if rng.below(8) == 0 { rng.below(3) } else { 1 }
+    members[other] = speaker("Member {other}", caller, offered, spoken)
+    for id in [2, caller] { members[id].offered += 1 }
+  }
+
+  Tree.of(members) catch _ { panic("everyone has a language of their caller's") }
+}
+
 // For the models, this goes through the day a minute at a time.
 pub fn slow_end_of_call(tree: Tree, caller: Id, callee: Id, from: Int, length: Int) -> Int {
   var time = from, free_for = 0

@@ -1,6 +1,6 @@
 import random
-import ./helpers { ann, bo, cy, di, ed, flo, random_tree, six, speaker, volunteer }
-import ./member { Member }
+import ./helpers { ann, bo, cy, di, ed, flo, random_tree, six, speaker, stretched_tree, volunteer }
+import ./member { Member, can_talk }
 import ./tree { Members }
 
 // Lists each call as "caller>callee", with the person whom a backup stands in for.
@@ -98,5 +98,31 @@ test "an absence harms only its own branch, and breaks no rule" (seed: u32) {
     link = relay.links.get(id) else continue
     expect person.languages.any(it => tree.members[link.caller].languages.has(it))
     expect not tree.callers_above(link.caller).any(above => above == id or above == link.covering)
+  }
+}
+
+// Whether some choice of backups, on top of the `busy` ones, gets the message to all of `left`. It
+// tries every choice.
+fn can_cover(tree: Tree, head: Id, left: [Id], busy: List<Id>) -> Bool {
+  callee = left.first() else return true
+  tree.members.any((id, person) => {
+    load = tree.members.count((_, other) => other.caller == id) + busy.count(other => other == id)
+    load < person.offered
+      and not tree.is_in_branch(id, head)
+      and can_talk(person, tree.members[callee])
+      and can_cover(tree, head, left[1..], busy + [id])
+  })
+}
+
+test "one absence cuts someone off only if no choice of backups reaches everyone" (seed: u32) {
+  var rng = random.new(seed)
+  for _ in 0..10 {
+    tree = stretched_tree(edit rng)
+    ids = tree.members.keys()
+    for head in ids.filter(id => id != tree.starter) {
+      relay = route(Frozen.of(tree), [head], (_, link) => link.caller % 3)
+      callees = ids.filter(id => tree.members[id].caller == head)
+      expect ids.all(id => id == head or relay.hears(id)) == can_cover(tree, head, callees, [])
+    }
   }
 }
