@@ -1,4 +1,5 @@
 // Passes the message down the tree, and finds backups for the branches that are cut off.
+import ./matching
 import ./member { Id }
 import ./relay {
   Link, Relay, regular_calls_are_allowed, spreading_adds_up, the_nearest_absence_will_do,
@@ -138,19 +139,29 @@ fn chosen_links(relay: Relay, callees: [Id]) -> List<Link> {
   })
 }
 
-// The key lists the preferences, from the strongest. Preferring someone nearby in the tree shares
-// the standby duties out, which keeps the cards small.
+// Leaving a backup for everyone else who needs one comes before any preference.
 fn best_backup(relay: Relay, callee: Id, delay: fn(Link) -> Int) -> Link {
   proved require relay.is_needlessly_cut_off(callee)
   claim relay.allows(callee, result)
+
+  others = needing_backups(relay).filter(id => id != callee)
+  ranked = ranked_backups(relay, callee, others, delay)
+  first_to_leave_enough(relay, ranked, others) else ranked[0]
+}
+
+// The key lists the preferences, from the strongest. Preferring someone nearby in the tree shares
+// the standby duties out, which keeps the cards small.
+fn ranked_backups(relay: Relay, callee: Id, others: [Id], delay: fn(Link) -> Int) -> List<Link> {
+  proved require relay.is_needlessly_cut_off(callee)
+  claim not result.is_empty() and every link in result { relay.allows(callee, link) }
 
   proof branches_nest(relay.tree)
   members = relay.tree.members
   head = missing_caller(relay, callee) else panic("only an unreachable caller cuts someone off")
   helping = relay.links.values().filter(link => link.covering == head)
   calls_left = members.count((id, person) => person.caller == head and relay.is_cut_off(id))
-  promised = chosen_links(relay, needing_backups(relay)).filter(link => link.covering != head)
-  best = possible_backups(relay, callee).min_by(link => {
+  promised = chosen_links(relay, others).filter(link => link.covering != head)
+  possible_backups(relay, callee).sorted_by(link => {
     is_chosen = members[head].backup == link.caller
     found_the_gap = members[head].caller == link.caller
     spare = members[link.caller].offered - relay.load(link.caller)
@@ -165,6 +176,23 @@ fn best_backup(relay: Relay, callee: Id, delay: fn(Link) -> Int) -> Link {
       relay.tree.distance(head, link.caller),
     )
   })
+}
 
-  best else panic("this callee can be rescued")
+// The first of these calls that leaves a backup for every one of `others`, if any does.
+fn first_to_leave_enough(relay: Relay, links: [Link], others: [Id]) -> Link? {
+  claim if result is some(link) { links.has(link) }
+
+  choices = Map.of(others, id => (id, possible_backups(relay, id).map(link => link.caller)))
+  if not matching.goes_round(choices, spare_calls(relay, none)) { return none }
+  links.first_where(link => matching.goes_round(choices, spare_calls(relay, link.caller)))
+}
+
+// What's left of each offer, once `busier` has taken one more call.
+fn spare_calls(relay: Relay, busier: Id?) -> Map<Id, Int> {
+  var spare = Map<Id, Int>()
+  for id, person in relay.tree.members {
+    spare[id] = person.offered - relay.load(id) - Int(id == busier)
+  }
+
+  spare
 }

@@ -116,7 +116,7 @@ fn can_cover(tree: Tree, head: Id, left: [Id], busy: List<Id>) -> Bool {
 
 test "one absence cuts someone off only if no choice of backups reaches everyone" (seed: u32) {
   var rng = random.new(seed)
-  for _ in 0..10 {
+  for _ in 0..30 {
     tree = stretched_tree(edit rng)
     ids = tree.members.keys()
     for head in ids.filter(id => id != tree.starter) {

@@ -1,0 +1,48 @@
+// Whether there are enough spare calls to go round, when not everyone can phone everyone.
+import ./member { Id }
+
+// For each callee, the people who could phone them.
+pub type Choices = Map<Id, List<Id>>
+
+// Whether each callee can be given one of their choices, and nobody more calls than they can spare.
+pub fn goes_round(choices: Choices, spare: Map<Id, Int>) -> Bool {
+  var given = Map<Id, List<Id>>()
+  for callee, _ in choices {
+    var untried = copy spare
+    if not place(callee, choices, edit untried, edit given) { return false }
+  }
+
+  true
+}
+
+// Gives a callee to a caller who has room, or else to one who can pass a callee on to someone else.
+// `given` has each caller's callees so far, and `untried` the spare calls of those not yet asked.
+fn place(
+  callee: Id,
+  choices: Choices,
+  edit untried: Map<Id, Int>,
+  edit given: Map<Id, List<Id>>,
+) -> Bool {
+  decreases untried.size
+  claim untried.size <= (old untried).size
+
+  callers = choices.get(callee) else []
+  free = callers.first_where(id => (given.get(id)?.size else 0) < (untried.get(id) else 0))
+  if free is some(caller) {
+    given.get_or_insert(caller, []).push(callee)
+    return true
+  }
+
+  for caller in callers {
+    if untried.swap_remove(caller) is none { continue }
+    theirs = copy (given.get(caller) else continue)
+    for other in theirs {
+      if place(other, choices, edit untried, edit given) {
+        given[caller] = theirs.filter(id => id != other) + [callee]
+        return true
+      }
+    }
+  }
+
+  false
+}
