@@ -38,6 +38,22 @@ test "a member stays if nobody else could call one of their people" {
   expect apply(Tree.of(members), :remove(ed)) fails :no_caller_left("Flo")
 }
 
+test "a removed member's callee can go to someone who was phoned by that member too" {
+  var members = six()
+  members[bo].offered = 0
+  members[di].offered = 0
+  members[ed].offered = 2
+  expect callers(apply(Tree.of(members), :remove(cy))) == [none, ann, ed, ann, ed]
+}
+
+test "a removed member's first callee doesn't take the only caller whom a later one could have" {
+  var members = six()
+  members[di].offered = 0
+  for id in [ann, cy, flo] { members[id].languages.push("Somali") }
+  members[ed].languages = ["Somali"]
+  expect callers(apply(Tree.of(members), :remove(cy))) == [none, ann, bo, ann, ed]
+}
+
 test "the starter is the last to go" {
   expect apply(Tree.of(six()), :remove(ann)) fails :no_starter
   alone = apply(Tree.empty(), :add(volunteer("Ann", none, 2)))
