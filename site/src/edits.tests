@@ -1,5 +1,5 @@
 import random
-import ./helpers { ann, bo, cy, di, ed, flo, random_tree, six, volunteer }
+import ./helpers { ann, bo, cy, di, ed, flo, random_tree, six, stretched_tree, volunteer }
 
 fn callers(tree: Tree) -> List<Id?> { tree.members.values().map(person => person.caller) }
 
@@ -99,5 +99,40 @@ test "a chosen backup lapses just when they leave or end up in the branch, and n
         expect person.backup == if can_stay { chosen } else { none }
       }
     }
+  }
+}
+
+// Whether any new callers for `orphans` make a tree that keeps the rules. It tries every choice.
+fn can_be_mended(members: Members, orphans: [Id]) -> Bool {
+  orphan = orphans.first() else {
+    _ = Tree.of(copy members) catch _ { return false }
+    return true
+  }
+
+  members.any((id, person) => {
+    if call_count(members, id) == person.offered or not can_talk(person, members[orphan]) {
+      return false
+    }
+
+    var tried = members
+    tried[orphan].caller = id
+    can_be_mended(tried, orphans[1..])
+  })
+}
+
+fn can_be_removed(tree: Tree, id: Id) -> Bool {
+  _ = apply(tree, :remove(id)) catch _ { return false }
+  true
+}
+
+test "a member can be removed just when their callees can all be given new callers" (seed: u32) {
+  var rng = random.new(seed)
+  tree = if rng.below(2) == 0 { stretched_tree(edit rng) } else { random_tree(edit rng, 8) }
+  for id in tree.members.keys().filter(it => it != tree.starter) {
+    var rest = copy tree.members
+    rest.retain((other, _) => other != id)
+    for other in rest.keys() { rest[other].backup = none }
+    orphans = rest.keys().filter(other => rest[other].caller == id)
+    expect can_be_removed(tree, id) == can_be_mended(rest, orphans)
   }
 }
