@@ -1,4 +1,5 @@
 // Changes to a tree. Each one proposes new members, and `Tree.of` accepts or refuses them.
+import ./matching
 import ./member { Id, Member, can_talk }
 import ./tree { Members, Refusal, Tree, call_count, find_starter, leads_to }
 
@@ -67,31 +68,68 @@ fn make_starter(edit members: Members, id: Id, old_starter: Id) {
   drop_stale_backups(edit members)
 }
 
-// Only that member goes. The people whom they called get new callers.
+// Only that member goes. The people whom they called, their orphans, get new callers.
 fn remove(edit members: Members, id: Id) {
   their_caller = find(members, id).caller
   members.retain((other, _) => other != id)
   if their_caller is none and not members.is_empty() { fail Refusal.no_starter }
 
-  for callee in members.keys() {
-    if members[callee].caller != id { continue }
-    members[callee].caller = new_caller(members, members[callee], their_caller else continue)
-  }
-
+  orphans = members.keys().filter(other => members[other].caller == id)
+  var dead_ends = 0
+  found = new_callers(members, orphans, their_caller, edit dead_ends)
+    else fail Refusal.no_caller_left(hardest_to_place(members, orphans))
+  for orphan, caller in found { members[orphan].caller = caller }
   drop_stale_backups(edit members)
 }
 
-// Picks `preferred` if that's allowed, and otherwise whoever has the most calls to spare.
-fn new_caller(members: Members, person: Member, preferred: Id) -> Id {
-  starter = find_starter(members) else fail Refusal.no_starter
-  able = members.keys().filter(id => {
-    can_talk(members[id], person)
-      and spare_calls(members, id) > 0
-      and leads_to(members, id, starter)
-  })
+// Orphans may phone each other, so there's no quick way to be sure that they can't all be placed.
+const most_dead_ends = 200
 
-  able.min_by(id => (id != preferred, -spare_calls(members, id)))
-    else fail Refusal.no_caller_left(person.name)
+// Joins the orphans to the tree one at a time, and goes back on a choice that leaves one out. Each
+// goes to `preferred` if they can, and otherwise to whoever has the most calls to spare.
+fn new_callers(
+  members: Members,
+  orphans: [Id],
+  preferred: Id?,
+  edit dead_ends: Int,
+) -> Map<Id, Id>? {
+  if orphans.is_empty() { return Map() }
+  starter = try find_starter(members)
+  choices = Map.of(orphans, id => (id, possible_callers(members, id)))
+  spare = Map.of(members.keys(), id => (id, spare_calls(members, id)))
+  if matching.goes_round(choices, spare) {
+    for orphan, callers in choices {
+      joined = callers.filter(id => leads_to(members, id, starter))
+      for caller in joined.sorted_by(id => (id != preferred, -spare[id])) {
+        var tried = copy members
+        tried[orphan].caller = caller
+        rest = orphans.filter(id => id != orphan)
+        if new_callers(tried, rest, preferred, edit dead_ends) is some(others) {
+          var found = others
+          found[orphan] = caller
+          return found
+        }
+
+        if dead_ends >= most_dead_ends { return none }
+      }
+    }
+  }
+
+  dead_ends += 1
+  none
+}
+
+fn possible_callers(members: Members, callee: Id) -> List<Id> {
+  members.keys().filter(id => {
+    can_talk(members[id], members[callee])
+      and spare_calls(members, id) > 0
+      and not leads_to(members, id, callee)
+  })
+}
+
+fn hardest_to_place(members: Members, orphans: [Id]) -> Text {
+  id = orphans.min_by(it => possible_callers(members, it).size) else panic("an orphan was left out")
+  members[id].name
 }
 
 pub fn spare_calls(members: Members, id: Id) -> Int {

@@ -1,5 +1,5 @@
 import random
-import ./helpers { ann, bo, cy, di, ed, flo, random_tree, six, stretched_tree, volunteer }
+import ./helpers { ann, bo, cy, di, ed, flo, random_tree, six, speaker, stretched_tree, volunteer }
 
 fn callers(tree: Tree) -> List<Id?> { tree.members.values().map(person => person.caller) }
 
@@ -52,6 +52,24 @@ test "a removed member's first callee doesn't take the only caller whom a later 
   for id in [ann, cy, flo] { members[id].languages.push("Somali") }
   members[ed].languages = ["Somali"]
   expect callers(apply(Tree.of(members), :remove(cy))) == [none, ann, bo, ann, ed]
+}
+
+// Bo has one call for two pairs, and each pair could only go on to phone each other.
+test "a removal that can't work is refused without trying every caller for everyone else" {
+  var members = six()
+  for id in [bo, cy] { members[id].languages += ["Somali", "Twi"] }
+  members[ann].offered = 60
+  members[bo].offered = 1
+  members[cy].offered = 20
+  for id in 7..40 {
+    members[id] = volunteer("Extra {id}", if id < 13 { cy } else { ann }, 2)
+  }
+
+  for id in 40..44 {
+    members[id] = speaker("Extra {id}", cy, 1, [if id < 42 { "Somali" } else { "Twi" }])
+  }
+
+  expect apply(Tree.of(members), :remove(cy)) fails :no_caller_left("Extra 40")
 }
 
 test "the starter is the last to go" {

@@ -21,7 +21,7 @@ pub fn explain(refusal: Refusal) -> Text {
     :too_many_calls(name, offered, needed) =>
       "{name} would have {needed.with_noun("call", "calls")} to make, but offered {offered}."
     :backup_inside(backup, name) => "{backup} is in {name}’s own branch, so can’t be its backup."
-    :no_caller_left(name) => "Nobody else could phone {name}. Find them another caller first."
+    :no_caller_left(name) => "No new caller was found for {name}. Move them to one first."
   }
 }
 
