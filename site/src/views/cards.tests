@@ -42,6 +42,19 @@ test "a card has numbers, languages and hours, and alerts the starter to a weak 
     == "Yusuf Noor 555-0106 Somali, 8 am–10 pm No answer? Text their name to Rosa Delgado (555-0101)."
 }
 
+test "the starter's card says whom an absence cuts off, whether they phone or are texted" {
+  tab = open_tab("/")
+  tab.click("Cards")
+  expect card_for(tab, "Rosa Delgado")
+    .has("If Yusuf Noor doesn’t answer, nobody will phone Layla Haddad.")
+
+  var members = six()
+  members[bo].offered = 0
+  other = open_with(members)
+  other.click("Cards")
+  expect card_for(other, "Ann").has("If Cy doesn’t answer, nobody will phone Di, Ed and Flo.")
+}
+
 test "a card names its owner's own caller, and stops them at their offer" {
   var members = six()
   members[di].offered = 5
