@@ -14,7 +14,10 @@ pub data Errand { key callee: Id, alerts: List<Id> }
 // The people to phone as a backup, in order, if `head` alone doesn't answer.
 pub data Duty { key head: Id, callees: List<Id> }
 
-pub data Card { key owner: Id, errands: List<Errand>, duties: List<Duty> }
+// The people whom nobody will phone if `head` alone doesn't answer. The starter's card has these.
+pub data Gap { key head: Id, cut_off: List<Id> }
+
+pub data Card { key owner: Id, errands: List<Errand>, duties: List<Duty>, gaps: List<Gap> }
 
 pub fn deal(standby: Standby) -> List<Card> {
   spec tree = standby.usual.relay.tree
@@ -39,6 +42,7 @@ pub fn deal(standby: Standby) -> List<Card> {
     owner,
     errands: errands_for(standby, owner, lists[owner]),
     duties: duties_for(standby, owner),
+    gaps: [],
   })
 
   prove every it in cards { is_dealt_from(standby, it) }
@@ -86,11 +90,19 @@ spec fn alerts_every_backup(cards: [Card], caller: Id, errand: Errand) -> Bool {
   }
 }
 
-// Unless the starter is told, everyone whom the absent member would have phoned is on a duty for
-// that absence.
+// Everyone whom the absent member would have phoned is on a duty for that absence. Or else the
+// starter learns of it, and has a card that names them as cut off.
 spec fn leaves_nobody_out(tree: Tree, cards: [Card], caller: Id, errand: Errand) -> Bool {
-  errand.informs(caller, tree.starter) or every id, person in tree.members {
-    if person.caller == errand.callee { has_duty_for(cards, errand.callee, id) }
+  every id, person in tree.members {
+    if person.caller == errand.callee and not has_duty_for(cards, errand.callee, id) {
+      errand.informs(caller, tree.starter) and warns_of(cards, tree.starter, errand.callee, id)
+    }
+  }
+}
+
+spec fn warns_of(cards: [Card], owner: Id, head: Id, id: Id) -> Bool {
+  any it in cards {
+    it.owner == owner and any gap in it.gaps { gap.head == head and gap.cut_off.has(id) }
   }
 }
 

@@ -97,6 +97,16 @@ test "volunteers who have only their cards make the calls that the page shows" (
     })
 
     expect drill.informed.sorted() == needed
+
+    // The starter's card, and no other, names just those whom nobody phones.
+    missed = tree.members.keys().filter(id => {
+      id != tree.starter and not drill.calls.any(call => call.1 == id)
+    })
+
+    for owner, it in cards {
+      expect it.gaps.filter(gap => gap.head == absent).map(gap => gap.cut_off)
+        == if owner == tree.starter and is_someone_left_out { [missed] } else { [] }
+    }
   }
 }
 
