@@ -42,7 +42,7 @@ pub fn deal(standby: Standby) -> List<Card> {
     owner,
     errands: errands_for(standby, owner, lists[owner]),
     duties: duties_for(standby, owner),
-    gaps: [],
+    gaps: gaps_for(standby, owner),
   })
 
   prove every it in cards { is_dealt_from(standby, it) }
@@ -139,4 +139,12 @@ fn duties_for(standby: Standby, owner: Id) -> List<Duty> {
     share = try rescue.shares.first_where(it => it.backup == owner)
     Duty { head: rescue.head, callees: share.callees }
   })
+}
+
+fn gaps_for(standby: Standby, owner: Id) -> List<Gap> {
+  claim has_the_gaps(standby, owner, result)
+
+  if owner != standby.usual.relay.tree.starter { return [] }
+  weak = standby.rescues.filter(rescue => not rescue.stranded.is_empty())
+  weak.map(rescue => Gap { head: rescue.head, cut_off: rescue.stranded.map(it => it.id) })
 }

@@ -6,6 +6,7 @@ spec fn is_dealt_from(standby: Standby, it: Card) -> Bool {
     and standby.usual.relay.tree.is_call_list(it.owner, it.regular_calls())
     and every errand in it.errands { has_the_alerts(standby, it.owner, errand) }
     and are_the_duties(standby, it.owner, it.duties)
+    and has_the_gaps(standby, it.owner, it.gaps)
 }
 
 spec fn has_the_alerts(standby: Standby, caller: Id, errand: Errand) -> Bool {
@@ -33,6 +34,14 @@ spec fn are_the_duties(standby: Standby, owner: Id, duties: [Duty]) -> Bool {
     }
 }
 
+spec fn has_the_gaps(standby: Standby, owner: Id, gaps: [Gap]) -> Bool {
+  owner != standby.usual.relay.tree.starter or every rescue in standby.rescues {
+    every stranded in rescue.stranded {
+      any gap in gaps { gap.head == rescue.head and gap.cut_off.has(stranded.id) }
+    }
+  }
+}
+
 proof fn cards_keep_to_the_brief(standby: Standby, it: Card) {
   require is_dealt_from(standby, it)
   claim it.keeps_to_the_brief(standby.usual.relay.tree)
@@ -45,23 +54,39 @@ proof fn cards_keep_to_the_brief(standby: Standby, it: Card) {
 proof fn alerts_are_enough(standby: Standby, cards: [Card], caller: Id, errand: Errand) {
   require cards.map(it => it.owner) == standby.usual.relay.tree.members.keys()
   require every it in cards { are_the_duties(standby, it.owner, it.duties) }
+  require every it in cards { has_the_gaps(standby, it.owner, it.gaps) }
   require has_the_alerts(standby, caller, errand)
     and errand.callee != standby.usual.relay.tree.starter
   claim alerts_every_backup(cards, caller, errand)
   claim leaves_nobody_out(standby.usual.relay.tree, cards, caller, errand)
 
   tree = standby.usual.relay.tree
-  if not errand.informs(caller, tree.starter)
-      and standby.rescues.first_where(it => it.head == errand.callee) is some(rescue) {
+  if standby.rescues.first_where(it => it.head == errand.callee) is some(rescue) {
     prove every id, person in tree.members {
-      if person.caller == errand.callee { has_duty_for(cards, errand.callee, id) }
+      if person.caller == errand.callee and not has_duty_for(cards, errand.callee, id) {
+        errand.informs(caller, tree.starter) and warns_of(cards, tree.starter, errand.callee, id)
+      }
     } by {
-      prove is_accounted_for(tree, rescue, id) and not is_stranded(rescue, id)
+      prove is_accounted_for(tree, rescue, id)
       if rescue.shares.first_where(it => it.callees.has(id)) is some(share) {
         shares_are_dealt(standby, cards, rescue, share, id)
+      } else {
+        gaps_are_dealt(standby, cards, rescue, id)
       }
     }
   }
+}
+
+proof fn gaps_are_dealt(standby: Standby, cards: [Card], rescue: Rescue, id: Id) {
+  require cards.map(it => it.owner) == standby.usual.relay.tree.members.keys()
+  require every it in cards { has_the_gaps(standby, it.owner, it.gaps) }
+  require any it in standby.rescues { identical(it, rescue) }
+  require standby.usual.relay.tree.members.has(id) and is_stranded(rescue, id)
+  claim warns_of(cards, standby.usual.relay.tree.starter, rescue.head, id)
+
+  tree = standby.usual.relay.tree
+  at = tree.members.keys().find(tree.starter) else never
+  prove cards[at].owner == tree.starter
 }
 
 proof fn shares_are_dealt(standby: Standby, cards: [Card], rescue: Rescue, share: Share, id: Id) {

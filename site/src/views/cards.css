@@ -28,6 +28,7 @@ footer:empty { display: none }
 .contact { display: flex; flex-wrap: wrap; justify-content: space-between; gap: 0 0.5rem }
 .phone { display: inline-block }
 .duty, .fallback { color: var(--amber) }
+.gap { color: var(--red); font-size: 0.75rem }
 
 @media print {
   .card-tools { display: none }

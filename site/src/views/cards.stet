@@ -1,10 +1,11 @@
 // A small card for each volunteer, to print and cut out.
 import icons { Icon }
-import ../card { Card, Duty, Errand }
+import ../card { Card, Duty, Errand, Gap }
 import ../clock
 import ../hours
 import ../member { Id, common_language }
 import ../state
+import ../wording
 
 pub view Cards() {
   var wanted: Id? = none
@@ -61,6 +62,7 @@ view CallingCard(content: Card) {
       </ol>
     }
     for duty in content.duties { <DutyLines owner={content.owner} duty={duty}/> }
+    for gap in content.gaps { <GapLine gap={gap}/> }
     <SmallPrint content={content}/>
   </article>
 }
@@ -95,6 +97,13 @@ view DutyLines(owner: Id, duty: Duty) {
   <ol>
     for callee in duty.callees { <li><Contact caller={owner} callee={callee}/></li> }
   </ol>
+}
+
+view GapLine(gap: Gap) {
+  <p class="gap">
+    "If {state.members[gap.head].name} doesn’t answer, nobody will phone "
+    "{wording.names(state.members, gap.cut_off)}."
+  </p>
 }
 
 // Each backup duty fits within the owner's offer, but several at once may not.
