@@ -55,6 +55,14 @@ test "the starter's card says whom an absence cuts off, whether they phone or ar
   expect card_for(other, "Ann").has("If Cy doesn’t answer, nobody will phone Di, Ed and Flo.")
 }
 
+const skip_advice = "Skip anyone who is outside their hours, and come back to them."
+
+test "a backup is told not to wait behind someone who is out" {
+  tab = open_tab("/")
+  tab.click("Cards")
+  expect card_for(tab, "Tess Moreau").any(line => line.contains(skip_advice))
+}
+
 test "a card names its owner's own caller, and stops them at their offer" {
   var members = six()
   members[di].offered = 5
