@@ -1,8 +1,10 @@
+import random
 import test_tabs { BrowserTab, css, open_tab }
 import ../example
-import ../helpers { bo, di, six, volunteer }
+import ../helpers { bo, di, random_tree, six, volunteer }
 import ../member { Member }
 import ../page_helpers { open_with, toggle_mark }
+import ../plan { Plan }
 import ../rescues
 import ../tree { Tree }
 
@@ -61,6 +63,20 @@ test "a backup is told not to wait behind someone who is out" {
   tab = open_tab("/")
   tab.click("Cards")
   expect card_for(tab, "Tess Moreau").any(line => line.contains(skip_advice))
+}
+
+test "a card says to skip someone just if its owner can have two calls to make" (seed: u32) {
+  set_time_limit(120s)
+  var rng = random.new(seed)
+  tree = random_tree(edit rng, 6)
+  days =
+    tree.members.keys().map(id => Plan { tree, begins: 9 * 60, unreachable: [id] }.forecast().today)
+  tab = open_with(tree.members)
+  tab.click("Cards")
+  for id, person in tree.members {
+    expect card_for(tab, person.name).any(line => line.contains(skip_advice))
+      == days.any(day => day.relay.load(id) > 1)
+  }
 }
 
 test "a card names its owner's own caller, and stops them at their offer" {
