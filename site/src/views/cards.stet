@@ -109,9 +109,10 @@ view GapLine(gap: Gap) {
 // Each backup duty fits within the owner's offer, but several at once may not.
 view SmallPrint(content: Card) {
   starter = state.current.tree.starter
+  longest_duty = content.duties.map(duty => duty.callees.size).max() else 0
 
   <footer>
-    if content.errands.size > 1 {
+    if content.errands.size + longest_duty > 1 {
       "Skip anyone who is outside their hours, and come back to them. "
     }
     if not content.duties.is_empty() {

@@ -10,6 +10,8 @@ import ../tree { Tree }
 
 with test_tabs
 
+const skip_advice = "Skip anyone who is outside their hours, and come back to them."
+
 fn card_for(tab: BrowserTab, name: Str) -> List<Text> {
   tab.texts(css("[aria-label='Card for {name}'] :is(p, h3, li, footer)"))
 }
@@ -24,7 +26,7 @@ test "the cards give the calls in order and the backup plan, whoever is marked" 
     "Phone, in this order",
     "Cy English, any time No answer? Text their name to Bo.",
     "Bo English, any time",
-    "Skip anyone who is outside their hours, and come back to them.",
+    skip_advice,
   ]
   expect card_for(tab, "Bo") == [
     "You hear from Ann.",
@@ -32,7 +34,7 @@ test "the cards give the calls in order and the backup plan, whoever is marked" 
     "If Cy doesn’t answer, also phone",
     "Ed English, any time",
     "Di English, any time",
-    "Stop at 2 calls in all. Text any names left over to Ann.",
+    "{skip_advice} Stop at 2 calls in all. Text any names left over to Ann.",
   ]
   expect card_for(tab, "Di")[2..4] == ["If Ed doesn’t answer, also phone", "Flo English, any time"]
 }
@@ -57,18 +59,16 @@ test "the starter's card says whom an absence cuts off, whether they phone or ar
   expect card_for(other, "Ann").has("If Cy doesn’t answer, nobody will phone Di, Ed and Flo.")
 }
 
-const skip_advice = "Skip anyone who is outside their hours, and come back to them."
-
 test "a backup is told not to wait behind someone who is out" {
   tab = open_tab("/")
   tab.click("Cards")
   expect card_for(tab, "Tess Moreau").any(line => line.contains(skip_advice))
 }
 
-test "a card says to skip someone just if its owner can have two calls to make" (seed: u32) {
+test "a card says to skip someone just if its owner can have two calls to make" {
   set_time_limit(120s)
-  var rng = random.new(seed)
-  tree = random_tree(edit rng, 6)
+  var rng = random.new(each(0..6))
+  tree = random_tree(edit rng, 20)
   days =
     tree.members.keys().map(id => Plan { tree, begins: 9 * 60, unreachable: [id] }.forecast().today)
   tab = open_with(tree.members)
@@ -112,7 +112,7 @@ test "a card names every backup to text, and each backup's card has their share"
     "Gus 555-0107 English, any time",
     "If Cy doesn’t answer, also phone",
     "Ed English, any time",
-    "Stop at 2 calls in all. Text any names left over to Ann.",
+    "{skip_advice} Stop at 2 calls in all. Text any names left over to Ann.",
   ]
   expect card_for(tab, "Gus")[2..4] == ["If Cy doesn’t answer, also phone", "Di Twi, any time"]
 }
