@@ -5,8 +5,15 @@ import ./member { Member }
 
 fn reopened(members: Members) -> Plan { read(json.encode(Plan { tree: Tree.of(members) })) }
 
+// Its members needn't keep the rules.
+data Handwritten { tree: Members }
+
+Handwritten is json.Json
+
+fn written(members: Members) -> Text { json.encode(Handwritten { tree: members }) }
+
 fn complaint(members: Members) -> Text {
-  _ = reopened(members) catch Fault(fault) { return explain(fault) }
+  _ = read(written(members)) catch Fault(fault) { return explain(fault) }
   "none"
 }
 
@@ -35,6 +42,20 @@ test "a starter who is alone in a file still needs a language and some hours" {
   expect complaint(alone(Member { ..starter, languages: [" "] }))
     == "Ann has no language in that file"
   expect complaint(alone(Member { ..starter, hours: [] })) == "Ann has no hours in that file"
+}
+
+test "someone who has a caller is refused by name for having no language or hours" {
+  var members = six()
+  members[flo].languages = []
+  expect complaint(members) == "Flo has no language in that file"
+  members[di].hours = []
+  expect complaint(members) == "Di has no hours in that file"
+}
+
+test "a caller and their callee may spell a language differently" {
+  var members = six()
+  members[flo].languages = ["english"]
+  expect read(written(members)).tree == Tree.of(six())
 }
 
 test "a blank language isn't one that two people share" {
