@@ -95,3 +95,25 @@ test "any tree that the form made comes back from a file as it was" (seed: u32) 
   opened = read(json.encode(saved))
   expect opened == saved and opened.tree.members.keys() == members.keys()
 }
+
+test "a file opens however its languages are typed, or else says whose entry is empty" (seed: u32) {
+  var rng = random.new(seed)
+  tree = random_tree(edit rng, 10)
+  var members = copy tree.members
+  for id, person in tree.members {
+    members[id].languages = person.languages.map(it => match rng.below(3) {
+      0 => it.lower_ascii()
+      1 => " {it.upper_ascii()} "
+      else => it
+    })
+  }
+
+  expect read(written(members)) == reopened(tree.members)
+  for id, person in tree.members {
+    var damaged = copy members
+    damaged[id].hours = []
+    expect complaint(damaged) == "{person.name} has no hours in that file"
+    damaged[id] = Member { ..person, languages: [] }
+    expect complaint(damaged) == "{person.name} has no language in that file"
+  }
+}
