@@ -1,6 +1,6 @@
 // Reads a plan from a file, which may have been written by hand. The form's checks are made here
 // and not by Tree, so that a tree which a browser has saved already is never lost to them.
-import json
+import json { Json }
 import unicode
 import ./entry { Problem, is_filled_in, is_same }
 import ./plan { Plan }
@@ -8,13 +8,26 @@ import ./tree { Members, Tree }
 
 pub type Fault = not_a_tree | bad_member(name: Text, problem: Problem)
 
+// A file's members, as they were written.
+data Roster { tree: Members }
+
+Roster is Json
+
 pub fn read(text: Str) -> Plan {
   claim if succeeds { would_pass_the_form(result.tree.members) }
 
-  opened = json.try_decode<Plan>(text) else fail Fault.not_a_tree
-  members = tidy_all(opened.tree.members)
+  // The tree's rules compare spellings, so the members are tidied before they're made into one.
+  roster = json.try_decode<Roster>(text) else fail Fault.not_a_tree
+  members = tidy_all(roster.tree)
   checked = Tree.of(members) catch _ { fail Fault.not_a_tree }
-  Plan { ..opened, tree: checked }
+  Plan { ..(without_members(text) else fail Fault.not_a_tree), tree: checked }
+}
+
+// The rest of the plan that a file holds.
+fn without_members(text: Str) -> Plan? {
+  var fields = try json.Tree.read_json(text)
+  if not fields.put("tree", :list([])) { return none }
+  json.try_decode<Plan>(fields.json())
 }
 
 // Everyone has a language, some hours and a name of their own. A card knows people by name alone.

@@ -5,12 +5,8 @@ import ./member { Member }
 
 fn reopened(members: Members) -> Plan { read(json.encode(Plan { tree: Tree.of(members) })) }
 
-// Its members needn't keep the rules.
-data Handwritten { tree: Members }
-
-Handwritten is json.Json
-
-fn written(members: Members) -> Text { json.encode(Handwritten { tree: members }) }
+// As if by hand, so its members needn't keep the rules.
+fn written(members: Members) -> Text { json.encode(Roster { tree: members }) }
 
 fn complaint(members: Members) -> Text {
   _ = read(written(members)) catch Fault(fault) { return explain(fault) }
