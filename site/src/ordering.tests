@@ -43,6 +43,18 @@ test "a long list catches someone who is about to go out" {
   expect order_at_nine(members, ann)[..12].has(30)
 }
 
+test "a long list begins with whoever goes out first" {
+  var members = Members()
+  members[ann] = volunteer("Ann", none, 10)
+  for id in 2..=11 { members[id] = volunteer("Extra {id}", ann, 0) }
+  for id in 2..5 { members[id].hours = [hours.Span { from: 18, until: 37 }] }
+  members[5].hours = between(9, 18)
+
+  // Three people go out at 6:30 pm, and the fourth at six.
+  var orderer = Orderer(Frozen.of(Tree.of(members)), 5)
+  expect finish_in_order(edit orderer, ann, 17 * 60 + 45) == 18 * 60 + 35
+}
+
 // The earliest finish over every order of every call list.
 fn slow_finish(tree: Tree, caller: Id, done: List<Id>, time: Int, length: Int) -> Int {
   left = tree.members.keys().filter(id => tree.members[id].caller == caller and not done.has(id))
