@@ -87,3 +87,32 @@ test "no other order gets the word to the last person sooner" (seed: u32, length
   expect finish_in_order(edit orderer, tree.starter, start)
     == slow_finish(tree, tree.starter, [], start, length)
 }
+
+test "a long list misses nobody who is in now, if some order catches them all" (
+  seed: u32,
+  length: CallLength,
+) {
+  var rng = random.new(seed)
+  (count, start) = (7 + rng.below(8), 9 * 60 + rng.below(30))
+  var turns = List.filled_by(count, index => index + 1)
+  rng.shuffle(edit turns)
+
+  // Each callee goes out soon after their turn in that order, if at all.
+  var members = Members()
+  members[0] = volunteer("Caller", none, count)
+  for index, turn in turns {
+    members[index + 1] = volunteer("Callee {index + 1}", 0, 0)
+    until = (start + turn * length).ceil_div(hours.slot_minutes)
+    if rng.below(4) > 0 { members[index + 1].hours = [hours.Span { from: 16, until }] }
+  }
+
+  var orderer = Orderer(Frozen.of(Tree.of(members)), length)
+  for order in [orderer.order(0, start), orderer.backup_order(0, members.keys()[1..], start, [])] {
+    var time = start
+    for callee in order {
+      time = slow_end_of_call(orderer.tree, 0, callee, time, length)
+    }
+
+    expect time == start + count * length
+  }
+}
