@@ -153,19 +153,41 @@ fn Orderer.choices(edit self, caller: Id, left: [Id], time: Size, busy: [Size] =
   if left.size > longest_search { [@most_urgent(caller, left, time, busy)] } else { left }
 }
 
-// Of those who can talk soonest, picks one who would have gone out by the end of the list, and then
-// the one whose branch takes longest.
+// Of those who can talk soonest, picks whoever can be put off least before they or someone in their
+// branch goes out, and then the one whose branch takes longest.
 fn Orderer.most_urgent(edit self, caller: Id, left: [Id], time: Size, busy: [Size]) -> Id {
   claim @is_set_like(old self) and left.has(result)
 
-  last_turn = time + (left.size - 1 + busy.count(start => start >= time)) * @length
+  longest_wait = (left.size - 1 + busy.count(start => start >= time)) * @length
   ranked = left.map(callee => {
     end = @end_of_call(caller, callee, time, busy)
-    can_wait = @end_of_call(caller, callee, last_turn) == last_turn + @length
-    (end, can_wait, -@whole_branch(callee, end).finish, callee)
+    leeway = @leeway(caller, callee, end, longest_wait)
+    (end, leeway, -@whole_branch(callee, end).finish, callee)
   })
 
   ranked.min()?.3 else panic("there's a call left")
+}
+
+// How long, up to `most`, a call that could end at `end` can be put off.
+fn Orderer.leeway(edit self, caller: Id, callee: Id, end: Size, most: Size) -> Size {
+  claim @is_set_like(old self)
+
+  if @can_put_off(caller, callee, end, most) { return most }
+  var wait: Size = 0
+  while wait + @length < most and @can_put_off(caller, callee, end, wait + @length) {
+    wait += @length
+  }
+
+  wait
+}
+
+// Whether the callee, and the last person in their branch, would lose no more than the wait itself.
+fn Orderer.can_put_off(edit self, caller: Id, callee: Id, end: Size, wait: Size) -> Bool {
+  claim @is_set_like(old self)
+
+  later = @end_of_call(caller, callee, end - @length + wait)
+  later == end + wait
+    and @whole_branch(callee, later).finish <= @whole_branch(callee, end).finish + wait
 }
 
 fn Orderer.whole_branch(edit self, head: Id, heard_at: Size) -> Outcome {

@@ -88,31 +88,44 @@ test "no other order gets the word to the last person sooner" (seed: u32, length
     == slow_finish(tree, tree.starter, [], start, length)
 }
 
+// Member 0 can phone `count` people in some order with no waiting. Most go out soon after their
+// turn in it, or with `depth` 2, the one person whom they phone does.
+fn closing_time(edit rng: random.Rng, count: Size, depth: Int, start: Int, length: Int) -> Tree {
+  var turns = List.filled_by(count, index => index + 1)
+  rng.shuffle(edit turns)
+  var members = Members()
+  members[0] = volunteer("Caller", none, count)
+  for turn in turns {
+    for level in 0..depth {
+      id = members.size
+      members[id] = volunteer("Member {id}", if level == 0 { 0 } else { id - 1 }, 1)
+    }
+
+    until = (start + (turn + depth - 1) * length).ceil_div(hours.slot_minutes)
+    if rng.below(4) > 0 {
+      members[members.size - 1].hours = [hours.Span { from: 16, until }]
+    }
+  }
+
+  Tree.of(members) catch _ { panic("everyone is in at eight") }
+}
+
 test "a long list misses nobody who is in now, if some order catches them all" (
   seed: u32,
   length: CallLength,
 ) {
   var rng = random.new(seed)
-  (count, start) = (7 + rng.below(8), 9 * 60 + rng.below(30))
-  var turns = List.filled_by(count, index => index + 1)
-  rng.shuffle(edit turns)
-
-  // Each callee goes out soon after their turn in that order, if at all.
-  var members = Members()
-  members[0] = volunteer("Caller", none, count)
-  for index, turn in turns {
-    members[index + 1] = volunteer("Callee {index + 1}", 0, 0)
-    until = (start + turn * length).ceil_div(hours.slot_minutes)
-    if rng.below(4) > 0 { members[index + 1].hours = [hours.Span { from: 16, until }] }
-  }
-
-  var orderer = Orderer(Frozen.of(Tree.of(members)), length)
-  for order in [orderer.order(0, start), orderer.backup_order(0, members.keys()[1..], start, [])] {
-    var time = start
+  (count, depth, start) = (7 + rng.below(8), 1 + rng.below(2), 9 * 60 + rng.below(30))
+  tree = closing_time(edit rng, count, depth, start, length)
+  var orderer = Orderer(Frozen.of(tree), length)
+  callees = tree.call_lists()[0]
+  for order in [orderer.order(0, start), orderer.backup_order(0, callees, start, [])] {
+    var time = start, finish = start
     for callee in order {
-      time = slow_end_of_call(orderer.tree, 0, callee, time, length)
+      time = slow_end_of_call(tree, 0, callee, time, length)
+      finish = max(finish, finish_in_order(edit orderer, callee, time))
     }
 
-    expect time == start + count * length
+    expect finish == start + (count + depth - 1) * length
   }
 }

@@ -18,6 +18,7 @@ pub fn book_all(take relay: Relay, begins: Size, edit orderer: Orderer) -> Sched
     hours.first_chance,
     hours.first_opening,
     Schedule.book,
+    Orderer.can_put_off,
     Orderer.end_of_call,
     Orderer.extended,
     Orderer.most_urgent,
