@@ -94,7 +94,7 @@ fn new_callers(
   edit dead_ends: Int,
 ) -> Map<Id, Id>? {
   if orphans.is_empty() { return Map() }
-  starter = try find_starter(members)
+  starter = find_starter(members) else panic("the starter is the last to go")
   choices = Map.of(orphans, id => (id, possible_callers(members, id)))
   spare = Map.of(members.keys(), id => (id, spare_calls(members, id)))
   if matching.goes_round(choices, spare) {
