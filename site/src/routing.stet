@@ -132,6 +132,8 @@ fn needing_backups(relay: Relay) -> List<Id> {
 
 // The calls that the coordinator's choices could make for these callees.
 fn chosen_links(relay: Relay, callees: [Id]) -> List<Link> {
+  claim never panics except ["deep recursion"]
+
   callees.filter_map(callee => {
     head = try missing_caller(relay, callee)
     link = Link { caller: try relay.tree.members.get(head)?.backup, covering: head }
@@ -155,9 +157,9 @@ fn ranked_backups(relay: Relay, callee: Id, others: [Id], delay: fn(Link) -> Int
   proved require relay.is_needlessly_cut_off(callee)
   claim not result.is_empty() and every link in result { relay.allows(callee, link) }
 
-  proof branches_nest(relay.tree)
   members = relay.tree.members
   head = missing_caller(relay, callee) else panic("only an unreachable caller cuts someone off")
+  prove members.has(head) by { branches_nest(relay.tree) }
   helping = relay.links.values().filter(link => link.covering == head)
   calls_left = members.count((id, person) => person.caller == head and relay.is_cut_off(id))
   promised = chosen_links(relay, others).filter(link => link.covering != head)
