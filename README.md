@@ -14,8 +14,16 @@ It opens on an example. Choose **Start your own tree**, and add each member with
 - **Outline** nests members under their callers, in calling order, and shows when each one hears. Drag someone to a new caller, or use **Edit**. **Play** shows the word spreading across the map.
 - **Mark unreachable** reroutes a member's branch to backups, and says why anyone is cut off. **Weak spots** lists the people whose absence alone would cut someone off.
 - **Timeline** and **Call list** show every call.
-- **Cards** prints a card for each volunteer, with their calls, whom to alert and their backup duties.
+- **Cards** prints a card for each volunteer, with their calls, whom to alert and their backup duties. The starter's also says whom each absence would cut off.
 - **File** saves or opens a tree. Undo takes back a change, until the page is reloaded or another tab changes the tree.
+
+## Questions for the owner
+
+1. **Should a backup be picked by when the call would really happen?** The pick doesn't count a backup's other calls. In the example at 8:30 pm without Carlos, Tess phones Inés at 9:00 am next day, though Rosa could at 8:45 pm. The ticket on a backup's order asked for just that result, so it stands.
+2. **When calls are short, who goes first?** Today it's those nearest the absence, so a last spare call can go to one person and not to a larger branch further down. With several absences it can also miss someone whose own spare calls would have reached everyone, and a chosen backup who hasn't been rescued yet is passed over. The alternative is to reach the most people, by a slower search.
+3. **May a card have someone text a backup with whom they share no language?** It can today, at any hour, since the text is only a name. Ruling it out would cut more people off.
+4. **Should a card say which start it was made for?** Its order and its backups suit the time in **First call at**, which isn't printed.
+5. **Should more be kept from being lost?** Escape drops a half-filled form, and a reload drops that or a name for the tree that's still being typed. Replacing the example doesn't ask if only its name or times were changed. Stet's guide says that a browser that's killed can lose its last minute of saves, and guarding against that means moving everyone's saved tree.
 
 ## Where the brief was silent
 
@@ -23,11 +31,12 @@ It opens on an example. Choose **Start your own tree**, and add each member with
 - Whoever gets no answer alerts the backups by texting them the name. That text isn't counted as a call, and takes no time.
 - Nobody can be made the caller of someone whose hours never overlap theirs. Hours are the same every day, and go by the half hour.
 - The starter can't be marked unreachable, since nobody is outside their branch. Use **Make starter** on someone else.
-- A branch may be shared among several backups. The coordinator's choice goes first, and takes the calls that the rules allow. That choice lapses, with a notice, if the backup leaves or moves into the branch.
+- A branch may be shared among several backups. The coordinator's choice goes first, and takes the calls that the rules allow, unless that would leave somebody else with no backup. They're kept from other branches only for the calls that theirs needs. That choice lapses, with a notice, if the backup leaves or moves into the branch.
 - If one unreachable member is below another, each has a rescue of their own. Someone outside the lower branch may be its backup, once they've heard.
 - A backup waits until the call has gone unanswered, with the rare exception in the next point, and fits backup calls around their regular ones. They phone in the order that reaches the last of those people and their branches soonest, and on a tie the one with the smallest sum of their hearing times.
 - With several absences, a backup takes them one at a time, and fits each one's calls around those that they have already. Which absence goes first follows the order in which the rescues were found, so the other way round may be quicker. Like any caller, they order their calls as if everyone further down will answer. Rarely, the unanswered call can itself only come of a backup call that's waiting for it. Then backup calls go ahead singly, on the strength of an unanswered call further up, until the rest can wait their turn.
 - A card plans for one absence at a time, numbers each duty's calls in the order for that absence, and tells a backup to stop at the number of calls that they offered. For several absences, mark them on the page. The cards are in English.
+- **Remove** finds new callers for a member's callees, trying that member's own caller first. It refuses if it finds none, or after 200 dead ends.
 - Everyone needs a name of their own, a language and some hours. A file that breaks that is refused with the reason, and its languages are respelled as the form does. A tree that the browser has saved isn't checked for that again, so one that came from such a file in the past still opens, and can be mended.
 
 ## The rules, and what's proved
@@ -53,7 +62,7 @@ The brief's rules are proved of every tree, rerouting and schedule that the page
 | The whole of each call is within both people's hours, including those that run past midnight. | schedule.stet, hours.stet |
 | A backup doesn't phone until a call has gone unanswered, to the member whom they stand in for or to someone above that member. If no other absence is above, it's the call to that member. | schedule.stet |
 | A card's regular calls are in the order of the day when everyone answers. | card.stet |
-| Whoever gets no answer is told to text everyone else who has a duty for that absence. Those duties have all of the absent member's regular callees, or else the starter is texted too, or is the one who phoned. | card.stet, rescues.stet |
+| Whoever gets no answer is told to text everyone else who has a duty for that absence. Those duties have all of the absent member's regular callees, or else the starter is texted too, or is the one who phoned, and has a card that names the rest as cut off. | card.stet, rescues.stet |
 | Everyone in a file that opens has a language, some hours and a name of their own. | plan_file.stet, entry.stet |
 | No edit loses a member, or changes their name, number, languages, hours or offer, unless it's that member who is removed or edited. | edits.stet |
 
@@ -61,16 +70,18 @@ The brief's rules are proved of every tree, rerouting and schedule that the page
 
 **Only tested:**
 
-- When everyone answers, no other order reaches the last person sooner. That's compared with trying every order, on small random trees. For someone with more than six calls, the first ones are ordered by a rule of thumb.
+- When everyone answers, no other order reaches the last person sooner. That's compared with trying every order, on small random trees. For someone with more than six calls, the first ones are ordered by a rule of thumb, which begins with whoever can be put off least. That's tested to miss nobody on lists where everyone is in at first and some order catches them all, and can be slower than the best order.
 - With one absence, no other order of a backup's calls reaches the last of those people and their branches sooner, or as soon with a smaller sum. That's compared with trying every order too. For a backup with more than six calls for one absence, the first ones are ordered by the same rule of thumb.
-- With one absence, volunteers who follow only their cards make just the calls that the page shows, and each duty is in the page's order. Nobody is texted for nothing, and the starter learns of the absence if it cuts anyone off.
-- An absence delays nobody outside its own branch, though two absent branches may have to share a backup's time.
+- With one absence, volunteers who follow only their cards make just the calls that the page shows, and each duty is in the page's order. Nobody is texted for nothing, and the starter's card names just those who are cut off, however far down.
+- An absence delays nobody outside its own branch, though two absent branches may have to share a backup's time or spare calls.
 - With one absence below another, a backup waits for the nearest unanswered call above the person whom they phone. The exception is when that call can only come of a backup call that's waiting. Then just the proved rule holds, that some call above has gone unanswered.
-- Which backup is picked. The page serves first whoever has the fewest possible backups, and doesn't go back on a choice. So when spare calls are scarce, another arrangement may reach more people, or reach them sooner.
-- The rest of what edits do, the reason given for someone being cut off, which names count as the same, how languages are respelled, that a saved file opens unchanged, saving in the browser, and all that's drawn or printed. The largest tree tested has 259 members.
+- One absence cuts someone off only if no choice of backups reaches everyone. That's compared with trying every choice. The proved rule is weaker, and would let offers be used up badly.
+- Which backup is picked. If not everyone can be reached, or with several absences, another arrangement may reach more people. Even with one, another may reach them sooner.
+- On small trees, a member can be removed just when their callees can all be given new callers.
+- The rest of what edits do, the reason given for someone being cut off, which names count as the same, how languages are respelled, that a good file opens and a saved one is unchanged, saving in the browser, and all that's drawn or printed. The largest tree tested has 259 members.
 
 ## The code
 
-The rules are plain functions in site/src: `tree` → `routing` (a `relay`) → `ordering` and `timing` (a `schedule`), joined up in `plan`. `rescues` tries each absence alone, and `card` deals the cards from that. `state` saves the plan, `plan_file` reads one from a file, and site/src/views draws it. Helper lemmas are in site/src/proofs, and proofs/found has the proofs that took a long search.
+The rules are plain functions in site/src: `tree` → `routing` (a `relay`) → `ordering` and `timing` (a `schedule`), joined up in `plan`. `matching` tells `routing` and `edits` whether the spare calls go round. `rescues` tries each absence alone, and `card` deals the cards from that. `state` saves the plan, `plan_file` reads one from a file, and site/src/views draws it. Helper lemmas are in site/src/proofs, and proofs/found has the proofs that took a long search.
 
 It uses Stet's look, tree_view, data_table, zoomable, undo, uploads, icons, avatar, dialog, toasts, tabs, menus, tooltips, shortcuts and combobox. It leaves out sortable, since the page orders the calls and tree_view does the dragging; panes, since the columns have to stack on a phone; and range_slider, since hours can run past midnight.
