@@ -67,7 +67,6 @@ proof fn alerts_are_enough(standby: Standby, cards: [Card], caller: Id, errand: 
         errand.informs(caller, tree.starter) and warns_of(cards, tree.starter, errand.callee, id)
       }
     } by {
-      prove is_accounted_for(tree, rescue, id)
       if rescue.shares.first_where(it => it.callees.has(id)) is some(share) {
         shares_are_dealt(standby, cards, rescue, share, id)
       } else {
@@ -83,10 +82,6 @@ proof fn gaps_are_dealt(standby: Standby, cards: [Card], rescue: Rescue, id: Id)
   require any it in standby.rescues { identical(it, rescue) }
   require standby.usual.relay.tree.members.has(id) and is_stranded(rescue, id)
   claim warns_of(cards, standby.usual.relay.tree.starter, rescue.head, id)
-
-  tree = standby.usual.relay.tree
-  at = tree.members.keys().find(tree.starter) else never
-  prove cards[at].owner == tree.starter
 }
 
 proof fn shares_are_dealt(standby: Standby, cards: [Card], rescue: Rescue, share: Share, id: Id) {
