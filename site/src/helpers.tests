@@ -11,6 +11,8 @@ pub const cy = 3
 pub const di = 4
 pub const ed = 5
 pub const flo = 6
+pub const gus = 7
+pub const hal = 8
 
 pub fn volunteer(name: Str, caller: Id?, offered: Size) -> Member {
   Member { name, languages: ["English"], offered, caller }
@@ -29,6 +31,19 @@ pub fn six() -> Members {
   members[di] = volunteer("Di", cy, 1)
   members[ed] = volunteer("Ed", cy, 1)
   members[flo] = volunteer("Flo", ed, 0)
+  members
+}
+
+// Ann calls Cy, Bo, Gus and Hal, and Cy calls Di, who goes out at ten. Ann and Bo each have a call
+// to spare.
+pub fn with_a_busy_starter() -> Members {
+  var members = Members()
+  members[ann] = volunteer("Ann", none, 5)
+  members[cy] = volunteer("Cy", ann, 1)
+  members[bo] = volunteer("Bo", ann, 1)
+  members[gus] = volunteer("Gus", ann, 0)
+  members[hal] = volunteer("Hal", ann, 0)
+  members[di] = Member { ..volunteer("Di", cy, 0), hours: between(8, 10) }
   members
 }
 

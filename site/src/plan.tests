@@ -1,8 +1,11 @@
 import random
 import ./clock
 import ./example
-import ./helpers { ann, between, bo, cy, di, ed, flo, random_tree, six, volunteer }
+import ./helpers {
+  ann, between, bo, cy, di, ed, flo, gus, hal, random_tree, six, volunteer, with_a_busy_starter,
+}
 import ./hours { Span }
+import ./outlook
 import ./tree { Members }
 
 fn at_nine(members: Members, unreachable: List<Id>) -> Plan {
@@ -64,11 +67,50 @@ test "a backup catches Walt before his hours end" {
   expect last_hears(plan) == "6:15 pm"
 }
 
-test "a backup with time for one call tonight leaves the one who is free in the morning" {
+fn hears(plan: Plan, name: Str) -> Text {
+  id = plan.tree.members.keys().first_where(it => plan.tree.name(it) == name)
+    else panic("no {name}")
+  outlook.arrival(plan.forecast().today, id)
+}
+
+test "a backup with time for one call tonight leaves the other to someone who is free" {
   plan = example_without("Carlos Vega", 20 * 60 + 30)
   expect calls(plan).has("8:55 pm Tess Moreau>Mateo Cruz")
-  expect calls(plan).has("9:00 am next day Tess Moreau>Inés Romero")
+  expect calls(plan).has("8:45 pm Rosa Delgado>Inés Romero")
   expect last_hears(plan) == "10:05 am next day"
+}
+
+test "without Linh at 8:40 pm, Tess and Bao hear that evening" {
+  plan = example_without("Linh Tran", 20 * 60 + 40)
+  expect hears(plan, "Tess Moreau") == "9:00 pm"
+  expect hears(plan, "Bao Nguyen").ends_with("pm")
+}
+
+test "without Marcus at 8:40 pm, Carlos and Mateo hear that evening" {
+  plan = example_without("Marcus Bell", 20 * 60 + 40)
+  expect ["Carlos Vega", "Mateo Cruz"].all(name => hears(plan, name).ends_with("pm"))
+  expect hears(plan, "Mai Pham") == "10:05 am next day" and last_hears(plan) == "10:05 am next day"
+}
+
+fn without_cy(members: Members, begins: TimeOfDay) -> Plan {
+  Plan { tree: Tree.of(members), begins, unreachable: [cy] }
+}
+
+test "a backup whose own calls would keep someone waiting overnight gives way" {
+  plan = without_cy(with_a_busy_starter(), 9 * 60 + 40)
+  expect calls(plan)
+    == ["9:40 am Ann>Cy", "9:45 am Ann>Bo", "9:50 am Ann>Gus", "9:50 am Bo>Di", "9:55 am Ann>Hal"]
+  expect last_hears(plan) == "10:00 am"
+}
+
+test "a backup keeps a call that another could make only a few minutes sooner" {
+  expect calls(without_cy(with_a_busy_starter(), 9 * 60)).has("9:20 am Ann>Di")
+}
+
+test "a chosen backup keeps their call, however late" {
+  var members = with_a_busy_starter()
+  members[cy].backup = ann
+  expect calls(without_cy(members, 9 * 60 + 40)).has("8:00 am next day Ann>Di")
 }
 
 // Bo stands in for Cy, and Di goes out at ten.
@@ -166,8 +208,6 @@ test "a backup isn't held back for an absent member who has no calls to take ove
   expect calls(at_nine(members, [cy, hal])) == calls(at_nine(members, [cy]))
 }
 
-const gus = 7
-const hal = 8
 const jo = 9
 const kit = 10
 const lu = 11

@@ -1,7 +1,7 @@
 import random
 import test_tabs { BrowserTab, css, open_tab }
 import ../example
-import ../helpers { bo, di, random_tree, six, volunteer }
+import ../helpers { bo, di, random_tree, six, volunteer, with_a_busy_starter }
 import ../member { Member }
 import ../page_helpers { open_with, toggle_mark }
 import ../plan { Plan }
@@ -37,6 +37,14 @@ test "the cards give the calls in order and the backup plan, whoever is marked" 
     "{skip_advice} Stop at 2 calls in all. Text any names left over to Ann.",
   ]
   expect card_for(tab, "Di")[2..4] == ["If Ed doesn’t answer, also phone", "Flo English, any time"]
+}
+
+test "the cards name the backup who can phone in time" {
+  tab = open_with(with_a_busy_starter())
+  tab.type("First call at", "09:40")
+  tab.click("Cards")
+  expect card_for(tab, "Ann")[2] == "Cy English, any time No answer? Text their name to Bo."
+  expect card_for(tab, "Bo")[2..4] == ["If Cy doesn’t answer, also phone", "Di English, 8 am–10 am"]
 }
 
 test "a card has numbers, languages and hours, and alerts the starter to a weak spot" {
