@@ -60,6 +60,12 @@ pub fn Plan.forecast(self) -> Forecast {
     }
   }
 
+  // With one absence, nobody waits an hour for a call that another backup was free to make, unless
+  // the coordinator chose their backup.
+  claim if result.today.relay.unreachable.size == 1 {
+    every id: Id { not result.today.is_left_late(id) }
+  }
+
   tree = Frozen.of(@tree)
   var orderer = Orderer(tree, @call_length)
   usual: Usual = book_as_usual(@begins, edit orderer)

@@ -1,7 +1,7 @@
 // When each call of a relay happens. This file keeps the rules, and timing.stet books the calls.
 import ./hours { CallLength }
 import ./member { Id }
-import ./relay { Link, Relay }
+import ./relay { Link, Relay, are_matched }
 
 pub type Schedule {
   pub readonly relay: Relay,
@@ -87,6 +87,34 @@ pub spec fn Schedule.adds_to(self, earlier: Schedule) -> Bool {
     and @begins == earlier.begins
     and @length == earlier.length
     and every callee, start in earlier.starts { @starts.get(callee) == start }
+}
+
+// Whether a backup call starts an hour or more after another backup was free to make it.
+pub spec fn Schedule.is_left_late(self, callee: Id) -> Bool {
+  @starts.get(callee) is some(start)
+    and @relay.links[callee].covering is some(head)
+    and @relay.links[callee].caller != @relay.tree.members.get(head)?.backup
+    and @starts.get(head) is some(tried)
+    and any backup, person in @relay.tree.members {
+      backup != @relay.links[callee].caller
+        and not @relay.tree.is_in_branch(backup, head)
+        and are_matched(@relay.tree, backup, callee)
+        and @relay.load(backup) < person.offered
+        and any time: Size {
+          tried + @length <= time <= start - 60 and @is_free_to_phone(backup, callee, time)
+        }
+    }
+}
+
+// Whether `caller` has heard by `time`, and a call then suits them both and moves no other.
+pub spec fn Schedule.is_free_to_phone(self, caller: Id, callee: Id, time: Size) -> Bool {
+  @heard_at(caller) is some(heard)
+    and heard <= time
+    and hours.has_room(@relay.tree.members[caller].hours, time, @length)
+    and hours.has_room(@relay.tree.members[callee].hours, time, @length)
+    and every other, start in @starts {
+      if @relay.links[other].caller == caller { start + @length <= time or time + @length <= start }
+    }
 }
 
 // Gives the call to `callee` the caller's first free time from `not_before` on, and returns its

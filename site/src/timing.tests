@@ -3,6 +3,7 @@ import ./card
 import ./edits
 import ./helpers { random_tree, slow_end_of_call, volunteer }
 import ./hours { CallLength, Span }
+import ./member { can_talk }
 import ./plan { Plan }
 import ./rescues
 import ./routing
@@ -110,6 +111,44 @@ test "with one absence, no other order of a backup's calls is better" (
 
 fn backup_calls(today: Schedule, backup: Id) -> List<Id> {
   today.calls().filter(it => it.caller == backup and it.covering is not none).map(it => it.callee)
+}
+
+// Whoever waits an hour or more for a backup whom the coordinator didn't choose, while another is
+// free. It tries every minute.
+fn kept_waiting(today: Schedule, head: Id) -> List<Id> {
+  (tree, calls) = (today.relay.tree, today.calls())
+  late = calls.filter(call => {
+    if call.covering != head or call.caller == tree.members[head].backup { return false }
+    tree.members.any((backup, person) => {
+      theirs = calls.filter(it => it.caller == backup)
+      is_allowed = backup != call.caller
+        and theirs.size < person.offered
+        and not tree.is_in_branch(backup, head)
+        and can_talk(person, tree.members[call.callee])
+      if not is_allowed { return false }
+      from = max(today.heard_at(backup) else return false, today.starts[head] + today.length)
+      var end = slow_end_of_call(tree, backup, call.callee, from, today.length)
+      while theirs.any(it => (it.end - end).abs() < today.length) {
+        end = slow_end_of_call(tree, backup, call.callee, end - today.length + 1, today.length)
+      }
+
+      end + 60 <= call.end
+    })
+  })
+
+  late.map(call => call.callee)
+}
+
+test "with one absence, nobody waits an hour for a call that another backup was free to make" (
+  seed: u32,
+  call_length: CallLength,
+) {
+  set_time_limit(120s)
+  var rng = random.new(seed)
+  drawn = random_plan(edit rng, call_length)
+  for head in drawn.tree.members.keys() {
+    expect kept_waiting(Plan { ..drawn, unreachable: [head] }.forecast().today, head) == []
+  }
 }
 
 test "each duty on a card has the calls of that one absence, in their order" (
