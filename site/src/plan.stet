@@ -2,6 +2,7 @@
 import json { Json }
 import ./clock { TimeOfDay }
 import ./edits { Edit }
+import ./handover
 import ./hours { CallLength }
 import ./member { Id }
 import ./ordering { Orderer }
@@ -72,7 +73,7 @@ pub fn Plan.forecast(self) -> Forecast {
 
   // A file may have been edited by hand, so its marks could be repeated or name nobody.
   marked = @tree.members.keys().filter(id => @unreachable.has(id) and can_be_marked(@tree, id))
-  today = timing.book_all(reroute(usual, marked), @begins, edit orderer)
+  today = book_without(usual, marked, edit orderer)
   proof only_absences_change_calls(today.relay)
   Forecast { usual, today }
 }
@@ -93,6 +94,19 @@ spec fn Plan.is_followed_by(self, booked: Schedule) -> Bool {
     and booked.begins == @begins
     and booked.length == @call_length
     and booked.is_complete()
+}
+
+// The day on which these people don't pick up.
+pub fn book_without(usual: Usual, unreachable: [Id], edit orderer: Orderer) -> Schedule {
+  proved require identical(orderer.tree, usual.relay.tree)
+    and not unreachable.has(orderer.tree.starter)
+
+  handover.book_promptly(
+    reroute(usual, unreachable),
+    usual.begins,
+    edit orderer,
+    (callee, link) => likely_delay(usual, callee, link),
+  )
 }
 
 pub fn reroute(usual: Usual, unreachable: [Id]) -> Relay {

@@ -65,6 +65,9 @@ pub fn Relay.hears(self, id: Id) -> Bool {
   id == @tree.starter or (@links.has(id) and not @unreachable.has(id))
 }
 
+// How many people get the message.
+pub fn Relay.reached(self) -> Size { @tree.members.count((id, _) => @hears(id)) }
+
 // Whether someone could pick up, but has nobody to phone them.
 pub fn Relay.is_cut_off(self, id: Id) -> Bool { not @hears(id) and not @unreachable.has(id) }
 

@@ -5,7 +5,6 @@ import ./plan { Usual }
 import ./relay { Link, Relay, only_absences_change_calls }
 import ./routing
 import ./schedule { Schedule }
-import ./timing
 import ./tree { Tree, below_means_in_the_callers_branch, branches_nest, call_count }
 
 part proofs/rescues
@@ -182,7 +181,7 @@ fn rehearse(usual: Usual, head: Id, edit orderer: Orderer) -> Rescue {
   claim result.head == head and is_sound(usual.relay.tree, result)
   claim orderer.is_set_like(old orderer)
 
-  booked = timing.book_all(plan.reroute(usual, [head]), usual.begins, edit orderer)
+  booked = plan.book_without(usual, [head], edit orderer)
   rescue = rescue_of(booked, head)
   prove every share in rescue.shares { keeps_the_rules(usual.relay.tree, head, share) } by {
     shares_keep_the_rules(booked, head, share)

@@ -6,27 +6,36 @@ import ./relay {
 }
 import ./tree { Tree, branches_nest, call_lists_fit }
 
-// `delay` estimates how long a backup call would have to wait, in any unit.
-pub fn route(tree: Frozen<Tree>, unreachable: [Id], delay: fn(Id, Link) -> Int) -> Relay {
+// `delay` estimates how long a backup call would have to wait, in any unit. The backup calls in
+// `settled` are made as soon as the rules allow, and backups are picked only for whoever is left.
+pub fn route(
+  tree: Frozen<Tree>,
+  unreachable: [Id],
+  delay: fn(Id, Link) -> Int,
+  settled: [(Id, Link)] = [],
+) -> Relay {
   proved require not unreachable.has(tree.starter)
   claim identical(result.tree, tree) and result.unreachable == unreachable
-  claim result.is_passed_on()
+  claim is_routed(result)
   claim terminates
-  claim every id, _ in result.tree.members { not result.is_needlessly_cut_off(id) }
 
   var relay = Relay(tree, unreachable)
   lists = tree.call_lists()
   if not tree.members.is_empty() { pass_down(edit relay, lists, tree.starter) }
-  while next_to_rescue(relay) is some(callee) {
+  while next_call(relay, settled, delay) is some((callee, link)) {
     invariant relay.is_passed_on()
     decreases tree.members.size - relay.links.size
 
-    link = best_backup(relay, callee, it => delay(callee, it))
     if not relay.add(callee, link) { panic("the rules allowed this backup") }
     pass_down(edit relay, lists, callee)
   }
 
   relay
+}
+
+// Every regular call is made, and no backup could be added.
+pub spec fn is_routed(relay: Relay) -> Bool {
+  relay.is_passed_on() and every id, _ in relay.tree.members { not relay.is_needlessly_cut_off(id) }
 }
 
 // Someone's regular calls are added as soon as they hear, so a backup only gives what's left over.
@@ -57,6 +66,17 @@ fn pass_down(edit relay: Relay, lists: Map<Id, List<Id>>, caller: Id) {
     prove relay.adds_to(earlier) and relay.hears(caller) == earlier.hears(caller)
     prove not relay.hears(caller) or relay.links.has(callee)
   }
+}
+
+fn next_call(relay: Relay, settled: [(Id, Link)], delay: fn(Id, Link) -> Int) -> (Id, Link)? {
+  claim if result is some((callee, link)) { relay.allows(callee, link) }
+  claim if result is none {
+    every id, _ in relay.tree.members { not relay.is_needlessly_cut_off(id) }
+  }
+
+  if settled.first_where(((id, link)) => relay.allows(id, link)) is some(call) { return call }
+  callee = try next_to_rescue(relay)
+  (callee, best_backup(relay, callee, it => delay(callee, it)))
 }
 
 // People at the top of a branch go first, since they'll phone the rest of it. Among those, whoever

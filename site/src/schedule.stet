@@ -89,25 +89,31 @@ pub spec fn Schedule.adds_to(self, earlier: Schedule) -> Bool {
     and every callee, start in earlier.starts { @starts.get(callee) == start }
 }
 
-// Whether a backup call starts an hour or more after another backup was free to make it.
+// Whether a call from a backup whom the coordinator didn't choose starts an hour or more after
+// another backup was free to make it.
 pub spec fn Schedule.is_left_late(self, callee: Id) -> Bool {
+  @relay.links.get(callee) is some(link)
+    and link.covering is some(head)
+    and link.caller != @relay.tree.members.get(head)?.backup
+    and any backup, _ in @relay.tree.members { @could_phone_sooner(backup, callee) }
+}
+
+// Whether `backup` could take over a backup call, and start it an hour or more sooner.
+pub spec fn Schedule.could_phone_sooner(self, backup: Id, callee: Id) -> Bool {
   @starts.get(callee) is some(start)
     and @relay.links[callee].covering is some(head)
-    and @relay.links[callee].caller != @relay.tree.members.get(head)?.backup
     and @starts.get(head) is some(tried)
-    and any backup, person in @relay.tree.members {
-      backup != @relay.links[callee].caller
-        and not @relay.tree.is_in_branch(backup, head)
-        and are_matched(@relay.tree, backup, callee)
-        and @relay.load(backup) < person.offered
-        and any time: Size {
-          tried + @length <= time <= start - 60 and @is_free_to_phone(backup, callee, time)
-        }
+    and backup != @relay.links[callee].caller
+    and not @relay.tree.is_in_branch(backup, head)
+    and are_matched(@relay.tree, backup, callee)
+    and @relay.load(backup) < @relay.tree.members[backup].offered
+    and any time: Size {
+      tried + @length <= time <= start - 60 and @is_free_to_phone(backup, callee, time)
     }
 }
 
 // Whether `caller` has heard by `time`, and a call then suits them both and moves no other.
-pub spec fn Schedule.is_free_to_phone(self, caller: Id, callee: Id, time: Size) -> Bool {
+spec fn Schedule.is_free_to_phone(self, caller: Id, callee: Id, time: Size) -> Bool {
   @heard_at(caller) is some(heard)
     and heard <= time
     and hours.has_room(@relay.tree.members[caller].hours, time, @length)
@@ -148,16 +154,24 @@ pub fn Schedule.busy(self, caller: Id) -> List<Size> {
     if @relay.links[callee].caller == caller { result.has(start) }
   }
 
+  claim every time in result { @has_call_at(caller, time) }
+
   var times = List<Size>()
   for callee, link in @relay.links {
     invariant every other, start in @starts {
       if @relay.links[other].caller == caller and not _rest.has(other) { times.has(start) }
     }
 
+    invariant every time in times { @has_call_at(caller, time) }
+
     if link.caller == caller and @starts.get(callee) is some(start) { times.push(start) }
   }
 
   times
+}
+
+pub spec fn Schedule.has_call_at(self, caller: Id, time: Size) -> Bool {
+  any callee, start in @starts { @relay.links[callee].caller == caller and start == time }
 }
 
 pub spec fn Schedule.is_in_order(self, callees: [Id]) -> Bool {

@@ -8,7 +8,13 @@ import ./tree { below_means_in_the_callers_branch, branches_nest, callers_are_on
 
 part proofs/timing
 
-pub fn book_all(take relay: Relay, begins: Size, edit orderer: Orderer) -> Schedule {
+// A backup whose calls have times in `planned` keeps to that order, and doesn't look for the best.
+pub fn book_all(
+  take relay: Relay,
+  begins: Size,
+  edit orderer: Orderer,
+  planned: Map<Id, Size> = Map(),
+) -> Schedule {
   proved require identical(orderer.tree, relay.tree) and relay.is_passed_on()
   claim identical(result.relay, old relay) and result.is_complete()
 
@@ -42,7 +48,7 @@ pub fn book_all(take relay: Relay, begins: Size, edit orderer: Orderer) -> Sched
     invariant are_waiting(booked, waiting)
 
     callees = next_duty(booked, waiting)
-    book_duty(edit booked, edit orderer, callees)
+    book_duty(edit booked, edit orderer, callees, planned)
     proof filter_stays_distinct(waiting, id => not callees.has(id))
     waiting.retain(id => not callees.has(id))
   }
@@ -76,7 +82,7 @@ fn next_duty(booked: Schedule, waiting: [Id]) -> List<Id> {
 }
 
 // Books the calls that one backup makes for one absence, around those that they have already.
-fn book_duty(edit booked: Schedule, edit orderer: Orderer, callees: [Id]) {
+fn book_duty(edit booked: Schedule, edit orderer: Orderer, callees: [Id], planned: Map<Id, Size>) {
   proved require identical(orderer.tree, booked.relay.tree)
   proved require is_ready_duty(booked, callees)
   claim booked.adds_to(old booked) and orderer.is_set_like(old orderer)
@@ -93,7 +99,8 @@ fn book_duty(edit booked: Schedule, edit orderer: Orderer, callees: [Id]) {
   backup = booked.relay.links[callees[0]].caller
   heard_at = booked.heard_at(backup) else panic("a backup's own call is booked first")
   var time: Size = max(heard_at, gap_found_at(booked, callees[0]))
-  order = orderer.backup_order(backup, callees, time, booked.busy(backup))
+  order = planned_order(callees, planned)
+    else orderer.backup_order(backup, callees, time, booked.busy(backup))
   for done, callee in order {
     invariant booked.adds_to(old booked) and orderer.is_set_like(old orderer)
     invariant every id: Id {
@@ -123,6 +130,15 @@ fn book_duty(edit booked: Schedule, edit orderer: Orderer, callees: [Id]) {
       if link.covering is not none { booked.starts.has(id) == with_callee.starts.has(id) }
     }
   }
+}
+
+fn planned_order(callees: [Id], planned: Map<Id, Size>) -> List<Id>? {
+  proved require callees.all_distinct(id => id)
+  claim if result is some(order) {
+    order.all_distinct(id => id) and every id: Id { order.has(id) == callees.has(id) }
+  }
+
+  if callees.all(id => planned.has(id)) { callees.sorted_by(id => planned[id]) } else { none }
 }
 
 // A caller can't know who won't pick up, so their order is the best one if everybody does.
@@ -184,11 +200,15 @@ fn backup_has_heard(booked: Schedule, callee: Id) -> Bool {
 }
 
 // Nobody knows that a backup is needed until a call has gone unanswered.
-fn gap_found_at(booked: Schedule, callee: Id) -> Size {
+pub fn gap_found_at(booked: Schedule, callee: Id) -> Size {
   proved require booked.relay.links.get(callee)?.covering is some(head)
     and has_missed_call(booked, head)
   claim never panics
   claim booked.relay.links.get(callee)?.covering is some(head) and booked.knows_of_gap(head, result)
+  claim if booked.relay.links[callee].covering is some(head)
+      and booked.starts.get(head) is some(tried) {
+    result == tried + booked.length
+  }
 
   missed = missed_calls(booked.relay, callee).first_where(id => booked.starts.has(id))
     else panic("the highest unreachable member is phoned as usual")
@@ -203,6 +223,10 @@ fn missed_calls(relay: Relay, callee: Id) -> List<Id> {
         and relay.tree.is_in_branch(head, id)
         and relay.links.has(id)
         and relay.unreachable.has(id))
+  }
+
+  claim if relay.links.get(callee)?.covering is some(head) and result.has(head) {
+    result[0] == head
   }
 
   head = relay.links[callee].covering else panic("this is a backup call")

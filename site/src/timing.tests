@@ -151,6 +151,28 @@ test "with one absence, nobody waits an hour for a call that another backup was 
   }
 }
 
+test "a pick that keeps nobody waiting stands, and otherwise only an unchosen backup changes" (
+  seed: u32,
+  call_length: CallLength,
+) {
+  set_time_limit(120s)
+  var rng = random.new(seed)
+  drawn = random_plan(edit rng, call_length)
+  var orderer = Orderer(Frozen.of(drawn.tree), call_length)
+  for head, person in drawn.tree.members {
+    if person.caller is none { continue }
+    forecast = Plan { ..drawn, unreachable: [head] }.forecast()
+    picked = book_all(plan.reroute(forecast.usual, [head]), drawn.begins, edit orderer)
+    if kept_waiting(picked, head).is_empty() { expect forecast.today.calls() == picked.calls() }
+    expect forecast.today.starts.keys().sorted() == picked.starts.keys().sorted()
+    for callee, link in picked.relay.links {
+      if link.covering is none or link.caller == person.backup {
+        expect forecast.today.relay.links[callee] == link
+      }
+    }
+  }
+}
+
 test "each duty on a card has the calls of that one absence, in their order" (
   seed: u32,
   call_length: CallLength,

@@ -6,7 +6,7 @@ import ../state
 
 pub view Summary() {
   live finish = state.today.finish()
-  live hearing = state.members.count((id, _) => state.today.relay.hears(id))
+  live hearing = state.today.relay.reached()
   live rescued = outlook.with_status(state.today, :rescued).size
   live cut_off = outlook.with_status(state.today, :cut_off).size
 

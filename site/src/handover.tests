@@ -1,0 +1,90 @@
+import ./clock
+import ./helpers { ann, between, bo, cy, di, ed, gus, hal, speaker, volunteer, with_a_busy_starter }
+import ./hours { Span }
+import ./member { Member }
+import ./plan { Plan }
+import ./tree { Members, Tree }
+
+fn without_cy(members: Members, begins: clock.TimeOfDay) -> Plan {
+  Plan { tree: Tree.of(members), begins, unreachable: [cy] }
+}
+
+fn call_to(plan: Plan, callee: Id) -> Text {
+  today = plan.forecast().today
+  "{clock.time_and_day(today.starts[callee])} {plan.tree.name(today.relay.links[callee].caller)}"
+}
+
+test "a call is handed over for a gain of an hour, and not for a minute less" {
+  var members = with_a_busy_starter()
+  members[di].hours = between(0, 0)
+  members[bo].hours = between(9, 10)
+  members[ann].offered = 70
+  for id in 9..66 { members[id] = volunteer("Extra {id}", ann, 0) }
+  members[cy].hours = between(9, 10)
+  expect call_to(Plan { ..without_cy(members, 9 * 60), call_length: 1 }, di) == "10:01 am Ann"
+  members[66] = volunteer("Extra 66", ann, 0)
+  expect call_to(Plan { ..without_cy(members, 9 * 60), call_length: 1 }, di) == "9:02 am Bo"
+}
+
+test "of the backups who are free, the one who can phone soonest takes the call" {
+  var members = with_a_busy_starter()
+  members[bo].hours = [Span { from: 19, until: 0 }]
+  for id in [gus, hal] { members[id].offered = 1 }
+  expect call_to(without_cy(members, 9 * 60 + 40), di) == "9:50 am Bo"
+}
+
+test "a last spare call goes where it saves the most waiting" {
+  var members = with_a_busy_starter()
+  members[ann].offered = 6
+  members[cy].offered = 2
+  members[ed] = Member { ..volunteer("Ed", cy, 0), hours: between(8, 10) }
+  longer = each(di, ed)
+  members[longer].offered = 1
+  members[9] = volunteer("Ivy", longer, 0)
+  expect call_to(without_cy(members, 9 * 60 + 40), longer) == "9:50 am Bo"
+}
+
+// Adds someone who is in for just these half hours, of which 18 begins at 9 am.
+fn add(edit members: Members, id: Id, person: Member, slots: [hours.Slot]) {
+  members[id] = Member { ..person, hours: slots.map(from => Span { from, until: from + 1 }) }
+}
+
+// Bo and Gus can each phone Di at 9:30 or at eleven, and each has two calls that nobody else can
+// make. The best order for those two leaves 9:30 free. But Di's branch finishes last either way,
+// and then the best order for all three takes 9:30 for someone else.
+fn with_no_settled_order() -> Members {
+  var members = Members()
+  members[ann] = volunteer("Ann", none, 3)
+  members[cy] = speaker("Cy", ann, 5, ["English", "Somali", "Spanish"])
+  add(edit members, di, volunteer("Di", cy, 1), [19, 22, 44])
+  add(edit members, ed, volunteer("Ed", di, 0), [44])
+  for (id, name, language) in [(bo, "Bo", "Somali"), (gus, "Gus", "Spanish")] {
+    (early, late) = (id * 10, id * 10 + 1)
+    add(edit members, id, speaker(name, ann, 3, ["English", language]), [12, 13, 18, 19, 22, 23])
+    add(edit members, early, speaker("{name} 1", cy, 1, [language]), [18, 19, 26])
+    add(edit members, late, speaker("{name} 2", cy, 2, [language]), [18, 20, 21, 23, 24, 25])
+    add(edit members, early + 2, speaker("{name} 3", early, 0, [language]), [19, 26])
+    for extra in 4..=5 {
+      members[early + extra] = speaker("{name} {extra}", late, 0, [language])
+    }
+  }
+
+  members
+}
+
+test "a call that would be late in either backup's best order is still made on time" {
+  plan = Plan { ..without_cy(with_no_settled_order(), 5 * 60 + 30), call_length: 30 }
+  expect call_to(plan, di).starts_with("9:30 am")
+  expect plan.forecast().today.relay.reached() == 15
+}
+
+test "an absence that has no part in a handover doesn't undo it" {
+  busy = Plan { ..without_cy(with_a_busy_starter(), 9 * 60 + 40), unreachable: [cy, hal] }
+  expect call_to(busy, di) == "9:50 am Bo"
+
+  var members = with_no_settled_order()
+  members[ann].offered = 4
+  members[hal] = volunteer("Hal", ann, 0)
+  unsettled = Plan { ..without_cy(members, 5 * 60), call_length: 30, unreachable: [cy, hal] }
+  expect call_to(unsettled, di).starts_with("9:30 am")
+}
