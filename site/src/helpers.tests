@@ -13,6 +13,7 @@ pub const ed = 5
 pub const flo = 6
 pub const gus = 7
 pub const hal = 8
+pub const ivy = 9
 
 pub fn volunteer(name: Str, caller: Id?, offered: Size) -> Member {
   Member { name, languages: ["English"], offered, caller }
@@ -44,6 +45,19 @@ pub fn with_a_busy_starter() -> Members {
   members[gus] = volunteer("Gus", ann, 0)
   members[hal] = volunteer("Hal", ann, 0)
   members[di] = Member { ..volunteer("Di", cy, 0), hours: between(8, 10) }
+  members
+}
+
+// Ann calls Cy, who calls Di and Ed. Ed calls Flo, who calls three more. Ann has the only spare
+// call, and no language in common with Ed.
+pub fn with_one_spare_call() -> Members {
+  var members = Members()
+  members[ann] = volunteer("Ann", none, 2)
+  members[cy] = speaker("Cy", ann, 2, ["English", "Spanish"])
+  members[di] = volunteer("Di", cy, 0)
+  members[ed] = speaker("Ed", cy, 1, ["Spanish"])
+  members[flo] = speaker("Flo", ed, 3, ["English", "Spanish"])
+  for (id, name) in [(gus, "Gus"), (hal, "Hal"), (ivy, "Ivy")] { members[id] = volunteer(name, flo, 0) }
   members
 }
 

@@ -2,7 +2,8 @@ import random
 import ./clock
 import ./example
 import ./helpers {
-  ann, between, bo, cy, di, ed, flo, gus, hal, random_tree, six, volunteer, with_a_busy_starter,
+  ann, between, bo, cy, di, ed, flo, gus, hal, random_tree, six, speaker, volunteer,
+  with_a_busy_starter, with_one_spare_call,
 }
 import ./hours { Span }
 import ./outlook
@@ -111,6 +112,29 @@ test "a chosen backup keeps their call, however late" {
   var members = with_a_busy_starter()
   members[cy].backup = ann
   expect calls(without_cy(members, 9 * 60 + 40)).has("8:00 am next day Ann>Di")
+}
+
+fn cut_off(plan: Plan) -> List<Id> { outlook.with_status(plan.forecast().today, :cut_off) }
+
+test "the last spare call goes to four people further down, and not to one at the top" {
+  plan = at_nine(with_one_spare_call(), [cy])
+  expect calls(plan)[..2] == ["9:00 am Ann>Cy", "9:05 am Ann>Flo"]
+  expect cut_off(plan) == [di, ed] and last_hears(plan) == "9:25 am"
+}
+
+test "someone whom only one backup can phone doesn't take the call that two people need" {
+  var members = Members()
+  members[ann] = volunteer("Ann", none, 3)
+  members[bo] = speaker("Bo", ann, 1, ["English", "Spanish"])
+  members[cy] = speaker("Cy", ann, 3, ["English", "Spanish"])
+  members[di] = speaker("Di", cy, 0, ["Spanish"])
+  members[ed] = volunteer("Ed", cy, 1)
+  members[flo] = volunteer("Flo", cy, 1)
+  members[gus] = volunteer("Gus", ed, 0)
+  members[hal] = volunteer("Hal", flo, 0)
+  plan = at_nine(members, [cy])
+  expect calls(plan)[2..4].sorted() == ["9:10 am Ann>Ed", "9:10 am Bo>Flo"]
+  expect cut_off(plan) == [di] and last_hears(plan) == "9:20 am"
 }
 
 // Bo stands in for Cy, and Di goes out at ten.

@@ -1,5 +1,5 @@
 import test_tabs { css, open_tab }
-import ../helpers { six }
+import ../helpers { six, with_one_spare_call }
 import ../page_helpers { figures, open_with, row, rows, toggle_mark }
 
 with test_tabs
@@ -48,6 +48,20 @@ test "when the backup is unreachable too, the page says who is cut off" {
   expect tab.texts(css(".absences .cut-off b")) == ["Di", "Ed", "Flo"]
   tab.click("Mark everyone reachable")
   expect figures(tab)[1] == "6 of 6"
+}
+
+test "when calls are short, the page and the starter's card name the few who are cut off" {
+  tab = open_with(with_one_spare_call())
+  toggle_mark(tab, "Cy")
+  expect figures(tab) == ["9:25 am after 25 min", "5 of 8", "1", "2"]
+  expect tab.texts(css(".rescue li")) == [
+    "Ann phones Flo.",
+    "Di is cut off. Nobody outside the branch who could phone them has a call to spare.",
+    "Ed is cut off. Nobody outside the branch shares a language with them.",
+  ]
+  tab.click("Cards")
+  expect tab.texts(css("[aria-label='Card for Ann'] .gap"))[0]
+    == "If Cy doesn’t answer, nobody will phone Di and Ed."
 }
 
 test "the example's weak spot is found before anyone is marked" {
