@@ -108,6 +108,29 @@ pub fn stretched_tree(edit rng: random.Rng) -> Tree {
   Tree.of(members) catch _ { panic("everyone has a language of their caller's") }
 }
 
+// A tree that's short of calls. Member 2 has up to `most_below` people below them, in a mix of
+// languages and hours, and the few members outside that branch have a few calls to spare.
+pub fn short_tree(edit rng: random.Rng, most_below: Size) -> Tree {
+  languages: List<Text> = ["English", "Somali", "Spanish", "Twi"]
+  (first_below, below) = (3 + rng.below(4), most_below - rng.below(most_below / 2))
+  var members = Members()
+  for id in 1..first_below + below {
+    is_below = id >= first_below
+    above = if is_below { first_below + rng.below(id - first_below + 3) } else { 0 }
+    caller: Id? = if id == 1 { none } else if not is_below { 1 } else if above < id { above } else { 2 }
+    members[id] = speaker("Member {id}", caller, rng.below(3), [languages[rng.below(4)]])
+    if rng.below(3) == 0 { members[id].hours = between(8 + rng.below(5), 13 + rng.below(9)) }
+    if caller is some(it) {
+      members[it].offered += 1
+      language = copy members[id].languages[0]
+      if not members[it].languages.has(language) { members[it].languages.push(language) }
+    }
+  }
+
+  if first_below > 3 and rng.below(2) == 0 { members[2].backup = 3 }
+  Tree.of(members) catch _ { panic("everyone has a language of their caller's, and is in at noon") }
+}
+
 // For the models, this goes through the day a minute at a time.
 pub fn slow_end_of_call(tree: Tree, caller: Id, callee: Id, from: Int, length: Int) -> Int {
   var time = from, free_for = 0

@@ -1,4 +1,6 @@
-import ./helpers { ann, between, bo, cy, di, ed, flo, six, volunteer }
+import random
+import ./clock { TimeOfDay }
+import ./helpers { ann, between, bo, cy, di, ed, flo, short_tree, six, volunteer }
 import ./tree { Members, Tree }
 
 fn rescue_of_cy(members: Members, unreachable: [Id]) -> Rescue {
@@ -53,4 +55,40 @@ test "standby duties are shared out, and don't all land on the most generous mem
   backups = standby.flat_map(rescue => rescue.shares.map(share => share.backup))
   expect standby.size == 12
   expect backups.all(backup => backups.count(other => other == backup) <= 4)
+}
+
+// The most people whom any choice of backups reaches, of `left` and their branches, and then the
+// most calls that the chosen backup can have. `busy` has the backup of each call so far.
+fn best_rescue(tree: Tree, head: Id, left: [Id], busy: List<Id>) -> (Int, Int) {
+  callee = left.first() else return (0, busy.count(id => id == tree.members[head].backup))
+  var best = best_rescue(tree, head, left[1..] + callees_of(tree, callee), busy)
+  for id, person in tree.members {
+    if callees_of(tree, id).size + busy.count(other => other == id) < person.offered
+        and not tree.is_in_branch(id, head)
+        and can_talk(person, tree.members[callee]) {
+      (reached, chosen) = best_rescue(tree, head, left[1..], busy + [id])
+      if (reached + tree.branch_size(callee), chosen) > best {
+        best = (reached + tree.branch_size(callee), chosen)
+      }
+    }
+  }
+
+  best
+}
+
+fn callees_of(tree: Tree, caller: Id) -> List<Id> {
+  tree.members.keys().filter(id => tree.members[id].caller == caller)
+}
+
+test "with one absence, no other choice of backups reaches more people" (
+  seed: u32,
+  begins: TimeOfDay,
+) {
+  set_time_limit(120s)
+  var rng = random.new(seed)
+  tree = short_tree(edit rng, 12)
+  today = plan.Plan { tree, begins, unreachable: [2] }.forecast().today
+  reached =
+    tree.members.count((id, _) => tree.is_in_branch(id, 2) and today.heard_at(id) is not none)
+  expect reached == best_rescue(tree, 2, callees_of(tree, 2), []).0
 }
