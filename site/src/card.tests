@@ -1,6 +1,6 @@
 import random
 import ./clock { TimeOfDay }
-import ./helpers { ann, bo, cy, di, ed, random_tree, six, volunteer }
+import ./helpers { ann, bo, cy, di, ed, random_tree, short_tree, six, volunteer }
 import ./plan { Plan }
 import ./tree { Members }
 
@@ -80,8 +80,13 @@ test "volunteers who have only their cards make the calls that the page shows" (
   seed: u32,
   begins: TimeOfDay,
 ) {
+  set_time_limit(120s)
   var rng = random.new(seed)
-  drawn = Plan { tree: random_tree(edit rng, 14), begins }
+  drawn = Plan {
+    tree: if each(false, true) { short_tree(edit rng, 30) } else { random_tree(edit rng, 14) },
+    begins,
+  }
+
   (tree, cards) = (drawn.tree, cards_for(drawn))
   for absent in tree.members.keys().filter(id => id != tree.starter) {
     drill = follow_cards(cards, tree.starter, absent)

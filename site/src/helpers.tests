@@ -57,7 +57,10 @@ pub fn with_one_spare_call() -> Members {
   members[di] = volunteer("Di", cy, 0)
   members[ed] = speaker("Ed", cy, 1, ["Spanish"])
   members[flo] = speaker("Flo", ed, 3, ["English", "Spanish"])
-  for (id, name) in [(gus, "Gus"), (hal, "Hal"), (ivy, "Ivy")] { members[id] = volunteer(name, flo, 0) }
+  for (id, name) in [(gus, "Gus"), (hal, "Hal"), (ivy, "Ivy")] {
+    members[id] = volunteer(name, flo, 0)
+  }
+
   members
 }
 
@@ -117,9 +120,21 @@ pub fn short_tree(edit rng: random.Rng, most_below: Size) -> Tree {
   for id in 1..first_below + below {
     is_below = id >= first_below
     above = if is_below { first_below + rng.below(id - first_below + 3) } else { 0 }
-    caller: Id? = if id == 1 { none } else if not is_below { 1 } else if above < id { above } else { 2 }
+    caller: Id? = if id == 1 {
+      none
+    } else if not is_below {
+      1
+    } else if above < id {
+      above
+    } else {
+      2
+    }
+
     members[id] = speaker("Member {id}", caller, rng.below(3), [languages[rng.below(4)]])
-    if rng.below(3) == 0 { members[id].hours = between(8 + rng.below(5), 13 + rng.below(9)) }
+    if rng.below(3) == 0 {
+      members[id].hours = between(8 + rng.below(5), 13 + rng.below(9))
+    }
+
     if caller is some(it) {
       members[it].offered += 1
       language = copy members[id].languages[0]
@@ -128,7 +143,9 @@ pub fn short_tree(edit rng: random.Rng, most_below: Size) -> Tree {
   }
 
   if first_below > 3 and rng.below(2) == 0 { members[2].backup = 3 }
-  Tree.of(members) catch _ { panic("everyone has a language of their caller's, and is in at noon") }
+  Tree.of(members) catch _ {
+    panic("everyone has a language of their caller's, and is in at noon")
+  }
 }
 
 // For the models, this goes through the day a minute at a time.

@@ -15,6 +15,19 @@ pub fn goes_round(choices: Choices, spare: Map<Id, Int>) -> Bool {
   true
 }
 
+// Goes through `callees` in order, and keeps each one for whom the calls would still go round.
+pub fn those_who_fit(callees: [Id], choices: Choices, spare: Map<Id, Int>) -> List<Id> {
+  claim every id in result { callees.has(id) }
+
+  var given = Map<Id, List<Id>>(), fitting = List<Id>()
+  for callee in callees {
+    var untried = copy spare
+    if place(callee, choices, edit untried, edit given) { fitting.push(callee) }
+  }
+
+  fitting
+}
+
 // Gives a callee to a caller who has room, or else to one who can pass a callee on to someone else.
 // `given` has each caller's callees so far, and `untried` the spare calls of those not yet asked.
 fn place(

@@ -18,5 +18,13 @@ test "the calls go round just when every group of callees has enough callers" (s
     var choices = Choices()
     for callee in 0..rng.below(9) { choices[callee] = callers.filter(_ => rng.below(2) == 0) }
     expect goes_round(choices, spare) == has_enough_for_every_group(choices, spare)
+
+    var fitting = Choices()
+    for callee, theirs in choices {
+      fitting[callee] = theirs
+      if not has_enough_for_every_group(fitting, spare) { _ = fitting.swap_remove(callee) }
+    }
+
+    expect those_who_fit(choices.keys(), choices, spare) == fitting.keys()
   }
 }

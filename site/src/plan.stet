@@ -6,6 +6,7 @@ import ./handover
 import ./hours { CallLength }
 import ./member { Id }
 import ./ordering { Orderer }
+import ./reach
 import ./relay { Link, Relay, only_absences_change_calls }
 import ./routing
 import ./schedule { Schedule }
@@ -115,7 +116,12 @@ pub fn reroute(usual: Usual, unreachable: [Id]) -> Relay {
   // The two that are let off only estimate a delay, to choose among the backups.
   claim never panics except ["deep recursion", likely_delay, hours.first_chance]
 
-  routing.route(usual.relay.tree, unreachable, (callee, link) => likely_delay(usual, callee, link))
+  first = routing.route(
+    usual.relay.tree,
+    unreachable,
+    (callee, link) => likely_delay(usual, callee, link),
+  )
+  reach.widen(first, (callee, link) => likely_delay(usual, callee, link))
 }
 
 // This counts quarters of an hour, so that a few minutes' gain doesn't split a branch up.

@@ -82,6 +82,10 @@ pub spec fn Relay.is_passed_on(self) -> Bool {
   every caller: Id { @passes_on(caller) }
 }
 
+pub spec fn Relay.has_the_absences_of(self, other: Relay) -> Bool {
+  identical(@tree, other.tree) and @unreachable == other.unreachable
+}
+
 pub spec fn Relay.adds_to(self, earlier: Relay) -> Bool {
   identical(@tree, earlier.tree)
     and @unreachable == earlier.unreachable

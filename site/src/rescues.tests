@@ -1,6 +1,7 @@
 import random
 import ./clock { TimeOfDay }
 import ./helpers { ann, between, bo, cy, di, ed, flo, short_tree, six, volunteer }
+import ./reach
 import ./tree { Members, Tree }
 
 fn rescue_of_cy(members: Members, unreachable: [Id]) -> Rescue {
@@ -91,4 +92,20 @@ test "with one absence, no other choice of backups reaches more people" (
   reached =
     tree.members.count((id, _) => tree.is_in_branch(id, 2) and today.heard_at(id) is not none)
   expect reached == best_rescue(tree, 2, callees_of(tree, 2), []).0
+}
+
+test "of the rescues that reach more than the first pick, the chosen backup has the most calls" (
+  seed: u32,
+) {
+  set_time_limit(120s)
+  var rng = random.new(seed)
+  for _ in 0..20 {
+    tree = Frozen.of(short_tree(edit rng, 9))
+    chosen = tree.members[2].backup else continue
+    first = routing.route(tree, [2], (_, _) => 0)
+    relay = reach.widen(first, (_, _) => 0)
+    if relay.reached() == first.reached() { continue }
+    expect relay.load(chosen) - callees_of(tree, chosen).size
+      == best_rescue(tree, 2, callees_of(tree, 2), []).1
+  }
 }

@@ -8,11 +8,13 @@ import ./tree { Tree, branches_nest, call_lists_fit }
 
 // `delay` estimates how long a backup call would have to wait, in any unit. The backup calls in
 // `settled` are made as soon as the rules allow, and backups are picked only for whoever is left.
+// Of those, the people in `wanted` go first.
 pub fn route(
   tree: Frozen<Tree>,
   unreachable: [Id],
   delay: fn(Id, Link) -> Int,
   settled: [(Id, Link)] = [],
+  wanted: [Id] = [],
 ) -> Relay {
   proved require not unreachable.has(tree.starter)
   claim identical(result.tree, tree) and result.unreachable == unreachable
@@ -22,7 +24,7 @@ pub fn route(
   var relay = Relay(tree, unreachable)
   lists = tree.call_lists()
   if not tree.members.is_empty() { pass_down(edit relay, lists, tree.starter) }
-  while next_call(relay, settled, delay) is some((callee, link)) {
+  while next_call(relay, settled, wanted, delay) is some((callee, link)) {
     invariant relay.is_passed_on()
     decreases tree.members.size - relay.links.size
 
@@ -68,31 +70,44 @@ fn pass_down(edit relay: Relay, lists: Map<Id, List<Id>>, caller: Id) {
   }
 }
 
-fn next_call(relay: Relay, settled: [(Id, Link)], delay: fn(Id, Link) -> Int) -> (Id, Link)? {
+fn next_call(
+  relay: Relay,
+  settled: [(Id, Link)],
+  wanted: [Id],
+  delay: fn(Id, Link) -> Int,
+) -> (Id, Link)? {
   claim if result is some((callee, link)) { relay.allows(callee, link) }
   claim if result is none {
     every id, _ in relay.tree.members { not relay.is_needlessly_cut_off(id) }
   }
 
   if settled.first_where(((id, link)) => relay.allows(id, link)) is some(call) { return call }
-  callee = try next_to_rescue(relay)
-  (callee, best_backup(relay, callee, it => delay(callee, it)))
+  waiting = to_rescue_now(relay, wanted)
+  callee = try next_to_rescue(relay, waiting)
+  others = needing_backups(relay, waiting).filter(id => id != callee)
+  (callee, best_backup(relay, callee, others, it => delay(callee, it)))
+}
+
+// As many of `wanted` as the spare calls go round, or if there are none, all who can be rescued.
+fn to_rescue_now(relay: Relay, wanted: [Id]) -> List<Id> {
+  claim every id in result { relay.is_needlessly_cut_off(id) }
+  claim if result.is_empty() {
+    every id, _ in relay.tree.members { not relay.is_needlessly_cut_off(id) }
+  }
+
+  ready = wanted.filter(id => can_be_rescued(relay, id))
+  fitting = matching.those_who_fit(ready, choices_for(relay, ready), spare_calls(relay, none))
+  if not fitting.is_empty() { return fitting }
+  relay.tree.members.keys().filter(id => can_be_rescued(relay, id))
 }
 
 // People at the top of a branch go first, since they'll phone the rest of it. Among those, whoever
 // has the fewest possible backups does, so that a rare language isn't spent on someone else, and
 // then whoever has the largest branch.
-fn next_to_rescue(relay: Relay) -> Id? {
+fn next_to_rescue(relay: Relay, waiting: [Id]) -> Id? {
   claim never panics except ["deep recursion"]
-  claim if result is some(id) {
-    relay.tree.members.has(id) and relay.is_needlessly_cut_off(id)
-  }
+  claim if result is some(id) { waiting.has(id) } else { waiting.is_empty() }
 
-  claim if result is none {
-    every id, _ in relay.tree.members { not relay.is_needlessly_cut_off(id) }
-  }
-
-  waiting = relay.tree.members.keys().filter(id => can_be_rescued(relay, id))
   if waiting.is_empty() { return none }
   least_depth = waiting.map(id => depth_in_gap(relay, id)).min()
   highest = waiting.filter(id => depth_in_gap(relay, id) == least_depth)
@@ -140,9 +155,8 @@ fn possible_backups(relay: Relay, callee: Id) -> List<Link> {
   links.filter(link => relay.allows(callee, link))
 }
 
-// Those who can be rescued, apart from any who would then hear through another of them.
-fn needing_backups(relay: Relay) -> List<Id> {
-  waiting = relay.tree.members.keys().filter(id => can_be_rescued(relay, id))
+// Those who are waiting, apart from any who would hear through another of them.
+fn needing_backups(relay: Relay, waiting: [Id]) -> List<Id> {
   waiting.filter(id => {
     head = missing_caller(relay, id)
     not relay.tree.callers_above(id)
@@ -162,11 +176,10 @@ fn chosen_links(relay: Relay, callees: [Id]) -> List<Link> {
 }
 
 // Leaving a backup for everyone else who needs one comes before any preference.
-fn best_backup(relay: Relay, callee: Id, delay: fn(Link) -> Int) -> Link {
+fn best_backup(relay: Relay, callee: Id, others: [Id], delay: fn(Link) -> Int) -> Link {
   proved require relay.is_needlessly_cut_off(callee)
   claim relay.allows(callee, result)
 
-  others = needing_backups(relay).filter(id => id != callee)
   ranked = ranked_backups(relay, callee, others, delay)
   first_to_leave_enough(relay, ranked, others) else ranked[0]
 }
@@ -204,9 +217,13 @@ fn ranked_backups(relay: Relay, callee: Id, others: [Id], delay: fn(Link) -> Int
 fn first_to_leave_enough(relay: Relay, links: [Link], others: [Id]) -> Link? {
   claim if result is some(link) { links.has(link) }
 
-  choices = Map.of(others, id => (id, possible_backups(relay, id).map(link => link.caller)))
+  choices = choices_for(relay, others)
   if not matching.goes_round(choices, spare_calls(relay, none)) { return none }
   links.first_where(link => matching.goes_round(choices, spare_calls(relay, link.caller)))
+}
+
+fn choices_for(relay: Relay, callees: [Id]) -> matching.Choices {
+  Map.of(callees, id => (id, possible_backups(relay, id).map(link => link.caller)))
 }
 
 // What's left of each offer, once `busier` has taken one more call.

@@ -1,7 +1,7 @@
 import random
 import ./card
 import ./edits
-import ./helpers { random_tree, slow_end_of_call, volunteer }
+import ./helpers { random_tree, short_tree, slow_end_of_call, volunteer }
 import ./hours { CallLength, Span }
 import ./member { can_talk }
 import ./plan { Plan }
@@ -145,7 +145,8 @@ test "with one absence, nobody waits an hour for a call that another backup was 
 ) {
   set_time_limit(120s)
   var rng = random.new(seed)
-  drawn = random_plan(edit rng, call_length)
+  var drawn = random_plan(edit rng, call_length)
+  if each(false, true) { drawn.tree = short_tree(edit rng, 12) }
   for head in drawn.tree.members.keys() {
     expect kept_waiting(Plan { ..drawn, unreachable: [head] }.forecast().today, head) == []
   }
