@@ -1,5 +1,5 @@
 // Backups are picked before any call has a time, so a pick can leave someone waiting for hours.
-// This books the calls, and hands a late one over to a backup who is free, until none is left.
+// This books the calls, and hands the late ones over to backups who are free, until none is left.
 import ./hours
 import ./member { Id }
 import ./ordering { Orderer }
@@ -14,92 +14,110 @@ const least_gain = 60
 // A booked backup call, which `link` could make at `start` instead.
 data Handover { callee: Id, link: Link, start: Size }
 
+// For each member who has a call to spare, when their other calls start.
+type Diaries = Map<Id, List<Size>>
+
 // `delay` is for `routing.route`, in case a handover frees a call for someone who was cut off.
 pub fn book_promptly(
-  take relay: Relay,
+  relay: Relay,
   begins: Size,
   edit orderer: Orderer,
   delay: fn(Id, Link) -> Int,
 ) -> Schedule {
   proved require identical(orderer.tree, relay.tree) and routing.is_routed(relay)
-  claim identical(result.relay.tree, (old relay).tree)
-    and result.relay.unreachable == (old relay).unreachable
-  claim routing.is_routed(result.relay) and result.is_complete()
-  claim result.begins == begins
-    and result.length == orderer.length
-    and orderer.is_set_like(old orderer)
-  claim if result.relay.unreachable.size == 1 {
+  claim is_booking_of(result, relay, begins, orderer) and orderer.is_set_like(old orderer)
+  claim if relay.unreachable.size == 1 {
     every id: Id { not result.is_left_late(id) }
   }
 
   var booked = timing.book_all(relay, begins, edit orderer)
   var tried = List<List<(Id, Link)>>(), given_up = List<Id>()
-  while best_handover(booked, given_up) is some(handover) {
-    invariant identical(booked.relay.tree, relay.tree)
-      and booked.relay.unreachable == relay.unreachable
-    invariant routing.is_routed(booked.relay) and booked.is_complete()
-    invariant booked.begins == begins
-      and booked.length == orderer.length
-      and orderer.is_set_like(old orderer)
+  while late_calls(booked, given_up) is some(late) {
+    invariant is_booking_of(booked, relay, begins, orderer) and orderer.is_set_like(old orderer)
     invariant relay.unreachable.size > 1 or given_up.is_empty()
 
-    calls = backup_calls_after(booked.relay, handover)
+    handovers = share_out(booked, late)
+    var links = copy booked.relay.links, planned = copy booked.starts
+    for it in handovers {
+      links[it.callee] = it.link
+      planned[it.callee] = it.start
+    }
+
+    calls = links.map((id, link) => (id, link)).filter(((_, link)) => link.covering is not none)
     changed = routing.route(relay.tree, relay.unreachable, delay, settled: calls)
     tries = tried.count(it => it == calls)
     tried.push(calls)
 
-    // Rescues for several absences can get in each other's way, so a handover may not work out.
+    // Rescues for several absences can get in each other's way, so handovers may not work out.
     if relay.unreachable.size > 1 and (tries > 1 or changed.reached() < booked.relay.reached()) {
-      given_up.push(handover.callee)
+      given_up += handovers.map(it => it.callee)
       continue
     }
 
-    // Both backups put their calls in order afresh, and rarely that sends a call back and forth. So
-    // the second time they keep their order, and then no backup call gets later.
-    var planned = Map<Id, Size>()
-    if tries > 0 {
-      planned = booked.starts
-      planned[handover.callee] = handover.start
-    }
-
+    // The backups put their calls in order afresh, and rarely that sends a call back and forth. So
+    // the second time they keep their order, in which no backup call gets later.
+    if tries == 0 { planned.clear() }
     booked = timing.book_all(changed, begins, edit orderer, planned: planned)
   }
 
   booked
 }
 
-fn backup_calls_after(relay: Relay, handover: Handover) -> List<(Id, Link)> {
-  calls =
-    relay.links.map((id, link) => (id, if id == handover.callee { handover.link } else { link }))
-  calls.filter(((_, link)) => link.covering is not none)
+spec fn is_booking_of(booked: Schedule, relay: Relay, begins: Size, orderer: Orderer) -> Bool {
+  booked.relay.has_the_absences_of(relay)
+    and routing.is_routed(booked.relay)
+    and booked.is_complete()
+    and booked.begins == begins
+    and booked.length == orderer.length
 }
 
-// The handover that saves the most waiting, counting everyone in the callee's branch. On a tie, it
-// goes to whoever is nearest to them in the tree.
-fn best_handover(booked: Schedule, given_up: [Id]) -> Handover? {
+// The callees of one absence whom another backup could phone much sooner. It begins with whoever
+// would be saved the most waiting, counting everyone in their branch.
+fn late_calls(booked: Schedule, given_up: [Id]) -> List<Id>? {
+  claim if result is some(late) {
+    every id in late { booked.starts.has(id) }
+  }
+
   claim if result is none {
     every id: Id { given_up.has(id) or not booked.is_left_late(id) }
   }
 
-  tree = booked.relay.tree
   waiting = kept_waiting(booked).filter(id => not given_up.has(id))
   if waiting.is_empty() { return none }
-  var handovers = List<Handover>()
-  for backup, _ in tree.members {
-    invariant every other, _ in tree.members {
-      if handovers.is_empty() and not _rest.has(other) {
-        every id in waiting { not booked.could_phone_sooner(other, id) }
-      }
+  diaries = diaries_of(booked)
+  var savings = Map<Id, Int>()
+  for done, callee in waiting {
+    invariant every id, _ in savings { booked.starts.has(id) }
+    invariant if savings.is_empty() {
+      every id in waiting[..done] { not booked.is_left_late(id) }
     }
 
-    handovers += handovers_to(booked, backup, waiting)
+    soonest = handovers_of(booked, callee, diaries).map(it => it.start).min() else continue
+    savings[callee] = (booked.starts[callee] - soonest) * booked.relay.tree.branch_size(callee)
   }
 
-  sizes = Map.of(waiting, id => (id, tree.branch_size(id)))
-  handovers.min_by(it => {
-    saved = (booked.starts[it.callee] - it.start) * sizes[it.callee]
-    (-saved, tree.distance(it.callee, it.link.caller))
-  })
+  late = savings.keys().sorted_by(id => -savings[id])
+  head = booked.relay.links[try late.first()].covering
+  late.filter(id => booked.relay.links[id].covering == head)
+}
+
+// Gives each of `late` in turn to whoever can still phone them soonest, and on a tie to the nearest
+// in the tree. Booking the whole day again after each one would be too slow for a long list.
+fn share_out(booked: Schedule, late: [Id]) -> List<Handover> {
+  proved require every id in late { booked.starts.has(id) }
+
+  tree = booked.relay.tree
+  var diaries = diaries_of(booked), handovers = List<Handover>()
+  for callee in late {
+    possible = handovers_of(booked, callee, diaries)
+    best = possible.min_by(it => (it.start, tree.distance(callee, it.link.caller))) else continue
+    backup = best.link.caller
+    diaries[backup].push(best.start)
+    if diaries[backup].size == tree.members[backup].offered { _ = diaries.swap_remove(backup) }
+    handovers.push(best)
+  }
+
+  handovers
 }
 
 fn kept_waiting(booked: Schedule) -> List<Id> {
@@ -122,22 +140,60 @@ fn is_kept_waiting(booked: Schedule, callee: Id) -> Bool {
     and booked.starts[callee] - timing.gap_found_at(booked, callee) >= least_gain
 }
 
-// Those of the calls to `waiting` that `backup` could make much sooner, between their other calls.
-fn handovers_to(booked: Schedule, backup: Id, waiting: [Id]) -> List<Handover> {
-  proved require every id in waiting { booked.starts.has(id) }
-  claim if result.is_empty() {
-    every id in waiting { not booked.could_phone_sooner(backup, id) }
+fn diaries_of(booked: Schedule) -> Diaries {
+  claim are_the_diaries(booked, result)
+
+  var diaries = Diaries()
+  for id, person in booked.relay.tree.members {
+    invariant every other, it in booked.relay.tree.members {
+      if booked.relay.load(other) < it.offered and not _rest.has(other) { diaries.has(other) }
+    }
+
+    invariant every other, busy in diaries {
+      every time in busy { booked.has_call_at(other, time) }
+    }
+
+    if booked.relay.load(id) < person.offered { diaries[id] = booked.busy(id) }
   }
 
-  if booked.relay.load(backup) >= booked.relay.tree.members[backup].offered { return [] }
-  busy = booked.busy(backup)
-  waiting.filter_map(callee => handover_of(booked, callee, backup, busy))
+  diaries
 }
 
-fn handover_of(booked: Schedule, callee: Id, backup: Id, busy: [Size]) -> Handover? {
+spec fn are_the_diaries(booked: Schedule, diaries: Diaries) -> Bool {
+  every id, person in booked.relay.tree.members {
+    if booked.relay.load(id) < person.offered { diaries.has(id) }
+  }
+    and every id, busy in diaries {
+      every time in busy { booked.has_call_at(id, time) }
+    }
+}
+
+// Every way for another backup to make this call much sooner, between their other calls.
+fn handovers_of(booked: Schedule, callee: Id, diaries: Diaries) -> List<Handover> {
   proved require booked.starts.has(callee)
-    and every time in busy { booked.has_call_at(backup, time) }
-  claim if result is none { not booked.could_phone_sooner(backup, callee) }
+  claim if result.is_empty() and are_the_diaries(booked, diaries) {
+    not booked.is_left_late(callee)
+  }
+
+  var handovers = List<Handover>()
+  for backup, busy in diaries {
+    invariant every other, _ in diaries {
+      if handovers.is_empty() and are_the_diaries(booked, diaries) and not _rest.has(other) {
+        not booked.could_phone_sooner(other, callee)
+      }
+    }
+
+    if handover_to(booked, callee, backup, busy) is some(it) { handovers.push(it) }
+  }
+
+  handovers
+}
+
+fn handover_to(booked: Schedule, callee: Id, backup: Id, busy: [Size]) -> Handover? {
+  proved require booked.starts.has(callee)
+  claim if result is none and every time in busy { booked.has_call_at(backup, time) } {
+    not booked.could_phone_sooner(backup, callee)
+  }
 
   (tree, link) = (booked.relay.tree, booked.relay.links[callee])
   head = try link.covering

@@ -152,6 +152,25 @@ test "with one absence, nobody waits an hour for a call that another backup was 
   }
 }
 
+test "marking someone who makes no calls changes no other call" (
+  seed: u32,
+  call_length: CallLength,
+) {
+  set_time_limit(120s)
+  var rng = random.new(seed)
+  var drawn = random_plan(edit rng, call_length)
+  if each(false, true) { drawn.tree = short_tree(edit rng, 12) }
+  tree = drawn.tree
+  idle = tree.members.keys()
+      .first_where(id => tree.members[id].offered == 0 and not tree.is_in_branch(id, 2))
+    else return
+  (alone, both) = (
+    Plan { ..drawn, unreachable: [2] }.forecast().today,
+    Plan { ..drawn, unreachable: [2, idle] }.forecast().today,
+  )
+  expect both.relay.links == alone.relay.links and both.starts == alone.starts
+}
+
 test "a pick that keeps nobody waiting stands, and otherwise only an unchosen backup changes" (
   seed: u32,
   call_length: CallLength,
