@@ -24,7 +24,6 @@ ol { display: grid; gap: 0.375rem; margin: 0; padding-left: 1.4rem }
 ol li::marker { font-weight: 700 }
 
 small, footer { display: block; color: var(--muted-foreground); font-size: 0.72rem; line-height: 1.3 }
-footer:empty { display: none }
 .contact { display: flex; flex-wrap: wrap; justify-content: space-between; gap: 0 0.5rem }
 .phone { display: inline-block }
 .duty, .fallback { color: var(--amber) }

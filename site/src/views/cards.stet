@@ -121,5 +121,6 @@ view SmallPrint(content: Card) {
         "Text any names left over to " <NameAndNumber id={starter}/> "."
       }
     }
+    <small>"Planned for a start at {clock.time_of_day(state.usual.begins)}."</small>
   </footer>
 }

@@ -11,6 +11,7 @@ import ../tree { Tree }
 with test_tabs
 
 const skip_advice = "Skip anyone who is outside their hours, and come back to them."
+const planned_for_nine = "Planned for a start at 9:00 am."
 
 fn card_for(tab: BrowserTab, name: Str) -> List<Text> {
   tab.texts(css("[aria-label='Card for {name}'] :is(p, h3, li, footer)"))
@@ -26,7 +27,7 @@ test "the cards give the calls in order and the backup plan, whoever is marked" 
     "Phone, in this order",
     "Cy English, any time No answer? Text their name to Bo.",
     "Bo English, any time",
-    skip_advice,
+    "{skip_advice} {planned_for_nine}",
   ]
   expect card_for(tab, "Bo") == [
     "You hear from Ann.",
@@ -34,7 +35,7 @@ test "the cards give the calls in order and the backup plan, whoever is marked" 
     "If Cy doesn’t answer, also phone",
     "Ed English, any time",
     "Di English, any time",
-    "{skip_advice} Stop at 2 calls in all. Text any names left over to Ann.",
+    "{skip_advice} Stop at 2 calls in all. Text any names left over to Ann. {planned_for_nine}",
   ]
   expect card_for(tab, "Di")[2..4] == ["If Ed doesn’t answer, also phone", "Flo English, any time"]
 }
@@ -45,6 +46,16 @@ test "the cards name the backup who can phone in time" {
   tab.click("Cards")
   expect card_for(tab, "Ann")[2] == "Cy English, any time No answer? Text their name to Bo."
   expect card_for(tab, "Bo")[2..4] == ["If Cy doesn’t answer, also phone", "Di English, 8 am–10 am"]
+}
+
+test "every card says which start it was planned for, on paper too" {
+  tab = open_tab("/")
+  tab.type("First call at", "20:30")
+  toggle_mark(tab, "Carlos Vega")
+  tab.click("Cards")
+  tab.set_printing(true)
+  expect tab.texts(css(".calling-card footer small"))
+    == List.filled(20, Text("Planned for a start at 8:30 pm."))
 }
 
 test "a card has numbers, languages and hours, and alerts the starter to a weak spot" {
@@ -97,7 +108,7 @@ test "a card names its owner's own caller, and stops them at their offer" {
     "You have no regular calls to make.",
     "If Ed doesn’t answer, also phone",
     "Flo English, any time",
-    "Stop at 5 calls in all. Text any names left over to Ann.",
+    "Stop at 5 calls in all. Text any names left over to Ann. {planned_for_nine}",
   ]
 }
 
@@ -120,7 +131,7 @@ test "a card names every backup to text, and each backup's card has their share"
     "Gus 555-0107 English, any time",
     "If Cy doesn’t answer, also phone",
     "Ed English, any time",
-    "{skip_advice} Stop at 2 calls in all. Text any names left over to Ann.",
+    "{skip_advice} Stop at 2 calls in all. Text any names left over to Ann. {planned_for_nine}",
   ]
   expect card_for(tab, "Gus")[2..4] == ["If Cy doesn’t answer, also phone", "Di Twi, any time"]
 }
