@@ -14,29 +14,36 @@ It opens on an example. Choose **Start your own tree**, and add each member with
 - **Outline** nests members under their callers, in calling order, and shows when each one hears. Drag someone to a new caller, or use **Edit**. **Play** shows the word spreading across the map.
 - **Mark unreachable** reroutes a member's branch to backups, and says why anyone is cut off. **Weak spots** lists the people whose absence alone would cut someone off.
 - **Timeline** and **Call list** show every call.
-- **Cards** prints a card for each volunteer, with their calls, whom to alert and their backup duties. The starter's also says whom each absence would cut off.
+- **Cards** prints a card for each volunteer, with their calls, whom to alert and their backup duties. The starter's also says whom each absence would cut off. Each says which start it was planned for, since its order and backups depend on that.
 - **File** saves or opens a tree. Undo takes back a change, until the page is reloaded or another tab changes the tree.
 
-## Questions for the owner
+## How backups are picked
 
-1. **Should a backup be picked by when the call would really happen?** The pick doesn't count a backup's other calls. In the example at 8:30 pm without Carlos, Tess phones Inés at 9:00 am next day, though Rosa could at 8:45 pm. The ticket on a backup's order asked for just that result, so it stands.
-2. **When calls are short, who goes first?** Today it's those nearest the absence, so a last spare call can go to one person and not to a larger branch further down. With several absences it can also miss someone whose own spare calls would have reached everyone, and a chosen backup who hasn't been rescued yet is passed over. The alternative is to reach the most people, by a slower search.
-3. **May a card have someone text a backup with whom they share no language?** It can today, at any hour, since the text is only a name. Ruling it out would cut more people off.
-4. **Should a card say which start it was made for?** Its order and its backups suit the time in **First call at**, which isn't printed.
-5. **Should more be kept from being lost?** Escape drops a half-filled form, and a reload drops that or a name for the tree that's still being typed. Replacing the example doesn't ask if only its name or times were changed. Stet's guide says that a browser that's killed can lose its last minute of saves, and guarding against that means moving everyone's saved tree.
+Reaching more people comes first, then the coordinator's choice, and then not keeping anyone waiting. Regular calls never change. Every view and the cards follow the same pick.
+
+1. **A first pick** starts at the top of the branch. The coordinator's choice goes first, and takes the calls that the rules allow, unless that would leave somebody else with no backup. Otherwise it prefers someone who hears in good time, who is helping already, or who is nearby in the tree.
+2. **If that cuts someone off,** the page looks for backups who reach more people, which may mean passing over someone to phone a larger branch below them. The first pick stands unless more are reached. Of the ways that reach the most, it takes one that gives the chosen backup the most calls.
+   - With one absence, that's exact for up to 12 people below it.
+   - For a larger branch, it tries about 100 of the nearest ways to pass people over, always including every single change. It goes on from the best for as long as that reaches more people. So it may miss the very best, but never reaches fewer than the first pick.
+3. **A backup call is handed over** if another backup could start it an hour or more sooner. That's someone who has heard and has a call to spare, and could make it after the unanswered call, within both people's hours, without moving their other calls. A chosen backup keeps their calls, however late.
+   - It goes to whoever can start it soonest, and on a tie to the nearest in the tree. If several calls are late, the first to be handed over is the one that saves the most waiting, counting everyone in its branch.
+   - The backups then put their calls in order again. Very rarely, a call would be late in either backup's best order. Then the hour comes first, and the backups keep the order that they had, with that call fitted in.
+
+With several absences, each gets the same search and the same handovers, so marking someone who has no part in a rescue doesn't undo it. The result needn't be the best possible: other backups may reach more people, a chosen backup who hasn't been rescued yet may be passed over, and a handover is dropped if it would cut someone off or keeps being undone.
 
 ## Where the brief was silent
 
 - An unanswered call counts toward what its caller offered, and takes as long as any other. Backup calls count too.
-- Whoever gets no answer alerts the backups by texting them the name. That text isn't counted as a call, and takes no time.
+- Whoever gets no answer alerts the backups by texting them the name. That text isn't counted as a call, and takes no time. It's only a name, so it needs no shared language and may go at any hour.
 - Nobody can be made the caller of someone whose hours never overlap theirs. Hours are the same every day, and go by the half hour.
 - The starter can't be marked unreachable, since nobody is outside their branch. Use **Make starter** on someone else.
-- A branch may be shared among several backups. The coordinator's choice goes first, and takes the calls that the rules allow, unless that would leave somebody else with no backup. They're kept from other branches only for the calls that theirs needs. That choice lapses, with a notice, if the backup leaves or moves into the branch.
+- A branch may be shared among several backups. A chosen backup is kept from other branches only for the calls that theirs needs. That choice lapses, with a notice, if the backup leaves or moves into the branch.
 - If one unreachable member is below another, each has a rescue of their own. Someone outside the lower branch may be its backup, once they've heard.
 - A backup waits until the call has gone unanswered, with the rare exception in the next point, and fits backup calls around their regular ones. They phone in the order that reaches the last of those people and their branches soonest, and on a tie the one with the smallest sum of their hearing times.
 - With several absences, a backup takes them one at a time, and fits each one's calls around those that they have already. Which absence goes first follows the order in which the rescues were found, so the other way round may be quicker. Like any caller, they order their calls as if everyone further down will answer. Rarely, the unanswered call can itself only come of a backup call that's waiting for it. Then backup calls go ahead singly, on the strength of an unanswered call further up, until the rest can wait their turn.
 - A card plans for one absence at a time, numbers each duty's calls in the order for that absence, and tells a backup to stop at the number of calls that they offered. For several absences, mark them on the page. The cards are in English.
 - **Remove** finds new callers for a member's callees, trying that member's own caller first. It refuses if it finds none, or after 200 dead ends.
+- A half-filled form isn't kept: Escape drops it, and a reload drops that or a name for the tree that's still being typed. The example is replaced without asking if only its name or times were changed. Stet's guide says that a browser that's killed can lose its last minute of saves, and the page doesn't guard against that.
 - Everyone needs a name of their own, a language and some hours. A file that breaks that is refused with the reason, and its languages are respelled as the form does. A tree that the browser has saved isn't checked for that again, so one that came from such a file in the past still opens, and can be mended.
 
 ## The rules, and what's proved
@@ -57,6 +64,8 @@ The brief's rules are proved of every tree, rerouting and schedule that the page
 | When everyone answers, everyone hears. | plan.stet |
 | Anyone but the starter who has no absence above them is phoned by their regular caller. | relay.stet, routing.stet |
 | Someone who would pick up is only cut off below an absence, and only if everyone outside that branch who has the message and could talk to them has used up their offer. | plan.stet, routing.stet |
+| The search for more people leaves the first pick just as it is, or else reaches more people. | reach.stet |
+| With one absence, no backup call in the forecast starts an hour or more after another backup was free to make it, unless the coordinator chose its backup. The cards' duties are booked by the same function. | plan.stet, handover.stet, schedule.stet |
 | Every call is given a time, and the list of calls has each one once, from the earliest. | timing.stet, schedule.stet |
 | Nobody is on two calls at once, or passes the message on before they have it. | schedule.stet |
 | The whole of each call is within both people's hours, including those that run past midnight. | schedule.stet, hours.stet |
@@ -66,22 +75,24 @@ The brief's rules are proved of every tree, rerouting and schedule that the page
 | Everyone in a file that opens has a language, some hours and a name of their own. | plan_file.stet, entry.stet |
 | No edit loses a member, or changes their name, number, languages, hours or offer, unless it's that member who is removed or edited. | edits.stet |
 
-**Where the proofs stop.** They're about the values that the views are given, and not what's drawn or printed. They're about calls that return, too. Rerouting is proved to end without a panic, apart from its estimate of a backup's delay. Booking is proved never to be left with a call that nobody is ready to make, but isn't proved to end, and its work on times could panic. That work includes finding an opening in two people's hours, which is tested to come within a day. Nothing rules out running out of stack on a very long chain, or a panic in the rest of the code.
+**Where the proofs stop.** They're about the values that the views are given, and not what's drawn or printed. They're about calls that return, too. The first pick and the search for more people are proved to end without a panic, apart from their estimate of a backup's delay. Handing over late calls isn't proved to end, or not to panic. Booking is proved never to be left with a call that nobody is ready to make, but isn't proved to end, and its work on times could panic. That work includes finding an opening in two people's hours, which is tested to come within a day. Nothing rules out running out of stack on a very long chain, or a panic in the rest of the code.
 
 **Only tested:**
 
 - When everyone answers, no other order reaches the last person sooner. That's compared with trying every order, on small random trees. For someone with more than six calls, the first ones are ordered by a rule of thumb, which begins with whoever can be put off least. That's tested to miss nobody on lists where everyone is in at first and some order catches them all, and can be slower than the best order.
-- With one absence, no other order of a backup's calls reaches the last of those people and their branches sooner, or as soon with a smaller sum. That's compared with trying every order too. For a backup with more than six calls for one absence, the first ones are ordered by the same rule of thumb.
+- With one absence, no other order of a backup's calls reaches the last of those people and their branches sooner, or as soon with a smaller sum. That's compared with trying every order too. The exception is the very rare call that would be late in either backup's best order. For a backup with more than six calls for one absence, the first ones are ordered by the same rule of thumb.
 - With one absence, volunteers who follow only their cards make just the calls that the page shows, and each duty is in the page's order. Nobody is texted for nothing, and the starter's card names just those who are cut off, however far down.
 - An absence delays nobody outside its own branch, though two absent branches may have to share a backup's time or spare calls.
 - With one absence below another, a backup waits for the nearest unanswered call above the person whom they phone. The exception is when that call can only come of a backup call that's waiting. Then just the proved rule holds, that some call above has gone unanswered.
-- One absence cuts someone off only if no choice of backups reaches everyone. That's compared with trying every choice. The proved rule is weaker, and would let offers be used up badly.
-- Which backup is picked. If not everyone can be reached, or with several absences, another arrangement may reach more people. Even with one, another may reach them sooner.
+- With one absence and up to 12 people below it, no other choice of backups reaches more people. That's compared with trying every choice, as is the number of calls that the chosen backup is then given. The proved rules are weaker, and would let offers be used up badly.
+- With one absence, a pick that keeps nobody waiting stands. Otherwise the same people are reached, and a chosen backup keeps their calls.
+- Marking someone who makes no calls, outside an absent branch, changes no other call. A second absence in another branch costs no more people than its own branch, unless it takes a backup away.
+- Which backup is picked otherwise. Another arrangement may reach people sooner, such as one in which two backups with no calls to spare trade callees.
 - On small trees, a member can be removed just when their callees can all be given new callers.
 - The rest of what edits do, the reason given for someone being cut off, which names count as the same, how languages are respelled, that a good file opens and a saved one is unchanged, saving in the browser, and all that's drawn or printed. The largest tree tested has 259 members.
 
 ## The code
 
-The rules are plain functions in site/src: `tree` → `routing` (a `relay`) → `ordering` and `timing` (a `schedule`), joined up in `plan`. `matching` tells `routing` and `edits` whether the spare calls go round. `rescues` tries each absence alone, and `card` deals the cards from that. `state` saves the plan, `plan_file` reads one from a file, and site/src/views draws it. Helper lemmas are in site/src/proofs, and proofs/found has the proofs that took a long search.
+The rules are plain functions in site/src: `tree` → `routing` and `reach` (a `relay`) → `ordering`, `timing` and `handover` (a `schedule`), joined up in `plan`. `matching` tells `routing`, `reach` and `edits` whether the spare calls go round. `rescues` tries each absence alone, and `card` deals the cards from that. `state` saves the plan, `plan_file` reads one from a file, and site/src/views draws it. Helper lemmas are in site/src/proofs, and proofs/found has the proofs that took a long search.
 
 It uses Stet's look, tree_view, data_table, zoomable, undo, uploads, icons, avatar, dialog, toasts, tabs, menus, tooltips, shortcuts and combobox. It leaves out sortable, since the page orders the calls and tree_view does the dragging; panes, since the columns have to stack on a phone; and range_slider, since hours can run past midnight.
