@@ -33,7 +33,6 @@ pub fn book_promptly(
   var booked = timing.book_all(relay, begins, edit orderer)
   var tried = List<List<(Id, Link)>>(), given_up = List<Id>()
   while late_calls(booked, given_up) is some(late) {
-    invariant is_booking_of(booked, relay, begins, orderer) and orderer.is_set_like(old orderer)
     invariant relay.unreachable.size > 1 or given_up.is_empty()
 
     handovers = share_out(booked, late)

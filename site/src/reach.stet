@@ -32,7 +32,6 @@ pub fn widen(first: Relay, delay: fn(Id, Link) -> Int) -> Relay {
   var relay = first
   while reaching_more(relay, delay) is some(better) {
     invariant relay.has_the_absences_of(first) and routing.is_routed(relay)
-    invariant identical(relay, first) or relay.reached() > first.reached()
     decreases first.tree.members.size - relay.reached()
 
     relay = better

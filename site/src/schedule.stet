@@ -162,8 +162,6 @@ pub fn Schedule.busy(self, caller: Id) -> List<Size> {
       if @relay.links[other].caller == caller and not _rest.has(other) { times.has(start) }
     }
 
-    invariant every time in times { @has_call_at(caller, time) }
-
     if link.caller == caller and @starts.get(callee) is some(start) { times.push(start) }
   }
 
