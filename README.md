@@ -15,7 +15,30 @@ It opens on an example. Choose **Start your own tree**, and add each member with
 - **Mark unreachable** reroutes a member's branch to backups, and says why anyone is cut off. **Weak spots** lists the people whose absence alone would cut someone off.
 - **Timeline** and **Call list** show every call.
 - **Cards** prints a card for each volunteer, with their calls, whom to alert and their backup duties. The starter's also says whom each absence would cut off. Each says which start it was planned for, since its order and backups depend on that.
-- **File** saves or opens a tree. Undo takes back a change, until the page is reloaded or another tab changes the tree.
+- **File** saves or opens a tree, or pastes a list of members from a spreadsheet. Undo takes back a change, until the page is reloaded or another tab changes the tree.
+
+## Pasting a list
+
+**Paste a list** is in the File menu and on the empty page. Over the untouched example it starts a new tree, and otherwise it adds to this one.
+
+    Name,Phone,Languages,Hours,Calls,Caller
+    Ann,555-0101,English,any time,2,
+    Bo,555-0102,"English, Spanish",9 am-11 am; 17:30-23:00,1,Ann
+
+- The first line has the headings, in any order and any case. Only Name is required, and other columns are ignored. Tabs separate the cells if that line has one, and otherwise commas do. Cells may be quoted, and blank lines are skipped.
+- Commas or semicolons separate several languages or spans of hours. Hours are `any time`, or like `9 am-5:30pm` or `09:00-17:30`. The page doesn't guess at `9-5` or `9:00-5:00`.
+- Names and languages are matched as in the form. A row with a member's name updates them, and an empty cell leaves that detail alone. A newcomer needs a language, and their other empty cells mean no number, any time and no calls.
+- Caller names anyone in the tree or the list. In a new tree, the first row without one starts. Rows are judged together.
+- **Problems stop the whole paste,** and the text stays to be corrected. Unreadable cells, repeated names and unknown callers are listed together, by line. Rows that break the tree's rules are a problem too, and so is leaving out someone who is in the tree now.
+- **A preview comes first,** and accepting it is one step for Undo. It does just what the preview showed. No member is removed, or changed except as their row says or by a lapsed backup. Marks stay.
+
+### How callers are found
+
+The page places each newcomer who has no Caller, with any branch that the list gives them. It moves nobody else, and assumes that everyone answers. The same list and plan always give the same tree.
+
+1. It gets the most people into the tree. That's exact with up to 8 to place.
+2. It then aims for the last person to hear soonest, and then for the smallest sum of hearing times. That needn't be the best possible. But in a new tree with no Callers, where all share a language and any time suits, no tree finishes sooner.
+3. Whoever can't be placed is named as left out, with their branch. Nobody who needs a caller is left out while someone in the tree could still phone them.
 
 ## How backups are picked
 
@@ -28,6 +51,7 @@ Reaching more people comes first, then the coordinator's choice, and then not ke
 3. **A backup call is handed over** if another backup could start it an hour or more sooner. That's someone who has heard and has a call to spare, and could make it after the unanswered call, within both people's hours, without moving their other calls. A chosen backup keeps their calls, however late.
    - It goes to whoever can start it soonest, and on a tie to the nearest in the tree. If several calls are late, the first to be handed over is the one that saves the most waiting, counting everyone in its branch.
    - The backups then put their calls in order again. Very rarely, a call would be late in either backup's best order. Then the hour comes first, and the backups keep the order that they had, with that call fitted in.
+   - One backup's late calls may go to many people, so a card may name many to text. Two backups never trade callees.
 
 With several absences, each gets the same search and the same handovers, so marking someone who has no part in a rescue doesn't undo it. The result needn't be the best possible: other backups may reach more people, a chosen backup who hasn't been rescued yet may be passed over, and a handover is dropped if it would cut someone off or keeps being undone.
 
@@ -75,7 +99,7 @@ The brief's rules are proved of every tree, rerouting and schedule that the page
 | Everyone in a file that opens has a language, some hours and a name of their own. | plan_file.stet, entry.stet |
 | No edit loses a member, or changes their name, number, languages, hours or offer, unless it's that member who is removed or edited. | edits.stet |
 
-**Where the proofs stop.** They're about the values that the views are given, and not what's drawn or printed. They're about calls that return, too. The first pick and the search for more people are proved to end without a panic, apart from their estimate of a backup's delay. Handing over late calls isn't proved to end, or not to panic. Booking is proved never to be left with a call that nobody is ready to make, but isn't proved to end, and its work on times could panic. That work includes finding an opening in two people's hours, which is tested to come within a day. Nothing rules out running out of stack on a very long chain, or a panic in the rest of the code.
+**Where the proofs stop.** They're about the values that the views are given, and not what's drawn or printed. They rely on Stet's libraries, and most of them now assume that some library code which nobody has proved works as its authors say. They're about calls that return, too. The first pick and the search for more people are proved to end without a panic, apart from their estimate of a backup's delay. Handing over late calls isn't proved to end, or not to panic. Booking is proved never to be left with a call that nobody is ready to make, but isn't proved to end, and its work on times could panic. That work includes finding an opening in two people's hours, which is tested to come within a day. Nothing rules out running out of stack on a very long chain, or a panic in the rest of the code.
 
 **Only tested:**
 
