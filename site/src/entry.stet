@@ -68,11 +68,15 @@ pub fn tidy(members: Members, id: Id?, typed: Member) -> Member {
     fail Problem.name_taken
   }
 
-  known = known_languages(members)
-  trimmed = typed.languages.map(it => Text(unicode.trim(it))).filter(it => not it.is_empty())
-  languages = trimmed.map(language => known.first_where(it => is_same(it, language)) else language)
+  languages = respelled(typed.languages, known_languages(members))
   if languages.is_empty() { fail Problem.no_language }
   if typed.hours.is_empty() { fail Problem.no_hours }
 
-  Member { ..typed, name, phone: typed.phone.trim(), languages: without_repeats(languages) }
+  Member { ..typed, name, phone: typed.phone.trim(), languages }
+}
+
+// Each language once, spelled as `known` first has it.
+pub fn respelled(typed: [Text], known: [Text]) -> List<Text> {
+  trimmed = typed.map(it => Text(unicode.trim(it))).filter(it => not it.is_empty())
+  without_repeats(trimmed.map(language => known.first_where(it => is_same(it, language)) else language))
 }
