@@ -137,7 +137,7 @@ pub fn spare_calls(members: Members, id: Id) -> Int {
 }
 
 // A chosen backup lapses when they leave, or end up inside the branch that they were to rescue.
-fn drop_stale_backups(edit members: Members) {
+pub fn drop_stale_backups(edit members: Members) {
   claim every id, person in old members { is_kept(members, id, person) }
   claim every id, _ in members { (old members).has(id) }
 

@@ -39,6 +39,7 @@ pub type Fault =
   | bad_calls(written: Text)
   | unknown_caller(name: Text)
   | broken_rule(Refusal)
+  | member_left_out(name: Text, caller: Text)
 
 pub data Problem { line: Size?, fault: Fault }
 
@@ -79,7 +80,7 @@ pub fn read(text: Str, members: Members) -> MemberList {
   MemberList { rows: reader.rows, ignored: ignored_columns(top.cells, lines) }
 }
 
-fn stop(line: Size?, fault: Fault) -> never { fail Problems { found: [Problem { line, fault }] } }
+pub fn stop(line: Size?, fault: Fault) -> never { fail Problems { found: [Problem { line, fault }] } }
 
 fn column_of(heading: Str) -> Column? { Column.from_name(heading.lower_ascii()) }
 
@@ -246,5 +247,7 @@ pub fn explain(problem: Problem) -> Text {
     :bad_calls(written) => "Calls has to be a whole number, and not “{written}”."
     :unknown_caller(name) => "The caller “{name}” isn’t in the tree or the list."
     :broken_rule(refusal) => wording.explain(refusal)
+    :member_left_out(name, caller) =>
+      "{name} is in the tree now, but would be left out, since no place was found for {caller}."
   }
 }

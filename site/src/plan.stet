@@ -23,12 +23,12 @@ pub data Plan {
 
 pub Plan is Json
 
-pub fn Plan.apply(edit self, change: Edit) {
-  before = copy @tree
-  @tree = edits.apply(before, change)
+pub fn Plan.apply(edit self, change: Edit) { @change_tree(edits.apply(@tree, change)) }
 
+pub fn Plan.change_tree(edit self, take changed: Tree) {
   // Ids are used again, so a mark mustn't outlast its member.
-  @unreachable = @unreachable.filter(id => can_be_marked(before, id) and can_be_marked(@tree, id))
+  @unreachable = @unreachable.filter(id => can_be_marked(@tree, id) and can_be_marked(changed, id))
+  @tree = changed
 }
 
 // The starter has the news already, and nobody is outside their branch to stand in for them.

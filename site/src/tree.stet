@@ -100,7 +100,7 @@ fn check_place(members: Members, starter: Id, id: Id, person: Member) {
   if not leads_to(members, id, starter) { fail Refusal.circle(person.name) }
 }
 
-fn check_caller(members: Members, person: Member) {
+pub fn check_caller(members: Members, person: Member) {
   claim succeeds == has_fitting_caller(members, person)
 
   caller = members.get(person.caller else return) else fail Refusal.missing_member
@@ -110,7 +110,7 @@ fn check_caller(members: Members, person: Member) {
   }
 }
 
-fn check_load(members: Members, id: Id, person: Member) {
+pub fn check_load(members: Members, id: Id, person: Member) {
   needed = call_count(members, id)
   if needed > person.offered {
     fail Refusal.too_many_calls(person.name, person.offered, needed)
