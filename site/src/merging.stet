@@ -74,7 +74,7 @@ pub fn settle(roll: Roll, proposed: Map<Id, Id>) -> Tree {
   }
 }
 
-fn joined(roll: Roll, callers: Map<Id, Id>) -> Tree {
+pub fn joined(roll: Roll, callers: Map<Id, Id>) -> Tree {
   var linked = copy roll.members
   for id, caller in callers {
     if roll.members[id].caller is none { linked[id].caller = caller }

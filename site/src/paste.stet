@@ -5,6 +5,7 @@ import ./member_list { Rows }
 import ./merging { Roll }
 import ./plan { Plan }
 import ./tree { Tree }
+import ./placing
 
 pub table Detail | label: Str {
   phone          | "Phone"
@@ -40,7 +41,7 @@ pub fn preview(current: Plan, text: Str) -> Preview {
   base = if current.tree == example.cooperative().tree { afresh(current) } else { current }
   list = member_list.read(text, base.tree.members)
   roll = merging.roll_of(base.tree, list.rows)
-  tree = merging.settle(roll, Map())
+  tree = merging.settle(roll, placing.find_callers(roll, base))
   merging.check_nobody_is_lost(base.tree, roll, list.rows, tree)
 
   left_out = list.rows.keys().filter(id => not tree.members.has(id)).map(id => {

@@ -1,0 +1,42 @@
+// Finds callers for the newcomers who have none. It only proposes them: `merging.settle` checks
+// them.
+import ./member { Id }
+import ./merging { Roll }
+import ./plan { Plan }
+import ./sketch { Index, Sketch }
+import ./hours
+
+// `base` is the plan that the list adds to.
+pub fn find_callers(roll: Roll, base: Plan) -> Map<Id, Id> {
+  fixed = Plan { ..base, tree: merging.joined(roll, Map()), unreachable: [] }
+  var sketch = Sketch(roll, base.tree, fixed.forecast().usual)
+  fill(edit sketch, by_priority(sketch, base))
+  sketch.found_callers()
+}
+
+// Branches that hold a member come first, then those that bring spare calls, and then the largest
+// of the rest. Where anyone can phone anyone at any time, that's the largest offer first, which
+// spreads the word as fast as it can go.
+fn by_priority(sketch: Sketch, base: Plan) -> List<Index> {
+  sketch.heads.sorted_by(head => {
+    branch = sketch.branch(head)
+    spare = branch.sum(index => sketch.spare_calls(index))
+    person = sketch.people[head]
+    free_at = hours.first_chance(person.hours, person.hours, base.begins, base.call_length)
+    (
+      not branch.any(index => sketch.people[index].is_member),
+      spare == 0,
+      if spare == 0 { -branch.size } else { 0 },
+      free_at,
+      -spare,
+    )
+  })
+}
+
+// Keeps placing the first in `order` whom someone can phone.
+fn fill(edit sketch: Sketch, order: [Index]) {
+  var waiting = order.filter(head => sketch.callers[head] is none)
+  while waiting.find_where(head => sketch.fit_in(head)) is some(position) {
+    waiting.remove(position)
+  }
+}

@@ -1,0 +1,70 @@
+import ./list_helpers { calls, id_of, into_empty, left_out, three }
+import ./paste
+import ./clock
+
+fn english_speakers(offers: [Int]) -> Text {
+  var text = "Name,Languages,Calls"
+  for index, offered in offers { text.add("\nMember {index},English,{offered}") }
+  text
+}
+
+fn finish(plan: Plan) -> Text { clock.time_and_day(plan.forecast().usual.finish()) }
+
+test "sixteen people hear in four rounds of calls, if the largest offers go first" {
+  pasted = into_empty(english_speakers([4, 0, 0, 0, 0, 0, 0, 0, 0, 1, 1, 1, 1, 2, 2, 3]))
+  expect pasted.left_out.is_empty() and finish(pasted.after) == "5:20 pm"
+}
+
+test "the last spare call goes to the larger branch, or to someone who can pass the word on" {
+  var before = into_empty(three).after
+  bo = id_of(before, "Bo")
+  before.mark(bo, true)
+  list = "Name,Languages,Calls,Caller\nDi,English,0,\nEd,English,1,\nFlo,English,0,Ed"
+  pasted = paste.preview(before, list)
+  expect calls(pasted.after)
+    == ["Ann > Ed 5:05 pm", "Ed > Flo 5:10 pm", "Ann > Bo 5:35 pm", "Bo > Cy 10:05 pm"]
+  expect left_out(pasted)
+    == ["Di is left out, because everyone who could phone Di has used up their offer."]
+  expect pasted.after.unreachable == [bo]
+
+  with_more = paste.preview(before, list.replace("Ed,English,1", "Ed,English,2"))
+  expect with_more.left_out.is_empty()
+  expect with_more.after.tree.members[id_of(with_more.after, "Di")].caller
+    == id_of(with_more.after, "Ed")
+}
+
+// How many are reached, and in how many rounds of calls, trying every choice of whom to phone next.
+fn fewest_rounds(offers: [Int]) -> (Int, Int) {
+  var days: List<(List<Int>, List<Int>)> = [([offers[0]], offers[1..].sorted())]
+  var best = (1, 0)
+  for round in 1..offers.size {
+    var next = Set<(List<Int>, List<Int>)>()
+    for (joined, waiting) in days {
+      callers = min(joined.count(spare => spare > 0), waiting.size)
+      for chosen in 0..1 << waiting.size {
+        var (now, left) = (joined.map(spare => max(spare - 1, 0)), List<Int>())
+        for index, offered in waiting {
+          if (chosen >> index) & 1 == 1 { now.push(offered) } else { left.push(offered) }
+        }
+
+        if now.size != joined.size + callers { continue }
+        if now.size > best.0 { best = (now.size, round) }
+        next.add((now.sorted(), left))
+      }
+    }
+
+    days = next.map(day => day)
+  }
+
+  best
+}
+
+type Offer = Int where 0 <= it <= 8
+type Offers = List<Offer> where 1 <= it.size <= 10
+
+test "where anyone can phone anyone, no tree has more people or finishes sooner" (offers: Offers) {
+  plain = offers.map(offered => Int(offered))
+  after = into_empty(english_speakers(plain)).after
+  rounds = (after.forecast().usual.finish() - after.begins) / after.call_length
+  expect (after.tree.members.size, rounds) == fewest_rounds(plain)
+}

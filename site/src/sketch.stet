@@ -1,0 +1,198 @@
+// A tree that's still being put together. Each caller's order is written down and not searched for,
+// so it's quick to see what a change does to the times.
+import unicode
+import ./hours { CallLength, Span }
+import ./member { Id, can_talk }
+import ./merging { Roll }
+import ./schedule { Schedule }
+import ./tree { Tree }
+
+// A place in `Sketch.people`. They're in order of name, so the order of the rows makes no odds.
+pub type Index = Size
+
+// A head is a newcomer who needs a caller. Only a head has `possible_callers`.
+pub data Person {
+  id: Id,
+  hours: List<Span>,
+  offered: Size,
+  is_member: Bool,
+  is_head: Bool,
+  possible_callers: List<Index>,
+}
+
+// `heard` is none for whoever isn't joined to the starter. `work` counts roughly the steps taken,
+// so that a search can stop at the same point on any computer.
+pub type Sketch {
+  pub readonly people: Frozen<List<Person>>,
+  pub readonly heads: Frozen<List<Index>>,
+  pub readonly starter: Index,
+  pub readonly callers: List<Index?>,
+  pub readonly calls: List<List<Index>>,
+  pub readonly heard: List<Size?>,
+  length: CallLength,
+  pub work: Int = 0,
+}
+
+// Less is better. Losing a member stops the whole paste, so that counts before all else.
+pub data Score { members_lost: Size, left_out: Size, finish: Int, total: Int }
+
+pub Score is Ordered
+
+// No head has a caller yet. `usual` is the day of those who are joined to the starter already.
+pub fn Sketch.new(roll: Roll, before: Tree, usual: Schedule) -> Sketch {
+  ids = roll.members.keys().sorted_by(id => unicode.name_key(roll.members[id].name))
+  members = ids.map(id => roll.members[id])
+  everyone: List<Index> = List.filled_by(ids.size, index => index)
+  calls = ids.map(id => everyone.filter(index => members[index].caller == id))
+  with_spare = everyone.filter(index => calls[index].size < members[index].offered)
+  people = everyone.map(index => {
+    (id, person) = (ids[index], members[index])
+    is_head = person.caller is none and id != roll.starter
+    Person {
+      id,
+      hours: person.hours,
+      offered: min(person.offered, ids.size),
+      is_member: before.members.has(id),
+      is_head,
+      possible_callers: with_spare.filter(it => is_head and it != index and can_talk(members[it], person)),
+    }
+  })
+
+  var sketch = Sketch {
+    heads: Frozen.of(everyone.filter(index => people[index].is_head)),
+    people: Frozen.of(people),
+    starter: ids.find(roll.starter) else panic("the starter is on the roll"),
+    callers: members.map(person => ids.find_where(id => person.caller == id)),
+    calls,
+    heard: List.filled(ids.size, none),
+    length: usual.length,
+  }
+
+  for caller in everyone {
+    sketch.calls[caller] = sketch.calls[caller].sorted_by(callee => {
+      (usual.starts.get(ids[callee]) else 0, -sketch.branch(callee).size)
+    })
+  }
+
+  sketch.tell(sketch.starter, usual.begins)
+  sketch
+}
+
+// Someone, and everyone who would hear through them.
+pub fn Sketch.branch(self, head: Index) -> List<Index> {
+  var branch: List<Index> = [head], done = 0
+  while done < branch.size {
+    branch.extend(@calls[branch[done]])
+    done += 1
+  }
+
+  branch
+}
+
+pub fn Sketch.spare_calls(self, index: Index) -> Int { @people[index].offered - @calls[index].size }
+
+pub fn Sketch.is_joined(self, index: Index) -> Bool { @heard[index] is not none }
+
+pub fn Sketch.waiting(self) -> List<Index> { @heads.filter(head => @callers[head] is none) }
+
+// Makes `callee` the call that comes after `turn` others. That may be more than the caller offered.
+pub fn Sketch.attach(edit self, callee: Index, caller: Index, turn: Size) {
+  @callers[callee] = caller
+  @calls[caller].insert(turn, callee)
+  @retime(caller)
+}
+
+// The callee's branch goes with them. Returns the turn that they had.
+pub fn Sketch.detach(edit self, callee: Index) -> Size {
+  caller = @callers[callee] else panic("only someone who has a caller is detached")
+  turn = @calls[caller].find(callee) else panic("a callee is on their caller's list")
+  @calls[caller].remove(turn)
+  @callers[callee] = none
+  @tell(callee, none)
+  @retime(caller)
+  turn
+}
+
+fn Sketch.tell(edit self, index: Index, time: Size?) {
+  if @heard[index] == time { return }
+  @heard[index] = time
+  @retime(index)
+}
+
+fn Sketch.retime(edit self, caller: Index) {
+  var time = @heard[caller]
+  for turn in 0..@calls[caller].size {
+    callee = @calls[caller][turn]
+    if time is some(free_at) { time = @end_of_call(caller, callee, free_at) }
+    @tell(callee, time)
+  }
+}
+
+fn Sketch.end_of_call(edit self, caller: Index, callee: Index, earliest: Size) -> Size {
+  start = hours.first_chance(@people[caller].hours, @people[callee].hours, earliest, @length)
+  @work += 4 + (start - earliest) / hours.slot_minutes
+  start + @length
+}
+
+// A place on a caller's list, and when a callee who is put there would hear.
+data Gap { caller: Index, turn: Size, end: Size }
+
+// The first place where a call holds up none of the caller's others.
+fn Sketch.first_gap(edit self, caller: Index, callee: Index, heard_at: Size) -> Gap {
+  var free_at = heard_at
+  for turn in 0..@calls[caller].size {
+    next_end = @heard[@calls[caller][turn]] else panic("a joined caller's callees are joined")
+    if next_end >= free_at + 2 * @length {
+      end = @end_of_call(caller, callee, free_at)
+      if end + @length <= next_end { return Gap { caller, turn, end } }
+    }
+
+    free_at = next_end
+  }
+
+  Gap { caller, turn: @calls[caller].size, end: @end_of_call(caller, callee, free_at) }
+}
+
+// Gives a head to whoever has a call to spare and can phone them soonest, if there's anyone.
+pub fn Sketch.fit_in(edit self, head: Index) -> Bool {
+  people = copy @people
+  var best: Gap? = none
+  @work += people[head].possible_callers.size / 4 + 1
+  for caller in people[head].possible_callers {
+    heard_at = @heard[caller] else continue
+    if @spare_calls(caller) <= 0 or (best is some(it) and heard_at >= it.end) { continue }
+    gap = @first_gap(caller, head, heard_at)
+    if gap.end < (best?.end else Int.max_value()) { best = gap }
+  }
+
+  found = best else return false
+  @attach(head, found.caller, found.turn)
+  true
+}
+
+pub fn Sketch.score(self) -> Score {
+  var score = Score { members_lost: 0, left_out: 0, finish: 0, total: 0 }
+  for index, heard in @heard {
+    if heard is some(time) {
+      score.finish = max(score.finish, time)
+      score.total += time
+    } else {
+      score.left_out += 1
+      score.members_lost += Int(@people[index].is_member)
+    }
+  }
+
+  score
+}
+
+// The caller of each head who is joined to the starter.
+pub fn Sketch.found_callers(self) -> Map<Id, Id> {
+  var found = Map<Id, Id>()
+  for head in @heads {
+    if @is_joined(head) and @callers[head] is some(caller) {
+      found[@people[head].id] = @people[caller].id
+    }
+  }
+
+  found
+}
