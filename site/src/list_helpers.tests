@@ -1,10 +1,13 @@
 // Lists, and questions about their previews, that the tests of pasting share.
-import ./member { Id }
+import ./member { Id, Member }
 import ./member_list
 import ./paste { Preview }
 import ./plan { Plan }
 import ./tree { Members, Tree }
+import random
 import ./clock
+import ./hours
+import ./helpers
 
 // The ticket's case 5, in which Ann phones Bo, and Bo phones Cy.
 pub const three = """
@@ -38,4 +41,42 @@ pub fn problems(plan: Plan, text: Str) -> List<Text> {
   }
 
   []
+}
+
+// A row for each person, with their caller if they have one.
+pub fn as_list(people: [Member], everyone: Members) -> Text {
+  var text = "Name\tPhone\tLanguages\tHours\tCalls\tCaller"
+  for person in people {
+    caller = person.caller.map(id => everyone[id].name) else ""
+    text.add("\n{person.name}\t{person.phone}\t{person.languages.join(", ")}")
+    text.add("\t{hours.describe(person.hours)}\t{person.offered}\t{caller}")
+  }
+
+  text
+}
+
+// People who are short of calls and of shared languages. Member 1 starts, `heads` others have no
+// caller, and up to `below` more have one.
+pub fn hard_to_join(edit rng: random.Rng, heads: Size, below: Size) -> Members {
+  languages: List<Text> = ["English", "Somali", "Spanish", "Twi"]
+  var people = Members()
+  for id in 1..=1 + heads + below {
+    var person = Member {
+      name: "Member {id}",
+      languages: rng.sample(languages, 1 + rng.below(2)),
+      offered: if id == 1 { 1 + rng.below(2) } else { [0, 0, 1, 1, 1, 2][rng.below(6)] },
+    }
+
+    if rng.below(2) == 0 { person.hours = helpers.between(rng.below(24), rng.below(24)) }
+    if id > 1 + heads {
+      caller = people.keys()[rng.below(people.size)]
+      if not member.can_talk(people[caller], person) { continue }
+      people[caller].offered += 1
+      person.caller = caller
+    }
+
+    people[id] = person
+  }
+
+  people
 }

@@ -1,5 +1,6 @@
 // Finds callers for the newcomers who have none. It only proposes them: `merging.settle` checks
 // them.
+import ./fullest
 import ./member { Id }
 import ./merging { Roll }
 import ./plan { Plan }
@@ -9,8 +10,14 @@ import ./hours
 // `base` is the plan that the list adds to.
 pub fn find_callers(roll: Roll, base: Plan) -> Map<Id, Id> {
   fixed = Plan { ..base, tree: merging.joined(roll, Map()), unreachable: [] }
-  var sketch = Sketch(roll, base.tree, fixed.forecast().usual)
-  fill(edit sketch, by_priority(sketch, base))
+  start = Sketch(roll, base.tree, fixed.forecast().usual)
+  var sketch = copy start
+  fill(edit sketch, by_priority(start, base))
+  if not sketch.waiting().is_empty() and start.heads.size <= fullest.most_heads {
+    other = fullest.fill(start)
+    if other.score() < sketch.score() { sketch = other }
+  }
+
   sketch.found_callers()
 }
 

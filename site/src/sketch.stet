@@ -8,7 +8,7 @@ import ./schedule { Schedule }
 import ./tree { Tree }
 
 // A place in `Sketch.people`. They're in order of name, so the order of the rows makes no odds.
-pub type Index = Size
+pub type Index = Int
 
 // A head is a newcomer who needs a caller. Only a head has `possible_callers`.
 pub data Person {
