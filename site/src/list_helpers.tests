@@ -80,3 +80,31 @@ pub fn hard_to_join(edit rng: random.Rng, heads: Size, below: Size) -> Members {
 
   people
 }
+
+// People who all fit in one tree, which Member 1 starts, but whose callers have been left off. They
+// offer just the calls that it needs. The smaller `spread` is, the more that tree is like a chain.
+pub fn once_a_tree(edit rng: random.Rng, size: Size, spread: Size) -> List<Member> {
+  var people = List<Member>()
+  for number in 1..=size {
+    from = rng.below(24)
+    var person = Member {
+      name: "Member {number}",
+      languages: ["Language {rng.below(12)}"],
+      hours: helpers.between(from, (from + 4 + rng.below(16)) % 24),
+      offered: 0,
+    }
+
+    if not people.is_empty() {
+      edit caller = people[people.size - 1 - rng.below(min(spread, people.size))]
+      caller.offered += 1
+      shared = caller.languages[rng.below(caller.languages.size)]
+      if rng.below(2) == 0 { person.languages.clear() }
+      if not person.languages.has(shared) { person.languages.push(shared) }
+      if not hours.overlap(caller.hours, person.hours) { person.hours = caller.hours }
+    }
+
+    people.push(person)
+  }
+
+  people
+}

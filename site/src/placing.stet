@@ -1,18 +1,23 @@
 // Finds callers for the newcomers who have none. It only proposes them: `merging.settle` checks
 // them.
 import ./fullest
+import ./hours
 import ./member { Id }
 import ./merging { Roll }
 import ./plan { Plan }
 import ./sketch { Index, Sketch }
-import ./hours
+
+// No search for room is begun once a sketch's `work` has passed this.
+const most_work = 20_000_000
 
 // `base` is the plan that the list adds to.
 pub fn find_callers(roll: Roll, base: Plan) -> Map<Id, Id> {
   fixed = Plan { ..base, tree: merging.joined(roll, Map()), unreachable: [] }
   start = Sketch(roll, base.tree, fixed.forecast().usual)
+  order = by_priority(start, base)
   var sketch = copy start
-  fill(edit sketch, by_priority(start, base))
+  fill(edit sketch, order)
+  squeeze_in(edit sketch, order)
   if not sketch.waiting().is_empty() and start.heads.size <= fullest.most_heads {
     other = fullest.fill(start)
     if other.score() < sketch.score() { sketch = other }
@@ -45,5 +50,21 @@ fn fill(edit sketch: Sketch, order: [Index]) {
   var waiting = order.filter(head => sketch.callers[head] is none)
   while waiting.find_where(head => sketch.fit_in(head)) is some(position) {
     waiting.remove(position)
+  }
+}
+
+// Makes room for those who are still waiting. Short chains go first, since they upset the times
+// less.
+fn squeeze_in(edit sketch: Sketch, order: [Index]) {
+  for most_moves in [1, order.size] {
+    var has_grown = true
+    while has_grown {
+      has_grown = false
+      for head in order {
+        if sketch.callers[head] is not none or sketch.work > most_work { continue }
+        var moved = List.filled(sketch.people.size, false)
+        if sketch.make_room(head, most_moves, edit moved) { has_grown = true }
+      }
+    }
   }
 }

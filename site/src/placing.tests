@@ -1,4 +1,5 @@
-import ./list_helpers { calls, id_of, into_empty, left_out, three }
+import random
+import ./list_helpers { as_list, calls, id_of, into_empty, left_out, once_a_tree, three }
 import ./paste
 import ./clock
 
@@ -67,4 +68,10 @@ test "where anyone can phone anyone, no tree has more people or finishes sooner"
   after = into_empty(english_speakers(plain)).after
   rounds = (after.forecast().usual.finish() - after.begins) / after.call_length
   expect (after.tree.members.size, rounds) == fewest_rounds(plain)
+}
+
+test "200 people are all placed, though they offer just the calls that one tree needed" {
+  var rng = random.new(each(0..3))
+  people = once_a_tree(edit rng, 200, each(1, 4, 200))
+  expect into_empty(as_list(people, Map())).left_out.is_empty()
 }

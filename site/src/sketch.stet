@@ -170,6 +170,28 @@ pub fn Sketch.fit_in(edit self, head: Index) -> Bool {
   true
 }
 
+// The same, but the head may take another's place, if that one can then be placed in the same way.
+// Nobody in `moved` is tried again. If it returns false, everyone is back where they were.
+pub fn Sketch.make_room(edit self, head: Index, most_moves: Size, edit moved: List<Bool>) -> Bool {
+  if @fit_in(head) { return true }
+  if most_moves == 0 { return false }
+  moved[head] = true
+  people = copy @people
+  @work += people[head].possible_callers.size
+  for caller in people[head].possible_callers {
+    if not @is_joined(caller) { continue }
+    for turn in reverse 0..@calls[caller].size {
+      other = @calls[caller][turn]
+      if not people[other].is_head or moved[other] { continue }
+      @attach(head, caller, @detach(other))
+      if @make_room(other, most_moves - 1, edit moved) { return true }
+      @attach(other, caller, @detach(head))
+    }
+  }
+
+  false
+}
+
 pub fn Sketch.score(self) -> Score {
   var score = Score { members_lost: 0, left_out: 0, finish: 0, total: 0 }
   for index, heard in @heard {
