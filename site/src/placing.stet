@@ -2,6 +2,7 @@
 // them.
 import ./fullest
 import ./hours
+import ./improving
 import ./member { Id }
 import ./merging { Roll }
 import ./plan { Plan }
@@ -16,14 +17,14 @@ pub fn find_callers(roll: Roll, base: Plan) -> Map<Id, Id> {
   start = Sketch(roll, base.tree, fixed.forecast().usual)
   order = by_priority(start, base)
   var sketch = copy start
-  fill(edit sketch, order)
+  sketch.fill(order)
   squeeze_in(edit sketch, order)
   if not sketch.waiting().is_empty() and start.heads.size <= fullest.most_heads {
     other = fullest.fill(start)
     if other.score() < sketch.score() { sketch = other }
   }
 
-  sketch.found_callers()
+  improving.improve(sketch).found_callers()
 }
 
 // Branches that hold a member come first, then those that bring spare calls, and then the largest
@@ -45,14 +46,6 @@ fn by_priority(sketch: Sketch, base: Plan) -> List<Index> {
   })
 }
 
-// Keeps placing the first in `order` whom someone can phone.
-fn fill(edit sketch: Sketch, order: [Index]) {
-  var waiting = order.filter(head => sketch.callers[head] is none)
-  while waiting.find_where(head => sketch.fit_in(head)) is some(position) {
-    waiting.remove(position)
-  }
-}
-
 // Makes room for those who are still waiting. Short chains go first, since they upset the times
 // less.
 fn squeeze_in(edit sketch: Sketch, order: [Index]) {
@@ -62,8 +55,7 @@ fn squeeze_in(edit sketch: Sketch, order: [Index]) {
       has_grown = false
       for head in order {
         if sketch.callers[head] is not none or sketch.work > most_work { continue }
-        var moved = List.filled(sketch.people.size, false)
-        if sketch.make_room(head, most_moves, edit moved) { has_grown = true }
+        if sketch.make_room(head, most_moves) { has_grown = true }
       }
     }
   }

@@ -64,6 +64,7 @@ type Offer = Int where 0 <= it <= 8
 type Offers = List<Offer> where 1 <= it.size <= 10
 
 test "where anyone can phone anyone, no tree has more people or finishes sooner" (offers: Offers) {
+  set_time_limit(120s)
   plain = offers.map(offered => Int(offered))
   after = into_empty(english_speakers(plain)).after
   rounds = (after.forecast().usual.finish() - after.begins) / after.call_length

@@ -7,7 +7,7 @@ import ./merging { Roll }
 import ./schedule { Schedule }
 import ./tree { Tree }
 
-// A place in `Sketch.people`. They're in order of name, so the order of the rows makes no odds.
+// A place in `Sketch.people`. They're in order of name, so that no row wins a tie by coming first.
 pub type Index = Int
 
 // A head is a newcomer who needs a caller. Only a head has `possible_callers`.
@@ -113,6 +113,13 @@ pub fn Sketch.detach(edit self, callee: Index) -> Size {
   turn
 }
 
+// Frees the heads below one who is left out, to look for other callers.
+pub fn Sketch.break_up(edit self, top: Index) {
+  for index in @branch(top) {
+    if index != top and @people[index].is_head { _ = @detach(index) }
+  }
+}
+
 fn Sketch.tell(edit self, index: Index, time: Size?) {
   if @heard[index] == time { return }
   @heard[index] = time
@@ -154,7 +161,7 @@ fn Sketch.first_gap(edit self, caller: Index, callee: Index, heard_at: Size) -> 
 }
 
 // Gives a head to whoever has a call to spare and can phone them soonest, if there's anyone.
-pub fn Sketch.fit_in(edit self, head: Index) -> Bool {
+fn Sketch.fit_in(edit self, head: Index) -> Bool {
   people = copy @people
   var best: Gap? = none
   @work += people[head].possible_callers.size / 4 + 1
@@ -170,9 +177,21 @@ pub fn Sketch.fit_in(edit self, head: Index) -> Bool {
   true
 }
 
-// The same, but the head may take another's place, if that one can then be placed in the same way.
-// Nobody in `moved` is tried again. If it returns false, everyone is back where they were.
-pub fn Sketch.make_room(edit self, head: Index, most_moves: Size, edit moved: List<Bool>) -> Bool {
+// Keeps placing the first in `order` whom someone can phone.
+pub fn Sketch.fill(edit self, order: [Index]) {
+  var waiting = order.filter(head => @callers[head] is none)
+  while waiting.find_where(head => @fit_in(head)) is some(position) { waiting.remove(position) }
+}
+
+// Like `fit_in`, but the head may take another's place, if that one can then be placed in the same way.
+// If it returns false, everyone is back where they were.
+pub fn Sketch.make_room(edit self, head: Index, most_moves: Size) -> Bool {
+  var moved = List.filled(@people.size, false)
+  @push_in(head, most_moves, edit moved)
+}
+
+// Nobody in `moved` is tried again.
+fn Sketch.push_in(edit self, head: Index, most_moves: Size, edit moved: List<Bool>) -> Bool {
   if @fit_in(head) { return true }
   if most_moves == 0 { return false }
   moved[head] = true
@@ -184,7 +203,7 @@ pub fn Sketch.make_room(edit self, head: Index, most_moves: Size, edit moved: Li
       other = @calls[caller][turn]
       if not people[other].is_head or moved[other] { continue }
       @attach(head, caller, @detach(other))
-      if @make_room(other, most_moves - 1, edit moved) { return true }
+      if @push_in(other, most_moves - 1, edit moved) { return true }
       @attach(other, caller, @detach(head))
     }
   }
