@@ -11,6 +11,7 @@ import ./views/cards { Cards }
 import ./views/masthead { Masthead }
 import ./views/member_form { MemberDialog }
 import ./views/outline { Outline }
+import ./views/paste_dialog { PasteDialog }
 import ./views/sidebar { Sidebar }
 import ./views/spread { Spread }
 import ./views/summary { Summary }
@@ -54,6 +55,7 @@ view Page() {
     </main>
     <dialog.ConfirmDialog/>
     <MemberDialog/>
+    <PasteDialog/>
     <toasts.ToastList/>
     <tooltips.Tooltips/>
   </div>

@@ -8,12 +8,12 @@ import ./tree { Tree }
 import ./placing
 
 pub table Detail | label: Str {
-  phone          | "Phone"
-  languages      | "Languages"
-  hours          | "Hours"
-  offered        | "Calls offered"
-  caller         | "Regular caller"
-  backup         | "Chosen backup"
+  phone          | "number"
+  languages      | "languages"
+  hours          | "hours"
+  offered        | "calls offered"
+  caller         | "regular caller"
+  backup         | "chosen backup"
 }
 
 // Why someone is left out.
@@ -78,6 +78,10 @@ fn why_left_out(roll: Roll, tree: Tree, id: Id) -> Reason {
   is_understood = roll.members.any((other, them) => other != id and share_language(them, person))
   if is_understood { :no_language_in_tree } else { :no_language }
 }
+
+pub fn Preview.changes_nothing(self) -> Bool { @after.tree == @before.tree }
+
+pub fn Preview.replaces_example(self) -> Bool { @base != @before.tree }
 
 pub fn Preview.added(self) -> List<Id> {
   @after.tree.members.keys().filter(id => not @base.members.has(id))

@@ -69,7 +69,7 @@ pub fn Sketch.new(roll: Roll, before: Tree, usual: Schedule) -> Sketch {
   }
 
   for caller in everyone {
-    sketch.calls[caller] = sketch.calls[caller].sorted_by(callee => {
+    sketch.calls[caller] = calls[caller].sorted_by(callee => {
       (usual.starts.get(ids[callee]) else 0, -sketch.branch(callee).size)
     })
   }

@@ -7,6 +7,7 @@ import ./edits { Edit }
 import ./example
 import ./hours { CallLength }
 import ./member { Id }
+import ./paste { Preview }
 import ./plan { Plan }
 import ./rescues
 import ./wording
@@ -44,6 +45,12 @@ fn change<E>(make_change: pure fn(edit Plan) fails E) fails E {
 
 pub fn load(replacement: Plan) {
   change(it => it = copy replacement)
+  @chosen = none
+}
+
+// Fails with Outdated, and changes nothing, if the plan isn't the one that was previewed.
+pub fn accept(preview: Preview) {
+  change(it => preview.carry_out(edit it))
   @chosen = none
 }
 

@@ -10,6 +10,7 @@ import ../plan { Plan }
 import ../plan_file
 import ../state
 import ../tree { Tree }
+import ./paste_dialog
 
 // Asks first if there's work to lose, since Undo doesn't outlast a reload.
 action replace_with(replacement: Plan) {
@@ -58,6 +59,15 @@ pub view FileMenu() {
         }
       >
         <Icon name={icons.sprout}/>"Start a new tree"
+      </button>
+      <button
+        class="ghost"
+        on.click={
+          menus.close_popover()
+          paste_dialog.open()
+        }
+      >
+        <Icon name={icons.clipboard_paste}/>"Paste a list"
       </button>
       <button
         class="ghost"
