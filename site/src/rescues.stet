@@ -73,10 +73,11 @@ pub fn rescue_of(booked: Schedule, head: Id) -> Rescue {
   proof branches_nest(relay.tree)
   cut_off = relay.tree.members.keys()
     .filter(id => relay.is_cut_off(id) and routing.missing_caller(relay, id) == head)
+  outside = relay.tree.members.keys().filter(id => not relay.tree.is_in_branch(id, head))
   Rescue {
     head,
     shares: shares_of(booked, head),
-    stranded: cut_off.map(id => Stranded { id, obstacle: obstacle(relay, id, head) }),
+    stranded: cut_off.map(id => Stranded { id, obstacle: obstacle(relay, id, outside) }),
   }
 }
 
@@ -136,12 +137,10 @@ fn shares_of(booked: Schedule, head: Id) -> List<Share> {
   callees_by_backup.map((backup, callees) => Share { backup, callees: booked.in_order(callees) })
 }
 
-fn obstacle(relay: Relay, id: Id, head: Id) -> Obstacle {
+// `outside` has the members who aren't in the absent branch.
+fn obstacle(relay: Relay, id: Id, outside: [Id]) -> Obstacle {
   members = relay.tree.members
-  speakers = members.keys().filter(
-    other => share_language(members[other], members[id])
-      and not relay.tree.is_in_branch(other, head)
-  )
+  speakers = outside.filter(other => share_language(members[other], members[id]))
   if speakers.is_empty() { return :language }
   able = speakers.filter(other => can_talk(members[other], members[id]))
   if able.is_empty() { return :hours }
