@@ -3,7 +3,9 @@
 import ./edits
 import ./member { Id, Member, can_talk }
 import ./member_list { Problem, Problems, Row, Rows, stop }
-import ./tree { Members, Refusal, Tree, call_count, check_caller, check_load, find_starter, leads_to }
+import ./tree {
+  Members, Refusal, Tree, call_count, check_caller, check_load, find_starter, leads_to,
+}
 
 // Everyone in the tree or the list, as the rows would have them. Whoever has no caller here, and
 // isn't the starter, needs one to be found.
@@ -12,7 +14,10 @@ pub data Roll { members: Members, starter: Id }
 // Fails if the rows break a rule, even in a branch that may then be left out.
 pub fn roll_of(tree: Tree, rows: Rows) -> Roll {
   var members = copy tree.members
-  for id, row in rows { members[id] = updated(tree.members.get(id) else newcomer(row), row) }
+  for id, row in rows {
+    members[id] = updated(tree.members.get(id) else newcomer(row), row)
+  }
+
   starter = if tree.members.is_empty() {
     find_starter(members) else stop(none, :broken_rule(:no_starter))
   } else {
@@ -21,7 +26,8 @@ pub fn roll_of(tree: Tree, rows: Rows) -> Roll {
 
   if members[starter].caller is not none { stop(rows[starter].line, :broken_rule(:no_starter)) }
 
-  found = members.keys().flat_map(id => broken_rules(members, rows, id)).sorted_by(it => it.line else 0)
+  found =
+    members.keys().flat_map(id => broken_rules(members, rows, id)).sorted_by(it => it.line else 0)
   if not found.is_empty() { fail Problems { found } }
   Roll { members, starter }
 }
@@ -82,7 +88,9 @@ pub fn joined(roll: Roll, callers: Map<Id, Id>) -> Tree {
 
   var members = linked.filter((id, _) => leads_to(linked, id, roll.starter))
   edits.drop_stale_backups(edit members)
-  Tree.of(members) catch _ { panic("the rows keep the rules, and so do the callers that are found") }
+  Tree.of(members) catch _ {
+    panic("the rows keep the rules, and so do the callers that are found")
+  }
 }
 
 // Someone who still needs a caller, and a member who could phone them.

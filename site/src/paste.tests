@@ -1,4 +1,6 @@
+import random
 import ./helpers { ann, bo, cy, di, ed, flo, six }
+import ./hours
 import ./list_helpers { calls, id_of, into_empty, left_out, plan_of, problems, three }
 
 test "a list replaces the example, whose marks and name go with it" {
@@ -116,4 +118,103 @@ test "a preview is only carried out on the plan that it was made for" {
   current.mark(cy, false)
   pasted.carry_out(edit current)
   expect current.tree.members[ann].phone == "555"
+}
+
+// A row as the coordinator means it, with an empty text for an empty cell.
+data Written { name: Text, phone: Text, languages: Text, hours: Text, calls: Text, caller: Text }
+
+fn as_written(tree: Tree, id: Id) -> Written {
+  person = tree.members[id]
+  Written {
+    name: person.name,
+    phone: person.phone,
+    languages: person.languages.join(";"),
+    hours: hours.describe(person.hours).replace(", ", ";"),
+    calls: "{person.offered}",
+    caller: person.caller.map(it => Text(tree.name(it))) else "",
+  }
+}
+
+fn sometimes(edit rng: random.Rng, one_in: Int, choices: [Text]) -> Text {
+  if rng.below(one_in) == 0 { choices[rng.below(choices.size)] } else { "" }
+}
+
+// Rows for a few of members 1 to `size`, and for a few newcomers.
+fn random_rows(edit rng: random.Rng, size: Size) -> List<Written> {
+  names = List.filled_by(size + 1 + rng.below(11), index => "Member {index + 1}")
+  languages: List<Text> = ["English;Spanish;Somali", "English;Spanish", "English", "Somali"]
+  var rows = List<Written>()
+  for index, name in names {
+    is_new = index >= size
+    if not is_new and rng.below(3) > 0 { continue }
+    rows.push(Written {
+      name,
+      phone: sometimes(edit rng, 2, ["555", "0 1"]),
+      languages: sometimes(edit rng, if is_new { 1 } else { 6 }, languages),
+      hours: sometimes(edit rng, 4, ["any time", "9 am–5:30 pm", "10 pm–10 am"]),
+      calls: sometimes(edit rng, 2, ["1", "2", "5"]),
+      caller: sometimes(edit rng, if is_new { 8 } else { 3 }, names),
+    })
+  }
+
+  rng.shuffle(edit rows)
+  rows
+}
+
+fn text_of(rows: [Written]) -> Text {
+  lines = rows.map(it => [it.name, it.phone, it.languages, it.hours, it.calls, it.caller].join(","))
+  "Name,Phone,Languages,Hours,Calls,Caller\n" + lines.join("\n")
+}
+
+fn or_else(cell: Text, otherwise: Text) -> Text {
+  if cell.is_empty() { otherwise } else { cell }
+}
+
+test "everyone ends up as their row says or as they were, or else is named as left out" (
+  seed: u32,
+) {
+  set_time_limit(120s)
+  var rng = random.new(seed)
+  before = Plan { tree: helpers.random_tree(edit rng, 1 + rng.below(8)) }
+  rows = random_rows(edit rng, before.tree.members.size)
+  pasted = preview(before, text_of(rows)) catch _ {
+    expect not problems(before, text_of(rows.reversed())).is_empty()
+    return
+  }
+
+  after = pasted.after.tree
+  expect problems(before, text_of(rows.reversed())).is_empty()
+  for id, person in before.tree.members {
+    has_lapsed = person.backup is some(backup) and after.is_in_branch(backup, id)
+    expect after.members[id].backup == if has_lapsed { none } else { person.backup }
+    expect rows.any(it => it.name == person.name)
+      or as_written(after, id) == as_written(before.tree, id)
+  }
+
+  out = pasted.left_out.map(it => it.name)
+  newcomers = rows.filter(row => not before.tree.members.any((_, it) => it.name == row.name))
+  expect after.members.size + out.size == before.tree.members.size + newcomers.size
+  for row in rows {
+    if out.has(row.name) {
+      expect row.caller.is_empty() or out.has(row.caller)
+      continue
+    }
+
+    id = id_of(pasted.after, row.name)
+    now = as_written(after, id)
+    was = if newcomers.has(row) {
+      Written { ..now, phone: "", hours: "any time", calls: "0" }
+    } else {
+      as_written(before.tree, id)
+    }
+
+    expect now == Written {
+      name: row.name,
+      phone: or_else(row.phone, was.phone),
+      languages: or_else(row.languages, was.languages),
+      hours: or_else(row.hours, was.hours),
+      calls: or_else(row.calls, was.calls),
+      caller: or_else(row.caller, was.caller),
+    }
+  }
 }
