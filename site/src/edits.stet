@@ -1,7 +1,10 @@
 // Changes to a tree. Each one proposes new members, and `Tree.of` accepts or refuses them.
 import ./matching
 import ./member { Id, Member, can_talk }
-import ./tree { Members, Refusal, Tree, call_count, find_starter, leads_to }
+import ./tree {
+  Members, Refusal, Tree, call_count, find_starter, have_same_callers, leads_to,
+  same_callers_same_branches,
+}
 
 pub type Edit =
   | add(Member)
@@ -136,13 +139,35 @@ pub fn spare_calls(members: Members, id: Id) -> Int {
   members[id].offered - call_count(members, id)
 }
 
+// Whether someone has the backup that they had, or else has none because that one has lapsed.
+pub spec fn keeps_backup(members: Members, id: Id, earlier: Member) -> Bool {
+  members.get(id) is some(now)
+    and (now.backup == earlier.backup
+      or (now.backup is none
+        and earlier.backup is some(backup)
+        and (not members.has(backup) or leads_to(members, backup, id))))
+}
+
 // A chosen backup lapses when they leave, or end up inside the branch that they were to rescue.
 pub fn drop_stale_backups(edit members: Members) {
   claim every id, person in old members { is_kept(members, id, person) }
   claim every id, _ in members { (old members).has(id) }
+  claim have_same_callers(members, old members)
+  claim every id, person in old members { keeps_backup(members, id, person) }
 
   for id in members.keys() {
+    invariant have_same_callers(members, old members)
+    invariant every other, person in old members {
+      members[other].backup == person.backup
+        or (members[other].backup is none
+          and person.backup is some(it)
+          and (not members.has(it) or leads_to(old members, it, other)))
+    }
+
+    proof same_callers_same_branches(members, old members)
     backup = members[id].backup else continue
     if not members.has(backup) or leads_to(members, backup, id) { members[id].backup = none }
   }
+
+  proof same_callers_same_branches(members, old members)
 }

@@ -78,5 +78,7 @@ pub fn tidy(members: Members, id: Id?, typed: Member) -> Member {
 // Each language once, spelled as `known` first has it.
 pub fn respelled(typed: [Text], known: [Text]) -> List<Text> {
   trimmed = typed.map(it => Text(unicode.trim(it))).filter(it => not it.is_empty())
-  without_repeats(trimmed.map(language => known.first_where(it => is_same(it, language)) else language))
+  without_repeats(
+    trimmed.map(language => known.first_where(it => is_same(it, language)) else language)
+  )
 }

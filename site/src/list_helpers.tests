@@ -1,10 +1,10 @@
 // Lists, and questions about their previews, that the tests of pasting share.
+import random
 import ./member { Id, Member }
 import ./member_list
 import ./paste { Preview }
 import ./plan { Plan }
 import ./tree { Members, Tree }
-import random
 import ./clock
 import ./hours
 import ./helpers

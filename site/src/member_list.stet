@@ -80,7 +80,9 @@ pub fn read(text: Str, members: Members) -> MemberList {
   MemberList { rows: reader.rows, ignored: ignored_columns(top.cells, lines) }
 }
 
-pub fn stop(line: Size?, fault: Fault) -> never { fail Problems { found: [Problem { line, fault }] } }
+pub fn stop(line: Size?, fault: Fault) -> never {
+  fail Problems { found: [Problem { line, fault }] }
+}
 
 fn column_of(heading: Str) -> Column? { Column.from_name(heading.lower_ascii()) }
 

@@ -1,6 +1,7 @@
 // Merges a list's rows into a tree. They're all applied before any rule is checked, so their order
 // doesn't matter.
 import ./edits
+import ./hours
 import ./member { Id, Member, can_talk }
 import ./member_list { Problem, Problems, Row, Rows, stop }
 import ./tree {
@@ -13,6 +14,8 @@ pub data Roll { members: Members, starter: Id }
 
 // Fails if the rows break a rule, even in a branch that may then be left out.
 pub fn roll_of(tree: Tree, rows: Rows) -> Roll {
+  claim if succeeds { is_roll_of(result, tree, rows) }
+
   var members = copy tree.members
   for id, row in rows {
     members[id] = updated(tree.members.get(id) else newcomer(row), row)
@@ -30,6 +33,18 @@ pub fn roll_of(tree: Tree, rows: Rows) -> Roll {
     members.keys().flat_map(id => broken_rules(members, rows, id)).sorted_by(it => it.line else 0)
   if not found.is_empty() { fail Problems { found } }
   Roll { members, starter }
+}
+
+spec fn is_roll_of(roll: Roll, tree: Tree, rows: Rows) -> Bool {
+  (tree.members.is_empty() or roll.starter == tree.starter)
+    and roll.members.get(roll.starter) is some(first)
+    and first.caller is none
+    and every id: Id {
+      roll.members.get(id) == match rows.get(id) {
+        some(row) => some(updated(tree.members.get(id) else newcomer(row), row))
+        none => tree.members.get(id)
+      }
+    }
 }
 
 fn newcomer(row: Row) -> Member { Member { name: row.name, languages: [], offered: 0 } }
@@ -72,6 +87,13 @@ fn broken_rules(members: Members, rows: Rows, id: Id) -> List<Problem> {
 // The tree of everyone who can be joined to the starter. Those who need a caller get the one that's
 // proposed, or else the first who can phone them.
 pub fn settle(roll: Roll, proposed: Map<Id, Id>) -> Tree {
+  claim is_drawn_from(result, roll)
+  claim every id, person in roll.members {
+    if person.caller is none and not result.members.has(id) {
+      not could_be_phoned(result, person.languages, person.hours)
+    }
+  }
+
   var callers = copy proposed
   loop {
     settled = joined(roll, callers)
@@ -80,27 +102,80 @@ pub fn settle(roll: Roll, proposed: Map<Id, Id>) -> Tree {
   }
 }
 
+// Everyone in the tree is as the roll has them, but for a caller that was found or a lapsed backup.
+spec fn is_drawn_from(tree: Tree, roll: Roll) -> Bool {
+  every id, now in tree.members {
+    roll.members.get(id) is some(person)
+      and now == (Member { ..person, caller: now.caller, backup: now.backup })
+      and (person.caller is none or now.caller == person.caller)
+      and (id != roll.starter or now.caller == person.caller)
+      and edits.keeps_backup(tree.members, id, person)
+  }
+}
+
+// Whether a member who has a call to spare has one of these languages and some of these hours.
+pub spec fn could_be_phoned(tree: Tree, languages: [Text], free: [hours.Span]) -> Bool {
+  any id, volunteer in tree.members {
+    call_count(tree.members, id) < volunteer.offered
+      and hours.overlap(volunteer.hours, free)
+      and any language in volunteer.languages { languages.has(language) }
+  }
+}
+
 pub fn joined(roll: Roll, callers: Map<Id, Id>) -> Tree {
+  claim is_drawn_from(result, roll)
+
   var linked = copy roll.members
   for id, caller in callers {
-    if roll.members[id].caller is none { linked[id].caller = caller }
+    invariant every other, now in linked {
+      roll.members.get(other) is some(person) and is_linked(now, person, other == roll.starter)
+    }
+
+    if roll.members[id].caller is none and id != roll.starter { linked[id].caller = caller }
   }
 
   var members = linked.filter((id, _) => leads_to(linked, id, roll.starter))
+  spec kept = members
+  prove every id, now in kept { linked.get(id) == now }
   edits.drop_stale_backups(edit members)
+  prove every id, _ in members {
+    kept.has(id) and edits.keeps_backup(members, id, roll.members[id])
+  }
+
   Tree.of(members) catch _ {
     panic("the rows keep the rules, and so do the callers that are found")
   }
 }
 
+spec fn is_linked(now: Member, person: Member, is_starter: Bool) -> Bool {
+  now == (Member { ..person, caller: now.caller })
+    and ((person.caller is none and not is_starter) or now.caller == person.caller)
+}
+
 // Someone who still needs a caller, and a member who could phone them.
 fn missed_chance(roll: Roll, tree: Tree) -> (Id, Id)? {
-  for caller, volunteer in tree.members {
-    if call_count(tree.members, caller) >= volunteer.offered { continue }
-    for id, person in roll.members {
-      if person.caller is none and not tree.members.has(id) and can_talk(volunteer, person) {
-        return (id, caller)
+  claim if result is none {
+    every id, person in roll.members {
+      if person.caller is none and not tree.members.has(id) {
+        not could_be_phoned(tree, person.languages, person.hours)
       }
+    }
+  }
+
+  for id, person in roll.members {
+    if person.caller is not none or tree.members.has(id) { continue }
+    if first_to_fit(tree, person) is some(caller) { return (id, caller) }
+  }
+
+  none
+}
+
+fn first_to_fit(tree: Tree, person: Member) -> Id? {
+  claim if result is none { not could_be_phoned(tree, person.languages, person.hours) }
+
+  for id, volunteer in tree.members {
+    if call_count(tree.members, id) < volunteer.offered and can_talk(volunteer, person) {
+      return id
     }
   }
 
@@ -109,6 +184,8 @@ fn missed_chance(roll: Roll, tree: Tree) -> (Id, Id)? {
 
 // Fails if a member was moved into a newcomer's branch, and that has been left out.
 pub fn check_nobody_is_lost(before: Tree, roll: Roll, rows: Rows, after: Tree) {
+  claim succeeds == every id, _ in before.members { after.members.has(id) }
+
   lost = before.members.keys().filter(id => not after.members.has(id))
   if lost.is_empty() { return }
 

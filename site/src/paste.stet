@@ -1,7 +1,8 @@
 // What pasting a list would do to a plan, worked out in full before anything is changed.
 import ./example
+import ./hours
 import ./member { Id, Member, can_talk, share_language }
-import ./member_list { Rows }
+import ./member_list { Row, Rows }
 import ./merging { Roll }
 import ./plan { Plan }
 import ./tree { Tree }
@@ -35,19 +36,83 @@ pub type Preview {
   pub readonly left_out: List<LeftOut>,
   pub readonly after: Plan,
 }
+  // No member is removed, or changed except as their row says or by a lapsed backup.
+  claim every id, was in @base.members {
+    @after.tree.members.get(id) is some(now)
+      and now.name == was.name
+      and is_as_written(now, @rows.get(id) else Row { line: 0, name: was.name }, was)
+      and (now.caller == was.caller or @rows.get(id)?.caller is not none)
+      and (now.backup == was.backup
+        or (now.backup is none and was.backup is some(it) and @after.tree.is_in_branch(it, id)))
+  }
+  // Everyone else is as their row says, with no number, any time and no calls where it's silent.
+  claim every id, now in @after.tree.members {
+    @base.members.has(id)
+      or (@rows.get(id) is some(row)
+        and now.name == row.name
+        and now.backup is none
+        and is_as_written(now, row, Member {
+          name: "",
+          phone: "",
+          languages: [],
+          hours: [hours.all_day],
+          offered: 0,
+        }))
+  }
+  // Each row is in the tree or is named as left out, and never both.
+  claim every id, row in @rows {
+    @after.tree.members.has(id) or any it in @left_out { it.id == id and it.name == row.name }
+  }
+  claim every it in @left_out { not @after.tree.members.has(it.id) }
+  // Nobody who needs a caller is left out while someone in the tree could still phone them.
+  claim every id, row in @rows {
+    if row.caller is none and not @after.tree.members.has(id) {
+      not merging.could_be_phoned(
+        @after.tree,
+        row.languages else [],
+        row.hours else [hours.all_day],
+      )
+    }
+  }
+
+// Whether someone has each detail that the row gives, and the others as `otherwise` has them.
+spec fn is_as_written(person: Member, row: Row, otherwise: Member) -> Bool {
+  person.phone == (row.phone else otherwise.phone)
+    and person.languages == (row.languages else otherwise.languages)
+    and person.hours == (row.hours else otherwise.hours)
+    and person.offered == (row.offered else otherwise.offered)
+    and (row.caller is none or person.caller == row.caller)
+}
 
 // Fails with all of the list's problems.
 pub fn preview(current: Plan, text: Str) -> Preview {
+  claim if succeeds { identical(result.before, current) }
+
+  // Only the example is ever replaced. Any other plan keeps its name, its times and its marks.
+  claim if succeeds and current.tree != example.cooperative().tree {
+    identical(result.base, current.tree)
+      and identical(result.after, Plan {
+        ..current,
+        tree: result.after.tree,
+        unreachable: result.after.unreachable,
+      })
+      and every id: Id {
+        result.after.unreachable.has(id)
+          == (current.unreachable.has(id)
+            and current.tree.members.has(id)
+            and id != current.tree.starter)
+      }
+  }
+
   base = if current.tree == example.cooperative().tree { afresh(current) } else { current }
   list = member_list.read(text, base.tree.members)
   roll = merging.roll_of(base.tree, list.rows)
   tree = merging.settle(roll, placing.find_callers(roll, base))
   merging.check_nobody_is_lost(base.tree, roll, list.rows, tree)
 
-  left_out = list.rows.keys().filter(id => not tree.members.has(id)).map(id => {
-    LeftOut { id, name: list.rows[id].name, reason: why_left_out(roll, tree, id) }
-  })
-
+  prove base.tree.members.is_empty() or tree.members.has(base.tree.starter)
+  prove base.tree.members.is_empty() or tree.members[base.tree.starter].caller is none
+  prove base.tree.members.is_empty() or tree.starter == base.tree.starter
   var after = copy base
   after.change_tree(tree)
   Preview {
@@ -55,7 +120,7 @@ pub fn preview(current: Plan, text: Str) -> Preview {
     base: base.tree,
     rows: list.rows,
     ignored: list.ignored,
-    left_out,
+    left_out: left_out_of(tree, roll, list.rows),
     after,
   }
 }
@@ -68,6 +133,28 @@ fn afresh(shown: Plan) -> Plan {
   } else {
     Plan { ..empty, title: shown.title }
   }
+}
+
+fn left_out_of(tree: Tree, roll: Roll, rows: Rows) -> List<LeftOut> {
+  claim every it in result { not tree.members.has(it.id) }
+  claim every id, row in rows {
+    tree.members.has(id) or any it in result { it.id == id and it.name == row.name }
+  }
+
+  var left_out = List<LeftOut>()
+  for id, row in rows {
+    invariant every other, earlier in rows {
+      _rest.has(other)
+        or tree.members.has(other)
+        or any it in left_out { it.id == other and it.name == earlier.name }
+    }
+
+    if not tree.members.has(id) {
+      left_out.push(LeftOut { id, name: row.name, reason: why_left_out(roll, tree, id) })
+    }
+  }
+
+  left_out
 }
 
 fn why_left_out(roll: Roll, tree: Tree, id: Id) -> Reason {
@@ -84,15 +171,35 @@ pub fn Preview.changes_nothing(self) -> Bool { @after.tree == @before.tree }
 pub fn Preview.replaces_example(self) -> Bool { @base != @before.tree }
 
 pub fn Preview.added(self) -> List<Id> {
+  claim every id: Id {
+    result.has(id) == (@after.tree.members.has(id) and not @base.members.has(id))
+  }
+
   @after.tree.members.keys().filter(id => not @base.members.has(id))
 }
 
 // Each member who would change, and in what.
 pub fn Preview.changes(self) -> List<(Id, Detail)> {
-  @base.members.keys().flat_map(id => {
-    (was, now) = (@base.members[id], @after.tree.members[id])
-    Detail.all.filter(detail => differ(was, now, detail)).map(detail => (id, detail))
-  })
+  claim every id, was in @base.members {
+    every detail: Detail {
+      result.has((id, detail)) == differ(was, @after.tree.members[id], detail)
+    }
+  }
+
+  var changes = List<(Id, Detail)>()
+  for id, was in @base.members {
+    invariant every other: Id, detail: Detail {
+      changes.has((other, detail))
+        == (@base.members.get(other) is some(it)
+          and not _rest.has(other)
+          and differ(it, @after.tree.members[other], detail))
+    }
+
+    now = @after.tree.members[id]
+    changes += Detail.all.filter(detail => differ(was, now, detail)).map(detail => (id, detail))
+  }
+
+  changes
 }
 
 fn differ(was: Member, now: Member, detail: Detail) -> Bool {
@@ -106,10 +213,19 @@ fn differ(was: Member, now: Member, detail: Detail) -> Bool {
   }
 }
 
+// There's no way for a member to change that isn't one of the details.
+pub proof fn details_cover_a_member(was: Member, now: Member) {
+  require was.name == now.name
+  claim (was == now) == every detail: Detail { not differ(was, now, detail) }
+}
+
 // The plan has been changed since the preview was made.
 pub type Outdated {}
 
 pub fn Preview.carry_out(self, edit current: Plan) {
+  claim succeeds == (old current == @before)
+  claim identical(current, if succeeds { @after } else { old current })
+
   if current != @before { fail Outdated {} }
   current = copy @after
 }

@@ -26,6 +26,12 @@ pub Plan is Json
 pub fn Plan.apply(edit self, change: Edit) { @change_tree(edits.apply(@tree, change)) }
 
 pub fn Plan.change_tree(edit self, take changed: Tree) {
+  claim identical(self, Plan { ..old self, tree: old changed, unreachable: @unreachable })
+  claim every id: Id {
+    @unreachable.has(id)
+      == ((old @unreachable).has(id) and can_be_marked(old @tree, id) and can_be_marked(@tree, id))
+  }
+
   // Ids are used again, so a mark mustn't outlast its member.
   @unreachable = @unreachable.filter(id => can_be_marked(@tree, id) and can_be_marked(changed, id))
   @tree = changed

@@ -54,7 +54,9 @@ pub fn Sketch.new(roll: Roll, before: Tree, usual: Schedule) -> Sketch {
       offered: min(person.offered, ids.size),
       is_member: before.members.has(id),
       is_head,
-      possible_callers: with_spare.filter(it => is_head and it != index and can_talk(members[it], person)),
+      possible_callers: with_spare.filter(
+        it => is_head and it != index and can_talk(members[it], person)
+      ),
     }
   })
 
@@ -183,8 +185,8 @@ pub fn Sketch.fill(edit self, order: [Index]) {
   while waiting.find_where(head => @fit_in(head)) is some(position) { waiting.remove(position) }
 }
 
-// Like `fit_in`, but the head may take another's place, if that one can then be placed in the same way.
-// If it returns false, everyone is back where they were.
+// Like `fit_in`, but the head may take another's place, if that one can then be placed in the same
+// way. If it returns false, everyone is back where they were.
 pub fn Sketch.make_room(edit self, head: Index, most_moves: Size) -> Bool {
   var moved = List.filled(@people.size, false)
   @push_in(head, most_moves, edit moved)

@@ -119,3 +119,24 @@ pub proof fn call_lists_fit(tree: Tree, caller: Id, list: [Id]) {
   callees = tree.members.entry_list().filter(it => it.value.caller == caller).map(it => it.key)
   pigeonhole(list, id => id, callees)
 }
+
+pub spec fn have_same_callers(first: Members, second: Members) -> Bool {
+  first.size == second.size and every id: Id { first.get(id)?.caller == second.get(id)?.caller }
+}
+
+proof fn same_callers_same_steps(first: Members, second: Members, id: Id, head: Id, steps: Size) {
+  require have_same_callers(first, second)
+  claim is_within(first, id, head, steps) == is_within(second, id, head, steps)
+
+  if steps > 0 and first.get(id)?.caller is some(caller) {
+    same_callers_same_steps(first, second, caller, head, steps - 1)
+  }
+}
+
+// Who is in whose branch depends on nothing but the callers.
+pub proof fn same_callers_same_branches(first: Members, second: Members) {
+  require have_same_callers(first, second)
+  claim every id: Id, head: Id { leads_to(first, id, head) == leads_to(second, id, head) } by {
+    same_callers_same_steps(first, second, id, head, first.size)
+  }
+}

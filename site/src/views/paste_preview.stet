@@ -32,13 +32,17 @@ pub view PastePreview(preview: Preview) {
         </p>
       }
       if not preview.ignored.is_empty() {
-        <p>"Ignored {if preview.ignored.size == 1 { "column" } else { "columns" }}: {preview.ignored.join(", ")}."</p>
+        <p>
+          "Ignored {if preview.ignored.size == 1 { "column" } else { "columns" }}: {preview.ignored.join(", ")}."
+        </p>
       }
     </div>
     if not preview.left_out.is_empty() {
       <section class="left-out">
         <h3>"{preview.left_out.size} left out"</h3>
-        <ul>for person in preview.left_out key person.id { <li>{paste.explain(person)}</li> }</ul>
+        <ul>
+          for person in preview.left_out key person.id { <li>{paste.explain(person)}</li> }
+        </ul>
       </section>
     }
     if not @changes.is_empty() {
