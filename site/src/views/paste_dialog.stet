@@ -60,7 +60,18 @@ view Steps() {
     </footer>
   } else {
     <Help/>
-    <code_view.CodeField aria-label="Member list" autofocus indent={"\t"} value={edit @text}/>
+
+    // Escape is how the keyboard leaves this field, so there it mustn't close the dialog.
+    <code_view.CodeField
+      aria-label="Member list"
+      autofocus
+      indent={"\t"}
+      value={edit @text}
+      on.keydown.escape={event.prevent_default()}
+    />
+    <small class="muted wide-only">
+      "Tab types a tab here. To move on, press Escape and then Tab."
+    </small>
     if not @problems.is_empty() { <Problems problems={@problems}/> }
     <footer>
       <button on.click={@is_open = false}>"Cancel"</button>

@@ -149,3 +149,13 @@ test "the list and its preview fit a phone" {
   tab.click("Back to the list")
   expect not tab.overflows_horizontally(css("dialog"))
 }
+
+test "the keyboard can get from the list to its preview, and the text isn't lost on the way" {
+  tab = open_with(Map())
+  tab.click("Paste a list")
+  tab.type("Member list", "Name,Languages\nAnn,English")
+  for key in ["escape", "tab", "tab", "enter"] { tab.press(key) }
+  expect added(tab) == ["Ann Starts the calls 9:00 am English any time 0"]
+  tab.press("escape")
+  expect tab.count(css("dialog.paste")) == 0
+}
