@@ -166,7 +166,7 @@ fn why_left_out(roll: Roll, tree: Tree, id: Id) -> Reason {
   if is_understood { :no_language_in_tree } else { :no_language }
 }
 
-pub fn Preview.changes_nothing(self) -> Bool { @after.tree == @before.tree }
+pub fn Preview.changes_nothing(self) -> Bool { @after.tree == @base }
 
 pub fn Preview.replaces_example(self) -> Bool { @base != @before.tree }
 

@@ -20,6 +20,13 @@ test "a list replaces the example, whose marks and name go with it" {
   expect preview(Plan { ..shown, title: "Elm Street" }, three).after.title == "Elm Street"
 }
 
+test "a list of the example's own members still starts a new tree" {
+  shown = example.cooperative()
+  pasted = preview(shown, list_helpers.as_list(shown.tree.members.values(), shown.tree.members))
+  expect pasted.after.tree == shown.tree and pasted.after.title == "Our phone tree"
+  expect pasted.replaces_example() and not pasted.changes_nothing()
+}
+
 test "a list adds to the example once one of its members has been changed" {
   var shown = example.cooperative()
   shown.apply(:remove(20))
