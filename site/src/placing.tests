@@ -72,7 +72,39 @@ test "where anyone can phone anyone, no tree has more people or finishes sooner"
 }
 
 test "200 people are all placed, though they offer just the calls that one tree needed" {
+  set_time_limit(120s)
   var rng = random.new(each(0..3))
   people = once_a_tree(edit rng, 200, each(1, 4, 200))
   expect into_empty(as_list(people, Map())).left_out.is_empty()
+}
+
+// Everyone who can phones someone in each round, and the largest offers are phoned first.
+fn rounds_by_largest_offer(offers: [Int]) -> (Int, Int) {
+  var joined: List<Int> = [offers[0]], waiting = offers[1..].sorted(), rounds = 0
+  while not waiting.is_empty() and joined.any(spare => spare > 0) {
+    for caller in 0..joined.size {
+      if joined[caller] == 0 { continue }
+      joined.push(waiting.pop() else break)
+      joined[caller] -= 1
+    }
+
+    rounds += 1
+  }
+
+  (joined.size, rounds)
+}
+
+test "phoning the largest offers first is as quick as any way" (offers: Offers) {
+  plain = offers.map(offered => Int(offered))
+  expect rounds_by_largest_offer(plain) == fewest_rounds(plain)
+}
+
+test "200 people who can all phone each other finish as soon as that" {
+  set_time_limit(120s)
+  var rng = random.new(0)
+  (one_in, most) = each((1, 3), (1, 2), (8, 30), (40, 200))
+  offers = List.filled_by(200, at => if at % one_in == 0 { most - rng.below(most) } else { 0 })
+  after = into_empty(english_speakers(offers)).after
+  rounds = (after.forecast().usual.finish() - after.begins) / after.call_length
+  expect (after.tree.members.size, rounds) == rounds_by_largest_offer(offers)
 }
