@@ -118,3 +118,15 @@ test "a name that two members share is a problem, and not a guess" {
   expect problems(each("Name\nBo", "Name,Caller\nDi,Bo"), members)
     == ["Line 2: Two members of the tree are called Bo. Rename one of them first."]
 }
+
+test "whatever is in the cells, a list is read or has a problem to show" (cells: List<Text>) {
+  separator = each(",", "\t")
+  headings: List<Text> = ["Name", "Hours", "Languages", "Calls", "Caller", "Phone"]
+  lines = (headings + cells).chunks(6).map(line => line.join(separator))
+  list = read(lines.join("\n"), six()) catch failure {
+    expect not failure.found.is_empty()
+    return
+  }
+
+  expect not list.rows.is_empty()
+}
