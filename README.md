@@ -36,9 +36,24 @@ It opens on an example. Choose **Start your own tree**, and add each member with
 
 The page places each newcomer who has no Caller, with any branch that the list gives them. It moves nobody else, and assumes that everyone answers. The same list and plan always give the same tree.
 
-1. It gets the most people into the tree. That's exact with up to 8 to place.
-2. It then aims for the last person to hear soonest, and then for the smallest sum of hearing times. That needn't be the best possible. But in a new tree with no Callers, where all share a language and any time suits, no tree finishes sooner.
+1. It gets the most people into the tree. A branch that holds someone who is in the tree now comes before any other, since leaving it out would stop the paste.
+   - Those who bring spare calls are placed first, each with whoever can phone them soonest. Anyone left over may take another newcomer's place, if that one can be moved on in the same way.
+   - With up to 8 to place, it also tries every way, so that's exact.
+   - With more, each search for room moves a newcomer at most once, and those searches stop after 20 million steps in all. So it may miss a way to fit more in.
+2. It then aims for the last person to hear soonest, and then for the smallest sum of hearing times. It moves a few newcomers at a time, picked at random from a fixed seed, and keeps each try that's no worse. That may get more people in, too. It stops after 400 tries for each person to place, or another 20 million steps, so the times needn't be the best possible. But in a new tree with no Callers, where all share a language and any time suits, no tree finishes sooner.
 3. Whoever can't be placed is named as left out, with their branch. Nobody who needs a caller is left out while someone in the tree could still phone them.
+
+In Chromium, a preview of 200 rows took about a second, and accepting it took less. The exception was a single chain of 200, where the page then took 7 seconds, mostly to list its weak spots.
+
+### Where the ticket was silent
+
+- The example counts as untouched if only its name, times or marks were changed. The new tree keeps the times, and a name that you gave it.
+- A row doesn't respell a member's name, so `ann` updates Ann. A language that's new to the page is spelled as the list first has it.
+- A time without am or pm needs two digits for its hour. Beside a time that has am or pm, it can't be from 10:00 to 12:30, since `6pm-11:00` would be a guess. `24:00` is midnight.
+- A line whose cells are all empty is blank, and a row may stop short. A row with more cells than there are headings is a problem, and so is a heading such as Calls that's used twice. A quote that isn't closed hides the problems below it.
+- The tree's rules are checked once every cell can be read, and apply to a branch that would be left out too. A paste can't change who starts.
+- The preview's times are for when everyone answers. If there are marks, it also says how the day would go with them.
+- If another tab changes the plan before you accept, nothing is pasted, and you get a new preview. Closing the dialog drops the text.
 
 ## How backups are picked
 
@@ -98,8 +113,12 @@ The brief's rules are proved of every tree, rerouting and schedule that the page
 | Whoever gets no answer is told to text everyone else who has a duty for that absence. Those duties have all of the absent member's regular callees, or else the starter is texted too, or is the one who phoned, and has a card that names the rest as cut off. | card.stet, rescues.stet |
 | Everyone in a file that opens has a language, some hours and a name of their own. | plan_file.stet, entry.stet |
 | No edit loses a member, or changes their name, number, languages, hours or offer, unless it's that member who is removed or edited. | edits.stet |
+| A paste removes no member, unless it replaces the example. It changes none, except as their row says or by dropping a backup who is now in their branch. The tree's name, times and marks stay. | paste.stet, merging.stet |
+| Each row is in the pasted tree just as it was read, or is named as left out, and nobody else is added. Reading the text is only tested. | paste.stet |
+| A newcomer with no Caller is only left out if everyone in the pasted tree who could talk to them has used up their offer. | paste.stet, merging.stet |
+| A preview lists just the people who are added and the details that change. Accepting it gives the very plan that it holds, or changes nothing if the plan is no longer the one that it was made for. | paste.stet |
 
-**Where the proofs stop.** They're about the values that the views are given, and not what's drawn or printed. They rely on Stet's libraries, and most of them now assume that some library code which nobody has proved works as its authors say. They're about calls that return, too. The first pick and the search for more people are proved to end without a panic, apart from their estimate of a backup's delay. Handing over late calls isn't proved to end, or not to panic. Booking is proved never to be left with a call that nobody is ready to make, but isn't proved to end, and its work on times could panic. That work includes finding an opening in two people's hours, which is tested to come within a day. Nothing rules out running out of stack on a very long chain, or a panic in the rest of the code.
+**Where the proofs stop.** They're about the values that the views are given, and not what's drawn or printed. They rely on Stet's libraries, and most of them now assume that some library code which nobody has proved works as its authors say. They're about calls that return, too. The first pick and the search for more people are proved to end without a panic, apart from their estimate of a backup's delay. Handing over late calls isn't proved to end, or not to panic. Booking is proved never to be left with a call that nobody is ready to make, but isn't proved to end, and its work on times could panic. That work includes finding an opening in two people's hours, which is tested to come within a day. The search for newcomers' callers isn't proved at all: the tree that it proposes is checked on every paste, and the page would panic sooner than break a rule. Nothing rules out running out of stack on a very long chain, or a panic in the rest of the code.
 
 **Only tested:**
 
@@ -112,11 +131,13 @@ The brief's rules are proved of every tree, rerouting and schedule that the page
 - With one absence, a pick that keeps nobody waiting stands. Otherwise the same people are reached, and a chosen backup keeps their calls.
 - Marking someone who makes no calls, outside an absent branch, changes no other call. A second absence in another branch costs no more people than its own branch, unless it takes a backup away.
 - Which backup is picked otherwise. Another arrangement may reach people sooner, such as one in which two backups with no calls to spare trade callees.
+- With up to 8 newcomers to place, no other choice of callers gets more people in. That's compared with trying every choice. So is finishing soonest where anyone can phone anyone, for up to 10 people, and lists of 200 are compared with phoning the largest offers first.
+- How a list is read, which problems it has, that a good one is accepted whatever the order of its rows, that a row with a Caller is only left out along with that caller, and the reasons given. So are the times that the search reaches, and that a paste is one step for Undo.
 - On small trees, a member can be removed just when their callees can all be given new callers.
 - The rest of what edits do, the reason given for someone being cut off, which names count as the same, how languages are respelled, that a good file opens and a saved one is unchanged, saving in the browser, and all that's drawn or printed. The largest tree tested has 259 members.
 
 ## The code
 
-The rules are plain functions in site/src: `tree` → `routing` and `reach` (a `relay`) → `ordering`, `timing` and `handover` (a `schedule`), joined up in `plan`. `matching` tells `routing`, `reach` and `edits` whether the spare calls go round. `rescues` tries each absence alone, and `card` deals the cards from that. `state` saves the plan, `plan_file` reads one from a file, and site/src/views draws it. Helper lemmas are in site/src/proofs, and proofs/found has the proofs that took a long search.
+The rules are plain functions in site/src: `tree` → `routing` and `reach` (a `relay`) → `ordering`, `timing` and `handover` (a `schedule`), joined up in `plan`. `matching` tells `routing`, `reach`, `edits` and `fullest` whether the spare calls go round. `rescues` tries each absence alone, and `card` deals the cards from that. `state` saves the plan, `plan_file` reads one from a file, and site/src/views draws it. A paste goes `sheet` and `written_hours` → `member_list` → `merging`, joined up in `paste`. `placing` proposes its callers, by working on a `sketch` with `fullest` and `improving`. Helper lemmas are in site/src/proofs, and proofs/found has the proofs that took a long search.
 
-It uses Stet's look, tree_view, data_table, zoomable, undo, uploads, icons, avatar, dialog, toasts, tabs, menus, tooltips, shortcuts and combobox. It leaves out sortable, since the page orders the calls and tree_view does the dragging; panes, since the columns have to stack on a phone; and range_slider, since hours can run past midnight.
+It uses Stet's look, tree_view, data_table, code_view, zoomable, undo, uploads, icons, avatar, dialog, toasts, tabs, menus, tooltips, shortcuts and combobox. It leaves out sortable, since the page orders the calls and tree_view does the dragging; panes, since the columns have to stack on a phone; diff_view, since a preview's changes are to members' details and not to lines of text; and range_slider, since hours can run past midnight.
