@@ -14,7 +14,7 @@ It opens on an example. Choose **Start your own tree**, and add each member with
 - **Outline** nests members under their callers, in calling order, and shows when each one hears. Drag someone to a new caller, or use **Edit**. **Play** shows the word spreading across the map.
 - **Mark unreachable** reroutes a member's branch to backups, and says why anyone is cut off. **Weak spots** lists the people whose absence alone would cut someone off.
 - **Timeline** and **Call list** show every call.
-- **Cards** prints a card for each volunteer, with their calls, whom to alert and their backup duties. The starter's also says whom each absence would cut off. Each says which start it was planned for, since its order and backups depend on that.
+- **Cards** prints a card for each volunteer, with their calls, whom to alert and their backup duties. The starter's also says whom each absence would cut off, and who will phone back from each branch. Each says which start it was planned for, since its order and backups depend on that.
 - **File** saves or opens a tree, or pastes a list of members from a spreadsheet. Undo takes back a change, until the page is reloaded or another tab changes the tree.
 
 ## Pasting a list
@@ -69,6 +69,19 @@ Reaching more people comes first, then the coordinator's choice, and then not ke
    - One backup's late calls may go to many people, so a card may name many to text. Two backups never trade callees.
 
 With several absences, each gets the same search and the same handovers, so marking someone who has no part in a rescue doesn't undo it. The result needn't be the best possible: other backups may reach more people, a chosen backup who hasn't been rescued yet may be passed over, and a handover is dropped if it would cut someone off or keeps being undone.
+
+## How reporters are picked
+
+Someone near the end of each branch phones the starter when they've finished, and repeats the message. A branch here is one of the starter's regular callees, with everyone below them. The reporter's card gives the starter's number and hours, and the starter's has **Expect a call back**, with a line for each branch in calling order.
+
+1. The reporter is one of those below, so never someone whom the starter phones as a regular call.
+2. A report is a call, so it's held to the same rules as any other. The reporter shares a language and some hours with the starter, and has a call to spare after their regular calls and their longest backup duty.
+3. Of those people, it's whoever hears last when everyone answers, from the current start. On a tie it's whoever is further down the tree, and then the first by name, in the order of the cards.
+4. If there's nobody, the starter's card says that no report is due for that branch.
+
+Reports are only on the cards. They're given no time, nothing is saved for them, and they change no hearing time, regular call or backup duty. Marks don't change them. Several absences at once could use up a reporter's offer, so their card tells them to stop at it, counting the call back.
+
+**A question for the owner:** should a report count toward someone's offer? The ticket doesn't have point 2, but the brief says that nobody is assigned someone with whom they share no language, or more calls than they offered. So the last to hear is passed over if they offered no calls, say, and a branch of such people has no report.
 
 ## Where the brief was silent
 
