@@ -64,6 +64,21 @@ pub fn with_one_spare_call() -> Members {
   members
 }
 
+// Ann calls Bo and Cy, Bo calls Di and Ed, Di calls Flo, and Cy calls Gus. Everyone has a number,
+// and offers nine calls.
+pub fn with_two_branches() -> Members {
+  var members = Members()
+  members[ann] = volunteer("Ann", none, 9)
+  members[bo] = volunteer("Bo", ann, 9)
+  members[cy] = volunteer("Cy", ann, 9)
+  members[di] = volunteer("Di", bo, 9)
+  members[ed] = volunteer("Ed", bo, 9)
+  members[flo] = volunteer("Flo", di, 9)
+  members[gus] = volunteer("Gus", cy, 9)
+  for id in members.keys() { members[id].phone = "555-010{id}" }
+  members
+}
+
 pub fn between(from_hour: Int, until_hour: Int) -> List<Span> {
   [Span { from: from_hour * 2, until: until_hour * 2 }]
 }
