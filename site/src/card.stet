@@ -2,6 +2,7 @@
 // usual schedule, and ignores who is marked unreachable today.
 import ./member { Id }
 import ./relay { are_matched }
+import ./reports { Report }
 import ./rescues { Rescue, Share, Standby, is_accounted_for, is_stranded, keeps_the_rules }
 import ./tree { Tree, call_lists_fit }
 
@@ -17,7 +18,14 @@ pub data Duty { key head: Id, callees: List<Id> }
 // The people whom nobody will phone if `head` alone doesn't answer. The starter's card has these.
 pub data Gap { key head: Id, cut_off: List<Id> }
 
-pub data Card { key owner: Id, errands: List<Errand>, duties: List<Duty>, gaps: List<Gap> }
+pub data Card {
+  key owner: Id,
+  errands: List<Errand>,
+  duties: List<Duty>,
+  gaps: List<Gap>,
+  is_reporter: Bool,       // Whether the owner phones the starter when they've finished.
+  expected: List<Report>,  // The starter's card has one for each branch.
+}
 
 pub fn deal(standby: Standby) -> List<Card> {
   spec tree = standby.usual.relay.tree
@@ -38,11 +46,14 @@ pub fn deal(standby: Standby) -> List<Card> {
   }
 
   lists = standby.usual.relay.tree.call_lists()
+  due = reports.by_branch(standby)
   cards = standby.usual.relay.tree.members.keys().map(owner => Card {
     owner,
     errands: errands_for(standby, owner, lists[owner]),
     duties: duties_for(standby, owner),
     gaps: gaps_for(standby, owner),
+    is_reporter: due.any(report => report.reporter?.id == owner),
+    expected: if owner == standby.usual.relay.tree.starter { due } else { [] },
   })
 
   prove every it in cards { is_dealt_from(standby, it) }

@@ -127,3 +127,22 @@ test "a card's regular calls are those of the usual day, in their order" (
       == calls.filter(call => call.caller == owner).map(call => call.callee)
   }
 }
+
+test "a card asks for a report just if the starter's expects it, and it always fits the offer" (
+  seed: u32,
+  begins: TimeOfDay,
+) {
+  set_time_limit(120s)
+  var rng = random.new(seed)
+  tree = if each(false, true) { short_tree(edit rng, 12) } else { random_tree(edit rng, 14) }
+  cards = cards_for(Plan { tree, begins })
+  expected = cards[tree.starter].expected.filter_map(report => report.reporter?.id)
+  expect cards.keys().filter(id => cards[id].is_reporter) == expected.sorted()
+  expect cards.all((id, it) => id == tree.starter or it.expected.is_empty())
+  for absent in tree.members.keys() {
+    calls = follow_cards(cards, tree.starter, absent).calls
+    for id in expected {
+      expect calls.count(call => call.0 == id) < tree.members[id].offered
+    }
+  }
+}

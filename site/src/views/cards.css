@@ -20,8 +20,10 @@ header { padding-bottom: 0.5rem; border-bottom: 2px solid var(--green) }
 h2, p, li { margin: 0 }
 h2 { font: 600 1.3rem var(--font-heading) }
 h3 { margin: 0.25rem 0 0; color: var(--green); font: 700 0.75rem var(--font-sans) }
-ol { display: grid; gap: 0.375rem; margin: 0; padding-left: 1.4rem }
+ol, ul { display: grid; gap: 0.375rem; margin: 0; padding-left: 1.4rem }
 ol li::marker { font-weight: 700 }
+ul { list-style: none }
+.expected { padding-left: 0 }
 
 small, footer { display: block; color: var(--muted-foreground); font-size: 0.72rem; line-height: 1.3 }
 .contact { display: flex; flex-wrap: wrap; justify-content: space-between; gap: 0 0.5rem }

@@ -4,6 +4,7 @@ import ../card { Card, Duty, Errand, Gap }
 import ../clock
 import ../hours
 import ../member { Id, common_language }
+import ../reports { Report }
 import ../state
 import ../wording
 
@@ -63,6 +64,13 @@ view CallingCard(content: Card) {
     }
     for duty in content.duties { <DutyLines owner={content.owner} duty={duty}/> }
     for gap in content.gaps { <GapLine gap={gap}/> }
+    if content.is_reporter { <CallBack owner={content.owner}/> }
+    if not content.expected.is_empty() {
+      <h3>"Expect a call back"</h3>
+      <ul class="expected">
+        for report in content.expected { <ReportLine report={report}/> }
+      </ul>
+    }
     <SmallPrint content={content}/>
   </article>
 }
@@ -106,20 +114,42 @@ view GapLine(gap: Gap) {
   </p>
 }
 
+view CallBack(owner: Id) {
+  starter = state.current.tree.starter
+
+  <h3>"When you’ve finished, phone {state.members[starter].name} and repeat the message"</h3>
+  <ul class="call-back"><li><Contact caller={owner} callee={starter}/></li></ul>
+}
+
+view ReportLine(report: Report) {
+  <li>
+    <b>"{state.members[report.head].name}’s branch: "</b>
+    if report.reporter is some(reporter) {
+      <NameAndNumber id={reporter.id}/>
+      " should hear at {clock.time_and_day(reporter.hears_at)}."
+    } else {
+      "no report is due."
+    }
+  </li>
+}
+
 // Each backup duty fits within the owner's offer, but several at once may not.
 view SmallPrint(content: Card) {
   starter = state.current.tree.starter
+  offer = state.members[content.owner].offered.with_noun("call", "calls")
   longest_duty = content.duties.map(duty => duty.callees.size).max() else 0
 
   <footer>
     if content.errands.size + longest_duty > 1 {
       "Skip anyone who is outside their hours, and come back to them. "
     }
-    if not content.duties.is_empty() {
-      "Stop at {state.members[content.owner].offered.with_noun("call", "calls")} in all. "
-      if content.owner != starter {
-        "Text any names left over to " <NameAndNumber id={starter}/> "."
-      }
+    if content.is_reporter {
+      "Stop at {offer} in all, counting the call back. "
+    } else if not content.duties.is_empty() {
+      "Stop at {offer} in all. "
+    }
+    if not content.duties.is_empty() and content.owner != starter {
+      "Text any names left over to " <NameAndNumber id={starter}/> "."
     }
     <small>"Planned for a start at {clock.time_of_day(state.usual.begins)}."</small>
   </footer>

@@ -1,12 +1,15 @@
 import random
 import test_tabs { BrowserTab, css, open_tab }
 import ../example
-import ../helpers { bo, di, random_tree, six, volunteer, with_a_busy_starter }
+import ../helpers {
+  ann, between, bo, cy, di, ed, flo, gus, random_tree, six, volunteer, with_a_busy_starter,
+  with_two_branches,
+}
 import ../member { Member }
-import ../page_helpers { open_with, toggle_mark }
+import ../page_helpers { figures, open_with, row, toggle_mark }
 import ../plan { Plan }
 import ../rescues
-import ../tree { Tree }
+import ../tree { Members, Tree }
 
 with test_tabs
 
@@ -27,6 +30,9 @@ test "the cards give the calls in order and the backup plan, whoever is marked" 
     "Phone, in this order",
     "Cy English, any time No answer? Text their name to Bo.",
     "Bo English, any time",
+    "Expect a call back",
+    "Cy’s branch: no report is due.",
+    "Bo’s branch: no report is due.",
     "{skip_advice} {planned_for_nine}",
   ]
   expect card_for(tab, "Bo") == [
@@ -108,7 +114,9 @@ test "a card names its owner's own caller, and stops them at their offer" {
     "You have no regular calls to make.",
     "If Ed doesn’t answer, also phone",
     "Flo English, any time",
-    "Stop at 5 calls in all. Text any names left over to Ann. {planned_for_nine}",
+    "When you’ve finished, phone Ann and repeat the message",
+    "Ann English, any time",
+    "Stop at 5 calls in all, counting the call back. Text any names left over to Ann. {planned_for_nine}",
   ]
 }
 
@@ -136,7 +144,7 @@ test "a card names every backup to text, and each backup's card has their share"
   expect card_for(tab, "Gus")[2..4] == ["If Cy doesn’t answer, also phone", "Di Twi, any time"]
 }
 
-test "the example's printed cards have every call, text and duty that was dealt" {
+test "the example's printed cards have every call, text, duty and report that was dealt" {
   cooperative = example.cooperative()
   tree = cooperative.tree
   tab = open_tab("/")
@@ -144,6 +152,12 @@ test "the example's printed cards have every call, text and duty that was dealt"
   for dealt in card.deal(rescues.on_standby(cooperative.forecast().usual)) {
     expected = dealt.errands.flat_map(errand => [errand.callee] + errand.alerts)
       + dealt.duties.flat_map(duty => [duty.head] + duty.callees)
+      + (if dealt.is_reporter { [tree.starter, tree.starter] } else { List<Id>() })
+      + dealt.expected.flat_map(report => match report.reporter {
+        some(reporter) => [report.head, reporter.id]
+        none => [report.head]
+      })
+
     printed = tab.texts(css("[aria-label='Card for {tree.name(dealt.owner)}'] :is(h3, li)"))
     expect printed.flat_map(line => members_named(tree, line)) == expected
   }
@@ -164,4 +178,121 @@ test "one card can be printed by itself, without the controls" {
   tab.set_printing(true)
   expect tab.texts(css(".calling-card h2")) == ["Ed"]
   expect not controls.any(it => tab.is_visible(css(it)))
+}
+
+fn open_cards_at_five(members: Members) -> BrowserTab {
+  tab = open_with(members)
+  tab.type("First call at", "17:00")
+  tab.click("Cards")
+  tab
+}
+
+fn expected_by_ann(tab: BrowserTab) -> List<Text> {
+  tab.texts(css("[aria-label='Card for Ann'] .expected li"))
+}
+
+// The owners of the cards that ask for a report, in the order of the cards.
+fn reporters(tab: BrowserTab) -> List<Text> {
+  tab.texts(css(".calling-card h2"))
+    .filter(name => card_for(tab, name).any(line => line.contains("repeat the message")))
+}
+
+const flo_for_bo = "Bo’s branch: Flo (555-0106) should hear at 5:15 pm."
+const gus_for_cy = "Cy’s branch: Gus (555-0107) should hear at 5:15 pm."
+
+test "each branch reports back to the starter, and only the cards say so" {
+  tab = open_cards_at_five(with_two_branches())
+  expect card_for(tab, "Ann")[9..12] == ["Expect a call back", flo_for_bo, gus_for_cy]
+  expect tab.count(css(".expected")) == 1
+  expect reporters(tab) == ["Flo", "Gus"]
+  for (name, caller) in [("Flo", "Di (555-0104)"), ("Gus", "Cy (555-0103)")] {
+    expect card_for(tab, name) == [
+      "You hear from {caller}.",
+      "You have no regular calls to make.",
+      "When you’ve finished, phone Ann and repeat the message",
+      "Ann 555-0101 English, any time",
+      "Stop at 9 calls in all, counting the call back. Planned for a start at 5:00 pm.",
+    ]
+  }
+
+  tab.click("Call list")
+  expect tab.count(css("tbody tr")) == 6
+  expect figures(tab)[0] == "5:15 pm after 15 min"
+}
+
+test "the reporter follows people's hours, and the time of the first call" {
+  var members = with_two_branches()
+  members[ed].hours = between(18, 21)
+  tab = open_cards_at_five(members)
+  expect expected_by_ann(tab) == ["Bo’s branch: Ed (555-0105) should hear at 6:05 pm.", gus_for_cy]
+  expect reporters(tab) == ["Ed", "Gus"]
+  tab.type("First call at", "18:00")
+  tab.click("Cards")
+  expect expected_by_ann(tab) == [
+    "Bo’s branch: Flo (555-0106) should hear at 6:15 pm.",
+    "Cy’s branch: Gus (555-0107) should hear at 6:15 pm.",
+  ]
+  expect reporters(tab) == ["Flo", "Gus"]
+}
+
+test "a tie goes to whoever's card comes first, however their names are written" {
+  var members = with_two_branches()
+  for (id, caller) in [(cy, bo), (ed, cy), (flo, cy), (gus, di)] { members[id].caller = caller }
+  name = each("Abe", "abe", "Émile", "Zed")
+  members[gus].name = name
+  tab = open_cards_at_five(members)
+  first = tab.texts(css(".calling-card h2")).filter(it => it == name or it == "Flo")[0]
+  number = if first == "Flo" { "555-0106" } else { "555-0107" }
+  expect (first == "Abe") == (name == "Abe")
+  expect reporters(tab) == [first]
+  expect expected_by_ann(tab) == ["Bo’s branch: {first} ({number}) should hear at 5:20 pm."]
+}
+
+test "no report is due once a branch has nobody below its head, until that's undone" {
+  tab = open_cards_at_five(with_two_branches())
+  tab.click("Outline")
+  tab.click(row("Gus"))
+  tab.click("Remove")
+  tab.click("Cards")
+  expect expected_by_ann(tab) == [flo_for_bo, "Cy’s branch: no report is due."]
+  expect reporters(tab) == ["Flo"]
+  tab.click("Undo")
+  expect expected_by_ann(tab) == [flo_for_bo, gus_for_cy]
+  expect reporters(tab) == ["Flo", "Gus"]
+}
+
+test "a mark changes no card, even if it's on a reporter or above one" {
+  tab = open_cards_at_five(with_two_branches())
+  before = tab.texts(css(".calling-card"))
+  tab.click("Outline")
+  toggle_mark(tab, each("Di", "Flo"))
+  tab.click("Cards")
+  expect figures(tab)[1] == "6 of 7"
+  expect tab.texts(css(".calling-card")) == before
+}
+
+test "a starter who phones nobody expects no call back" {
+  var members = Members()
+  members[ann] = volunteer("Ann", none, 9)
+  expect card_for(open_cards_at_five(members), "Ann") == [
+    "You start the calls.",
+    "You have no regular calls to make.",
+    "Planned for a start at 5:00 pm.",
+  ]
+}
+
+test "a report gives the starter's own hours and a shared language, and the day if it's later" {
+  var members = with_two_branches()
+  members[ann].hours = between(8, 18)
+  members[ann].languages = ["Somali", "Twi", "English"]
+  members[gus] = Member {
+    ..members[gus],
+    phone: "",
+    languages: ["English", "Twi"],
+    hours: between(9, 12),
+  }
+
+  tab = open_cards_at_five(members)
+  expect card_for(tab, "Gus").has("Ann 555-0101 Twi, 8 am–6 pm")
+  expect expected_by_ann(tab).has("Cy’s branch: Gus should hear at 9:05 am next day.")
 }
