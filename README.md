@@ -105,8 +105,8 @@ The brief's rules are proved of every tree, rerouting and schedule that the page
 | Rule | In site/src |
 |-|-|
 | Every member but the starter has exactly one regular caller, and following callers leads to the starter. They're a regular call on that caller's card, once, and on no other. | tree.stet, card.stet |
-| Nobody phones someone with whom they share no language, as a regular caller or as a backup. No card asks them to. | tree.stet, relay.stet, card.stet |
-| Nobody has more calls than they offered, however many people are unreachable. A card's regular calls and any one of its duties fit that offer, though several duties together may not. | tree.stet, relay.stet, card.stet |
+| Nobody phones someone with whom they share no language, as a regular caller or as a backup. No card asks them to, even to report. | tree.stet, relay.stet, card.stet |
+| Nobody has more calls than they offered, however many people are unreachable. A card's regular calls, its report and any one of its duties fit that offer, though several duties together may not. | tree.stet, relay.stet, card.stet |
 | A backup, whether chosen or found, is never in the branch that they'd rescue. No card has a duty for a branch that its owner is in. | tree.stet, relay.stet, card.stet |
 
 **Also proved:**
@@ -124,6 +124,10 @@ The brief's rules are proved of every tree, rerouting and schedule that the page
 | A backup doesn't phone until a call has gone unanswered, to the member whom they stand in for or to someone above that member. If no other absence is above, it's the call to that member. | schedule.stet |
 | A card's regular calls are in the order of the day when everyone answers. | card.stet |
 | Whoever gets no answer is told to text everyone else who has a duty for that absence. Those duties have all of the absent member's regular callees, or else the starter is texted too, or is the one who phoned, and has a card that names the rest as cut off. | card.stet, rescues.stet |
+| The starter's card, and no other, lists each branch once, in calling order. A card asks for a report just when that list expects one from its owner. | card.stet, reports.stet |
+| Each branch has one reporter at most, who belongs to it and isn't a regular call of the starter's. Their time is when they hear if everyone answers. | card.stet, reports.stet |
+| Nobody else below the branch's head who could report comes before its reporter, by time, then by depth and then by name. No report is due only if none of them could. That this order of names is the cards' is only tested. | reports.stet |
+| A card has just the backup duties that were worked out before any reporter was picked. | card.stet |
 | Everyone in a file that opens has a language, some hours and a name of their own. | plan_file.stet, entry.stet |
 | No edit loses a member, or changes their name, number, languages, hours or offer, unless it's that member who is removed or edited. | edits.stet |
 | A paste removes no member, unless it replaces the example. It changes none, except as their row says or by dropping a backup who is now in their branch. The tree's name, times and marks stay. | paste.stet, merging.stet |
@@ -151,6 +155,6 @@ The brief's rules are proved of every tree, rerouting and schedule that the page
 
 ## The code
 
-The rules are plain functions in site/src: `tree` → `routing` and `reach` (a `relay`) → `ordering`, `timing` and `handover` (a `schedule`), joined up in `plan`. `matching` tells `routing`, `reach`, `edits` and `fullest` whether the spare calls go round. `rescues` tries each absence alone, and `card` deals the cards from that. `state` saves the plan, `plan_file` reads one from a file, and site/src/views draws it. A paste goes `sheet` and `written_hours` → `member_list` → `merging`, joined up in `paste`. `placing` proposes its callers, by working on a `sketch` with `fullest` and `improving`. Helper lemmas are in site/src/proofs, and proofs/found has the proofs that took a long search.
+The rules are plain functions in site/src: `tree` → `routing` and `reach` (a `relay`) → `ordering`, `timing` and `handover` (a `schedule`), joined up in `plan`. `matching` tells `routing`, `reach`, `edits` and `fullest` whether the spare calls go round. `rescues` tries each absence alone, `reports` then picks the reporters, and `card` deals the cards from those. Nothing else reads the reports, so they can't change a time or a call. `state` saves the plan, `plan_file` reads one from a file, and site/src/views draws it. A paste goes `sheet` and `written_hours` → `member_list` → `merging`, joined up in `paste`. `placing` proposes its callers, by working on a `sketch` with `fullest` and `improving`. Helper lemmas are in site/src/proofs, and proofs/found has the proofs that took a long search.
 
 It uses Stet's look, tree_view, data_table, code_view, zoomable, undo, uploads, icons, avatar, dialog, toasts, tabs, menus, tooltips, shortcuts and combobox. It leaves out sortable, since the page orders the calls and tree_view does the dragging; panes, since the columns have to stack on a phone; diff_view, since a preview's changes are to members' details and not to lines of text; and range_slider, since hours can run past midnight.

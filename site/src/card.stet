@@ -2,9 +2,9 @@
 // usual schedule, and ignores who is marked unreachable today.
 import ./member { Id }
 import ./relay { are_matched }
-import ./reports { Report }
+import ./reports { Report, are_the_reports, is_able }
 import ./rescues { Rescue, Share, Standby, is_accounted_for, is_stranded, keeps_the_rules }
-import ./tree { Tree, call_lists_fit }
+import ./tree { Tree, branches_nest, branches_side_by_side_are_apart, call_lists_fit }
 
 part proofs/card
 
@@ -45,6 +45,44 @@ pub fn deal(standby: Standby) -> List<Card> {
     every errand in it.errands { leaves_nobody_out(tree, result, it.owner, errand) }
   }
 
+  // The starter's card has each branch's best reporter, and a card asks for a report just if its
+  // owner is one of them.
+  claim every it in result {
+    if it.owner == tree.starter {
+      are_the_reports(standby, it.expected)
+    } else {
+      it.expected.is_empty()
+    }
+  }
+
+  claim every it in result {
+    every starters in result {
+      if starters.owner == tree.starter {
+        it.is_reporter == is_expected(starters.expected, it.owner)
+      }
+    }
+  }
+
+  // Nobody reports to themselves or to their own caller, and no branch has two reporters.
+  claim every it in result {
+    if it.is_reporter {
+      it.owner != tree.starter and tree.members[it.owner].caller != tree.starter
+    }
+  }
+
+  claim every first in result {
+    every second in result {
+      if first.is_reporter
+          and second.is_reporter
+          and share_a_branch(tree, first.owner, second.owner) {
+        first.owner == second.owner
+      }
+    }
+  }
+
+  // A report takes the place of no backup duty.
+  claim every it in result { are_the_duties(standby, it.owner, it.duties) }
+
   lists = standby.usual.relay.tree.call_lists()
   due = reports.by_branch(standby)
   cards = standby.usual.relay.tree.members.keys().map(owner => Card {
@@ -70,19 +108,53 @@ pub fn deal(standby: Standby) -> List<Card> {
     alerts_are_enough(standby, cards, it.owner, errand)
   }
 
+  prove every it in cards { it.is_reporter == is_expected(due, it.owner) }
+  prove every it in cards {
+    if it.is_reporter {
+      it.owner != tree.starter and tree.members[it.owner].caller != tree.starter
+    }
+  } by {
+    reporters_are_further_down(standby, due, it.owner)
+  }
+
+  prove every first in cards {
+    every second in cards {
+      if first.is_reporter
+          and second.is_reporter
+          and share_a_branch(tree, first.owner, second.owner) {
+        first.owner == second.owner
+      }
+    }
+  } by {
+    a_branch_has_one_reporter(standby, due, first.owner, second.owner)
+  }
+
   cards
 }
 
 spec fn Card.regular_calls(self) -> [Id] { @errands.map(errand => errand.callee) }
 
-// A card asks only for calls to people whom its owner can talk to. Its regular calls and any one
-// duty are within their offer, and no duty is for a branch that they're in.
+spec fn is_expected(due: [Report], id: Id) -> Bool {
+  any report in due { report.reporter?.id == id }
+}
+
+spec fn share_a_branch(tree: Tree, first: Id, second: Id) -> Bool {
+  any head, person in tree.members {
+    person.caller == tree.starter
+      and tree.is_in_branch(first, head)
+      and tree.is_in_branch(second, head)
+  }
+}
+
+// A card asks only for calls to people whom its owner can talk to. Its regular calls, its report
+// and any one duty are within their offer, and no duty is for a branch that they're in.
 spec fn Card.keeps_to_the_brief(self, tree: Tree) -> Bool {
   tree.members.get(@owner) is some(person)
-    and @errands.size <= person.offered
+    and @errands.size + Int(@is_reporter) <= person.offered
+    and (not @is_reporter or are_matched(tree, @owner, tree.starter))
     and every errand in @errands { are_matched(tree, @owner, errand.callee) }
     and every duty in @duties {
-      @errands.size + duty.callees.size <= person.offered
+      @errands.size + duty.callees.size + Int(@is_reporter) <= person.offered
         and not tree.is_in_branch(@owner, duty.head)
         and every callee in duty.callees {
           are_matched(tree, @owner, callee) and tree.is_below(callee, duty.head)

@@ -142,6 +142,7 @@ pub fn Tree.branch_size(self, head: Id) -> Size {
 pub fn Tree.callers_above(self, id: Id) -> List<Id> {
   claim never panics
   claim terminates
+  claim result.size == @depth(id)
   claim every other: Id { result.has(other) == @is_below(id, other) }
   claim every far in 0..result.size {
     every near in 0..far { @is_below(result[near], result[far]) }
@@ -152,7 +153,7 @@ pub fn Tree.callers_above(self, id: Id) -> List<Id> {
     decreases @depth(current)
 
     // `above` has everyone from the caller of `id` up to `current`, in that order.
-    invariant @is_in_branch(id, current)
+    invariant @is_in_branch(id, current) and above.size + @depth(current) == @depth(id)
     invariant every other: Id {
       @is_below(id, other) == (above.has(other) or @is_below(current, other))
     }

@@ -7,6 +7,7 @@ spec fn is_dealt_from(standby: Standby, it: Card) -> Bool {
     and every errand in it.errands { has_the_alerts(standby, it.owner, errand) }
     and are_the_duties(standby, it.owner, it.duties)
     and has_the_gaps(standby, it.owner, it.gaps)
+    and (not it.is_reporter or is_able(standby, it.owner))
 }
 
 spec fn has_the_alerts(standby: Standby, caller: Id, errand: Errand) -> Bool {
@@ -95,4 +96,46 @@ proof fn shares_are_dealt(standby: Standby, cards: [Card], rescue: Rescue, share
 
   at = standby.usual.relay.tree.members.keys().find(share.backup) else never
   prove cards[at].owner == share.backup
+}
+
+proof fn reporters_are_further_down(standby: Standby, due: [Report], id: Id) {
+  require are_the_reports(standby, due) and is_expected(due, id)
+
+  spec tree = standby.usual.relay.tree
+  claim id != tree.starter and tree.members[id].caller != tree.starter
+
+  head = head_reported_for(standby, due, id)
+  branches_nest(tree)
+  if tree.members[id].caller == tree.starter { branches_side_by_side_are_apart(tree, id, id, head) }
+}
+
+proof fn a_branch_has_one_reporter(standby: Standby, due: [Report], first: Id, second: Id) {
+  require are_the_reports(standby, due) and is_expected(due, first) and is_expected(due, second)
+  require share_a_branch(standby.usual.relay.tree, first, second)
+  claim first == second
+
+  tree = standby.usual.relay.tree
+  (one, other) = (head_reported_for(standby, due, first), head_reported_for(standby, due, second))
+  prove every head, person in tree.members {
+    if person.caller == tree.starter
+        and tree.is_in_branch(first, head)
+        and tree.is_in_branch(second, head) {
+      one == other
+    }
+  } by {
+    branches_side_by_side_are_apart(tree, first, one, head)
+    branches_side_by_side_are_apart(tree, second, other, head)
+  }
+}
+
+spec fn head_reported_for(standby: Standby, due: [Report], id: Id) -> Id {
+  require are_the_reports(standby, due) and is_expected(due, id)
+
+  spec tree = standby.usual.relay.tree
+  claim tree.is_below(id, result) and tree.members.get(result)?.caller == tree.starter
+  claim any report in due { report.head == result and report.reporter?.id == id }
+
+  found = due.first_where(report => report.reporter?.id == id) else never
+  prove due.map(report => report.head).has(found.head)
+  found.head
 }

@@ -112,6 +112,24 @@ pub proof fn branches_nest(tree: Tree) {
   }
 }
 
+// Of two people who have the same caller, only one can have someone in their branch.
+pub proof fn branches_side_by_side_are_apart(tree: Tree, id: Id, first: Id, second: Id) {
+  require tree.is_in_branch(id, first) and tree.is_in_branch(id, second)
+  require tree.members.get(first)?.caller is some(it) and tree.members.get(second)?.caller == it
+  claim first == second
+  decreases tree.depth(id)
+
+  callers_are_one_step_up(tree, id)
+  callers_are_one_step_up(tree, first)
+  callers_are_one_step_up(tree, second)
+  below_means_in_the_callers_branch(tree, id)
+  if id != first { below_is_deeper(tree, id, first) }
+  if id != second { below_is_deeper(tree, id, second) }
+  if id != first and id != second and tree.members.get(id)?.caller is some(caller) {
+    branches_side_by_side_are_apart(tree, caller, first, second)
+  }
+}
+
 pub proof fn call_lists_fit(tree: Tree, caller: Id, list: [Id]) {
   require tree.members.has(caller) and tree.is_call_list(caller, list)
   claim list.size <= call_count(tree.members, caller) <= tree.members[caller].offered
