@@ -120,9 +120,6 @@ pub proof fn branches_side_by_side_are_apart(tree: Tree, id: Id, first: Id, seco
   decreases tree.depth(id)
 
   callers_are_one_step_up(tree, id)
-  callers_are_one_step_up(tree, first)
-  callers_are_one_step_up(tree, second)
-  below_means_in_the_callers_branch(tree, id)
   if id != first { below_is_deeper(tree, id, first) }
   if id != second { below_is_deeper(tree, id, second) }
   if id != first and id != second and tree.members.get(id)?.caller is some(caller) {
