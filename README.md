@@ -100,42 +100,50 @@ Reports are only on the cards. They're given no time, nothing is saved for them,
 
 ## The rules, and what's proved
 
-The brief's rules are proved of every tree, rerouting and schedule that the page can hold, and of the cards that it deals. Each edit, file and call goes through a check that refuses it otherwise, and that check is proved to accept every tree that keeps these rules and has overlapping hours.
+The brief's rules are proved of every tree, rerouting and schedule that the page can hold, and of the cards that it deals. An edit, file or call that would break one is refused. That check is proved to accept every tree that keeps them, as long as each caller and callee share some hours.
 
 | Rule | In site/src |
 |-|-|
 | Every member but the starter has exactly one regular caller, and following callers leads to the starter. They're a regular call on that caller's card, once, and on no other. | tree.stet, card.stet |
 | Nobody phones someone with whom they share no language, as a regular caller or as a backup. No card asks them to, even to report. | tree.stet, relay.stet, card.stet |
-| Nobody has more calls than they offered, however many people are unreachable. A card's regular calls, its report and any one of its duties fit that offer, though several duties together may not. | tree.stet, relay.stet, card.stet |
+| Nobody has more regular and backup calls than they offered, however many people are unreachable. A card's regular calls, its report and any one of its duties fit that offer, though several duties together may not. | tree.stet, relay.stet, card.stet |
 | A backup, whether chosen or found, is never in the branch that they'd rescue. No card has a duty for a branch that its owner is in. | tree.stet, relay.stet, card.stet |
 
-**Also proved:**
+**Also proved.** In these rules, a call is a regular or a backup call. A report is given no time, so it may fall outside someone's hours, or clash with another call.
 
 | Rule | In site/src |
 |-|-|
 | When everyone answers, everyone hears. | plan.stet |
 | Anyone but the starter who has no absence above them is phoned by their regular caller. | relay.stet, routing.stet |
 | Someone who would pick up is only cut off below an absence, and only if everyone outside that branch who has the message and could talk to them has used up their offer. | plan.stet, routing.stet |
-| The search for more people leaves the first pick just as it is, or else reaches more people. | reach.stet |
-| With one absence, no backup call in the forecast starts an hour or more after another backup was free to make it, unless the coordinator chose its backup. The cards' duties are booked by the same function. | plan.stet, handover.stet, schedule.stet |
+| The search for better backups leaves the first pick as it is, or else reaches more people. That handing over late calls then loses nobody is only tested. | reach.stet |
+| With one person marked, nobody waits an hour or more for a backup call that another backup had the time and a spare call to make, unless the coordinator chose their backup. | plan.stet, handover.stet, schedule.stet |
 | Every call is given a time, and the list of calls has each one once, from the earliest. | timing.stet, schedule.stet |
 | Nobody is on two calls at once, or passes the message on before they have it. | schedule.stet |
 | The whole of each call is within both people's hours, including those that run past midnight. | schedule.stet, hours.stet |
 | A backup doesn't phone until a call has gone unanswered, to the member whom they stand in for or to someone above that member. If no other absence is above, it's the call to that member. | schedule.stet |
 | A card's regular calls are in the order of the day when everyone answers. | card.stet |
-| Whoever gets no answer is told to text everyone else who has a duty for that absence. Those duties have all of the absent member's regular callees, or else the starter is texted too, or is the one who phoned, and has a card that names the rest as cut off. | card.stet, rescues.stet |
+| Whoever gets no answer is told to text every other backup for that absence. | card.stet |
+| Each of an absent member's regular callees is on a backup's card, or is named as cut off on the starter's. If one is cut off, the starter is texted too, unless they made the call. Naming those further down is only tested. | card.stet, rescues.stet |
 | The starter's card, and no other, lists each branch once, in calling order. A card asks for a report just when that list expects one from its owner. | card.stet, reports.stet |
 | Each branch has one reporter at most, who belongs to it and isn't a regular call of the starter's. Their time is when they hear if everyone answers. | card.stet, reports.stet |
-| Nobody else below the branch's head who could report comes before its reporter, by time, then by depth and then by name. No report is due only if none of them could. That this order of names is the cards' is only tested. | reports.stet |
-| A card has just the backup duties that were worked out before any reporter was picked. | card.stet |
+| A branch's reporter is the last to hear of those who could report, with ties going by depth and then by name. No report is due only if nobody could. That names go in the order of the cards is only tested. | reports.stet |
+| Picking a reporter changes nobody's backup duties. | card.stet |
 | Everyone in a file that opens has a language, some hours and a name of their own. | plan_file.stet, entry.stet |
 | No edit loses a member, or changes their name, number, languages, hours or offer, unless it's that member who is removed or edited. | edits.stet |
-| A paste removes no member, unless it replaces the example. It changes none, except as their row says or by dropping a backup who is now in their branch. The tree's name, times and marks stay. | paste.stet, merging.stet |
-| Each row is in the pasted tree just as it was read, or is named as left out, and nobody else is added. Reading the text is only tested. | paste.stet |
+| Unless it replaces the example, a paste removes no member, and keeps the tree's name, times and marks. A member changes only as their row says, or by losing a backup who is now in their branch. | paste.stet, merging.stet |
+| Each row that was read is in the pasted tree just as it was read, or is named as left out. Nobody else is added. | paste.stet |
 | A newcomer with no Caller is only left out if everyone in the pasted tree who could talk to them has used up their offer. | paste.stet, merging.stet |
 | A preview lists just the people who are added and the details that change. Accepting it gives the very plan that it holds, or changes nothing if the plan is no longer the one that it was made for. | paste.stet |
 
-**Where the proofs stop.** They're about the values that the views are given, and not what's drawn or printed. They rely on Stet's libraries, and most of them now assume that some library code which nobody has proved works as its authors say. They're about calls that return, too. The first pick and the search for more people are proved to end without a panic, apart from their estimate of a backup's delay. Handing over late calls isn't proved to end, or not to panic. Booking is proved never to be left with a call that nobody is ready to make, but isn't proved to end, and its work on times could panic. That work includes finding an opening in two people's hours, which is tested to come within a day. The search for newcomers' callers isn't proved at all: the tree that it proposes is checked on every paste, and the page would panic sooner than break a rule. Nothing rules out running out of stack on a very long chain, or a panic in the rest of the code.
+**Where the proofs stop:**
+
+- They're about what the page works out, and not what's drawn or printed.
+- The cards are proved to keep the rules, but that they have the same backups as the page is only tested. So it isn't proved that the cards cut nobody off needlessly, or keep nobody waiting an hour.
+- The rules about pasting begin once the text has been read. Splitting it into rows and cells, and telling whom a row is about, are only tested. A row that the reader misses isn't named as left out (REVIEWS.md, bug 3).
+- They rely on Stet's libraries, and most of them assume that some library code which nobody has proved works as its authors say.
+- They don't rule out the page hanging, or stopping with an error, as it might on a very long chain. The first pick of backups and the search for better ones are proved to finish, apart from their estimate of a delay. Giving calls their times is proved always to have a next call to book, but not to finish. Handing over late calls isn't proved to finish either.
+- The search for newcomers' callers isn't proved. The tree that it proposes is checked on every paste, and the page would stop with an error sooner than break a rule.
 
 **Only tested:**
 
@@ -146,10 +154,12 @@ The brief's rules are proved of every tree, rerouting and schedule that the page
 - With one absence below another, a backup waits for the nearest unanswered call above the person whom they phone. The exception is when that call can only come of a backup call that's waiting. Then just the proved rule holds, that some call above has gone unanswered.
 - With one absence and up to 12 people below it, no other choice of backups reaches more people. That's compared with trying every choice, as is the number of calls that the chosen backup is then given. The proved rules are weaker, and would let offers be used up badly.
 - With one absence, a pick that keeps nobody waiting stands. Otherwise the same people are reached, and a chosen backup keeps their calls.
-- Marking someone who makes no calls, outside an absent branch, changes no other call. A second absence in another branch costs no more people than its own branch, unless it takes a backup away.
+- Marking someone who makes no calls, outside an absent branch, changes no other call. That's tested for someone who offered none, and can fail for someone who has a call to spare (REVIEWS.md, bug 2).
+- A second absence in another branch costs no more people than its own branch, unless it takes a backup away. One in the same branch can undo a rescue that it has no part in (REVIEWS.md, bug 1).
 - Which backup is picked otherwise. Another arrangement may reach people sooner, such as one in which two backups with no calls to spare trade callees.
 - With up to 8 newcomers to place, no other choice of callers gets more people in. That's compared with trying every choice. So is finishing soonest where anyone can phone anyone, for up to 10 people, and lists of 200 are compared with phoning the largest offers first.
 - How a list is read, which problems it has, that a good one is accepted whatever the order of its rows, that a row with a Caller is only left out along with that caller, and the reasons given. So are the times that the search reaches, and that a paste is one step for Undo.
+- Two people who share some hours get a time for their call within a day, if the caller has no other calls.
 - On small trees, a member can be removed just when their callees can all be given new callers.
 - The rest of what edits do, the reason given for someone being cut off, which names count as the same, how languages are respelled, that a good file opens and a saved one is unchanged, saving in the browser, and all that's drawn or printed. The largest tree tested has 259 members.
 
