@@ -84,6 +84,29 @@ test "the starter's card says whom an absence cuts off, whether they phone or ar
   expect card_for(other, "Ann").has("If Cy doesn’t answer, nobody will phone Di, Ed and Flo.")
 }
 
+// Each backup call that says what to do if it goes unanswered, as "owner > callee: advice".
+fn advice_to_backups(tab: BrowserTab) -> List<Text> {
+  tab.texts(css(".calling-card h2")).flat_map(owner => {
+    advised = "[aria-label='Card for {owner}'] .duty + ol li:has(.fallback)"
+    callees = tab.texts(css("{advised} b"))
+    advice = tab.texts(css("{advised} .fallback"))
+    List.filled_by(callees.size, at => "{owner} > {callees[at]}: {advice[at]}")
+  })
+}
+
+test "five of the example's backup calls say what to do if they go unanswered too" {
+  tab = open_tab("/")
+  tab.click("Cards")
+  expect tab.count(css(".duty + ol li")) == 15
+  expect advice_to_backups(tab).sorted() == [
+    "Linh Tran > Carlos Vega: No answer? Text their name to Tess Moreau (555-0119).",
+    "Rosa Delgado > Bao Nguyen: No answer? Mark both on the page.",
+    "Rosa Delgado > Priya Raman: No answer? Mark both on the page.",
+    "Sahra Osman > Hodan Ali: No answer? Text their name to Rosa Delgado (555-0101).",
+    "Sahra Osman > Yusuf Noor: No answer? Text their name to Rosa Delgado (555-0101).",
+  ]
+}
+
 test "a backup is told not to wait behind someone who is out" {
   tab = open_tab("/")
   tab.click("Cards")
