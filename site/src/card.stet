@@ -9,11 +9,11 @@ import ./tree { Tree, branches_nest, branches_side_by_side_are_apart, call_lists
 part proofs/card
 
 // If this callee doesn't answer, the caller alerts `alerts`. It's empty if nobody else needs to
-// know.
-pub data Errand { key callee: Id, alerts: List<Id> }
+// know. With `marks_both`, the caller is the starter, and has to ask the page for another backup.
+pub data Errand { key callee: Id, alerts: List<Id>, marks_both: Bool = false }
 
-// The people to phone as a backup, in order, if `head` alone doesn't answer.
-pub data Duty { key head: Id, callees: List<Id> }
+// The calls to make as a backup, in order, if `head` alone doesn't answer.
+pub data Duty { key head: Id, errands: List<Errand> }
 
 // The people whom nobody will phone if `head` alone doesn't answer. The starter's card has these.
 pub data Gap { key head: Id, cut_off: List<Id> }
@@ -43,6 +43,16 @@ pub fn deal(standby: Standby) -> List<Card> {
 
   claim every it in result {
     every errand in it.errands { leaves_nobody_out(tree, result, it.owner, errand) }
+  }
+
+  // So is a backup who gets no answer. They never text someone whom the first absence has put out
+  // of reach, and if such a person is needed, it falls to the starter.
+  claim every it in result {
+    every duty in it.duties {
+      every errand in duty.errands {
+        alerts_whoever_can_help(standby, result, it.owner, duty.head, errand)
+      }
+    }
   }
 
   // The starter's card has each branch's best reporter, and a card asks for a report just if its
@@ -134,6 +144,8 @@ pub fn deal(standby: Standby) -> List<Card> {
 
 spec fn Card.regular_calls(self) -> [Id] { @errands.map(errand => errand.callee) }
 
+spec fn Duty.callees(self) -> [Id] { @errands.map(errand => errand.callee) }
+
 spec fn is_expected(due: [Report], id: Id) -> Bool {
   any report in due { report.reporter?.id == id }
 }
@@ -154,9 +166,9 @@ spec fn Card.keeps_to_the_brief(self, tree: Tree) -> Bool {
     and (not @is_reporter or are_matched(tree, @owner, tree.starter))
     and every errand in @errands { are_matched(tree, @owner, errand.callee) }
     and every duty in @duties {
-      @errands.size + duty.callees.size + Int(@is_reporter) <= person.offered
+      @errands.size + duty.errands.size + Int(@is_reporter) <= person.offered
         and not tree.is_in_branch(@owner, duty.head)
-        and every callee in duty.callees {
+        and every callee in duty.callees() {
           are_matched(tree, @owner, callee) and tree.is_below(callee, duty.head)
         }
     }
@@ -171,6 +183,39 @@ spec fn alerts_every_backup(cards: [Card], caller: Id, errand: Errand) -> Bool {
       if duty.head == errand.callee { errand.informs(caller, other.owner) }
     }
   }
+}
+
+// `errand` is a call that `caller` makes in place of `head`.
+spec fn alerts_whoever_can_help(
+  standby: Standby,
+  cards: [Card],
+  caller: Id,
+  head: Id,
+  errand: Errand,
+) -> Bool {
+  starter = standby.usual.relay.tree.starter
+  every other in cards {
+    every duty in other.duties {
+      if duty.head == errand.callee {
+        if is_out_of_reach(standby, head, other.owner) {
+          errand.alerts.has(starter) or (caller == starter and errand.marks_both)
+        } else {
+          errand.informs(caller, other.owner)
+        }
+      }
+    }
+  }
+    and every rescue in standby.rescues {
+      if rescue.head == errand.callee {
+        rescue.stranded.is_empty() or errand.informs(caller, starter)
+      }
+    }
+    and every id in errand.alerts { id != caller and not is_out_of_reach(standby, head, id) }
+}
+
+// Whether `id` goes without the message if `head` doesn't answer.
+spec fn is_out_of_reach(standby: Standby, head: Id, id: Id) -> Bool {
+  id == head or any rescue in standby.rescues { rescue.head == head and is_stranded(rescue, id) }
 }
 
 // Everyone whom the absent member would have phoned is on a duty for that absence. Or else the
@@ -191,7 +236,7 @@ spec fn warns_of(cards: [Card], owner: Id, head: Id, id: Id) -> Bool {
 
 spec fn has_duty_for(cards: [Card], head: Id, callee: Id) -> Bool {
   any it in cards {
-    any duty in it.duties { duty.head == head and duty.callees.has(callee) }
+    any duty in it.duties { duty.head == head and duty.callees().has(callee) }
   }
 }
 
@@ -220,7 +265,7 @@ fn duties_for(standby: Standby, owner: Id) -> List<Duty> {
 
   standby.rescues.filter_map(rescue => {
     share = try rescue.shares.first_where(it => it.backup == owner)
-    Duty { head: rescue.head, callees: share.callees }
+    Duty { head: rescue.head, errands: share.callees.map(callee => Errand { callee, alerts: [] }) }
   })
 }
 

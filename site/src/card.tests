@@ -55,7 +55,7 @@ fn follow_cards(cards: Map<Id, Card>, starter: Id, absent: Id) -> Drill {
   phone_round(edit drill, cards, starter, absent)
   for backup in copy drill.informed {
     for duty in cards[backup].duties.filter(it => it.head == absent) {
-      for callee in duty.callees {
+      for callee in duty.errands.map(errand => errand.callee) {
         drill.calls.push((backup, callee))
         phone_round(edit drill, cards, callee, absent)
       }
@@ -111,6 +111,34 @@ test "volunteers who have only their cards make the calls that the page shows" (
     for owner, it in cards {
       expect it.gaps.filter(gap => gap.head == absent).map(gap => gap.cut_off)
         == if owner == tree.starter and is_someone_left_out { [missed] } else { [] }
+    }
+  }
+}
+
+test "a backup who gets no answer texts just those whom the page would need, and who could help" (
+  seed: u32,
+  begins: TimeOfDay,
+) {
+  set_time_limit(120s)
+  var rng = random.new(seed)
+  tree = if each(false, true) { short_tree(edit rng, 12) } else { random_tree(edit rng, 14) }
+  ids = tree.members.keys()
+  without = Map.of(ids, id => (id, Plan { tree, begins, unreachable: [id] }.forecast().today))
+  for owner, it in cards_for(Plan { tree, begins }) {
+    for duty in it.duties {
+      for errand in duty.errands {
+        (first, second) = (without[duty.head], without[errand.callee])
+        backups = second.calls().filter(call => call.covering is not none).map(call => call.caller)
+        is_one_lost = backups.any(id => first.heard_at(id) is none)
+        needs_starter = is_one_lost or second.relay.reached() < ids.size - 1
+        needed = ids.filter(id => {
+          (backups.has(id) and first.heard_at(id) is not none)
+            or (id == tree.starter and needs_starter)
+        })
+
+        expect errand.alerts.sorted() == needed.filter(id => id != owner)
+        expect errand.marks_both == (owner == tree.starter and is_one_lost)
+      }
     }
   }
 }

@@ -204,8 +204,8 @@ test "each duty on a card has the calls of that one absence, in their order" (
   for head in drawn.tree.members.keys() {
     today = Plan { ..drawn, unreachable: [head] }.forecast().today
     for it in cards {
-      duty = it.duties.filter(duty => duty.head == head).flat_map(duty => duty.callees)
-      expect duty == backup_calls(today, it.owner)
+      duty = it.duties.filter(duty => duty.head == head).flat_map(duty => duty.errands)
+      expect duty.map(errand => errand.callee) == backup_calls(today, it.owner)
     }
   }
 }

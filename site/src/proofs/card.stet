@@ -23,13 +23,13 @@ spec fn are_the_duties(standby: Standby, owner: Id, duties: [Duty]) -> Bool {
   every duty in duties {
     any rescue in standby.rescues {
       rescue.head == duty.head
-        and any share in rescue.shares { share.backup == owner and share.callees == duty.callees }
+        and any share in rescue.shares { share.backup == owner and share.callees == duty.callees() }
     }
   }
     and every rescue in standby.rescues {
       every share in rescue.shares {
         if share.backup == owner {
-          any duty in duties { duty.head == rescue.head and duty.callees == share.callees }
+          any duty in duties { duty.head == rescue.head and duty.callees() == share.callees }
         }
       }
     }

@@ -103,7 +103,7 @@ view ErrandLine(owner: Id, errand: Errand) {
 view DutyLines(owner: Id, duty: Duty) {
   <h3 class="duty">"If {state.members[duty.head].name} doesn’t answer, also phone"</h3>
   <ol>
-    for callee in duty.callees { <li><Contact caller={owner} callee={callee}/></li> }
+    for errand in duty.errands { <ErrandLine owner={owner} errand={errand}/> }
   </ol>
 }
 
@@ -137,7 +137,7 @@ view ReportLine(report: Report) {
 view SmallPrint(content: Card) {
   starter = state.current.tree.starter
   offer = state.members[content.owner].offered.with_noun("call", "calls")
-  longest_duty = content.duties.map(duty => duty.callees.size).max() else 0
+  longest_duty = content.duties.map(duty => duty.errands.size).max() else 0
 
   <footer>
     if content.errands.size + longest_duty > 1 {

@@ -174,7 +174,7 @@ test "the example's printed cards have every call, text, duty and report that wa
   tab.click("Cards")
   for dealt in card.deal(rescues.on_standby(cooperative.forecast().usual)) {
     expected = dealt.errands.flat_map(errand => [errand.callee] + errand.alerts)
-      + dealt.duties.flat_map(duty => [duty.head] + duty.callees)
+      + dealt.duties.flat_map(duty => [duty.head] + duty.errands.flat_map(errand => [errand.callee] + errand.alerts))
       + (if dealt.is_reporter { [tree.starter, tree.starter] } else { List<Id>() })
       + dealt.expected.flat_map(report => match report.reporter {
         some(reporter) => [report.head, reporter.id]
