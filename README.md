@@ -70,6 +70,12 @@ Reaching more people comes first, then the coordinator's choice, and then not ke
 
 With several absences, each gets the same search and the same handovers, so marking someone who has no part in a rescue doesn't undo it. The result needn't be the best possible: other backups may reach more people, a chosen backup who hasn't been rescued yet may be passed over, and a handover is dropped if it would cut someone off or keeps being undone.
 
+## When a call goes unanswered
+
+Under each regular or backup call, a card says "No answer? Text their name to …". It names everyone who has a duty for the person phoned, and the starter if that person's absence cuts someone off. It never names the card's owner, and with nothing to say there's no line.
+
+A backup call's line never names the member whom the duty stands in for, or anyone whom that member's absence cuts off. If one of those has a duty for the person phoned, the starter is named instead, once. The starter's own card then says "Mark both on the page.", after any names.
+
 ## How reporters are picked
 
 Someone near the end of each branch phones the starter when they've finished, and repeats the message. A branch here is one of the starter's regular callees, with everyone below them. The reporter's card gives the starter's number and hours, and the starter's has **Expect a call back**, with a line for each branch in calling order.
@@ -93,7 +99,7 @@ Reports are only on the cards. They're given no time, nothing is saved for them,
 - If one unreachable member is below another, each has a rescue of their own. Someone outside the lower branch may be its backup, once they've heard.
 - A backup waits until the call has gone unanswered, with the rare exception in the next point, and fits backup calls around their regular ones. They phone in the order that reaches the last of those people and their branches soonest, and on a tie the one with the smallest sum of their hearing times.
 - With several absences, a backup takes them one at a time, and fits each one's calls around those that they have already. Which absence goes first follows the order in which the rescues were found, so the other way round may be quicker. Like any caller, they order their calls as if everyone further down will answer. Rarely, the unanswered call can itself only come of a backup call that's waiting for it. Then backup calls go ahead singly, on the strength of an unanswered call further up, until the rest can wait their turn.
-- A card plans for one absence at a time, numbers each duty's calls in the order for that absence, and tells a backup to stop at the number of calls that they offered. For several absences, mark them on the page. The cards are in English.
+- Each duty on a card is planned for one absence. A card numbers its calls in the order for that absence, and tells a backup to stop at the number of calls that they offered. For several absences, mark them on the page. The cards are in English.
 - **Remove** finds new callers for a member's callees, trying that member's own caller first. It refuses if it finds none, or after 200 dead ends.
 - A half-filled form isn't kept: Escape drops it, and a reload drops that or a name for the tree that's still being typed. The example is replaced without asking if only its name or times were changed. Stet's guide says that a browser that's killed can lose its last minute of saves, and the page doesn't guard against that.
 - Everyone needs a name of their own, a language and some hours. A file that breaks that is refused with the reason, and its languages are respelled as the form does. A tree that the browser has saved isn't checked for that again, so one that came from such a file in the past still opens, and can be mended.
@@ -123,7 +129,8 @@ The brief's rules are proved of every tree, rerouting and schedule that the page
 | The whole of each call is within both people's hours, including those that run past midnight. | schedule.stet, hours.stet |
 | A backup doesn't phone until a call has gone unanswered, to the member whom they stand in for or to someone above that member. If no other absence is above, it's the call to that member. | schedule.stet |
 | A card's regular calls are in the order of the day when everyone answers. | card.stet |
-| Whoever gets no answer is told to text every other backup for that absence. | card.stet |
+| Whoever gets no answer to a regular call is told to text every other backup for that absence. | card.stet |
+| So is whoever gets no answer to a backup call, and to text the starter if that absence cuts someone off. They're never told to text themselves, the member whom they stand in for, or anyone who is listed as cut off without that member. If one of those is a backup, the starter is texted, or marks both. | card.stet |
 | Each of an absent member's regular callees is on a backup's card, or is named as cut off on the starter's. If one is cut off, the starter is texted too, unless they made the call. Naming those further down is only tested. | card.stet, rescues.stet |
 | The starter's card, and no other, lists each branch once, in calling order. A card asks for a report just when that list expects one from its owner. | card.stet, reports.stet |
 | Each branch has one reporter at most, who belongs to it and isn't a regular call of the starter's. Their time is when they hear if everyone answers. | card.stet, reports.stet |
@@ -150,6 +157,7 @@ The brief's rules are proved of every tree, rerouting and schedule that the page
 - When everyone answers, no other order reaches the last person sooner. That's compared with trying every order, on small random trees. For someone with more than six calls, the first ones are ordered by a rule of thumb, which begins with whoever can be put off least. That's tested to miss nobody on lists where everyone is in at first and some order catches them all, and can be slower than the best order.
 - With one absence, no other order of a backup's calls reaches the last of those people and their branches sooner, or as soon with a smaller sum. That's compared with trying every order too. The exception is the very rare call that would be late in either backup's best order. For a backup with more than six calls for one absence, the first ones are ordered by the same rule of thumb.
 - With one absence, volunteers who follow only their cards make just the calls that the page shows, and each duty is in the page's order. Nobody is texted for nothing, and the starter's card names just those who are cut off, however far down.
+- A backup who gets no answer texts nobody twice or for nothing, and the starter is told to mark both only if a backup is out of reach.
 - An absence delays nobody outside its own branch, though two absent branches may have to share a backup's time or spare calls.
 - With one absence below another, a backup waits for the nearest unanswered call above the person whom they phone. The exception is when that call can only come of a backup call that's waiting. Then just the proved rule holds, that some call above has gone unanswered.
 - With one absence and up to 12 people below it, no other choice of backups reaches more people. That's compared with trying every choice, as is the number of calls that the chosen backup is then given. The proved rules are weaker, and would let offers be used up badly.

@@ -118,6 +118,16 @@ pub fn deal(standby: Standby) -> List<Card> {
     alerts_are_enough(standby, cards, it.owner, errand)
   }
 
+  prove every it in cards {
+    every duty in it.duties {
+      every errand in duty.errands {
+        alerts_whoever_can_help(standby, cards, it.owner, duty.head, errand)
+      }
+    }
+  } by {
+    backups_alerts_are_enough(standby, cards, it.owner, duty, errand)
+  }
+
   prove every it in cards { it.is_reporter == is_expected(due, it.owner) }
   prove every it in cards {
     if it.is_reporter {
@@ -243,30 +253,53 @@ spec fn has_duty_for(cards: [Card], head: Id, callee: Id) -> Bool {
 fn errands_for(standby: Standby, owner: Id, callees: [Id]) -> List<Errand> {
   claim is_permutation(result.map(errand => errand.callee), callees)
     and standby.usual.is_in_order(result.map(errand => errand.callee))
-  claim every errand in result { has_the_alerts(standby, owner, errand) }
+  claim every errand in result { has_the_alerts(standby, owner, errand, []) }
 
   order = standby.usual.in_order(callees)
-  order.map(callee => Errand { callee, alerts: alerts_for(standby, owner, callee) })
+  order.map(callee => errand_for(standby, owner, callee))
 }
 
-// The backups, and the starter too if the backups can't reach everyone.
-fn alerts_for(standby: Standby, caller: Id, callee: Id) -> List<Id> {
-  claim has_the_alerts(standby, caller, Errand { callee, alerts: result })
+// Alerts the callee's backups, and the starter too if those can't reach everyone or if one of them
+// is `out_of_reach`.
+fn errand_for(standby: Standby, caller: Id, callee: Id, out_of_reach: [Id] = []) -> Errand {
+  claim result.callee == callee and has_the_alerts(standby, caller, result, out_of_reach)
 
-  rescue = standby.rescues.first_where(it => it.head == callee) else return []
+  rescue = standby.rescues.first_where(it => it.head == callee)
+    else return Errand { callee, alerts: [] }
   starter = standby.usual.relay.tree.starter
-  var needed = rescue.shares.map(share => share.backup)
-  if not rescue.stranded.is_empty() and not needed.has(starter) { needed.push(starter) }
-  needed.filter(id => id != caller)
+  lacks_a_backup = rescue.shares.any(share => out_of_reach.has(share.backup))
+  var needed = rescue.shares.map(share => share.backup).filter(id => not out_of_reach.has(id))
+  if (lacks_a_backup or not rescue.stranded.is_empty()) and not needed.has(starter) {
+    needed.push(starter)
+  }
+
+  Errand {
+    callee,
+    alerts: needed.filter(id => id != caller),
+    marks_both: lacks_a_backup and caller == starter,
+  }
 }
 
 fn duties_for(standby: Standby, owner: Id) -> List<Duty> {
   claim are_the_duties(standby, owner, result)
+  claim every duty in result { has_the_backups_alerts(standby, owner, duty) }
 
   standby.rescues.filter_map(rescue => {
     share = try rescue.shares.first_where(it => it.backup == owner)
-    Duty { head: rescue.head, errands: share.callees.map(callee => Errand { callee, alerts: [] }) }
+    duty_for(standby, rescue, share)
   })
+}
+
+fn duty_for(standby: Standby, rescue: Rescue, share: Share) -> Duty {
+  proved require any it in standby.rescues { identical(it, rescue) }
+  claim result.head == rescue.head and result.callees() == share.callees
+  claim has_the_backups_alerts(standby, share.backup, result)
+
+  out_of_reach = [rescue.head] + rescue.stranded.map(it => it.id)
+  Duty {
+    head: rescue.head,
+    errands: share.callees.map(callee => errand_for(standby, share.backup, callee, out_of_reach)),
+  }
 }
 
 fn gaps_for(standby: Standby, owner: Id) -> List<Gap> {

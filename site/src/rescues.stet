@@ -35,7 +35,9 @@ pub type Standby { pub readonly usual: Usual, pub readonly rescues: List<Rescue>
   claim every rescue in @rescues { is_sound(@usual.relay.tree, rescue) }
 
 pub spec fn is_sound(tree: Tree, rescue: Rescue) -> Bool {
-  rescue.shares.all_distinct(share => share.backup)
+  rescue.head != tree.starter
+    and not is_stranded(rescue, tree.starter)
+    and rescue.shares.all_distinct(share => share.backup)
     and every share in rescue.shares { keeps_the_rules(tree, rescue.head, share) }
     and every id, _ in tree.members { is_accounted_for(tree, rescue, id) }
 }

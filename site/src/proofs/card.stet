@@ -4,17 +4,32 @@ part of card
 spec fn is_dealt_from(standby: Standby, it: Card) -> Bool {
   standby.usual.relay.tree.members.has(it.owner)
     and standby.usual.relay.tree.is_call_list(it.owner, it.regular_calls())
-    and every errand in it.errands { has_the_alerts(standby, it.owner, errand) }
+    and every errand in it.errands { has_the_alerts(standby, it.owner, errand, []) }
+    and every duty in it.duties { has_the_backups_alerts(standby, it.owner, duty) }
     and are_the_duties(standby, it.owner, it.duties)
     and has_the_gaps(standby, it.owner, it.gaps)
     and (not it.is_reporter or is_able(standby, it.owner))
 }
 
-spec fn has_the_alerts(standby: Standby, caller: Id, errand: Errand) -> Bool {
+spec fn has_the_alerts(standby: Standby, caller: Id, errand: Errand, out_of_reach: [Id]) -> Bool {
+  starter = standby.usual.relay.tree.starter
   every rescue in standby.rescues {
     if rescue.head == errand.callee {
-      every share in rescue.shares { errand.informs(caller, share.backup) }
-        and (rescue.stranded.is_empty() or errand.informs(caller, standby.usual.relay.tree.starter))
+      every share in rescue.shares {
+        if out_of_reach.has(share.backup) {
+          errand.alerts.has(starter) or (caller == starter and errand.marks_both)
+        } else {
+          errand.informs(caller, share.backup)
+        }
+      } and (rescue.stranded.is_empty() or errand.informs(caller, starter))
+    }
+  } and every id in errand.alerts { id != caller and (id == starter or not out_of_reach.has(id)) }
+}
+
+spec fn has_the_backups_alerts(standby: Standby, caller: Id, duty: Duty) -> Bool {
+  any rescue in standby.rescues {
+    rescue.head == duty.head and every errand in duty.errands {
+      has_the_alerts(standby, caller, errand, [rescue.head] + rescue.stranded.map(it => it.id))
     }
   }
 }
@@ -56,7 +71,7 @@ proof fn alerts_are_enough(standby: Standby, cards: [Card], caller: Id, errand: 
   require cards.map(it => it.owner) == standby.usual.relay.tree.members.keys()
   require every it in cards { are_the_duties(standby, it.owner, it.duties) }
   require every it in cards { has_the_gaps(standby, it.owner, it.gaps) }
-  require has_the_alerts(standby, caller, errand)
+  require has_the_alerts(standby, caller, errand, [])
     and errand.callee != standby.usual.relay.tree.starter
   claim alerts_every_backup(cards, caller, errand)
   claim leaves_nobody_out(standby.usual.relay.tree, cards, caller, errand)
@@ -75,6 +90,28 @@ proof fn alerts_are_enough(standby: Standby, cards: [Card], caller: Id, errand: 
       }
     }
   }
+}
+
+proof fn backups_alerts_are_enough(
+  standby: Standby,
+  cards: [Card],
+  caller: Id,
+  duty: Duty,
+  errand: Errand,
+) {
+  require every it in cards { are_the_duties(standby, it.owner, it.duties) }
+  require has_the_backups_alerts(standby, caller, duty)
+  require any it in duty.errands { identical(it, errand) }
+  claim alerts_whoever_can_help(standby, cards, caller, duty.head, errand)
+
+  rescue = standby.rescues.first_where(it => it.head == duty.head) else never
+  out_of_reach = [rescue.head] + rescue.stranded.map(it => it.id)
+  prove has_the_alerts(standby, caller, errand, out_of_reach)
+  prove every id: Id {
+    out_of_reach.has(id) == is_out_of_reach(standby, duty.head, id)
+  }
+
+  prove not out_of_reach.has(standby.usual.relay.tree.starter)
 }
 
 proof fn gaps_are_dealt(standby: Standby, cards: [Card], rescue: Rescue, id: Id) {

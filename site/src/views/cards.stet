@@ -87,14 +87,18 @@ view Contact(caller: Id, callee: Id) {
 view ErrandLine(owner: Id, errand: Errand) {
   <li>
     <Contact caller={owner} callee={errand.callee}/>
-    if not errand.alerts.is_empty() {
+    if not errand.alerts.is_empty() or errand.marks_both {
       <small class="fallback">
-        "No answer? Text their name to "
-        for index, id in errand.alerts key id {
-          if index > 0 { " and " }
-          <NameAndNumber id={id}/>
+        "No answer?"
+        if not errand.alerts.is_empty() {
+          " Text their name to "
+          for index, id in errand.alerts key id {
+            if index > 0 { " and " }
+            <NameAndNumber id={id}/>
+          }
+          "."
         }
-        "."
+        if errand.marks_both { " Mark both on the page." }
       </small>
     }
   </li>

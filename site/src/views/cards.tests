@@ -2,7 +2,7 @@ import random
 import test_tabs { BrowserTab, css, open_tab }
 import ../example
 import ../helpers {
-  ann, between, bo, cy, di, ed, flo, gus, random_tree, six, volunteer, with_a_busy_starter,
+  ann, between, bo, cy, di, ed, flo, gus, random_tree, six, speaker, volunteer, with_a_busy_starter,
   with_two_branches,
 }
 import ../member { Member }
@@ -39,7 +39,7 @@ test "the cards give the calls in order and the backup plan, whoever is marked" 
     "You hear from Ann.",
     "You have no regular calls to make.",
     "If Cy doesn’t answer, also phone",
-    "Ed English, any time",
+    "Ed English, any time No answer? Text their name to Di.",
     "Di English, any time",
     "{skip_advice} Stop at 2 calls in all. Text any names left over to Ann. {planned_for_nine}",
   ]
@@ -107,6 +107,18 @@ test "five of the example's backup calls say what to do if they go unanswered to
   ]
 }
 
+test "the starter texts the backups who can help, and then marks both on the page" {
+  var members = Members()
+  members[ann] = volunteer("Ann", none, 3)
+  members[bo] = speaker("Bo", ann, 2, ["English", "Twi"])
+  members[cy] = speaker("Cy", ann, 1, ["English", "Somali"])
+  members[di] = speaker("Di", bo, 2, ["English", "Somali", "Twi"])
+  members[ed] = speaker("Ed", di, 0, ["Somali"])
+  members[flo] = speaker("Flo", di, 0, ["Twi"])
+  expect advice_to_backups(open_cards_at_five(members))
+    == ["Ann > Di: No answer? Text their name to Cy. Mark both on the page."]
+}
+
 test "a backup is told not to wait behind someone who is out" {
   tab = open_tab("/")
   tab.click("Cards")
@@ -161,7 +173,7 @@ test "a card names every backup to text, and each backup's card has their share"
     "Phone, in this order",
     "Gus 555-0107 English, any time",
     "If Cy doesn’t answer, also phone",
-    "Ed English, any time",
+    "Ed English, any time No answer? Text their name to Di.",
     "{skip_advice} Stop at 2 calls in all. Text any names left over to Ann. {planned_for_nine}",
   ]
   expect card_for(tab, "Gus")[2..4] == ["If Cy doesn’t answer, also phone", "Di Twi, any time"]
@@ -174,7 +186,9 @@ test "the example's printed cards have every call, text, duty and report that wa
   tab.click("Cards")
   for dealt in card.deal(rescues.on_standby(cooperative.forecast().usual)) {
     expected = dealt.errands.flat_map(errand => [errand.callee] + errand.alerts)
-      + dealt.duties.flat_map(duty => [duty.head] + duty.errands.flat_map(errand => [errand.callee] + errand.alerts))
+      + dealt.duties.flat_map(
+        duty => [duty.head] + duty.errands.flat_map(errand => [errand.callee] + errand.alerts)
+      )
       + (if dealt.is_reporter { [tree.starter, tree.starter] } else { List<Id>() })
       + dealt.expected.flat_map(report => match report.reporter {
         some(reporter) => [report.head, reporter.id]
