@@ -225,3 +225,23 @@ test "everyone ends up as their row says or as they were, or else is named as le
     }
   }
 }
+
+// The ticket's list A, with `note` in the Notes of all but Ann.
+fn with_notes(note: Str, separator: Str, notes_at: Size) -> Text {
+  rows: List<(Text, Text)> = [("Name,Languages,Calls", "Notes"), ("Ann,English,4", "paid")]
+    + ["Bo", "Cy", "Di", "Ed"].map(name => ("{name},English,0", Text(note)))
+  lines = rows.map(((details, notes)) => {
+    var cells = details.split(',').list().map(cell => Text(cell))
+    cells.insert(notes_at, notes)
+    cells.join(separator)
+  })
+
+  lines.join("\n")
+}
+
+test "each ditto mark is a problem that names its line, even in a column that's ignored" {
+  (separator, notes_at) = (each("\t", ","), each(3, 1))
+  found = problems(plan_of(Map()), with_notes("\"", separator, notes_at))
+  expect found.map(it => Text(it.cut(':').0)) == ["Line 3", "Line 4", "Line 5", "Line 6"]
+  expect into_empty(with_notes("", separator, notes_at)).added().size == 5
+}
