@@ -245,3 +245,38 @@ test "each ditto mark is a problem that names its line, even in a column that's 
   expect found.map(it => Text(it.cut(':').0)) == ["Line 3", "Line 4", "Line 5", "Line 6"]
   expect into_empty(with_notes("", separator, notes_at)).added().size == 5
 }
+
+const ditto_marks: List<Text> = [`"`, ` " `, "\"\u{a0}"]
+
+// Some of these have a quote beside a separator or a line's end too, but not one that opens a cell.
+const other_notes: List<Text> = [
+  "", "paid", `6"`, `"Bud" Ng`, `""`, `" "`, `""""`, ` "a, b" `, `"a,"`, "\"a\t\"", `"a,"",b"`,
+  "\"12 High St,\nLeeds\"", "\"a\n\n\"", "\"\"\"\n\"\"\nb\"",
+]
+
+test "whatever quotes the notes have, each row is added or a problem names each ditto mark" (
+  seed: u32,
+) {
+  var rng = random.new(seed)
+  (separator, ending) = (each("\t", ","), ["\n", "\r\n", "\r"][rng.below(3)])
+  names = List.filled_by(1 + rng.below(5), index => "Member {index + 1}")
+  var text = ["Before", "Name", "Between", "Languages", "Calls", "After"].join(separator)
+  var marked_lines = List<Text>()
+  for name in names {
+    if rng.below(4) == 0 { text.add("\n") }
+    text.add("\n")
+    for index, detail in [name, "English{separator}1", ""] {
+      is_ditto = rng.below(12) == 0
+      line = "Line {text.bytes.count(byte => byte == '\n') + 1}"
+      if is_ditto and not marked_lines.has(line) { marked_lines.push(line) }
+      text.add(sometimes(edit rng, 1, if is_ditto { ditto_marks } else { other_notes }))
+      if index < 2 { text.add("{separator}{detail}{separator}") }
+    }
+  }
+
+  list = text.replace("\n", ending)
+  expect problems(plan_of(Map()), list).map(it => Text(it.cut(':').0)) == marked_lines
+  if not marked_lines.is_empty() { return }
+  pasted = into_empty(list)
+  expect pasted.added().map(id => Text(pasted.after.tree.name(id))).sorted() == names
+}
