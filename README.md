@@ -26,6 +26,7 @@ It opens on an example. Choose **Start your own tree**, and add each member with
     Bo,555-0102,"English, Spanish",9 am-11 am; 17:30-23:00,1,Ann
 
 - The first line has the headings, in any order and any case. Only Name is required, and other columns are ignored. Tabs separate the cells if that line has one, and otherwise commas do. Cells may be quoted, and blank lines are skipped.
+- A quote mark that opens a cell, and has only a separator or the line's end after it, spaces aside, is taken for a ditto mark. That's a problem, even in a column that's ignored. So a quoted cell can't begin with a separator or a line break.
 - Commas or semicolons separate several languages or spans of hours. Hours are `any time`, or like `9 am-5:30pm` or `09:00-17:30`. The page doesn't guess at `9-5` or `9:00-5:00`.
 - Names and languages are matched as in the form. A row with a member's name updates them, and an empty cell leaves that detail alone. A newcomer needs a language, and their other empty cells mean no number, any time and no calls.
 - Caller names anyone in the tree or the list. In a new tree, the first row without one starts. Rows are judged together.

@@ -30,6 +30,7 @@ pub type Fault =
   | no_name_column
   | repeated_column(heading: Text)
   | stray_quote
+  | ditto_mark
   | extra_cells
   | no_name
   | repeated_name(name: Text, first_line: Size)
@@ -60,22 +61,26 @@ type Reader {
 // Fails with all of the problems, in the order of their lines.
 pub fn read(text: Str, members: Members) -> MemberList {
   pasted = sheet.read(text)
-  if pasted.broken_at is none and pasted.lines.is_empty() { stop(none, :no_rows) }
-  top = pasted.lines.first() else stop(pasted.broken_at, :stray_quote)
+  var found = pasted.dittoed.map(line => Problem { line, fault: :ditto_mark })
+  if pasted.broken_at is some(line) { found.push(Problem { line, fault: :stray_quote }) }
+  if found.is_empty() and pasted.lines.is_empty() { stop(none, :no_rows) }
+  top = pasted.lines.first() else fail Problems { found }
   lines = pasted.lines[1..]
   var reader = Reader { headings: top.cells, members, languages: entry.known_languages(members) }
   reader.check_headings(top.number)
   reader.learn_names(lines)
   for line in lines { reader.read_row(line) }
 
-  var found = copy reader.problems
-  if pasted.broken_at is some(line) {
+  found += reader.problems
+  if pasted.broken_at is not none {
     // A caller's own row may be among those that couldn't be read.
     found.retain(problem => problem.fault is not :unknown_caller(_))
-    found.push(Problem { line, fault: :stray_quote })
   }
 
-  if not found.is_empty() { fail Problems { found } }
+  if not found.is_empty() {
+    fail Problems { found: found.sorted_by(it => it.line else 0) }
+  }
+
   if lines.is_empty() { stop(none, :no_rows) }
   MemberList { rows: reader.rows, ignored: ignored_columns(top.cells, lines) }
 }
@@ -238,6 +243,7 @@ pub fn explain(problem: Problem) -> Text {
     :no_name_column => "The first line has to have the headings, and one of them has to be Name."
     :repeated_column(heading) => "Two columns are headed {heading}."
     :stray_quote => "A quoted cell doesn’t end properly, so nothing from here on can be read."
+    :ditto_mark => "A quote mark stands alone at the start of a cell. If it’s a ditto mark, delete it or write the cell out."
     :extra_cells => "There are more cells than headings. A cell with a comma in it needs quotes."
     :no_name => entry.Problem.no_name.explanation
     :repeated_name(name, first_line) => "“{name}” repeats the name on line {first_line}."

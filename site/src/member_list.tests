@@ -112,6 +112,20 @@ test "a quote that isn't closed hides the rows below it, so their names aren't c
   ]
 }
 
+const ditto = "A quote mark stands alone at the start of a cell. If it’s a ditto mark, delete it or write the cell out."
+
+test "a ditto mark hides no other problem, and no caller's row" {
+  expect problems("Name,Calls,Caller\nAnn,x,\nBo,\",\"\nCy,y,Bo", six()) == [
+    "Line 2: Calls has to be a whole number, and not “x”.",
+    "Line 3: {ditto}",
+    "Line 4: Calls has to be a whole number, and not “y”.",
+  ]
+}
+
+test "a ditto mark is a problem among the headings, or with nothing beside it" {
+  expect problems(each("\"", "Name,\"\nAnn", "\"\nName\nAnn"), six()) == ["Line 1: {ditto}"]
+}
+
 test "a name that two members share is a problem, and not a guess" {
   var members = six()
   members[flo].name = "bo"
