@@ -27,6 +27,7 @@ It opens on an example. Choose **Start your own tree**, and add each member with
 
 - The first line has the headings, in any order and any case. Only Name is required, and other columns are ignored. Tabs separate the cells if that line has one, and otherwise commas do. Cells may be quoted, and blank lines are skipped.
 - A quote mark that opens a cell, and has only a separator or the line's end after it, spaces aside, is taken for a ditto mark. That's a problem, even in a column that's ignored. So a quoted cell can't begin with a separator or a line break.
+- Other quoted cells may run over several lines. The page can't tell an address from rows that lie between two stray quotes, so those rows aren't read. The preview then names the row's member and its lines, as in "Lines 2 to 3 were read as one row, Ann’s."
 - Commas or semicolons separate several languages or spans of hours. Hours are `any time`, or like `9 am-5:30pm` or `09:00-17:30`. The page doesn't guess at `9-5` or `9:00-5:00`.
 - Names and languages are matched as in the form. A row with a member's name updates them, and an empty cell leaves that detail alone. A newcomer needs a language, and their other empty cells mean no number, any time and no calls.
 - Caller names anyone in the tree or the list. In a new tree, the first row without one starts. Rows are judged together.
@@ -148,7 +149,7 @@ The brief's rules are proved of every tree, rerouting and schedule that the page
 
 - They're about what the page works out, and not what's drawn or printed.
 - The cards are proved to keep the rules, but that they have the same backups as the page is only tested. So it isn't proved that the cards cut nobody off needlessly, or keep nobody waiting an hour.
-- The rules about pasting begin once the text has been read. Splitting it into rows and cells, and telling whom a row is about, are only tested. A row that the reader misses isn't named as left out (REVIEWS.md, bug 3).
+- The rules about pasting begin once the text has been read. Splitting it into rows and cells, and telling whom a row is about, are only tested. So is that no line vanishes: it's blank, or is in a row whose lines the preview accounts for, or the paste has a problem.
 - They rely on Stet's libraries, and most of them assume that some library code which nobody has proved works as its authors say.
 - They don't rule out the page hanging, or stopping with an error, as it might on a very long chain. The first pick of backups and the search for better ones are proved to finish, apart from their estimate of a delay. Giving calls their times is proved always to have a next call to book, but not to finish. Handing over late calls isn't proved to finish either.
 - The search for newcomers' callers isn't proved. The tree that it proposes is checked on every paste, and the page would stop with an error sooner than break a rule.

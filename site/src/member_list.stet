@@ -22,8 +22,12 @@ pub data Row {
 // A member's row is under their id, and a newcomer's under one that no member has.
 pub type Rows = Map<Id, Row>
 
+// Lines that a quoted cell has joined into one row, which may have swallowed others. `name` is that
+// row's member, or none for the headings.
+pub data Joined { key first: Size, last: Size, name: Text? }
+
 // `ignored` has the headings of the columns that weren't read.
-pub data MemberList { rows: Rows, ignored: List<Text> }
+pub data MemberList { rows: Rows, ignored: List<Text>, joined: List<Joined> }
 
 pub type Fault =
   | no_rows
@@ -82,7 +86,8 @@ pub fn read(text: Str, members: Members) -> MemberList {
   }
 
   if lines.is_empty() { stop(none, :no_rows) }
-  MemberList { rows: reader.rows, ignored: ignored_columns(top.cells, lines) }
+  joined = pasted.lines.filter(line => line.last > line.number).map(line => reader.joined(line))
+  MemberList { rows: reader.rows, ignored: ignored_columns(top.cells, lines), joined }
 }
 
 pub fn stop(line: Size?, fault: Fault) -> never {
@@ -234,6 +239,17 @@ fn Reader.read_calls(edit self, line: Line) -> Size? {
   if written.parse_digits(10) is some(number) and Size.of(number) is some(calls) { return calls }
   @note(line.number, :bad_calls(written))
   none
+}
+
+fn Reader.joined(self, line: Line) -> Joined {
+  id = @rows.keys().first_where(it => @rows[it].line == line.number)
+  name = id.map(it => @members.get(it)?.name else @rows[it].name)
+  Joined { first: line.number, last: line.last, name }
+}
+
+pub fn Joined.explain(self) -> Text {
+  whose = @name.map(name => "{name}’s") else "the headings"
+  "Lines {@first} to {@last} were read as one row, {whose}."
 }
 
 pub fn explain(problem: Problem) -> Text {

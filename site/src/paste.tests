@@ -254,6 +254,8 @@ const other_notes: List<Text> = [
   "\"12 High St,\nLeeds\"", "\"a\n\n\"", "\"\"\"\n\"\"\nb\"",
 ]
 
+fn last_line(text: Str) -> Size { text.bytes.count(byte => byte == '\n') + 1 }
+
 test "whatever quotes the notes have, each row is added or a problem names each ditto mark" (
   seed: u32,
 ) {
@@ -261,17 +263,20 @@ test "whatever quotes the notes have, each row is added or a problem names each 
   (separator, ending) = (each("\t", ","), ["\n", "\r\n", "\r"][rng.below(3)])
   names = List.filled_by(1 + rng.below(5), index => "Member {index + 1}")
   var text = ["Before", "Name", "Between", "Languages", "Calls", "After"].join(separator)
-  var marked_lines = List<Text>()
+  var marked_lines = List<Text>(), joined = List<Joined>()
   for name in names {
     if rng.below(4) == 0 { text.add("\n") }
     text.add("\n")
+    first = last_line(text)
     for index, detail in [name, "English{separator}1", ""] {
       is_ditto = rng.below(12) == 0
-      line = "Line {text.bytes.count(byte => byte == '\n') + 1}"
+      line = "Line {last_line(text)}"
       if is_ditto and not marked_lines.has(line) { marked_lines.push(line) }
       text.add(sometimes(edit rng, 1, if is_ditto { ditto_marks } else { other_notes }))
       if index < 2 { text.add("{separator}{detail}{separator}") }
     }
+
+    if last_line(text) > first { joined.push(Joined { first, last: last_line(text), name }) }
   }
 
   list = text.replace("\n", ending)
@@ -279,4 +284,24 @@ test "whatever quotes the notes have, each row is added or a problem names each 
   if not marked_lines.is_empty() { return }
   pasted = into_empty(list)
   expect pasted.added().map(id => Text(pasted.after.tree.name(id))).sorted() == names
+  expect pasted.joined == joined
+}
+
+test "lines that a quote swallows are named, after the headings, a member or someone left out" {
+  text = """
+    Name,Languages,"Notes
+    Gus,English,tall"
+    ANN,,"see
+    Hal,English,above"
+    Ivy,Twi,"new
+    Jo,English,
+    Kit,English,6"
+    """
+  pasted = preview(plan_of(six()), text)
+  expect pasted.changes_nothing()
+    and pasted.joined.map(it => it.explain()) == [
+      "Lines 1 to 2 were read as one row, the headings.",
+      "Lines 3 to 4 were read as one row, Ann’s.",
+      "Lines 5 to 7 were read as one row, Ivy’s.",
+    ]
 }

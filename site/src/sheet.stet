@@ -2,8 +2,8 @@
 import csv
 import unicode
 
-// `number` is where the line begins in the text, since a quoted cell may run over several.
-pub data Line { number: Size, cells: List<Text> }
+// A quoted cell may run over several lines of the text, so a line goes from `number` to `last`.
+pub data Line { number: Size, last: Size, cells: List<Text> }
 
 // If a quote is out of place, `lines` stops before the line that `broken_at` gives. `dittoed` has
 // the number of each line that has a ditto mark, which is read as an empty cell.
@@ -24,7 +24,9 @@ pub fn read(text: Str) -> Sheet {
     has_line = reader.next() catch error { return Sheet { lines, broken_at: error.line, dittoed } }
     if not has_line { return Sheet { lines, dittoed } }
     cells = reader.row.map(cell => Text(unicode.trim(cell)))
-    if cells.any(cell => not cell.is_empty()) { lines.push(Line { number: reader.line, cells }) }
+    if cells.all(cell => cell.is_empty()) { continue }
+    breaks = reader.row.sum(cell => cell.bytes.count(byte => byte == '\n'))
+    lines.push(Line { number: reader.line, last: reader.line + breaks, cells })
   }
 }
 

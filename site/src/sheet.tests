@@ -28,5 +28,5 @@ test "a quote in a cell that isn't quoted is only a quote" {
 
 test "a quote that isn't closed is found on the line that opens it" {
   expect read("a\n\nb,\"c\nd\ne")
-    == Sheet { lines: [Line { number: 1, cells: ["a"] }], broken_at: 3 }
+    == Sheet { lines: [Line { number: 1, last: 1, cells: ["a"] }], broken_at: 3 }
 }

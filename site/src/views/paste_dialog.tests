@@ -111,6 +111,29 @@ test "problems stop the paste, and the text stays to be corrected" {
   expect tab.is_visible("Accept") and tab.count(css(".problems")) == 0
 }
 
+test "ditto marks stop a paste, and the preview says which lines were read as one row" {
+  tab = open_tab("/")
+  preview_list(
+    tab,
+    "Name,Languages,Calls,Notes\nAnn,English,4,paid\nBo,English,0,\"\nCy,English,0,\"",
+  )
+  expect tab.texts(css(".problems li")).map(it => Text(it.cut(':').0)) == ["Line 3", "Line 4"]
+  expect not tab.is_visible("Accept")
+  tab.type(
+    "Member list",
+    """
+      Name,Languages,Calls,Notes
+      Ann,English,1,"12 High St,
+      Leeds"
+      Bo,English,0,""
+      """,
+  )
+  tab.click("Preview")
+  expect outcome(tab)[2..]
+    == ["Ignored column: Notes.", "Lines 2 to 3 were read as one row, Ann’s."]
+  expect added(tab).size == 2
+}
+
 test "the preview says who is left out, and a mark stays" {
   tab = open_with_three()
   toggle_mark(tab, "Bo")

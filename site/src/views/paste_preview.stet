@@ -36,6 +36,7 @@ pub view PastePreview(preview: Preview) {
           "Ignored {if preview.ignored.size == 1 { "column" } else { "columns" }}: {preview.ignored.join(", ")}."
         </p>
       }
+      for lines in preview.joined { <p>{lines.explain()}</p> }
     </div>
     if not preview.left_out.is_empty() {
       <section class="left-out">
