@@ -6,6 +6,7 @@ import ./helpers {
   with_a_busy_starter, with_one_spare_call,
 }
 import ./hours { Span }
+import ./list_helpers { id_of, into_empty }
 import ./outlook
 import ./tree { Members }
 
@@ -358,4 +359,38 @@ test "a chosen backup who has calls enough is as free to help other branches as 
     other = Plan { ..plan, tree: Tree.of(without_choice) }
     expect callers_outside(plan, head) == callers_outside(other, head)
   }
+}
+
+fn pasted_and_marked(list: Str, names: [Text]) -> Plan {
+  var plan = into_empty(list).after
+  for name in names { plan.mark(id_of(plan, name), true) }
+  plan
+}
+
+// Without Bo, Flo has a call to spare, but is given none.
+const list_b = """
+  Name,Languages,Hours,Calls,Caller
+  Ann,English,,2,
+  Bo,English;Spanish,,2,Ann
+  Cy,English;Spanish,,2,Ann
+  Di,Spanish;English,7pm-8:30pm,3,Cy
+  Ed,English,,1,Di
+  Flo,Spanish,,1,Di
+  Gus,Spanish,,0,Bo
+  Hal,English,4pm-6pm,0,Bo
+  """
+
+test "marking Flo, who phones nobody, doesn't leave Hal until the next day" {
+  marks: List<Text> = ["Bo", "Flo"]
+  plan = pasted_and_marked(list_b, if each(false, true) { marks.reversed() } else { marks })
+  expect calls(plan) == [
+    "5:00 pm Ann>Bo",
+    "5:05 pm Ann>Cy",
+    "5:10 pm Cy>Hal",
+    "7:00 pm Cy>Di",
+    "7:05 pm Di>Ed",
+    "7:10 pm Di>Flo",
+    "7:15 pm Di>Gus",
+  ]
+  expect last_hears(plan) == "7:20 pm" and plan.forecast().today.relay.reached() == 6
 }
