@@ -152,7 +152,7 @@ test "with one absence, nobody waits an hour for a call that another backup was 
   }
 }
 
-test "marking someone who makes no calls changes no other call" (
+test "marking outsiders who make no calls changes no other call, whatever they offered" (
   seed: u32,
   call_length: CallLength,
 ) {
@@ -161,14 +161,13 @@ test "marking someone who makes no calls changes no other call" (
   var drawn = random_plan(edit rng, call_length)
   if each(false, true) { drawn.tree = short_tree(edit rng, 12) }
   tree = drawn.tree
-  idle = tree.members.keys()
-      .first_where(id => tree.members[id].offered == 0 and not tree.is_in_branch(id, 2))
-    else return
-  (alone, both) = (
-    Plan { ..drawn, unreachable: [2] }.forecast().today,
-    Plan { ..drawn, unreachable: [2, idle] }.forecast().today,
-  )
-  expect both.relay.links == alone.relay.links and both.starts == alone.starts
+  alone = Plan { ..drawn, unreachable: [2] }.forecast().today
+  idle =
+    tree.members.keys().filter(id => alone.relay.load(id) == 0 and not tree.is_in_branch(id, 2))
+  for others in idle.map(id => List.filled(1, id)) + [idle, idle.filter(_ => rng.below(2) == 0)] {
+    both = Plan { ..drawn, unreachable: others + [2] }.forecast().today
+    expect both.relay.links == alone.relay.links and both.starts == alone.starts
+  }
 }
 
 test "a pick that keeps nobody waiting stands, and otherwise only an unchosen backup changes" (
