@@ -70,7 +70,10 @@ Reaching more people comes first, then the coordinator's choice, and then not ke
    - The backups then put their calls in order again. Very rarely, a call would be late in either backup's best order. Then the hour comes first, and the backups keep the order that they had, with that call fitted in.
    - One backup's late calls may go to many people, so a card may name many to text. Two backups never trade callees.
 
-With several absences, each gets the same search and the same handovers, so marking someone who has no part in a rescue doesn't undo it. The result needn't be the best possible: other backups may reach more people, a chosen backup who hasn't been rescued yet may be passed over, and a handover is dropped if it would cut someone off or keeps being undone.
+With several absences, each gets the same search and the same handovers. The result needn't be the best possible: other backups may reach more people, a chosen backup who hasn't been rescued yet may be passed over, and a handover is dropped if it would cut someone off or keeps being undone.
+
+- **With one member marked, marking people outside that branch who make no calls changes no other call or time.** The day is first planned without the marks on outsiders who have no regular calls, and it stands unless one of them would be a backup.
+- **Where several marks each affect a rescue,** the backups are picked afresh. Then one more mark may change a call that it has no part in.
 
 ## When a call goes unanswered
 
@@ -126,6 +129,7 @@ The brief's rules are proved of every tree, rerouting and schedule that the page
 | Someone who would pick up is only cut off below an absence, and only if everyone outside that branch who has the message and could talk to them has used up their offer. | plan.stet, routing.stet |
 | The search for better backups leaves the first pick as it is, or else reaches more people. That handing over late calls then loses nobody is only tested. | reach.stet |
 | With one person marked, nobody waits an hour or more for a backup call that another backup had the time and a spare call to make, unless the coordinator chose their backup. | plan.stet, handover.stet, schedule.stet |
+| With one regular caller marked, marking any people outside that branch who make no calls that day changes no call or time. | marks.stet |
 | Every call is given a time, and the list of calls has each one once, from the earliest. | timing.stet, schedule.stet |
 | Nobody is on two calls at once, or passes the message on before they have it. | schedule.stet |
 | The whole of each call is within both people's hours, including those that run past midnight. | schedule.stet, hours.stet |
@@ -164,7 +168,7 @@ The brief's rules are proved of every tree, rerouting and schedule that the page
 - With one absence below another, a backup waits for the nearest unanswered call above the person whom they phone. The exception is when that call can only come of a backup call that's waiting. Then just the proved rule holds, that some call above has gone unanswered.
 - With one absence and up to 12 people below it, no other choice of backups reaches more people. That's compared with trying every choice, as is the number of calls that the chosen backup is then given. The proved rules are weaker, and would let offers be used up badly.
 - With one absence, a pick that keeps nobody waiting stands. Otherwise the same people are reached, and a chosen backup keeps their calls.
-- Marking someone who makes no calls, outside an absent branch, changes no other call. That's tested for someone who offered none, and can fail for someone who has a call to spare (REVIEWS.md, bug 2).
+- Marks on people who make no calls change no call or time if nobody else is marked.
 - A second absence in another branch costs no more people than its own branch, unless it takes a backup away. One in the same branch can undo a rescue that it has no part in (REVIEWS.md, bug 1).
 - Which backup is picked otherwise. Another arrangement may reach people sooner, such as one in which two backups with no calls to spare trade callees.
 - With up to 8 newcomers to place, no other choice of callers gets more people in. That's compared with trying every choice. So is finishing soonest where anyone can phone anyone, for up to 10 people, and lists of 200 are compared with phoning the largest offers first.
@@ -175,6 +179,6 @@ The brief's rules are proved of every tree, rerouting and schedule that the page
 
 ## The code
 
-The rules are plain functions in site/src: `tree` → `routing` and `reach` (a `relay`) → `ordering`, `timing` and `handover` (a `schedule`), joined up in `plan`. `matching` tells `routing`, `reach`, `edits` and `fullest` whether the spare calls go round. `rescues` tries each absence alone, `reports` then picks the reporters, and `card` deals the cards from those. Nothing else reads the reports, so they can't change a time or a call. `state` saves the plan, `plan_file` reads one from a file, and site/src/views draws it. A paste goes `sheet` and `written_hours` → `member_list` → `merging`, joined up in `paste`. `placing` proposes its callers, by working on a `sketch` with `fullest` and `improving`. Helper lemmas are in site/src/proofs, and proofs/found has the proofs that took a long search.
+The rules are plain functions in site/src: `tree` → `routing` and `reach` (a `relay`) → `ordering`, `timing` and `handover` (a `schedule`), joined up in `plan`. `marks` keeps a further mark from undoing a rescue. `matching` tells `routing`, `reach`, `edits` and `fullest` whether the spare calls go round. `rescues` tries each absence alone, `reports` then picks the reporters, and `card` deals the cards from those. Nothing else reads the reports, so they can't change a time or a call. `state` saves the plan, `plan_file` reads one from a file, and site/src/views draws it. A paste goes `sheet` and `written_hours` → `member_list` → `merging`, joined up in `paste`. `placing` proposes its callers, by working on a `sketch` with `fullest` and `improving`. Helper lemmas are in site/src/proofs, and proofs/found has the proofs that took a long search.
 
 It uses Stet's look, tree_view, data_table, code_view, zoomable, undo, uploads, icons, avatar, dialog, toasts, tabs, menus, tooltips, shortcuts and combobox. It leaves out sortable, since the page orders the calls and tree_view does the dragging; panes, since the columns have to stack on a phone; diff_view, since a preview's changes are to members' details and not to lines of text; and range_slider, since hours can run past midnight.

@@ -4,6 +4,7 @@ import ./clock { TimeOfDay }
 import ./edits { Edit }
 import ./handover
 import ./hours { CallLength }
+import ./marks
 import ./member { Id }
 import ./ordering { Orderer }
 import ./reach
@@ -80,7 +81,7 @@ pub fn Plan.forecast(self) -> Forecast {
 
   // A file may have been edited by hand, so its marks could be repeated or name nobody.
   marked = @tree.members.keys().filter(id => @unreachable.has(id) and can_be_marked(@tree, id))
-  today = book_without(usual, marked, edit orderer)
+  today = marks.book(usual, marked, edit orderer)
   proof only_absences_change_calls(today.relay)
   Forecast { usual, today }
 }

@@ -164,6 +164,21 @@ pub fn Relay.add(edit self, callee: Id, link: Link) -> Bool {
   true
 }
 
+// Whether these calls could all still be made if `unreachable` were the absences, and not just
+// some.
+pub fn Relay.can_do_without(self, unreachable: [Id]) -> Bool {
+  @unreachable.all(id => unreachable.has(id))
+    and unreachable.all(id => id != @tree.starter and @load(id) == 0)
+}
+
+pub fn Relay.with_absences(self, unreachable: [Id]) -> Relay {
+  proved require @can_do_without(unreachable)
+  claim identical(result.tree, @tree) and identical(result.links, @links)
+  claim result.unreachable == unreachable
+
+  Relay { ..self, unreachable }
+}
+
 // The message is never left with someone who isn't picking up, or who offered to make no calls.
 pub proof fn callers_are_willing_and_able(relay: Relay, callee: Id) {
   require relay.links.has(callee)

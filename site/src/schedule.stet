@@ -53,6 +53,14 @@ pub fn Schedule.new(take relay: Relay, begins: Size, length: CallLength) -> Sche
   Schedule { relay, begins, length }
 }
 
+// No call changes, though more of them go unanswered.
+pub fn Schedule.with_absences(self, unreachable: [Id]) -> Schedule {
+  proved require @relay.can_do_without(unreachable)
+  claim identical(result.relay.links, @relay.links) and identical(result.starts, @starts)
+
+  Schedule { ..self, relay: @relay.with_absences(unreachable) }
+}
+
 fn Schedule.caller_of(self, callee: Id) -> Id { @relay.links[callee].caller }
 
 fn Schedule.hours_of(self, id: Id) -> [hours.Span] { @relay.tree.members[id].hours }

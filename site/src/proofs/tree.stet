@@ -81,6 +81,16 @@ pub proof fn below_means_in_the_callers_branch(tree: Tree, id: Id) {
   }
 }
 
+pub proof fn leaves_have_nobody_below(tree: Tree, id: Id, head: Id) {
+  require call_count(tree.members, head) == 0
+  claim not tree.is_below(id, head)
+  decreases tree.depth(id)
+
+  callers_are_one_step_up(tree, id)
+  below_means_in_the_callers_branch(tree, id)
+  if tree.members.get(id)?.caller is some(caller) { leaves_have_nobody_below(tree, caller, head) }
+}
+
 proof fn in_a_branch_of_a_branch(tree: Tree, id: Id, middle: Id, head: Id) {
   require tree.is_in_branch(id, middle) and tree.is_in_branch(middle, head)
   claim tree.is_in_branch(id, head)
