@@ -381,8 +381,8 @@ const list_b = """
   """
 
 test "marking Flo, who phones nobody, doesn't leave Hal until the next day" {
-  marks: List<Text> = ["Bo", "Flo"]
-  plan = pasted_and_marked(list_b, if each(false, true) { marks.reversed() } else { marks })
+  names: List<Text> = ["Bo", "Flo"]
+  plan = pasted_and_marked(list_b, if each(false, true) { names.reversed() } else { names })
   expect calls(plan) == [
     "5:00 pm Ann>Bo",
     "5:05 pm Ann>Cy",
@@ -393,4 +393,27 @@ test "marking Flo, who phones nobody, doesn't leave Hal until the next day" {
     "7:15 pm Di>Gus",
   ]
   expect last_hears(plan) == "7:20 pm" and plan.forecast().today.relay.reached() == 6
+}
+
+// Without Bo, nobody can phone Cy, and the spare calls don't stretch to Ed.
+const list_c = """
+  Name,Languages,Hours,Calls,Caller
+  Ann,English;Spanish,,3,
+  Bo,English;Twi,,2,Ann
+  Cy,Twi,,1,Bo
+  Di,English,,1,Bo
+  Ed,Twi;English,,1,Cy
+  Flo,English;Spanish,,1,Ed
+  Gus,English,,1,Ann
+  Hal,Spanish,,1,Ann
+  Ivy,English,,0,Flo
+  Jo,English,,0,Di
+  """
+
+test "marking Cy, who is cut off already, doesn't lose Di and Jo" {
+  names: List<Text> = ["Bo", "Cy"]
+  plan = pasted_and_marked(list_c, if each(false, true) { names.reversed() } else { names })
+  expect calls(plan)[3..].map(call => Text(call.cut_last(' ').1 else "")).sorted()
+    == ["Di>Jo", "Flo>Ivy", "Gus>Di", "Hal>Flo"]
+  expect plan.forecast().today.relay.reached() == 7 and cut_off(plan) == [id_of(plan, "Ed")]
 }
