@@ -23,6 +23,14 @@ pub fn book(usual: Usual, marked: [Id], edit orderer: Orderer) -> Schedule {
     }
   }
 
+  // Nor is anybody else lost by marking such outsiders, or people who are cut off, or both.
+  claim every head in marked {
+    if day_without(usual, head, old orderer) is some(alone)
+        and adds_only_the_idle(alone.relay, head, marked) {
+      result.relay.loses_nobody_of(alone.relay)
+    }
+  }
+
   involved = marked.filter(id => not is_bystander(usual.relay.tree, marked, id))
   prove every head in marked {
     if day_without(usual, head, orderer) is some(alone)
@@ -63,6 +71,14 @@ spec fn adds_idle_outsiders(alone: Relay, head: Id, marked: [Id]) -> Bool {
 
   call_count(alone.tree.members, head) > 0
     and every id in marked { id == head or is_idle_outsider(alone, head, id) }
+}
+
+spec fn adds_only_the_idle(alone: Relay, head: Id, marked: [Id]) -> Bool {
+  opaque
+
+  call_count(alone.tree.members, head) > 0 and every id in marked {
+    id == head or is_idle_outsider(alone, head, id) or alone.is_cut_off(id)
+  }
 }
 
 spec fn is_idle_outsider(relay: Relay, head: Id, id: Id) -> Bool {

@@ -71,6 +71,11 @@ pub fn Relay.reached(self) -> Size { @tree.members.count((id, _) => @hears(id)) 
 // Whether someone could pick up, but has nobody to phone them.
 pub fn Relay.is_cut_off(self, id: Id) -> Bool { not @hears(id) and not @unreachable.has(id) }
 
+// Whether everyone who hears in `earlier` still does, unless they don't pick up.
+pub fn Relay.loses_nobody_of(self, earlier: Relay) -> Bool {
+  earlier.links.all((id, _) => not (earlier.hears(id) and @is_cut_off(id)))
+}
+
 // If this member has the message, then each of their regular callees is phoned.
 pub spec fn Relay.passes_on(self, caller: Id) -> Bool {
   every callee, person in @tree.members {

@@ -1,0 +1,24 @@
+import random
+import ./clock { TimeOfDay }
+import ./helpers { short_tree }
+import ./outlook
+import ./plan { Plan }
+
+test "marking people who are cut off, and outsiders who make no calls, loses nobody else" (
+  seed: u32,
+  begins: TimeOfDay,
+) {
+  set_time_limit(120s)
+  var rng = random.new(seed)
+  drawn = Plan { tree: short_tree(edit rng, 16), begins }
+  ids = drawn.tree.members.keys()
+  alone = Plan { ..drawn, unreachable: [2] }.forecast().today
+  cut_off = outlook.with_status(alone, :cut_off)
+  idle = ids.filter(id => alone.relay.load(id) == 0 and not drawn.tree.is_in_branch(id, 2))
+  mixed = (cut_off + idle).filter(_ => rng.below(2) == 0)
+  for others in cut_off.map(id => List.filled(1, id)) + [mixed] {
+    both = Plan { ..drawn, unreachable: others + [2] }.forecast().today
+    lost = ids.filter(id => alone.heard_at(id) is not none and both.heard_at(id) is none)
+    expect lost.all(id => others.has(id))
+  }
+}
