@@ -73,7 +73,8 @@ Reaching more people comes first, then the coordinator's choice, and then not ke
 With several absences, each gets the same search and the same handovers. The result needn't be the best possible: other backups may reach more people, a chosen backup who hasn't been rescued yet may be passed over, and a handover is dropped if it would cut someone off or keeps being undone.
 
 - **With one member marked, marking people outside that branch who make no calls changes no other call or time.** The day is first planned without the marks on outsiders who have no regular calls, and it stands unless one of them would be a backup.
-- **Where several marks each affect a rescue,** the backups are picked afresh. Then one more mark may change a call that it has no part in.
+- **With one member marked, marking people who are cut off loses nobody who was reached.** It may reach more, and may change who phones whom, and when. The backups are picked afresh, but if that would lose someone, the earlier calls are kept and added to. A backup who was chosen for one of those who were cut off may then be passed over.
+- **Where several marks each affect a rescue,** those two rules don't hold. One more mark may then change a call that it has no part in, or lose someone who was reached.
 
 ## When a call goes unanswered
 
@@ -127,9 +128,10 @@ The brief's rules are proved of every tree, rerouting and schedule that the page
 | When everyone answers, everyone hears. | plan.stet |
 | Anyone but the starter who has no absence above them is phoned by their regular caller. | relay.stet, routing.stet |
 | Someone who would pick up is only cut off below an absence, and only if everyone outside that branch who has the message and could talk to them has used up their offer. | plan.stet, routing.stet |
-| The search for better backups leaves the first pick as it is, or else reaches more people. That handing over late calls then loses nobody is only tested. | reach.stet |
+| The search for better backups leaves the first pick as it is, or else reaches more people. With several absences, a handover is checked to lose nobody before it's made. With one, that's only tested. | reach.stet, handover.stet |
 | With one person marked, nobody waits an hour or more for a backup call that another backup had the time and a spare call to make, unless the coordinator chose their backup. | plan.stet, handover.stet, schedule.stet |
 | With one regular caller marked, marking any people outside that branch who make no calls that day changes no call or time. | marks.stet |
+| With one regular caller marked, marking any people who are cut off, with or without such outsiders, loses nobody else who was reached. | marks.stet |
 | Every call is given a time, and the list of calls has each one once, from the earliest. | timing.stet, schedule.stet |
 | Nobody is on two calls at once, or passes the message on before they have it. | schedule.stet |
 | The whole of each call is within both people's hours, including those that run past midnight. | schedule.stet, hours.stet |
@@ -154,6 +156,7 @@ The brief's rules are proved of every tree, rerouting and schedule that the page
 - They're about what the page works out, and not what's drawn or printed.
 - The cards are proved to keep the rules, but that they have the same backups as the page is only tested. So it isn't proved that the cards cut nobody off needlessly, or keep nobody waiting an hour.
 - The rules about pasting begin once the text has been read. Splitting it into rows and cells, and telling whom a row is about, are only tested. So is that no line vanishes: it's blank, or is in a row whose lines the preview accounts for, or the paste has a problem.
+- The two rules about further marks compare the day with the one that's worked out for the first mark alone. That the page shows that very day for one mark is only tested.
 - They rely on Stet's libraries, and most of them assume that some library code which nobody has proved works as its authors say.
 - They don't rule out the page hanging, or stopping with an error, as it might on a very long chain. The first pick of backups and the search for better ones are proved to finish, apart from their estimate of a delay. Giving calls their times is proved always to have a next call to book, but not to finish. Handing over late calls isn't proved to finish either.
 - The search for newcomers' callers isn't proved. The tree that it proposes is checked on every paste, and the page would stop with an error sooner than break a rule.
@@ -169,7 +172,7 @@ The brief's rules are proved of every tree, rerouting and schedule that the page
 - With one absence and up to 12 people below it, no other choice of backups reaches more people. That's compared with trying every choice, as is the number of calls that the chosen backup is then given. The proved rules are weaker, and would let offers be used up badly.
 - With one absence, a pick that keeps nobody waiting stands. Otherwise the same people are reached, and a chosen backup keeps their calls.
 - Marks on people who make no calls change no call or time if nobody else is marked.
-- A second absence in another branch costs no more people than its own branch, unless it takes a backup away. One in the same branch can undo a rescue that it has no part in (REVIEWS.md, bug 1).
+- A second absence in another branch costs no more people than its own branch, unless it takes a backup away.
 - Which backup is picked otherwise. Another arrangement may reach people sooner, such as one in which two backups with no calls to spare trade callees.
 - With up to 8 newcomers to place, no other choice of callers gets more people in. That's compared with trying every choice. So is finishing soonest where anyone can phone anyone, for up to 10 people, and lists of 200 are compared with phoning the largest offers first.
 - How a list is read, which problems it has, that a good one is accepted whatever the order of its rows, that a row with a Caller is only left out along with that caller, and the reasons given. So are the times that the search reaches, and that a paste is one step for Undo.

@@ -3,7 +3,7 @@
 import ./hours
 import ./member { Id }
 import ./ordering { Orderer }
-import ./relay { Link, Relay, are_matched }
+import ./relay { Link, Relay, are_matched, losing_nobody_adds_up }
 import ./routing
 import ./schedule { Schedule }
 import ./timing
@@ -30,10 +30,13 @@ pub fn book_promptly(
     every id: Id { not result.is_left_late(id) }
   }
 
+  claim if relay.unreachable.size > 1 { result.relay.loses_nobody_of(relay) }
+
   var booked = timing.book_all(relay, begins, edit orderer)
   var tried = List<List<(Id, Link)>>(), given_up = List<Id>()
   while late_calls(booked, given_up) is some(late) {
     invariant relay.unreachable.size > 1 or given_up.is_empty()
+    invariant if relay.unreachable.size > 1 { booked.relay.loses_nobody_of(relay) }
 
     handovers = share_out(booked, late)
     var links = copy booked.relay.links, planned = copy booked.starts
@@ -48,7 +51,7 @@ pub fn book_promptly(
     tried.push(calls)
 
     // Rescues for several absences can get in each other's way, so handovers may not work out.
-    if relay.unreachable.size > 1 and (tries > 1 or changed.reached() < booked.relay.reached()) {
+    if relay.unreachable.size > 1 and (tries > 1 or not changed.loses_nobody_of(booked.relay)) {
       given_up += handovers.map(it => it.callee)
       continue
     }
@@ -56,6 +59,10 @@ pub fn book_promptly(
     // The backups put their calls in order afresh, and rarely that sends a call back and forth. So
     // the second time they keep their order, in which no backup call gets later.
     if tries == 0 { planned.clear() }
+    prove if relay.unreachable.size > 1 { changed.loses_nobody_of(relay) } by {
+      losing_nobody_adds_up(relay, booked.relay, changed)
+    }
+
     booked = timing.book_all(changed, begins, edit orderer, planned: planned)
   }
 

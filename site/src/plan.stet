@@ -117,6 +117,25 @@ pub fn book_without(usual: Usual, unreachable: [Id], edit orderer: Orderer) -> S
   )
 }
 
+// The same, but whoever hears in `earlier`, which has only some of these absences, still does.
+pub fn book_onward(
+  usual: Usual,
+  earlier: Relay,
+  unreachable: [Id],
+  edit orderer: Orderer,
+) -> Schedule {
+  proved require identical(orderer.tree, usual.relay.tree) and identical(orderer.tree, earlier.tree)
+  proved require earlier.is_passed_on() and earlier.can_do_without(unreachable)
+  claim if unreachable.size > 1 { result.relay.loses_nobody_of(earlier) }
+
+  handover.book_promptly(
+    routing.resume(earlier, unreachable, (callee, link) => likely_delay(usual, callee, link)),
+    usual.begins,
+    edit orderer,
+    (callee, link) => likely_delay(usual, callee, link),
+  )
+}
+
 pub fn reroute(usual: Usual, unreachable: [Id]) -> Relay {
   proved require not unreachable.has(usual.relay.tree.starter)
 

@@ -8,6 +8,7 @@ import ./helpers {
 import ./hours { Span }
 import ./list_helpers { id_of, into_empty }
 import ./outlook
+import ./paste
 import ./tree { Members }
 
 fn at_nine(members: Members, unreachable: List<Id>) -> Plan {
@@ -416,4 +417,25 @@ test "marking Cy, who is cut off already, doesn't lose Di and Jo" {
   expect calls(plan)[3..].map(call => Text(call.cut_last(' ').1 else "")).sorted()
     == ["Di>Jo", "Flo>Ivy", "Gus>Di", "Hal>Flo"]
   expect plan.forecast().today.relay.reached() == 7 and cut_off(plan) == [id_of(plan, "Ed")]
+}
+
+test "a rescue that's kept counts toward the nearest absence, and may reach more" {
+  var plan = pasted_and_marked(list_c, ["Bo", "Cy"])
+
+  // Only Lu could phone Kit, and Lu is in Bo's branch but not in Cy's.
+  more = """
+    Name,Languages,Calls,Caller
+    Cy,Twi;Urdu,2,
+    Kit,Urdu,0,Cy
+    Jo,English;Urdu,1,
+    Lu,Urdu,1,Jo
+    Ivy,,1,
+    Mo,English,0,Ivy
+    """
+  plan = paste.preview(plan, more).after
+  links = plan.forecast().today.relay.links
+  for (callee, caller, head) in [("Di", "Gus", "Bo"), ("Flo", "Hal", "Cy"), ("Kit", "Lu", "Cy")] {
+    expect links[id_of(plan, callee)]
+      == Link { caller: id_of(plan, caller), covering: id_of(plan, head) }
+  }
 }

@@ -184,6 +184,16 @@ pub fn Relay.with_absences(self, unreachable: [Id]) -> Relay {
   Relay { ..self, unreachable }
 }
 
+// Counts the backup call to `callee` as part of the rescue of `head`, if the rules allow it.
+pub fn Relay.count_towards(edit self, callee: Id, head: Id) {
+  require @links.has(callee)
+  claim @has_the_absences_of(old self)
+  claim every id: Id { @links.has(id) == (old @links).has(id) }
+
+  link = Link { caller: @links[callee].caller, covering: head }
+  if is_entitled(@tree, @unreachable, callee, link) { @links[callee] = link }
+}
+
 // The message is never left with someone who isn't picking up, or who offered to make no calls.
 pub proof fn callers_are_willing_and_able(relay: Relay, callee: Id) {
   require relay.links.has(callee)

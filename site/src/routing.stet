@@ -24,15 +24,50 @@ pub fn route(
   var relay = Relay(tree, unreachable)
   lists = tree.call_lists()
   if not tree.members.is_empty() { pass_down(edit relay, lists, tree.starter) }
+  add_backups(edit relay, lists, settled, wanted, delay)
+  relay
+}
+
+// Keeps every call of `earlier`, and finds backups for whomever the further absences let them
+// phone.
+pub fn resume(earlier: Relay, unreachable: [Id], delay: fn(Id, Link) -> Int) -> Relay {
+  proved require earlier.is_passed_on() and earlier.can_do_without(unreachable)
+  claim identical(result.tree, earlier.tree) and result.unreachable == unreachable
+  claim is_routed(result) and result.loses_nobody_of(earlier)
+
+  var relay = earlier.with_absences(unreachable)
+  for callee, link in earlier.links {
+    invariant identical(relay.tree, earlier.tree) and relay.unreachable == unreachable
+    invariant every id: Id { relay.links.has(id) == earlier.links.has(id) }
+
+    if link.covering is not none and missing_caller(relay, callee) is some(head) {
+      relay.count_towards(callee, head)
+    }
+  }
+
+  prove every caller: Id { relay.passes_on(caller) } by { prove earlier.passes_on(caller) }
+  add_backups(edit relay, earlier.tree.call_lists(), [], [], delay)
+  relay
+}
+
+fn add_backups(
+  edit relay: Relay,
+  lists: Map<Id, List<Id>>,
+  settled: [(Id, Link)],
+  wanted: [Id],
+  delay: fn(Id, Link) -> Int,
+) {
+  proved require relay.tree.has_call_lists(lists) and relay.is_passed_on()
+  claim relay.adds_to(old relay) and is_routed(relay)
+  claim terminates
+
   while next_call(relay, settled, wanted, delay) is some((callee, link)) {
-    invariant relay.is_passed_on()
-    decreases tree.members.size - relay.links.size
+    invariant relay.adds_to(old relay) and relay.is_passed_on()
+    decreases relay.tree.members.size - relay.links.size
 
     if not relay.add(callee, link) { panic("the rules allowed this backup") }
     pass_down(edit relay, lists, callee)
   }
-
-  relay
 }
 
 // Every regular call is made, and no backup could be added.

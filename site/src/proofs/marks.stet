@@ -1,5 +1,20 @@
-// Why a mark on a bystander leaves the day as it was.
+// Why a mark that has no part in a rescue doesn't undo it.
 part of marks
+
+pub spec fn are_marks_in(tree: Tree, marked: [Id]) -> Bool {
+  marked.all_distinct(id => id)
+    and every id in marked { tree.members.has(id) and id != tree.starter }
+}
+
+pub spec fn is_day_with(day: Schedule, usual: Usual, marked: [Id], orderer: Orderer) -> Bool {
+  identical(day.relay.tree, usual.relay.tree)
+    and day.relay.unreachable == marked
+    and routing.is_routed(day.relay)
+    and day.is_complete()
+    and day.begins == usual.begins
+    and day.length == orderer.length
+    and (marked.size != 1 or every id: Id { not day.is_left_late(id) })
+}
 
 // An absence that has nobody below it leaves no call to be made.
 proof fn leaves_change_no_route(relay: Relay, unreachable: [Id]) {
@@ -50,5 +65,53 @@ proof fn idle_outsiders_are_leaves(alone: Relay, head: Id, id: Id) {
   prove every callee, person in alone.tree.members { person.caller != id } by {
     below_means_in_the_callers_branch(alone.tree, callee)
     if person.caller == id { prove alone.links.get(callee) == (Link { caller: id }) }
+  }
+}
+
+// Whether `found` leads `book` to the step that keeps each of its claims about `head`.
+spec fn is_told_apart(alone: Relay, head: Id, marked: [Id], found: Id?) -> Bool {
+  if adds_idle_outsiders(alone, head, marked) {
+    found is none
+  } else if adds_idle_or_cut_off(alone, head, marked) {
+    found == head and have_no_part_in(alone, head, marked)
+  } else {
+    true
+  }
+}
+
+proof fn marks_are_told_apart(alone: Relay, head: Id, marked: [Id], found: Id?) {
+  require alone.unreachable == [head] and alone.is_passed_on()
+  require marked.has(head) and are_marks_in(alone.tree, marked)
+  require found == marked.first_where(it => is_only_absent_branch(alone.tree, it, marked))
+  claim is_told_apart(alone, head, marked, found)
+
+  tree = alone.tree
+  if adds_idle_or_cut_off(alone, head, marked) or adds_idle_outsiders(alone, head, marked) {
+    only_absences_change_calls(alone)
+    prove every id in marked {
+      id == head
+        or is_idle_outsider(alone, head, id)
+        or (alone.is_cut_off(id) and tree.is_below(id, head))
+    }
+
+    prove every id in marked {
+      tree.is_in_branch(id, head) or call_count(tree.members, id) == 0
+    } by {
+      if not tree.is_in_branch(id, head) { idle_outsiders_are_leaves(alone, head, id) }
+    }
+
+    prove every other in marked {
+      other == head or not is_only_absent_branch(tree, other, marked)
+    } by {
+      if tree.is_below(other, head) {
+        branches_nest(tree)
+      } else if other != head {
+        prove every id in marked { not tree.is_below(id, other) } by {
+          leaves_have_nobody_below(tree, id, other)
+        }
+      }
+    }
+
+    prove every id in marked { alone.load(id) == 0 } by { only_hearers_have_calls(alone, id) }
   }
 }
