@@ -305,3 +305,21 @@ test "lines that a quote swallows are named, after the headings, a member or som
       "Lines 5 to 7 were read as one row, Ivy’s.",
     ]
 }
+
+test "a doubled or no-break space in a name doesn't make a second member" {
+  before = into_empty(
+    "Name,Phone,Languages,Calls\nAnn,555-0101,English,3\nDi Lee,555-0102,English,0"
+  ).after
+  name = each("Di  Lee", "Di\u{a0}Lee")
+  pasted = preview(before, "Name,Phone,Languages\n{name},555-0199,English")
+  expect pasted.added() == []
+  expect pasted.after.tree.members.values().map(it => "{it.name} {it.phone}")
+    == ["Ann 555-0101", "Di Lee 555-0199"]
+}
+
+test "a caller's name may be spaced differently, but two rows' names may not" {
+  list = "Name,Languages,Calls,Caller\nDi Lee,English,1,"
+  expect calls(into_empty("{list}\nEd,English,0,Di  Lee").after) == ["Di Lee > Ed 5:05 pm"]
+  expect problems(plan_of(Map()), "{list}\nDi  Lee,English,0,")
+    == ["Line 3: “Di  Lee” repeats the name on line 2."]
+}

@@ -51,6 +51,17 @@ test "the form keeps what was typed until each mistake is mended" {
   expect tab.is_visible("Hears at 9:15 am, in English, from Di.")
 }
 
+test "the form refuses a member's name, however it's spaced" {
+  var members = six()
+  members[helpers.di].name = "Di Lee"
+  tab = open_with(members)
+  tab.click("Add member")
+  for name in ["Di  Lee", "Di\u{a0}Lee"] {
+    tab.type("Name", name)
+    expect problem_on_saving(tab) == "Another member has that name. Add a surname or an initial."
+  }
+}
+
 test "a caller can't offer fewer calls than they have, and Cancel forgets the attempt" {
   tab = open_with(six())
   open_form(tab, "Cy")
