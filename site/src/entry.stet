@@ -24,9 +24,10 @@ pub fn known_languages(members: Members) -> List<Text> {
   without_repeats(members.values().flat_map(person => person.languages) + common_languages)
 }
 
-pub fn is_same(first: Str, second: Str) -> Bool {
-  unicode.name_key(first) == unicode.name_key(second)
-}
+// What a name or a language is known by. It ignores case, and how the words are spaced.
+pub fn key_of(name: Str) -> Text { unicode.name_key(unicode.words(name).join(" ")) }
+
+pub fn is_same(first: Str, second: Str) -> Bool { key_of(first) == key_of(second) }
 
 fn without_repeats(languages: [Text]) -> List<Text> {
   claim result.is_empty() == languages.is_empty()

@@ -1,6 +1,7 @@
 import json
 import random
 import ./helpers { random_tree }
+import ./hours
 import ./list_helpers { as_list, plan_of }
 import ./paste
 import ./plan_file
@@ -24,6 +25,11 @@ test "the form, a paste and a file know a name or a language, however it's space
   var members = random_tree(edit rng, 6).members
   for id in members.keys() {
     members[id].languages = Set.of(members[id].languages).map(it => "Old High {it}")
+
+    // A list has just one way to say "any time".
+    if members[id].hours.any(span => span.from == span.until) {
+      members[id].hours = [hours.all_day]
+    }
   }
 
   before = plan_of(members)

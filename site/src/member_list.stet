@@ -52,7 +52,7 @@ pub data Problems { found: List<Problem> }
 
 type Column = name | phone | languages | hours | calls | caller
 
-// What's known while the rows are read. Names are keyed by `unicode.name_key`.
+// What's known while the rows are read. Names are keyed by `entry.key_of`.
 type Reader {
   headings: List<Text>,
   members: Members,
@@ -144,13 +144,11 @@ fn Reader.items(self, line: Line, column: Column) -> List<Text>? {
 
 // Everyone gets an id first, since a row may name a caller whose own row comes later.
 fn Reader.learn_names(edit self, lines: [Line]) {
-  for id, person in @members {
-    @ids.get_or_insert(unicode.name_key(person.name), []).push(id)
-  }
+  for id, person in @members { @ids.get_or_insert(entry.key_of(person.name), []).push(id) }
 
   var next = 1
   for line in lines {
-    key = unicode.name_key(@cell(line, :name) else continue)
+    key = entry.key_of(@cell(line, :name) else continue)
     if @ids.has(key) { continue }
     while @members.has(next) { next += 1 }
     @ids[key] = [next]
@@ -160,7 +158,7 @@ fn Reader.learn_names(edit self, lines: [Line]) {
 
 // A tree that was saved long ago may have two members of one name.
 fn Reader.id_of(edit self, line: Size, name: Str) -> Id? {
-  match copy @ids.get(unicode.name_key(name)) {
+  match copy @ids.get(entry.key_of(name)) {
     some([id]) => return id
     some(_) => @note(line, :shared_name(name))
     none => @note(line, :unknown_caller(name))

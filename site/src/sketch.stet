@@ -1,6 +1,6 @@
 // A tree that's still being put together. Each caller's order is written down and not searched for,
 // so it's quick to see what a change does to the times.
-import unicode
+import ./entry
 import ./hours { CallLength, Span }
 import ./member { Id, can_talk }
 import ./merging { Roll }
@@ -40,7 +40,7 @@ pub Score is Ordered
 
 // No head has a caller yet. `usual` is the day of those who are joined to the starter already.
 pub fn Sketch.new(roll: Roll, before: Tree, usual: Schedule) -> Sketch {
-  ids = roll.members.keys().sorted_by(id => unicode.name_key(roll.members[id].name))
+  ids = roll.members.keys().sorted_by(id => entry.key_of(roll.members[id].name))
   members = ids.map(id => roll.members[id])
   everyone: List<Index> = List.filled_by(ids.size, index => index)
   calls = ids.map(id => everyone.filter(index => members[index].caller == id))
