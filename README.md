@@ -109,7 +109,7 @@ Reports are only on the cards. They're given no time, nothing is saved for them,
 - **Remove** finds new callers for a member's callees, trying that member's own caller first. It refuses if it finds none, or after 200 dead ends.
 - A half-filled form isn't kept: Escape drops it, and a reload drops that or a name for the tree that's still being typed. The example is replaced without asking if only its name or times were changed. Stet's guide says that a browser that's killed can lose its last minute of saves, and the page doesn't guard against that.
 - Two names are the same if they differ only in case, or in how many spaces separate their words, or in the kind of space. So are two languages. That holds in the form, in a paste and in a file. A name is kept as it was typed.
-- Everyone needs a name of their own, a language and some hours. A file that breaks that is refused with the reason, and its languages are respelled as the form does. A tree that the browser has saved isn't checked for that again, so one that came from such a file in the past still opens, and can be mended.
+- Everyone needs a name of their own, a language and some hours. A file that breaks that is refused with the reason, and its languages are respelled as the form does. A tree that the browser has saved isn't checked for that again, so one that came from such a file in the past still opens, and can be mended. If it spells a language in two ways, the first is used for everyone.
 
 ## The rules, and what's proved
 

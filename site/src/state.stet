@@ -9,11 +9,12 @@ import ./hours { CallLength }
 import ./member { Id }
 import ./paste { Preview }
 import ./plan { Plan }
+import ./plan_file
 import ./rescues
 import ./wording
 
 // Once another tab has changed the plan, Undo here would erase that tab's work.
-live store = storage.slot("phone-tree", example.cooperative(), on.outside_change: @history.clear())
+live store = storage.slot("phone-tree", example.cooperative(), from_text: plan_file.read_saved, on.outside_change: @history.clear())
 
 var history = undo.History<Plan>.new(max_steps: 200)
 var chosen: Id? = none

@@ -1,6 +1,6 @@
 import test_tabs { BrowserTab, css, open_blank_tab, open_tab }
 import ../helpers { six }
-import ../page_helpers { figures, open_with, rows }
+import ../page_helpers { figures, open_with, row, rows, toggle_mark }
 
 with test_tabs
 
@@ -79,6 +79,24 @@ test "a tree that came from such a file earlier still opens, and can be mended" 
   tab.type("Name", "Edward")
   tab.click("Save")
   expect tab.texts(css(".member b")) == ["Ann", "Cy", "Edward", "bo", "Di", "Bo"]
+}
+
+test "a saved tree that spaces a name or a language in two ways opens, and can be edited" {
+  var members = six()
+  members[helpers.bo].name = "Di Lee"
+  members[helpers.di].name = "Di  Lee"
+  members[helpers.bo].languages.push("Haitian Creole")
+  members[helpers.ed].languages.push("Haitian  Creole")
+  members[helpers.flo].languages = ["Haitian  Creole"]
+  tab = open_with(members)
+  expect figures(tab)[1] == "6 of 6" and tab.is_disabled("Undo")
+  tab.click(row("Flo"))
+  tab.click("Edit")
+  tab.type("Phone", "555-0106")
+  tab.click("Save")
+  expect tab.texts(css("form .alert")) == [] and tab.is_visible("555-0106")
+  toggle_mark(tab, "Ed")
+  expect tab.texts(css(".rescue li")) == ["Di Lee phones Flo."]
 }
 
 test "the page says so if the saved tree can't be read" {
