@@ -93,8 +93,6 @@ Someone near the end of each branch phones the starter when they've finished, an
 
 Reports are only on the cards. They're given no time, nothing is saved for them, and they change no hearing time, regular call or backup duty. Marks don't change them. Several absences at once could use up a reporter's offer, so their card tells them to stop at it, counting the call back.
 
-**A question for the owner:** should a report count toward someone's offer? The ticket doesn't have point 2, but the brief says that nobody is assigned someone with whom they share no language, or more calls than they offered. So the last to hear is passed over if they offered no calls, say, and a branch of such people has no report.
-
 ## Where the brief was silent
 
 - An unanswered call counts toward what its caller offered, and takes as long as any other. Backup calls count too.
@@ -110,6 +108,24 @@ Reports are only on the cards. They're given no time, nothing is saved for them,
 - A half-filled form isn't kept: Escape drops it, and a reload drops that or a name for the tree that's still being typed. The example is replaced without asking if only its name or times were changed. Stet's guide says that a browser that's killed can lose its last minute of saves, and the page doesn't guard against that.
 - Two names are the same if they differ only in case, or in how many spaces separate their words, or in the kind of space. So are two languages. That holds in the form, in a paste and in a file. A name is kept as it was typed.
 - Everyone needs a name of their own, a language and some hours. A file that breaks that is refused with the reason, and its languages are respelled as the form does. A tree that the browser has saved isn't checked for that again, so one that came from such a file in the past still opens, and can be mended. If it spells a language in two ways, the first is used for everyone.
+
+## Known limits
+
+The owner has chosen to leave these as they are. REVIEWS.md has an example of each.
+
+- **Someone can wait overnight although the backups could have reached them at once,** if that would take one backup passing a call along to another.
+- **A seventh call can cost a day,** since a list of more than six is begun by a rule of thumb.
+- **A card says to skip anyone who is outside their hours,** even in the rare plan that waits for them. Someone below them may then hear a day later than the page says.
+- **A report can be due after the starter has gone out,** and the card doesn't say so.
+- **A branch has no report if nobody below its head has a call to spare,** and the starter's card doesn't say why. A pasted newcomer with an empty Calls cell offers none.
+- **With two absences, a chosen backup's spare call may go unused.**
+- **Remove can refuse when everyone could be given a caller,** even in a tree of nine, since it gives up after 200 dead ends. Moving one of the callees first gets round it.
+- **With more than 8 to place, a paste can leave out people who would fit.**
+- **`06:00-09:00 pm` is read as 6 am–9 pm,** and `9 am-05:00` as 9 am–5 am. The preview shows what was read.
+- **In the form, Enter takes the first language that's suggested,** so Ga becomes Bengali. Tab keeps what was typed.
+- **With Arabic script, the preview draws a change backwards,** with its arrow from the new caller to the old. On a card, a language in that script lands in the middle of the hours.
+- **The outline has no room for the names of people who are far down.** They're cut short from about the 17th level in a wide window, and are gone from the 21st, or from the 16th on a phone.
+- **Very large trees freeze the page on every load.** A chain of 400 took about 20 seconds, and so did 600 members under four callers.
 
 ## The rules, and what's proved
 
@@ -178,7 +194,7 @@ The brief's rules are proved of every tree, rerouting and schedule that the page
 - With up to 8 newcomers to place, no other choice of callers gets more people in. That's compared with trying every choice. So is finishing soonest where anyone can phone anyone, for up to 10 people, and lists of 200 are compared with phoning the largest offers first.
 - How a list is read, which problems it has, that a good one is accepted whatever the order of its rows, that a row with a Caller is only left out along with that caller, and the reasons given. So are the times that the search reaches, and that a paste is one step for Undo.
 - Two people who share some hours get a time for their call within a day, if the caller has no other calls.
-- On small trees, a member can be removed just when their callees can all be given new callers.
+- On small random trees, a member can be removed just when their callees can all be given new callers. That isn't so of every small tree (see Known limits).
 - The rest of what edits do, the reason given for someone being cut off, which names count as the same, how languages are respelled, that a good file opens and a saved one is unchanged, saving in the browser, and all that's drawn or printed. The largest tree tested has 259 members.
 
 ## The code

@@ -1,5 +1,7 @@
 # Reviews
 
+Bugs 1, 2, 3 and 6 have since been fixed, and a backup call has its "No answer?" line. README.md gives the other findings as known limits.
+
 ## 2027-01-08, of 97aeda7
 
 Four bugs, each seen on the built page in Chromium. To see one, open the page on its example, choose **File**, **Paste a list**, paste the list and accept it. The first call is at 5:00 pm, and calls take 5 minutes.
