@@ -3,7 +3,7 @@
 import ./member { Id }
 import ./ordering { Orderer }
 import ./plan { Usual }
-import ./relay { Link, Relay, only_absences_change_calls, only_hearers_have_calls }
+import ./relay { Link, Relay, only_absences_change_calls }
 import ./routing
 import ./schedule { Schedule }
 import ./tree {

@@ -14,7 +14,12 @@ import ./rescues
 import ./wording
 
 // Once another tab has changed the plan, Undo here would erase that tab's work.
-live store = storage.slot("phone-tree", example.cooperative(), from_text: plan_file.read_saved, on.outside_change: @history.clear())
+live store = storage.slot(
+  "phone-tree",
+  example.cooperative(),
+  from_text: plan_file.read_saved,
+  on.outside_change: @history.clear(),
+)
 
 var history = undo.History<Plan>.new(max_steps: 200)
 var chosen: Id? = none

@@ -107,11 +107,6 @@ proof fn backups_alerts_are_enough(
   rescue = standby.rescues.first_where(it => it.head == duty.head) else never
   out_of_reach = [rescue.head] + rescue.stranded.map(it => it.id)
   prove has_the_alerts(standby, caller, errand, out_of_reach)
-  prove every id: Id {
-    out_of_reach.has(id) == is_out_of_reach(standby, duty.head, id)
-  }
-
-  prove not out_of_reach.has(standby.usual.relay.tree.starter)
 }
 
 proof fn gaps_are_dealt(standby: Standby, cards: [Card], rescue: Rescue, id: Id) {

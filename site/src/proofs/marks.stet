@@ -51,10 +51,6 @@ proof fn only_the_head_is_involved(alone: Relay, head: Id, marked: [Id]) {
   } by {
     if other != head { leaves_have_nobody_below(alone.tree, id, other) }
   }
-
-  involved = marked.filter(id => not is_bystander(alone.tree, marked, id))
-  prove involved.has(head) and every id in involved { id == head }
-  pigeonhole(involved, id => id, [head])
 }
 
 proof fn idle_outsiders_are_leaves(alone: Relay, head: Id, id: Id) {
@@ -87,13 +83,6 @@ proof fn marks_are_told_apart(alone: Relay, head: Id, marked: [Id], found: Id?) 
 
   tree = alone.tree
   if adds_idle_or_cut_off(alone, head, marked) or adds_idle_outsiders(alone, head, marked) {
-    only_absences_change_calls(alone)
-    prove every id in marked {
-      id == head
-        or is_idle_outsider(alone, head, id)
-        or (alone.is_cut_off(id) and tree.is_below(id, head))
-    }
-
     prove every id in marked {
       tree.is_in_branch(id, head) or call_count(tree.members, id) == 0
     } by {
@@ -112,6 +101,6 @@ proof fn marks_are_told_apart(alone: Relay, head: Id, marked: [Id], found: Id?) 
       }
     }
 
-    prove every id in marked { alone.load(id) == 0 } by { only_hearers_have_calls(alone, id) }
+    prove every id in marked { alone.load(id) == 0 }
   }
 }

@@ -25,26 +25,10 @@ pub proof fn regular_calls_are_allowed(relay: Relay, caller: Id, callee: Id) {
     == (relay.hears(caller) and not relay.links.has(callee))
 }
 
-pub proof fn only_hearers_have_calls(relay: Relay, id: Id) {
-  claim relay.hears(id) or relay.load(id) == 0
-
-  if not relay.hears(id) {
-    prove every _, link in relay.links { link.caller != id }
-  }
-}
-
 pub proof fn losing_nobody_adds_up(first: Relay, second: Relay, last: Relay) {
   require second.has_the_absences_of(first) and last.has_the_absences_of(first)
   require second.loses_nobody_of(first) and last.loses_nobody_of(second)
   claim last.loses_nobody_of(first)
-
-  prove every id: Id {
-    if first.hears(id) { second.hears(id) }
-  }
-
-  prove every id: Id {
-    if second.hears(id) { last.hears(id) }
-  }
 }
 
 pub proof fn spreading_adds_up(
