@@ -74,7 +74,7 @@ With several absences, each gets the same search and the same handovers. The res
 
 - **With one member marked, marking people outside that branch who make no calls changes no other call or time.** The day is first planned without the marks on outsiders who have no regular calls, and it stands unless one of them would be a backup.
 - **With one member marked, marking people who are cut off loses nobody who was reached.** It may reach more, and may change who phones whom, and when. The backups are picked afresh, but if that would lose someone, the earlier calls are kept and added to. A backup who was chosen for one of those who were cut off may then be passed over.
-- **Where several marks each affect a rescue,** those two rules don't hold. One more mark may then change a call that it has no part in, or lose someone who was reached.
+- **Where several marks each affect a rescue,** those two rules needn't hold. One more mark may then change a call that it has no part in, or lose someone who was reached.
 
 ## When a call goes unanswered
 
@@ -103,7 +103,7 @@ Reports are only on the cards. They're given no time, nothing is saved for them,
 - If one unreachable member is below another, each has a rescue of their own. Someone outside the lower branch may be its backup, once they've heard.
 - A backup waits until the call has gone unanswered, with the rare exception in the next point, and fits backup calls around their regular ones. They phone in the order that reaches the last of those people and their branches soonest, and on a tie the one with the smallest sum of their hearing times.
 - With several absences, a backup takes them one at a time, and fits each one's calls around those that they have already. Which absence goes first follows the order in which the rescues were found, so the other way round may be quicker. Like any caller, they order their calls as if everyone further down will answer. Rarely, the unanswered call can itself only come of a backup call that's waiting for it. Then backup calls go ahead singly, on the strength of an unanswered call further up, until the rest can wait their turn.
-- Each duty on a card is planned for one absence. A card numbers its calls in the order for that absence, and tells a backup to stop at the number of calls that they offered. For several absences, mark them on the page. The cards are in English.
+- Each duty on a card is planned for one absence, and its calls are numbered in the order for that absence. A card tells a backup to stop at the number of calls that they offered. For several absences, mark them on the page. The cards are in English.
 - **Remove** finds new callers for a member's callees, trying that member's own caller first. It refuses if it finds none, or after 200 dead ends.
 - A half-filled form isn't kept: Escape drops it, and a reload drops that or a name for the tree that's still being typed. The example is replaced without asking if only its name or times were changed. Stet's guide says that a browser that's killed can lose its last minute of saves, and the page doesn't guard against that.
 - Two names are the same if they differ only in case, or in how many spaces separate their words, or in the kind of space. So are two languages. That holds in the form, in a paste and in a file. A name is kept as it was typed.
@@ -111,7 +111,7 @@ Reports are only on the cards. They're given no time, nothing is saved for them,
 
 ## Known limits
 
-The owner has chosen to leave these as they are. REVIEWS.md has an example of each.
+The owner has chosen to leave these as they are. REVIEWS.md says how each was found.
 
 - **Someone can wait overnight although the backups could have reached them at once,** if that would take one backup passing a call along to another.
 - **A seventh call can cost a day,** since a list of more than six is begun by a rule of thumb.
@@ -119,7 +119,7 @@ The owner has chosen to leave these as they are. REVIEWS.md has an example of ea
 - **A report can be due after the starter has gone out,** and the card doesn't say so.
 - **A branch has no report if nobody below its head has a call to spare,** and the starter's card doesn't say why. A pasted newcomer with an empty Calls cell offers none.
 - **With two absences, a chosen backup's spare call may go unused.**
-- **Remove can refuse when everyone could be given a caller,** even in a tree of nine, since it gives up after 200 dead ends. Moving one of the callees first gets round it.
+- **Remove can refuse when everyone could be given a caller,** even in a tree of nine, since it gives up after 200 dead ends. Moving one of the callees first may get round it.
 - **With more than 8 to place, a paste can leave out people who would fit.**
 - **`06:00-09:00 pm` is read as 6 am–9 pm,** and `9 am-05:00` as 9 am–5 am. The preview shows what was read.
 - **In the form, Enter takes the first language that's suggested,** so Ga becomes Bengali. Tab keeps what was typed.
