@@ -32,9 +32,9 @@ pub fn is_same(first: Str, second: Str) -> Bool { key_of(first) == key_of(second
 fn without_repeats(languages: [Text]) -> List<Text> {
   claim result.is_empty() == languages.is_empty()
 
-  var kept = List<Text>()
+  var kept = List<Text>(), keys = Set<Text>()
   for language in languages {
-    if not kept.any(other => is_same(other, language)) { kept.push(language) }
+    if keys.add(key_of(language)) { kept.push(language) }
   }
 
   kept
