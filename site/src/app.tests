@@ -1,6 +1,6 @@
-import test_tabs { css, open_tab, role }
+import test_tabs { BrowserTab, css, open_tab, role }
 import ./helpers { six, volunteer }
-import ./page_helpers { figures, open_with, row, rows, toggle_mark }
+import ./page_helpers { figures, open_with, open_with_seven, row, rows, toggle_mark }
 import ./tree { Members }
 
 with test_tabs
@@ -66,6 +66,34 @@ test "every section has Linh phone Walt before Carlos when she stands in for Mar
     expect tab.texts(css(names)).filter(name => name is "Walt Jensen" | "Carlos Vega")
       == ["Walt Jensen", "Carlos Vega"]
   }
+}
+
+// The time, caller and callee of each row of the Call list. It ends back on the outline.
+fn call_list(tab: BrowserTab) -> List<Text> {
+  tab.click("Call list")
+  cells = tab.texts(css("tbody td:nth-child(-n+3)"))
+  tab.click("Outline")
+  cells.chunks(3).map(call => call.join(" "))
+}
+
+test "marking only someone who makes no calls changes no caller or time" {
+  tab = open_with_seven()
+  unmarked = call_list(tab)
+  toggle_mark(tab, "Ed")
+  expect figures(tab)[1] == "6 of 7"
+  expect unmarked.size == 6 and call_list(tab) == unmarked
+}
+
+test "a backup covers two absences, and a third mark on someone with no calls changes nothing" {
+  tab = open_with_seven()
+  for name in ["Bo", "Cy"] { toggle_mark(tab, name) }
+  tab.click("Call list")
+  expect tab.texts(css("tbody tr")).filter(call => call.contains("Backup"))
+    == ["5:15 pm Di Flo English Backup for Bo", "9:00 am next day Di Gus English Backup for Cy"]
+  expect figures(tab)[1] == "5 of 7"
+  with_two_marks = call_list(tab)
+  toggle_mark(tab, "Ed")
+  expect figures(tab)[1] == "4 of 7" and call_list(tab) == with_two_marks
 }
 
 // Everyone but the last level phones six people, so the last hears after three rounds of six calls.

@@ -17,6 +17,18 @@ pub const three = """
   ann,Bo,,"English, Spanish",9 am-11 am; 5:30pm-11pm,1,555-0102
   """
 
+// Di has the only spare calls, and Gus is only in during the morning.
+pub const seven = """
+  Name,Languages,Hours,Calls,Caller,Notes,Dues
+  Ann,English,,4,,,paid
+  Bo,English,,1,Ann,,
+  Cy,English,,1,Ann,,
+  Di,English,,2,Ann,,
+  Ed,English,,0,Ann,,
+  Flo,English,,0,Bo,,
+  Gus,English,9am-11am,0,Cy,,
+  """
+
 pub fn plan_of(members: Members) -> Plan { Plan { tree: Tree.of(members) } }
 
 pub fn into_empty(text: Str) -> Preview { paste.preview(Plan { tree: Tree.empty() }, text) }

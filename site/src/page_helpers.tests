@@ -1,6 +1,7 @@
 // Steps and questions that the page tests share.
 import json
-import test_tabs { BrowserTab, css, open_blank_tab }
+import test_tabs { BrowserTab, css, open_blank_tab, open_tab }
+import ./list_helpers { seven }
 import ./plan { Plan }
 import ./tree { Members, Tree }
 
@@ -27,4 +28,25 @@ pub fn row(name: Str) -> Text { css(".member b", text: name) }
 pub fn toggle_mark(tab: BrowserTab, name: Str) {
   tab.click(row(name))
   tab.click("Mark unreachable")
+}
+
+pub fn preview_list(tab: BrowserTab, text: Str) {
+  tab.click("File")
+  tab.click(css(".file-menu button", text: "Paste a list"))
+  tab.type("Member list", text)
+  tab.click("Preview")
+}
+
+// Opens the page on an empty tree whose first call is at five, and previews the list `seven`.
+pub fn open_on_preview_of_seven() -> BrowserTab {
+  tab = open_tab("/")
+  tab.click("Start your own tree")
+  preview_list(tab, seven)
+  tab
+}
+
+pub fn open_with_seven() -> BrowserTab {
+  tab = open_on_preview_of_seven()
+  tab.click("Accept")
+  tab
 }

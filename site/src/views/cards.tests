@@ -285,6 +285,13 @@ test "a tie goes to whoever's card comes first, however their names are written"
   expect expected_by_ann(tab) == ["Bo’s branch: {first} ({number}) should hear at 5:20 pm."]
 }
 
+test "the cards go by character code, so small and accented letters come after Z" {
+  var members = six()
+  for (id, name) in [(bo, "Émile"), (cy, "de Vries"), (di, "Zed")] { members[id].name = name }
+  expect open_cards_at_five(members).texts(css(".calling-card h2"))
+    == ["Ann", "Ed", "Flo", "Zed", "de Vries", "Émile"]
+}
+
 test "no report is due once a branch has nobody below its head, until that's undone" {
   tab = open_cards_at_five(with_two_branches())
   tab.click("Outline")

@@ -1,16 +1,12 @@
 import test_tabs { BrowserTab, css, open_tab, role }
 import ../helpers
 import ../list_helpers { three }
-import ../page_helpers { figures, open_with, row, rows, toggle_mark }
+import ../page_helpers {
+  figures, open_on_preview_of_seven, open_with, open_with_seven, preview_list, row, rows,
+  toggle_mark,
+}
 
 with test_tabs
-
-fn preview_list(tab: BrowserTab, text: Str) {
-  tab.click("File")
-  tab.click("Paste a list")
-  tab.type("Member list", text)
-  tab.click("Preview")
-}
 
 fn outcome(tab: BrowserTab) -> List<Text> { tab.texts(css(".outcome p")) }
 
@@ -43,6 +39,15 @@ test "a list replaces the example once its preview is accepted, and Undo brings 
   expect figures(tab)[0] == "10:05 pm after 5 h 5 min"
   tab.click("Undo")
   expect rows(tab) == example and tab.is_disabled("Undo")
+}
+
+test "the preview names each column that's ignored, and the day if the last call is a later one" {
+  tab = open_on_preview_of_seven()
+  expect outcome(tab) == [
+    "If everyone answers, the last person hears at 9:05 am next day.",
+    "Ignored columns: Notes, Dues.",
+  ]
+  expect tab.texts(css(".added h3")) == ["7 added"] and added(tab).size == 7
 }
 
 test "the empty page takes a list, which is still there on going back from its preview" {
@@ -147,6 +152,14 @@ test "the preview says who is left out, and a mark stays" {
     == ["Di is left out, because everyone who could phone Di has used up their offer."]
   tab.click("Accept")
   expect figures(tab) == ["5:10 pm after 10 min", "3 of 5", "0", "1"]
+}
+
+test "the preview names everyone who is still marked" {
+  tab = open_with_seven()
+  for name in ["Bo", "Cy"] { toggle_mark(tab, name) }
+  preview_list(tab, "Name,Phone\nEd,555-0105")
+  expect outcome(tab)[1]
+    == "With Bo and Cy still marked unreachable, the word reaches 5 of 7 by 9:05 am next day."
 }
 
 test "a preview that another tab has overtaken is made again, and not accepted" {

@@ -1,6 +1,6 @@
 import test_tabs { css, open_tab }
 import ../helpers { six, with_one_spare_call }
-import ../page_helpers { figures, open_with, row, rows, toggle_mark }
+import ../page_helpers { figures, open_with, open_with_seven, row, rows, toggle_mark }
 
 with test_tabs
 
@@ -69,4 +69,15 @@ test "the example's weak spot is found before anyone is marked" {
   expect tab.texts(css(".weak-spots h3")) == ["Without Yusuf Noor"]
   expect tab.texts(css(".weak-spots li"))
     == ["Layla Haddad is cut off. Nobody outside the branch shares a language with them."]
+}
+
+test "a tree that has no weak spot says so" {
+  expect open_with_seven().texts(css(".weak-spots p"))
+    == ["None. If any one person misses their call, everyone else still hears."]
+}
+
+test "someone who makes no calls has none to take over" {
+  tab = open_with_seven()
+  toggle_mark(tab, "Ed")
+  expect tab.texts(css(".rescue li")) == ["There are no calls to take over."]
 }

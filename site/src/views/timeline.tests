@@ -1,6 +1,7 @@
 import test_tabs { BrowserTab, css }
-import ../helpers { between, flo, six }
-import ../page_helpers { open_with, toggle_mark }
+import ../helpers { ann, between, flo, six, volunteer }
+import ../page_helpers { open_with, open_with_seven, toggle_mark }
+import ../tree { Members }
 
 with test_tabs
 
@@ -33,6 +34,21 @@ test "the timeline puts each call in its caller's lane, and draws a long wait sh
       .map(box => ((box.x - ruler.x) * 6.0 / ruler.width).to_fixed(1))
     expect columns == ["0.0", "1.0", "2.0", "3.0", "5.0"]
   }
+}
+
+test "the ruler gives the day of a call that waits overnight" {
+  tab = open_with_seven()
+  tab.click("Timeline")
+  expect tab.texts(css(".tick")) == ["5:00 pm", "5:05 pm", "5:10 pm", "5:15 pm", "9:00 am day 2"]
+  expect tab.texts(css(".wait")) == ["15 h 40 min wait"]
+}
+
+test "the timeline of a starter who is alone says how to get some calls" {
+  var members = Members()
+  members[ann] = volunteer("Ann", none, 4)
+  tab = open_with(members)
+  tab.click("Timeline")
+  expect tab.is_visible("There are no calls yet. Add a second member in the outline.")
 }
 
 test "the call list has every call, from the earliest" {
