@@ -1,4 +1,5 @@
 import ./clock
+import ./forecast { Forecast }
 import ./helpers { ann, between, bo, cy, di, ed, gus, hal, speaker, volunteer, with_a_busy_starter }
 import ./hours { Span }
 import ./member { Member }
@@ -10,7 +11,7 @@ fn without_cy(members: Members, begins: clock.TimeOfDay) -> Plan {
 }
 
 fn call_to(plan: Plan, callee: Id) -> Text {
-  today = plan.forecast().today
+  today = Forecast.of(plan).today
   "{clock.time_and_day(today.starts[callee])} {plan.tree.name(today.relay.links[callee].caller)}"
 }
 
@@ -75,7 +76,7 @@ fn with_no_settled_order() -> Members {
 test "a call that would be late in either backup's best order is still made on time" {
   plan = Plan { ..without_cy(with_no_settled_order(), 5 * 60 + 30), call_length: 30 }
   expect call_to(plan, di).starts_with("9:30 am")
-  expect plan.forecast().today.relay.reached() == 15
+  expect Forecast.of(plan).today.relay.reached() == 15
 }
 
 test "an absence that has no part in a handover doesn't undo it" {

@@ -1,4 +1,5 @@
 import ./example
+import ./forecast { Forecast }
 import ./list_helpers { as_list, calls, into_empty, once_a_tree }
 import ./member { Member }
 import ./tree { Tree }
@@ -7,7 +8,7 @@ test "the example's twenty members all hear by 6:05 pm, when Mateo has just come
   people = example.cooperative().tree.members.values().map(it => Member { ..it, caller: none })
   after = into_empty(as_list(people[..1] + people[1..].sorted_by(it => it.name), Map())).after
   expect after.tree.members.size == 20 and after.tree.name(after.tree.starter) == "Rosa Delgado"
-  expect after.forecast().usual.finish() == 18 * 60 + 5
+  expect Forecast.of(after).usual.finish() == 18 * 60 + 5
 }
 
 test "the largest offer doesn't go first if that would keep everyone waiting until morning" {
@@ -41,7 +42,7 @@ test "a branch with fewer spare calls goes first if someone in it is about to go
     Ivy,English,0,9am-5:30pm,Hal
     """)
   expect calls(pasted.after)[0] == "Ann > Di 5:05 pm"
-  expect pasted.after.forecast().usual.finish() == 17 * 60 + 30
+  expect Forecast.of(pasted.after).usual.finish() == 17 * 60 + 30
 }
 
 test "a list always gives the same tree, however its rows are shuffled below the starter's" {

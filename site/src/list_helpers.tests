@@ -1,5 +1,6 @@
 // Lists, and questions about their previews, that the tests of pasting share.
 import random
+import ./forecast { Forecast }
 import ./member { Id, Member }
 import ./member_list
 import ./paste { Preview }
@@ -39,7 +40,7 @@ pub fn id_of(plan: Plan, name: Str) -> Id {
 
 // Each call when everyone answers, as "Ann > Bo 5:05 pm", with the time that the callee hears.
 pub fn calls(plan: Plan) -> List<Text> {
-  plan.forecast().usual.calls().map(call => {
+  Forecast.of(plan).usual.calls().map(call => {
     heard = clock.time_and_day(call.start + plan.call_length)
     "{plan.tree.name(call.caller)} > {plan.tree.name(call.callee)} {heard}"
   })

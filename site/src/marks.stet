@@ -1,8 +1,8 @@
 // The day with the coordinator's marks. Picking backups afresh for each new mark can undo a rescue
 // that it has no part in, so this also looks at the day without such marks.
+import ./days { Usual }
 import ./member { Id }
 import ./ordering { Orderer }
-import ./plan { Usual }
 import ./relay { Link, Relay, only_absences_change_calls }
 import ./routing
 import ./schedule { Schedule }
@@ -12,7 +12,7 @@ import ./tree {
 
 part proofs/marks
 
-pub fn book(usual: Usual, marked: [Id], edit orderer: Orderer) -> Schedule {
+pub fn day_with(usual: Usual, marked: [Id], edit orderer: Orderer) -> Schedule {
   proved require identical(orderer.tree, usual.relay.tree) and are_marks_in(orderer.tree, marked)
   claim is_day_with(result, usual, marked, old orderer)
 
@@ -44,14 +44,14 @@ pub fn book(usual: Usual, marked: [Id], edit orderer: Orderer) -> Schedule {
   }
 
   top = found else return book_past_bystanders(usual, marked, edit orderer)
-  first = plan.book_without(usual, [top], edit orderer)
+  first = days.rerouted(usual, [top], edit orderer)
   prove identical(some(first), day_without(usual, top, old orderer))
   afresh = book_past_bystanders(usual, marked, edit orderer)
   if afresh.relay.loses_nobody_of(first.relay) or not have_no_part_in(first.relay, top, marked) {
     return afresh
   }
 
-  plan.book_onward(usual, first.relay, marked, edit orderer)
+  days.rerouted(usual, marked, edit orderer, keeping: first.relay)
 }
 
 // The day with just one mark, for the claims to compare with.
@@ -59,7 +59,7 @@ fn day_without(usual: Usual, head: Id, orderer: Orderer) -> Schedule? {
   proved require identical(orderer.tree, usual.relay.tree) and head != orderer.tree.starter
 
   var own = copy orderer
-  plan.book_without(usual, [head], edit own)
+  days.rerouted(usual, [head], edit own)
 }
 
 spec fn adds_idle_outsiders(alone: Relay, head: Id, marked: [Id]) -> Bool {
@@ -117,7 +117,7 @@ fn book_past_bystanders(usual: Usual, marked: [Id], edit orderer: Orderer) -> Sc
   }
 
   if marked.size > 1 and involved.size < marked.size {
-    day = plan.book_without(usual, involved, edit orderer)
+    day = days.rerouted(usual, involved, edit orderer)
     prove every head in marked {
       if involved == [head] { identical(some(day), day_without(usual, head, old orderer)) }
     }
@@ -128,7 +128,7 @@ fn book_past_bystanders(usual: Usual, marked: [Id], edit orderer: Orderer) -> Sc
     }
   }
 
-  plan.book_without(usual, marked, edit orderer)
+  days.rerouted(usual, marked, edit orderer)
 }
 
 // A bystander is phoned as usual and has no regular calls, so they'd only be missed as a backup.

@@ -1,5 +1,6 @@
 import random
 import ./clock { TimeOfDay }
+import ./forecast { Forecast }
 import ./helpers { short_tree }
 import ./outlook
 import ./plan { Plan }
@@ -12,12 +13,12 @@ test "marking people who are cut off, and outsiders who make no calls, loses nob
   var rng = random.new(seed)
   drawn = Plan { tree: short_tree(edit rng, 16), begins }
   ids = drawn.tree.members.keys()
-  alone = Plan { ..drawn, unreachable: [2] }.forecast().today
+  alone = Forecast.of(Plan { ..drawn, unreachable: [2] }).today
   cut_off = outlook.with_status(alone, :cut_off)
   idle = ids.filter(id => alone.relay.load(id) == 0 and not drawn.tree.is_in_branch(id, 2))
   mixed = (cut_off + idle).filter(_ => rng.below(2) == 0)
   for others in cut_off.map(id => List.filled(1, id)) + [mixed] {
-    both = Plan { ..drawn, unreachable: others + [2] }.forecast().today
+    both = Forecast.of(Plan { ..drawn, unreachable: others + [2] }).today
     lost = ids.filter(id => alone.heard_at(id) is not none and both.heard_at(id) is none)
     expect lost.all(id => others.has(id))
   }

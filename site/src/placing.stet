@@ -1,5 +1,6 @@
 // Finds callers for the newcomers who have none. It only proposes them: `merging.settle` checks
 // them.
+import ./forecast { Forecast }
 import ./fullest
 import ./hours
 import ./improving
@@ -14,7 +15,7 @@ const most_work = 20_000_000
 // `base` is the plan that the list adds to.
 pub fn find_callers(roll: Roll, base: Plan) -> Map<Id, Id> {
   fixed = Plan { ..base, tree: merging.joined(roll, Map()), unreachable: [] }
-  start = Sketch(roll, base.tree, fixed.forecast().usual)
+  start = Sketch(roll, base.tree, Forecast.of(fixed).usual)
   order = by_priority(start, base)
   var sketch = copy start
   sketch.fill(order)

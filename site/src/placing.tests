@@ -1,4 +1,5 @@
 import random
+import ./forecast { Forecast }
 import ./list_helpers { as_list, calls, id_of, into_empty, left_out, once_a_tree, three }
 import ./paste
 import ./clock
@@ -9,7 +10,7 @@ fn english_speakers(offers: [Int]) -> Text {
   text
 }
 
-fn finish(plan: Plan) -> Text { clock.time_and_day(plan.forecast().usual.finish()) }
+fn finish(plan: Plan) -> Text { clock.time_and_day(Forecast.of(plan).usual.finish()) }
 
 test "sixteen people hear in four rounds of calls, if the largest offers go first" {
   pasted = into_empty(english_speakers([4, 0, 0, 0, 0, 0, 0, 0, 0, 1, 1, 1, 1, 2, 2, 3]))
@@ -67,7 +68,7 @@ test "where anyone can phone anyone, no tree has more people or finishes sooner"
   set_time_limit(120s)
   plain = offers.map(offered => Int(offered))
   after = into_empty(english_speakers(plain)).after
-  rounds = (after.forecast().usual.finish() - after.begins) / after.call_length
+  rounds = (Forecast.of(after).usual.finish() - after.begins) / after.call_length
   expect (after.tree.members.size, rounds) == fewest_rounds(plain)
 }
 
@@ -105,6 +106,6 @@ test "200 people who can all phone each other finish as soon as that" {
   (one_in, most) = each((1, 3), (1, 2), (8, 30), (40, 200))
   offers = List.filled_by(200, at => if at % one_in == 0 { most - rng.below(most) } else { 0 })
   after = into_empty(english_speakers(offers)).after
-  rounds = (after.forecast().usual.finish() - after.begins) / after.call_length
+  rounds = (Forecast.of(after).usual.finish() - after.begins) / after.call_length
   expect (after.tree.members.size, rounds) == rounds_by_largest_offer(offers)
 }

@@ -1,6 +1,7 @@
 import random
 import ./clock
 import ./example
+import ./forecast { Forecast }
 import ./helpers {
   ann, between, bo, cy, di, ed, flo, gus, hal, random_tree, six, speaker, volunteer,
   with_a_busy_starter, with_one_spare_call,
@@ -9,6 +10,7 @@ import ./hours { Span }
 import ./list_helpers { id_of, into_empty }
 import ./outlook
 import ./paste
+import ./relay { Link }
 import ./tree { Members }
 
 fn at_nine(members: Members, unreachable: List<Id>) -> Plan {
@@ -16,7 +18,7 @@ fn at_nine(members: Members, unreachable: List<Id>) -> Plan {
 }
 
 fn calls(plan: Plan) -> List<Text> {
-  plan.forecast().today.calls().map(call => {
+  Forecast.of(plan).today.calls().map(call => {
     "{clock.time_and_day(call.start)} {plan.tree.name(call.caller)}>{plan.tree.name(call.callee)}"
   })
 }
@@ -25,7 +27,7 @@ test "each caller begins once they've heard, and phones one person at a time" {
   plan = at_nine(six(), [])
   expect calls(plan)
     == ["9:00 am Ann>Cy", "9:05 am Cy>Ed", "9:05 am Ann>Bo", "9:10 am Ed>Flo", "9:10 am Cy>Di"]
-  expect plan.forecast().today.finish() == 9 * 60 + 15
+  expect Forecast.of(plan).today.finish() == 9 * 60 + 15
 }
 
 test "a backup has to hear before they can help" {
@@ -55,7 +57,7 @@ test "a backup who is free now is preferred to one who isn't" {
   expect calls(at_nine(members, [ed])).has("9:10 am Bo>Flo")
 }
 
-fn last_hears(plan: Plan) -> Text { clock.time_and_day(plan.forecast().today.finish()) }
+fn last_hears(plan: Plan) -> Text { clock.time_and_day(Forecast.of(plan).today.finish()) }
 
 fn example_without(name: Str, begins: TimeOfDay) -> Plan {
   usual = example.cooperative()
@@ -73,7 +75,7 @@ test "a backup catches Walt before his hours end" {
 fn hears(plan: Plan, name: Str) -> Text {
   id = plan.tree.members.keys().first_where(it => plan.tree.name(it) == name)
     else panic("no {name}")
-  outlook.arrival(plan.forecast().today, id)
+  outlook.arrival(Forecast.of(plan).today, id)
 }
 
 test "a backup with time for one call tonight leaves the other to someone who is free" {
@@ -116,7 +118,7 @@ test "a chosen backup keeps their call, however late" {
   expect calls(without_cy(members, 9 * 60 + 40)).has("8:00 am next day Ann>Di")
 }
 
-fn cut_off(plan: Plan) -> List<Id> { outlook.with_status(plan.forecast().today, :cut_off) }
+fn cut_off(plan: Plan) -> List<Id> { outlook.with_status(Forecast.of(plan).today, :cut_off) }
 
 test "the last spare call goes to four people further down, and not to one at the top" {
   plan = at_nine(with_one_spare_call(), [cy])
@@ -289,11 +291,11 @@ test "when backups would wait for each other, one call goes ahead and the rest s
 }
 
 test "an unanswered last call doesn't count as someone hearing" {
-  expect at_nine(six(), [di, flo]).forecast().today.finish() == 9 * 60 + 10
+  expect Forecast.of(at_nine(six(), [di, flo])).today.finish() == 9 * 60 + 10
 }
 
 test "marks that a file repeats or makes up are ignored" {
-  expect at_nine(six(), [di, ann, 99, di]).forecast().today.relay.unreachable == [di]
+  expect Forecast.of(at_nine(six(), [di, ann, 99, di])).today.relay.unreachable == [di]
 }
 
 test "a mark goes when its member leaves or becomes the starter" {
@@ -320,7 +322,7 @@ test "every call is booked, and everyone hears if everyone answers" (
   size = rng.below(14)
   var plan = Plan { tree: random_tree(edit rng, size), begins, call_length }
   for id in plan.tree.members.keys() { plan.mark(id, rng.below(4) == 0) }
-  Forecast { usual, today } = plan.forecast()
+  Forecast { usual, today } = Forecast.of(plan)
 
   expect today.starts.keys().sorted() == today.relay.links.keys().sorted()
   for id, _ in plan.tree.members {
@@ -336,7 +338,7 @@ test "every call is booked, and everyone hears if everyone answers" (
 }
 
 fn callers_outside(plan: Plan, head: Id) -> Map<Id, Link> {
-  var links = plan.forecast().today.relay.links
+  var links = Forecast.of(plan).today.relay.links
   links.retain((id, _) => not plan.tree.is_in_branch(id, head))
   links
 }
@@ -393,7 +395,7 @@ test "marking Flo, who phones nobody, doesn't leave Hal until the next day" {
     "7:10 pm Di>Flo",
     "7:15 pm Di>Gus",
   ]
-  expect last_hears(plan) == "7:20 pm" and plan.forecast().today.relay.reached() == 6
+  expect last_hears(plan) == "7:20 pm" and Forecast.of(plan).today.relay.reached() == 6
 }
 
 // Without Bo, nobody can phone Cy, and the spare calls don't stretch to Ed.
@@ -416,7 +418,7 @@ test "marking Cy, who is cut off already, doesn't lose Di and Jo" {
   plan = pasted_and_marked(list_c, if each(false, true) { names.reversed() } else { names })
   expect calls(plan)[3..].map(call => Text(call.cut_last(' ').1 else "")).sorted()
     == ["Di>Jo", "Flo>Ivy", "Gus>Di", "Hal>Flo"]
-  expect plan.forecast().today.relay.reached() == 7 and cut_off(plan) == [id_of(plan, "Ed")]
+  expect Forecast.of(plan).today.relay.reached() == 7 and cut_off(plan) == [id_of(plan, "Ed")]
 }
 
 test "a rescue that's kept counts toward the nearest absence, and may reach more" {
@@ -433,7 +435,7 @@ test "a rescue that's kept counts toward the nearest absence, and may reach more
     Mo,English,0,Ivy
     """
   plan = paste.preview(plan, more).after
-  links = plan.forecast().today.relay.links
+  links = Forecast.of(plan).today.relay.links
   for (callee, caller, head) in [("Di", "Gus", "Bo"), ("Flo", "Hal", "Cy"), ("Kit", "Lu", "Cy")] {
     expect links[id_of(plan, callee)]
       == Link { caller: id_of(plan, caller), covering: id_of(plan, head) }

@@ -1,6 +1,6 @@
 // Who phones the starter back from each branch, to repeat the message.
+import ./days { Usual }
 import ./member { Id }
-import ./plan { Usual }
 import ./relay { are_matched }
 import ./rescues { Standby }
 import ./tree { call_count }
@@ -81,10 +81,10 @@ fn pick(standby: Standby, head: Id) -> Reporter? {
   below = tree.members.keys().filter(id => id != head and tree.is_in_branch(id, head))
   able = below.filter(id => can_report(standby, id))
   best = try able.min_by(id => {
-    (-plan.usual_time(standby.usual, id), -tree.callers_above(id).size, tree.name(id))
+    (-days.usual_time(standby.usual, id), -tree.callers_above(id).size, tree.name(id))
   })
 
-  Reporter { id: best, hears_at: plan.usual_time(standby.usual, best) }
+  Reporter { id: best, hears_at: days.usual_time(standby.usual, best) }
 }
 
 // A report is a call like any other. It mustn't take one that a backup duty needs.

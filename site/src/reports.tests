@@ -1,5 +1,6 @@
 import random
 import ./clock { TimeOfDay }
+import ./forecast { Forecast }
 import ./helpers {
   ann, between, bo, cy, di, ed, flo, gus, random_tree, short_tree, volunteer, with_two_branches,
 }
@@ -8,7 +9,7 @@ import ./plan { Plan }
 import ./tree { Members, Tree }
 
 fn reports_for(drawn: Plan) -> List<Report> {
-  by_branch(rescues.on_standby(drawn.forecast().usual))
+  by_branch(rescues.on_standby(Forecast.of(drawn).usual))
 }
 
 // Each branch's head and reporter, and when they hear.
@@ -92,8 +93,9 @@ test "a report needs a call to spare beside the longest duty, and not beside the
 // day of each absence.
 fn slow_reports(drawn: Plan) -> List<Report> {
   tree = drawn.tree
-  days = tree.members.keys().map(id => Plan { ..drawn, unreachable: [id] }.forecast().today.calls())
-  calls = Plan { ..drawn, unreachable: [] }.forecast().today.calls()
+  days =
+    tree.members.keys().map(id => Forecast.of(Plan { ..drawn, unreachable: [id] }).today.calls())
+  calls = Forecast.of(Plan { ..drawn, unreachable: [] }).today.calls()
   calls.filter(call => call.caller == tree.starter).map(first => {
     var best: Reporter? = none, level: List<Id> = [first.callee]
     while not level.is_empty() {

@@ -1,7 +1,7 @@
 // Reports of who takes over a branch, and of why someone can't be reached.
+import ./days { Usual }
 import ./member { Id, can_talk, share_language }
 import ./ordering { Orderer }
-import ./plan { Usual }
 import ./relay { Link, Relay, only_absences_change_calls }
 import ./routing
 import ./schedule { Schedule }
@@ -182,7 +182,7 @@ fn rehearse(usual: Usual, head: Id, edit orderer: Orderer) -> Rescue {
   claim result.head == head and is_sound(usual.relay.tree, result)
   claim orderer.is_set_like(old orderer)
 
-  booked = plan.book_without(usual, [head], edit orderer)
+  booked = days.rerouted(usual, [head], edit orderer)
   rescue = rescue_of(booked, head)
   prove every share in rescue.shares { keeps_the_rules(usual.relay.tree, head, share) } by {
     shares_keep_the_rules(booked, head, share)

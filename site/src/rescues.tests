@@ -1,15 +1,17 @@
 import random
 import ./clock { TimeOfDay }
+import ./forecast { Forecast }
 import ./helpers { ann, between, bo, cy, di, ed, flo, short_tree, six, volunteer }
+import ./plan
 import ./reach
 import ./tree { Members, Tree }
 
 fn rescue_of_cy(members: Members, unreachable: [Id]) -> Rescue {
-  rescue_of(plan.Plan { tree: Tree.of(members), unreachable }.forecast().today, cy)
+  rescue_of(Forecast.of(plan.Plan { tree: Tree.of(members), unreachable }).today, cy)
 }
 
 test "each caller but the starter has a rescue on standby" {
-  standby = on_standby(plan.Plan { tree: Tree.of(six()) }.forecast().usual).rescues
+  standby = on_standby(Forecast.of(plan.Plan { tree: Tree.of(six()) }).usual).rescues
   expect standby == [
     Rescue { head: cy, shares: [Share { backup: bo, callees: [ed, di] }], stranded: [] },
     Rescue { head: ed, shares: [Share { backup: di, callees: [flo] }], stranded: [] },
@@ -52,7 +54,7 @@ test "standby duties are shared out, and don't all land on the most generous mem
   }
 
   members[13].offered = 9
-  standby = on_standby(plan.Plan { tree: Tree.of(members) }.forecast().usual).rescues
+  standby = on_standby(Forecast.of(plan.Plan { tree: Tree.of(members) }).usual).rescues
   backups = standby.flat_map(rescue => rescue.shares.map(share => share.backup))
   expect standby.size == 12
   expect backups.all(backup => backups.count(other => other == backup) <= 4)
@@ -88,7 +90,7 @@ test "with one absence, no other choice of backups reaches more people" (
   set_time_limit(120s)
   var rng = random.new(seed)
   tree = short_tree(edit rng, 12)
-  today = plan.Plan { tree, begins, unreachable: [2] }.forecast().today
+  today = Forecast.of(plan.Plan { tree, begins, unreachable: [2] }).today
   reached =
     tree.members.count((id, _) => tree.is_in_branch(id, 2) and today.heard_at(id) is not none)
   expect reached == best_rescue(tree, 2, callees_of(tree, 2), []).0

@@ -5,6 +5,7 @@ import widgets/toasts
 import ./clock { TimeOfDay }
 import ./edits { Edit }
 import ./example
+import ./forecast { Forecast }
 import ./hours { CallLength }
 import ./member { Id }
 import ./paste { Preview }
@@ -26,7 +27,7 @@ var chosen: Id? = none
 
 pub live current = @store.value
 pub live members = @current.tree.members
-live forecast = @current.forecast()
+live forecast = Forecast.of(@current)
 pub live usual = @forecast.usual
 pub live today = @forecast.today
 pub live standby = rescues.on_standby(@usual)

@@ -1,6 +1,8 @@
 import random
 import ./card
+import ./days
 import ./edits
+import ./forecast { Forecast }
 import ./helpers { random_tree, short_tree, slow_end_of_call, volunteer }
 import ./hours { CallLength, Span }
 import ./member { can_talk }
@@ -76,7 +78,7 @@ fn Rehearsal.times(edit self, caller: Id, order: [Id], from: Int, busy: [Int]) -
 
 // The least (last, sum) of the times when these callees and their branches could hear.
 fn Rehearsal.best(edit self, backup: Id, callees: [Id]) -> (Int, Int)? {
-  from = max(plan.usual_time(@usual, backup), plan.usual_time(@usual, @head))
+  from = max(days.usual_time(@usual, backup), days.usual_time(@usual, @head))
   busy = @usual.calls().filter(call => call.caller == backup).map(call => call.end)
   every_order(callees).map(order => last_and_sum(@times(backup, order, from, busy))).min()
 }
@@ -92,7 +94,7 @@ test "with one absence, no other order of a backup's calls is better" (
   drawn = random_plan(edit rng, call_length)
   tree = drawn.tree
   for head in tree.members.keys() {
-    forecast = Plan { ..drawn, unreachable: [head] }.forecast()
+    forecast = Forecast.of(Plan { ..drawn, unreachable: [head] })
     var model = Rehearsal {
       usual: forecast.usual,
       head,
@@ -148,7 +150,7 @@ test "with one absence, nobody waits an hour for a call that another backup was 
   var drawn = random_plan(edit rng, call_length)
   if each(false, true) { drawn.tree = short_tree(edit rng, 12) }
   for head in drawn.tree.members.keys() {
-    expect kept_waiting(Plan { ..drawn, unreachable: [head] }.forecast().today, head) == []
+    expect kept_waiting(Forecast.of(Plan { ..drawn, unreachable: [head] }).today, head) == []
   }
 }
 
@@ -161,11 +163,11 @@ test "marking outsiders who make no calls changes no other call, whatever they o
   var drawn = random_plan(edit rng, call_length)
   if each(false, true) { drawn.tree = short_tree(edit rng, 12) }
   tree = drawn.tree
-  alone = Plan { ..drawn, unreachable: [2] }.forecast().today
+  alone = Forecast.of(Plan { ..drawn, unreachable: [2] }).today
   idle =
     tree.members.keys().filter(id => alone.relay.load(id) == 0 and not tree.is_in_branch(id, 2))
   for others in idle.map(id => List.filled(1, id)) + [idle, idle.filter(_ => rng.below(2) == 0)] {
-    both = Plan { ..drawn, unreachable: others + [2] }.forecast().today
+    both = Forecast.of(Plan { ..drawn, unreachable: others + [2] }).today
     expect both.relay.links == alone.relay.links and both.starts == alone.starts
   }
 }
@@ -180,8 +182,10 @@ test "a pick that keeps nobody waiting stands, and otherwise only an unchosen ba
   var orderer = Orderer(Frozen.of(drawn.tree), call_length)
   for head, person in drawn.tree.members {
     if person.caller is none { continue }
-    forecast = Plan { ..drawn, unreachable: [head] }.forecast()
-    picked = book_all(plan.reroute(forecast.usual, [head]), drawn.begins, edit orderer)
+    forecast = Forecast.of(Plan { ..drawn, unreachable: [head] })
+    relay =
+      days.pick_backups(orderer.tree, [head], (x, y) => days.likely_delay(forecast.usual, x, y))
+    picked = book_all(relay, drawn.begins, edit orderer)
     if kept_waiting(picked, head).is_empty() { expect forecast.today.calls() == picked.calls() }
     expect forecast.today.starts.keys().sorted() == picked.starts.keys().sorted()
     for callee, link in picked.relay.links {
@@ -198,10 +202,10 @@ test "each duty on a card has the calls of that one absence, in their order" (
 ) {
   var rng = random.new(seed)
   drawn = random_plan(edit rng, call_length)
-  usual = drawn.forecast().usual
+  usual = Forecast.of(drawn).usual
   cards = card.deal(rescues.on_standby(usual))
   for head in drawn.tree.members.keys() {
-    today = Plan { ..drawn, unreachable: [head] }.forecast().today
+    today = Forecast.of(Plan { ..drawn, unreachable: [head] }).today
     for it in cards {
       duty = it.duties.filter(duty => duty.head == head).flat_map(duty => duty.errands)
       expect duty.map(errand => errand.callee) == backup_calls(today, it.owner)

@@ -64,7 +64,7 @@ proof fn idle_outsiders_are_leaves(alone: Relay, head: Id, id: Id) {
   }
 }
 
-// Whether `found` leads `book` to the step that keeps each of its claims about `head`.
+// Whether `found` leads `day_with` to the step that keeps each of its claims about `head`.
 spec fn is_told_apart(alone: Relay, head: Id, marked: [Id], found: Id?) -> Bool {
   if adds_idle_outsiders(alone, head, marked) {
     found is none

@@ -1,6 +1,7 @@
 import random
 import test_tabs { BrowserTab, css, open_tab }
 import ../example
+import ../forecast { Forecast }
 import ../helpers {
   ann, between, bo, cy, di, ed, flo, gus, random_tree, six, speaker, volunteer, with_a_busy_starter,
   with_two_branches,
@@ -129,8 +130,8 @@ test "a card says to skip someone just if its owner can have two calls to make" 
   set_time_limit(120s)
   var rng = random.new(each(0..6))
   tree = random_tree(edit rng, 20)
-  days =
-    tree.members.keys().map(id => Plan { tree, begins: 9 * 60, unreachable: [id] }.forecast().today)
+  days = tree.members.keys()
+    .map(id => Forecast.of(Plan { tree, begins: 9 * 60, unreachable: [id] }).today)
   tab = open_with(tree.members)
   tab.click("Cards")
   for id, person in tree.members {
@@ -184,7 +185,7 @@ test "the example's printed cards have every call, text, duty and report that wa
   tree = cooperative.tree
   tab = open_tab("/")
   tab.click("Cards")
-  for dealt in card.deal(rescues.on_standby(cooperative.forecast().usual)) {
+  for dealt in card.deal(rescues.on_standby(Forecast.of(cooperative).usual)) {
     expected = dealt.errands.flat_map(errand => [errand.callee] + errand.alerts)
       + dealt.duties.flat_map(
         duty => [duty.head] + duty.errands.flat_map(errand => [errand.callee] + errand.alerts)

@@ -2,15 +2,16 @@
 import fields
 import extra/data_table
 import ../clock
+import ../days { Usual, usual_time }
+import ../forecast { Forecast }
 import ../hours
 import ../member { Id }
 import ../paste { Detail, Preview }
-import ../plan { Usual, usual_time }
 import ../tree { Members }
 import ../wording
 
 pub view PastePreview(preview: Preview) {
-  live forecast = preview.after.forecast()
+  live forecast = Forecast.of(preview.after)
   live changes = preview.changes()
   (was, now) = (preview.base.members, preview.after.tree.members)
 
