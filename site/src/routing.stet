@@ -40,6 +40,9 @@ pub fn resume(earlier: Relay, unreachable: [Id], delay: fn(Id, Link) -> Int) -> 
     invariant identical(relay.tree, earlier.tree) and relay.unreachable == unreachable
     invariant every id: Id { relay.links.has(id) == earlier.links.has(id) }
 
+    // A backup call belongs to the rescue of the nearest absence above its callee, which may now be
+    // a lower one. That decides whom the page says it's for, and which unanswered call it waits
+    // for.
     if link.covering is not none and missing_caller(relay, callee) is some(head) {
       relay.count_towards(callee, head)
     }

@@ -1,21 +1,6 @@
 // Why a mark that has no part in a rescue doesn't undo it.
 part of marks
 
-pub spec fn are_marks_in(tree: Tree, marked: [Id]) -> Bool {
-  marked.all_distinct(id => id)
-    and every id in marked { tree.members.has(id) and id != tree.starter }
-}
-
-pub spec fn is_day_with(day: Schedule, usual: Usual, marked: [Id], orderer: Orderer) -> Bool {
-  identical(day.relay.tree, usual.relay.tree)
-    and day.relay.unreachable == marked
-    and routing.is_routed(day.relay)
-    and day.is_complete()
-    and day.begins == usual.begins
-    and day.length == orderer.length
-    and (marked.size != 1 or every id: Id { not day.is_left_late(id) })
-}
-
 // An absence that has nobody below it leaves no call to be made.
 proof fn leaves_change_no_route(relay: Relay, unreachable: [Id]) {
   require routing.is_routed(relay) and relay.can_do_without(unreachable)
@@ -31,6 +16,26 @@ proof fn leaves_change_no_route(relay: Relay, unreachable: [Id]) {
     }
   } by {
     if not relay.unreachable.has(head) { leaves_have_nobody_below(relay.tree, id, head) }
+  }
+}
+
+proof fn idle_outsiders_are_bystanders(
+  usual: Usual,
+  marked: [Id],
+  orderer: Orderer,
+  involved: [Id],
+) {
+  require identical(orderer.tree, usual.relay.tree) and are_marks_in(orderer.tree, marked)
+  require involved == marked.filter(id => not is_bystander(usual.relay.tree, marked, id))
+  claim every head in marked {
+    if day_with_one_mark(usual, head, orderer) is some(alone)
+        and adds_idle_outsiders(alone.relay, head, marked) {
+      involved == [head] and alone.relay.can_do_without(marked)
+    }
+  } by {
+    if day_with_one_mark(usual, head, orderer) is some(alone) {
+      only_the_head_is_involved(alone.relay, head, marked)
+    }
   }
 }
 
@@ -72,6 +77,20 @@ spec fn is_told_apart(alone: Relay, head: Id, marked: [Id], found: Id?) -> Bool 
     found == head and have_no_part_in(alone, head, marked)
   } else {
     true
+  }
+}
+
+proof fn all_marks_are_told_apart(usual: Usual, marked: [Id], orderer: Orderer, found: Id?) {
+  require identical(orderer.tree, usual.relay.tree) and are_marks_in(orderer.tree, marked)
+  require found == marked.first_where(it => is_only_absent_branch(usual.relay.tree, it, marked))
+  claim every head in marked {
+    if day_with_one_mark(usual, head, orderer) is some(alone) {
+      is_told_apart(alone.relay, head, marked, found)
+    }
+  } by {
+    if day_with_one_mark(usual, head, orderer) is some(alone) {
+      marks_are_told_apart(alone.relay, head, marked, found)
+    }
   }
 }
 
