@@ -22,7 +22,7 @@ pub fn as_usual(begins: Size, edit orderer: Orderer) -> Schedule {
   claim every id, _ in orderer.tree.members { result.heard_at(id) is not none }
   claim result.relay.unreachable.is_empty()
 
-  usual = timing.book_all(routing.route(orderer.tree, [], (_, _) => 0), begins, edit orderer)
+  usual = timing.give_times(routing.route(orderer.tree, [], (_, _) => 0), begins, edit orderer)
   proof only_absences_change_calls(usual.relay)
   usual
 }
@@ -72,7 +72,8 @@ fn route_and_time(
     none => pick_backups(orderer.tree, unreachable, delay)
   }
 
-  handover.book_promptly(relay, begins, edit orderer, delay)
+  first = timing.give_times(relay, begins, edit orderer)
+  handover.hand_over_late_calls(first, edit orderer, delay)
 }
 
 // The first pick of backups, or a better one if that cuts someone off.

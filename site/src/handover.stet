@@ -1,5 +1,5 @@
 // Backups are picked before any call has a time, so a pick can leave someone waiting for hours.
-// This books the calls, and hands the late ones over to backups who are free, until none is left.
+// This hands the late calls over to backups who are free, a round at a time.
 import ./hours
 import ./member { Id }
 import ./ordering { Orderer }
@@ -14,81 +14,142 @@ const least_gain = 60
 // A booked backup call, which `link` could make at `start` instead.
 data Handover { callee: Id, link: Link, start: Size }
 
+// One round of handovers, before it's given times. `backup_calls` has every backup call as it would
+// then be, `relay` adds whatever follows from those, and `starts` has the times that they'd fit at.
+data Round { callees: List<Id>, backup_calls: BackupCalls, relay: Relay, starts: Map<Id, Size> }
+
+type BackupCalls = List<(Id, Link)>
+
 // For each member who has a call to spare, when their other calls start.
 type Diaries = Map<Id, List<Size>>
 
 // `delay` is for `routing.route`, in case a handover frees a call for someone who was cut off.
-pub fn book_promptly(
-  relay: Relay,
-  begins: Size,
+pub fn hand_over_late_calls(
+  take first: Schedule,
   edit orderer: Orderer,
   delay: fn(Id, Link) -> Int,
 ) -> Schedule {
-  proved require identical(orderer.tree, relay.tree) and routing.is_routed(relay)
-  claim is_booking_of(result, relay, begins, orderer) and orderer.is_set_like(old orderer)
-  claim if relay.unreachable.size == 1 {
+  proved require is_whole_day(first, orderer)
+  claim is_revision_of(result, old first, orderer) and orderer.is_set_like(old orderer)
+  claim if result.relay.unreachable.size == 1 {
     every id: Id { not result.is_left_late(id) }
   }
 
-  claim if relay.unreachable.size > 1 { result.relay.loses_nobody_of(relay) }
+  claim if result.relay.unreachable.size > 1 { result.relay.loses_nobody_of((old first).relay) }
 
-  var booked = timing.book_all(relay, begins, edit orderer)
-  var tried = List<List<(Id, Link)>>(), given_up = List<Id>()
-  while late_calls(booked, given_up) is some(late) {
-    invariant relay.unreachable.size > 1 or given_up.is_empty()
-    invariant if relay.unreachable.size > 1 { booked.relay.loses_nobody_of(relay) }
+  if first.relay.unreachable.size > 1 {
+    for_several_absences(first, edit orderer, delay)
+  } else {
+    for_one_absence(first, edit orderer, delay)
+  }
+}
 
-    handovers = share_out(booked, late)
-    var links = copy booked.relay.links, planned = copy booked.starts
-    for it in handovers {
-      links[it.callee] = it.link
-      planned[it.callee] = it.start
-    }
+// Goes on until no call is late.
+fn for_one_absence(
+  take first: Schedule,
+  edit orderer: Orderer,
+  delay: fn(Id, Link) -> Int,
+) -> Schedule {
+  proved require is_whole_day(first, orderer)
+  claim is_revision_of(result, old first, orderer) and orderer.is_set_like(old orderer)
+  claim every id: Id { not result.is_left_late(id) }
 
-    calls = links.map((id, link) => (id, link)).filter(((_, link)) => link.covering is not none)
-    changed = routing.route(relay.tree, relay.unreachable, delay, settled: calls)
-    tries = tried.count(it => it == calls)
-    tried.push(calls)
-
-    // Rescues for several absences can get in each other's way, so handovers may not work out.
-    if relay.unreachable.size > 1 and (tries > 1 or not changed.loses_nobody_of(booked.relay)) {
-      given_up += handovers.map(it => it.callee)
-      continue
-    }
-
-    // The backups put their calls in order afresh, and rarely that sends a call back and forth. So
-    // the second time they keep their order, in which no backup call gets later.
-    if tries == 0 { planned.clear() }
-    prove if relay.unreachable.size > 1 { changed.loses_nobody_of(relay) } by {
-      losing_nobody_adds_up(relay, booked.relay, changed)
-    }
-
-    booked = timing.book_all(changed, begins, edit orderer, planned: planned)
+  var booked = first, tried = List<BackupCalls>()
+  while late_calls(booked) is some(late) {
+    round = next_round(booked, late, delay)
+    booked = round.with_times(booked.begins, edit orderer, is_repeat: tried.has(round.backup_calls))
+    tried.push(round.backup_calls)
   }
 
   booked
 }
 
-spec fn is_booking_of(booked: Schedule, relay: Relay, begins: Size, orderer: Orderer) -> Bool {
-  booked.relay.has_the_absences_of(relay)
+// Rescues can get in each other's way. So this gives up on a round that would lose someone, or that
+// has been undone twice, and leaves those calls late.
+fn for_several_absences(
+  take first: Schedule,
+  edit orderer: Orderer,
+  delay: fn(Id, Link) -> Int,
+) -> Schedule {
+  proved require is_whole_day(first, orderer)
+  claim is_revision_of(result, old first, orderer) and orderer.is_set_like(old orderer)
+  claim result.relay.loses_nobody_of((old first).relay)
+
+  var booked = first, tried = List<BackupCalls>(), given_up = List<Id>()
+  while late_calls(booked, except: given_up) is some(late) {
+    invariant booked.relay.loses_nobody_of((old first).relay)
+
+    round = next_round(booked, late, delay)
+    repeats = tried.count(calls => calls == round.backup_calls)
+    if repeats > 1 or not round.relay.loses_nobody_of(booked.relay) {
+      given_up += round.callees
+    } else {
+      proof losing_nobody_adds_up((old first).relay, booked.relay, round.relay)
+      booked = round.with_times(booked.begins, edit orderer, is_repeat: repeats > 0)
+    }
+
+    tried.push(round.backup_calls)
+  }
+
+  booked
+}
+
+fn next_round(booked: Schedule, late: [Id], delay: fn(Id, Link) -> Int) -> Round {
+  proved require every id in late { booked.starts.has(id) }
+  claim result.relay.has_the_absences_of(booked.relay) and routing.is_routed(result.relay)
+
+  handovers = share_out(booked, late)
+  var links = copy booked.relay.links, starts = copy booked.starts
+  for it in handovers {
+    links[it.callee] = it.link
+    starts[it.callee] = it.start
+  }
+
+  backup_calls =
+    links.map((id, link) => (id, link)).filter(((_, link)) => link.covering is not none)
+  relay = routing.route(booked.relay.tree, booked.relay.unreachable, delay, settled: backup_calls)
+  Round { callees: handovers.map(it => it.callee), backup_calls, relay, starts }
+}
+
+// The backups put their calls in order afresh, and rarely that sends a call back and forth. So when
+// a round is repeated they keep their order, in which no backup call gets later.
+fn Round.with_times(self, begins: Size, edit orderer: Orderer, is_repeat: Bool) -> Schedule {
+  proved require identical(orderer.tree, @relay.tree) and @relay.is_passed_on()
+
+  if is_repeat {
+    timing.give_times(@relay, begins, edit orderer, planned: @starts)
+  } else {
+    timing.give_times(@relay, begins, edit orderer)
+  }
+}
+
+// Every call that could be made has its time, for the tree and the length of call that `orderer`
+// has.
+spec fn is_whole_day(booked: Schedule, orderer: Orderer) -> Bool {
+  identical(booked.relay.tree, orderer.tree)
+    and booked.length == orderer.length
     and routing.is_routed(booked.relay)
     and booked.is_complete()
-    and booked.begins == begins
-    and booked.length == orderer.length
+}
+
+spec fn is_revision_of(booked: Schedule, first: Schedule, orderer: Orderer) -> Bool {
+  is_whole_day(booked, orderer)
+    and booked.relay.has_the_absences_of(first.relay)
+    and booked.begins == first.begins
 }
 
 // The callees of one absence whom another backup could phone much sooner. It begins with whoever
 // would be saved the most waiting, counting everyone in their branch.
-fn late_calls(booked: Schedule, given_up: [Id]) -> List<Id>? {
+fn late_calls(booked: Schedule, except: [Id] = []) -> List<Id>? {
   claim if result is some(late) {
     every id in late { booked.starts.has(id) }
   }
 
   claim if result is none {
-    every id: Id { given_up.has(id) or not booked.is_left_late(id) }
+    every id: Id { except.has(id) or not booked.is_left_late(id) }
   }
 
-  waiting = kept_waiting(booked).filter(id => not given_up.has(id))
+  waiting = kept_waiting(booked).filter(id => not except.has(id))
   if waiting.is_empty() { return none }
   diaries = diaries_of(booked)
   var savings = Map<Id, Int>()

@@ -1,6 +1,8 @@
 import ./clock
 import ./forecast { Forecast }
-import ./helpers { ann, between, bo, cy, di, ed, gus, hal, speaker, volunteer, with_a_busy_starter }
+import ./helpers {
+  ann, between, bo, cy, di, ed, gus, hal, ivy, speaker, volunteer, with_a_busy_starter,
+}
 import ./hours { Span }
 import ./member { Member }
 import ./plan { Plan }
@@ -88,4 +90,13 @@ test "an absence that has no part in a handover doesn't undo it" {
   members[hal] = volunteer("Hal", ann, 0)
   unsettled = Plan { ..without_cy(members, 5 * 60), call_length: 30, unreachable: [cy, hal] }
   expect call_to(unsettled, di).starts_with("9:30 am")
+}
+
+test "with two absent callers, a call that's late in either best order is still made on time" {
+  var members = with_no_settled_order()
+  members[ann].offered = 4
+  members[hal] = speaker("Hal", ann, 1, ["English", "Twi"])
+  members[ivy] = speaker("Ivy", hal, 0, ["Twi"])
+  plan = Plan { ..without_cy(members, 5 * 60), call_length: 30, unreachable: [cy, hal] }
+  expect call_to(plan, di).starts_with("9:30 am")
 }

@@ -1,4 +1,4 @@
-// Books every call of a relay.
+// Gives every call of a relay its time. It changes no caller, even if that leaves a call late.
 import ./hours
 import ./member { Id }
 import ./ordering { Orderer }
@@ -9,7 +9,7 @@ import ./tree { below_means_in_the_callers_branch, branches_nest, callers_are_on
 part proofs/timing
 
 // A backup whose calls have times in `planned` keeps to that order, and doesn't look for the best.
-pub fn book_all(
+pub fn give_times(
   take relay: Relay,
   begins: Size,
   edit orderer: Orderer,

@@ -185,7 +185,7 @@ test "a pick that keeps nobody waiting stands, and otherwise only an unchosen ba
     forecast = Forecast.of(Plan { ..drawn, unreachable: [head] })
     relay =
       days.pick_backups(orderer.tree, [head], (x, y) => days.likely_delay(forecast.usual, x, y))
-    picked = book_all(relay, drawn.begins, edit orderer)
+    picked = give_times(relay, drawn.begins, edit orderer)
     if kept_waiting(picked, head).is_empty() { expect forecast.today.calls() == picked.calls() }
     expect forecast.today.starts.keys().sorted() == picked.starts.keys().sorted()
     for callee, link in picked.relay.links {
@@ -257,7 +257,7 @@ test "with many absences, every backup waits until the call has gone unanswered"
   var rng = random.new(seed)
   tangle = tangled_relay(edit rng)
   var orderer = Orderer(tangle.tree, 5)
-  today = book_all(tangle, 9 * 60, edit orderer)
+  today = give_times(tangle, 9 * 60, edit orderer)
   expect today.starts.keys().sorted() == today.relay.links.keys().sorted()
   in_turn = phoned_in_turn(today.relay)
   for call in today.calls().filter(it => it.covering is not none) {
