@@ -1,5 +1,6 @@
 import random
 import ./clock { TimeOfDay }
+import ./day_helpers { day_without }
 import ./forecast { Forecast }
 import ./helpers { ann, bo, cy, di, ed, random_tree, short_tree, six, volunteer }
 import ./plan { Plan }
@@ -91,7 +92,7 @@ test "volunteers who have only their cards make the calls that the page shows" (
   (tree, cards) = (drawn.tree, cards_for(drawn))
   for absent in tree.members.keys().filter(id => id != tree.starter) {
     drill = follow_cards(cards, tree.starter, absent)
-    shown = Forecast.of(Plan { ..drawn, unreachable: [absent] }).today.calls()
+    shown = day_without(drawn, [absent]).calls()
     expect drill.calls.sorted() == shown.map(call => (call.caller, call.callee)).sorted()
 
     // Nobody is texted twice or for nothing, and the starter learns of anyone who is left out.
@@ -124,7 +125,7 @@ test "a backup who gets no answer texts just those whom the page would need, and
   var rng = random.new(seed)
   tree = if each(false, true) { short_tree(edit rng, 12) } else { random_tree(edit rng, 14) }
   ids = tree.members.keys()
-  without = Map.of(ids, id => (id, Forecast.of(Plan { tree, begins, unreachable: [id] }).today))
+  without = Map.of(ids, id => (id, day_without(Plan { tree, begins }, [id])))
   for owner, it in cards_for(Plan { tree, begins }) {
     for duty in it.duties {
       for errand in duty.errands {
@@ -150,7 +151,7 @@ test "a card's regular calls are those of the usual day, in their order" (
 ) {
   var rng = random.new(seed)
   drawn = Plan { tree: random_tree(edit rng, 14), begins, unreachable: [2] }
-  calls = Forecast.of(Plan { ..drawn, unreachable: [] }).today.calls()
+  calls = day_without(drawn, []).calls()
   for owner, it in cards_for(drawn) {
     expect it.errands.map(errand => errand.callee)
       == calls.filter(call => call.caller == owner).map(call => call.callee)

@@ -1,8 +1,9 @@
 import json
 import random
+import ./day_helpers { plan_of }
 import ./helpers { random_tree }
 import ./hours
-import ./list_helpers { as_list, plan_of }
+import ./list_helpers { as_list }
 import ./paste
 import ./plan_file
 

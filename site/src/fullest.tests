@@ -1,6 +1,7 @@
 import random
+import ./day_helpers { calls, plan_of }
 import ./helpers { six }
-import ./list_helpers { as_list, calls, hard_to_join, into_empty, left_out, plan_of }
+import ./list_helpers { as_list, hard_to_join, into_empty, left_out }
 import ./member { can_talk }
 import ./paste
 import ./tree { Members, call_count, leads_to }
@@ -14,7 +15,7 @@ test "the only spare call goes to Cy, so that Di's is left for Bo" {
     Di,English;Spanish,1
     Ed,Arabic,2
     """)
-  expect calls(pasted.after) == ["Ann > Cy 5:05 pm", "Cy > Di 5:10 pm", "Di > Bo 5:15 pm"]
+  expect calls(pasted.after) == ["5:00 pm Ann>Cy", "5:05 pm Cy>Di", "5:10 pm Di>Bo"]
   expect left_out(pasted) == ["Ed is left out, because nobody shares a language with Ed."]
 }
 

@@ -1,19 +1,15 @@
 import ./clock
-import ./forecast { Forecast }
+import ./day_helpers { plan_of, today_of }
 import ./helpers {
   ann, between, bo, cy, di, ed, gus, hal, ivy, speaker, volunteer, with_a_busy_starter,
 }
 import ./hours { Span }
 import ./member { Member }
 import ./plan { Plan }
-import ./tree { Members, Tree }
-
-fn without_cy(members: Members, begins: clock.TimeOfDay) -> Plan {
-  Plan { tree: Tree.of(members), begins, unreachable: [cy] }
-}
+import ./tree { Members }
 
 fn call_to(plan: Plan, callee: Id) -> Text {
-  today = Forecast.of(plan).today
+  today = today_of(plan)
   "{clock.time_and_day(today.starts[callee])} {plan.tree.name(today.relay.links[callee].caller)}"
 }
 
@@ -24,16 +20,16 @@ test "a call is handed over for a gain of an hour, and not for a minute less" {
   members[ann].offered = 70
   for id in 9..66 { members[id] = volunteer("Extra {id}", ann, 0) }
   members[cy].hours = between(9, 10)
-  expect call_to(Plan { ..without_cy(members, 9 * 60), call_length: 1 }, di) == "10:01 am Ann"
+  expect call_to(plan_of(members, without: [cy], call_length: 1), di) == "10:01 am Ann"
   members[66] = volunteer("Extra 66", ann, 0)
-  expect call_to(Plan { ..without_cy(members, 9 * 60), call_length: 1 }, di) == "9:02 am Bo"
+  expect call_to(plan_of(members, without: [cy], call_length: 1), di) == "9:02 am Bo"
 }
 
 test "of the backups who are free, the one who can phone soonest takes the call" {
   var members = with_a_busy_starter()
   members[bo].hours = [Span { from: 19, until: 0 }]
   for id in [gus, hal] { members[id].offered = 1 }
-  expect call_to(without_cy(members, 9 * 60 + 40), di) == "9:50 am Bo"
+  expect call_to(plan_of(members, without: [cy], begins: 9 * 60 + 40), di) == "9:50 am Bo"
 }
 
 test "a last spare call goes where it saves the most waiting" {
@@ -44,7 +40,7 @@ test "a last spare call goes where it saves the most waiting" {
   longer = each(di, ed)
   members[longer].offered = 1
   members[9] = volunteer("Ivy", longer, 0)
-  expect call_to(without_cy(members, 9 * 60 + 40), longer) == "9:50 am Bo"
+  expect call_to(plan_of(members, without: [cy], begins: 9 * 60 + 40), longer) == "9:50 am Bo"
 }
 
 // Adds someone who is in for just these half hours, of which 18 begins at 9 am.
@@ -76,19 +72,19 @@ fn with_no_settled_order() -> Members {
 }
 
 test "a call that would be late in either backup's best order is still made on time" {
-  plan = Plan { ..without_cy(with_no_settled_order(), 5 * 60 + 30), call_length: 30 }
+  plan = plan_of(with_no_settled_order(), without: [cy], begins: 5 * 60 + 30, call_length: 30)
   expect call_to(plan, di).starts_with("9:30 am")
-  expect Forecast.of(plan).today.relay.reached() == 15
+  expect today_of(plan).relay.reached() == 15
 }
 
 test "an absence that has no part in a handover doesn't undo it" {
-  busy = Plan { ..without_cy(with_a_busy_starter(), 9 * 60 + 40), unreachable: [cy, hal] }
+  busy = plan_of(with_a_busy_starter(), without: [cy, hal], begins: 9 * 60 + 40)
   expect call_to(busy, di) == "9:50 am Bo"
 
   var members = with_no_settled_order()
   members[ann].offered = 4
   members[hal] = volunteer("Hal", ann, 0)
-  unsettled = Plan { ..without_cy(members, 5 * 60), call_length: 30, unreachable: [cy, hal] }
+  unsettled = plan_of(members, without: [cy, hal], begins: 5 * 60, call_length: 30)
   expect call_to(unsettled, di).starts_with("9:30 am")
 }
 
@@ -97,6 +93,6 @@ test "with two absent callers, a call that's late in either best order is still 
   members[ann].offered = 4
   members[hal] = speaker("Hal", ann, 1, ["English", "Twi"])
   members[ivy] = speaker("Ivy", hal, 0, ["Twi"])
-  plan = Plan { ..without_cy(members, 5 * 60), call_length: 30, unreachable: [cy, hal] }
+  plan = plan_of(members, without: [cy, hal], begins: 5 * 60, call_length: 30)
   expect call_to(plan, di).starts_with("9:30 am")
 }

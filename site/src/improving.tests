@@ -1,6 +1,7 @@
+import ./day_helpers { calls }
 import ./example
 import ./forecast { Forecast }
-import ./list_helpers { as_list, calls, into_empty, once_a_tree }
+import ./list_helpers { as_list, into_empty, once_a_tree }
 import ./member { Member }
 import ./tree { Tree }
 
@@ -20,12 +21,8 @@ test "the largest offer doesn't go first if that would keep everyone waiting unt
     Di,English,0,
     Ed,English,0,10 am–11 am
     """)
-  expect calls(pasted.after) == [
-    "Ann > Cy 5:05 pm",
-    "Cy > Di 5:10 pm",
-    "Cy > Bo 8:05 am next day",
-    "Bo > Ed 10:05 am next day",
-  ]
+  expect calls(pasted.after)
+    == ["5:00 pm Ann>Cy", "5:05 pm Cy>Di", "8:00 am next day Cy>Bo", "10:00 am next day Bo>Ed"]
 }
 
 test "a branch with fewer spare calls goes first if someone in it is about to go out" {
@@ -41,7 +38,7 @@ test "a branch with fewer spare calls goes first if someone in it is about to go
     Hal,English,1,,Gus
     Ivy,English,0,9am-5:30pm,Hal
     """)
-  expect calls(pasted.after)[0] == "Ann > Di 5:05 pm"
+  expect calls(pasted.after)[0] == "5:00 pm Ann>Di"
   expect Forecast.of(pasted.after).usual.finish() == 17 * 60 + 30
 }
 

@@ -1,16 +1,14 @@
 // Lists, and questions about their previews, that the tests of pasting share.
 import random
-import ./forecast { Forecast }
-import ./member { Id, Member }
+import ./helpers
+import ./hours
+import ./member { Member }
 import ./member_list
 import ./paste { Preview }
 import ./plan { Plan }
 import ./tree { Members, Tree }
-import ./clock
-import ./hours
-import ./helpers
 
-// The ticket's case 5, in which Ann phones Bo, and Bo phones Cy.
+// Ann phones Bo, and Bo phones Cy. The rows and columns are out of order, and loosely typed.
 pub const three = """
   caller,NAME,Notes,Languages,Hours,Calls,Phone
   Bo,Cy,new in May,spanish,22:00-02:00,,0555 0103
@@ -30,21 +28,7 @@ pub const seven = """
   Gus,English,9am-11am,0,Cy,,
   """
 
-pub fn plan_of(members: Members) -> Plan { Plan { tree: Tree.of(members) } }
-
 pub fn into_empty(text: Str) -> Preview { paste.preview(Plan { tree: Tree.empty() }, text) }
-
-pub fn id_of(plan: Plan, name: Str) -> Id {
-  plan.tree.members.keys().first_where(id => plan.tree.name(id) == name) else panic("no {name}")
-}
-
-// Each call when everyone answers, as "Ann > Bo 5:05 pm", with the time that the callee hears.
-pub fn calls(plan: Plan) -> List<Text> {
-  Forecast.of(plan).usual.calls().map(call => {
-    heard = clock.time_and_day(call.start + plan.call_length)
-    "{plan.tree.name(call.caller)} > {plan.tree.name(call.callee)} {heard}"
-  })
-}
 
 pub fn left_out(preview: Preview) -> List<Text> { preview.left_out.map(it => paste.explain(it)) }
 

@@ -1,19 +1,15 @@
 // Steps and questions that the page tests share.
 import json
 import test_tabs { BrowserTab, css, open_blank_tab, open_tab }
+import ./day_helpers { plan_of }
 import ./list_helpers { seven }
 import ./plan { Plan }
-import ./tree { Members, Tree }
+import ./tree { Members }
 
 // Opens the page on these members, with the first call at nine and five minutes to a call.
 pub fn open_with(members: Members) -> BrowserTab {
   tab = open_blank_tab()
-  tab.store(:local, "phone-tree", json.encode(Plan {
-    title: "Test tree",
-    tree: Tree.of(members),
-    begins: 9 * 60,
-  }))
-
+  tab.store(:local, "phone-tree", json.encode(Plan { ..plan_of(members), title: "Test tree" }))
   tab.visit("/")
   tab
 }

@@ -1,12 +1,13 @@
 import random
+import ./day_helpers { calls, id_of, plan_of }
 import ./helpers { ann, bo, cy, di, ed, flo, six }
 import ./hours
-import ./list_helpers { calls, id_of, into_empty, left_out, plan_of, problems, three }
+import ./list_helpers { into_empty, left_out, problems, three }
 
 test "a list replaces the example, whose marks and name go with it" {
   shown = Plan { ..example.cooperative(), begins: 16 * 60, unreachable: [2, 3] }
   after = preview(shown, three).after
-  expect calls(after) == ["Ann > Bo 5:35 pm", "Bo > Cy 10:05 pm"]
+  expect calls(after) == ["5:30 pm Ann>Bo", "10:00 pm Bo>Cy"]
   expect after == Plan { tree: after.tree, begins: 16 * 60 }
   expect after.tree.members[id_of(after, "Cy")] == Member {
     name: "Cy",
@@ -39,7 +40,7 @@ test "rows that would each be refused alone are accepted together, in any order"
   first = each(0..3)
   text = "Name,Calls,Caller,Languages\n" + (rows[first..] + rows[..first]).join("\n")
   pasted = preview(before, text)
-  expect calls(pasted.after) == ["Ann > Bo 5:35 pm", "Ann > Cy 10:05 pm"]
+  expect calls(pasted.after) == ["5:30 pm Ann>Bo", "10:00 pm Ann>Cy"]
   expect pasted.changes().map(((id, detail)) => "{before.tree.name(id)} {detail.name}")
     == ["Cy caller", "Ann languages", "Bo offered"]
   expect preview(pasted.after, text).after == pasted.after
@@ -226,7 +227,7 @@ test "everyone ends up as their row says or as they were, or else is named as le
   }
 }
 
-// The ticket's list A, with `note` in the Notes of all but Ann.
+// Five English speakers, with `note` in the Notes of all but Ann.
 fn with_notes(note: Str, separator: Str, notes_at: Size) -> Text {
   rows: List<(Text, Text)> = [("Name,Languages,Calls", "Notes"), ("Ann,English,4", "paid")]
     + ["Bo", "Cy", "Di", "Ed"].map(name => ("{name},English,0", Text(note)))
@@ -319,7 +320,7 @@ test "a doubled or no-break space in a name doesn't make a second member" {
 
 test "a caller's name may be spaced differently, but two rows' names may not" {
   list = "Name,Languages,Calls,Caller\nDi Lee,English,1,"
-  expect calls(into_empty("{list}\nEd,English,0,Di  Lee").after) == ["Di Lee > Ed 5:05 pm"]
+  expect calls(into_empty("{list}\nEd,English,0,Di  Lee").after) == ["5:00 pm Di Lee>Ed"]
   expect problems(plan_of(Map()), "{list}\nDi  Lee,English,0,")
     == ["Line 3: “Di  Lee” repeats the name on line 2."]
 }

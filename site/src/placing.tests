@@ -1,8 +1,8 @@
 import random
+import ./day_helpers { calls, id_of, last_hears }
 import ./forecast { Forecast }
-import ./list_helpers { as_list, calls, id_of, into_empty, left_out, once_a_tree, three }
+import ./list_helpers { as_list, into_empty, left_out, once_a_tree, three }
 import ./paste
-import ./clock
 
 fn english_speakers(offers: [Int]) -> Text {
   var text = "Name,Languages,Calls"
@@ -10,11 +10,9 @@ fn english_speakers(offers: [Int]) -> Text {
   text
 }
 
-fn finish(plan: Plan) -> Text { clock.time_and_day(Forecast.of(plan).usual.finish()) }
-
 test "sixteen people hear in four rounds of calls, if the largest offers go first" {
   pasted = into_empty(english_speakers([4, 0, 0, 0, 0, 0, 0, 0, 0, 1, 1, 1, 1, 2, 2, 3]))
-  expect pasted.left_out.is_empty() and finish(pasted.after) == "5:20 pm"
+  expect pasted.left_out.is_empty() and last_hears(pasted.after) == "5:20 pm"
 }
 
 test "the last spare call goes to the larger branch, or to someone who can pass the word on" {
@@ -23,8 +21,8 @@ test "the last spare call goes to the larger branch, or to someone who can pass 
   before.mark(bo, true)
   list = "Name,Languages,Calls,Caller\nDi,English,0,\nEd,English,1,\nFlo,English,0,Ed"
   pasted = paste.preview(before, list)
-  expect calls(pasted.after)
-    == ["Ann > Ed 5:05 pm", "Ed > Flo 5:10 pm", "Ann > Bo 5:35 pm", "Bo > Cy 10:05 pm"]
+  expect calls(Plan { ..pasted.after, unreachable: [] })
+    == ["5:00 pm Ann>Ed", "5:05 pm Ed>Flo", "5:30 pm Ann>Bo", "10:00 pm Bo>Cy"]
   expect left_out(pasted)
     == ["Di is left out, because everyone who could phone Di has used up their offer."]
   expect pasted.after.unreachable == [bo]

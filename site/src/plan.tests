@@ -1,5 +1,5 @@
 import random
-import ./clock
+import ./day_helpers { calls, cut_off, id_of, last_hears, plan_of, today_of }
 import ./example
 import ./forecast { Forecast }
 import ./helpers {
@@ -7,38 +7,29 @@ import ./helpers {
   with_a_busy_starter, with_one_spare_call,
 }
 import ./hours { Span }
-import ./list_helpers { id_of, into_empty }
+import ./list_helpers { into_empty }
 import ./outlook
 import ./paste
 import ./relay { Link }
 import ./tree { Members }
 
-fn at_nine(members: Members, unreachable: List<Id>) -> Plan {
-  Plan { tree: Tree.of(members), begins: 9 * 60, unreachable }
-}
-
-fn calls(plan: Plan) -> List<Text> {
-  Forecast.of(plan).today.calls().map(call => {
-    "{clock.time_and_day(call.start)} {plan.tree.name(call.caller)}>{plan.tree.name(call.callee)}"
-  })
-}
-
 test "each caller begins once they've heard, and phones one person at a time" {
-  plan = at_nine(six(), [])
+  plan = plan_of(six())
   expect calls(plan)
     == ["9:00 am Ann>Cy", "9:05 am Cy>Ed", "9:05 am Ann>Bo", "9:10 am Ed>Flo", "9:10 am Cy>Di"]
-  expect Forecast.of(plan).today.finish() == 9 * 60 + 15
+  expect today_of(plan).finish() == 9 * 60 + 15
 }
 
 test "a backup has to hear before they can help" {
-  expect calls(at_nine(six(), [cy]))
+  expect calls(plan_of(six(), without: [cy]))
     == ["9:00 am Ann>Cy", "9:05 am Ann>Bo", "9:10 am Bo>Ed", "9:15 am Ed>Flo", "9:15 am Bo>Di"]
 }
 
 test "a backup waits until the call has gone unanswered" {
   var members = six()
   members[cy].hours = between(17, 21)
-  expect calls(at_nine(members, [cy]))[..3] == ["9:00 am Ann>Bo", "5:00 pm Ann>Cy", "5:05 pm Bo>Ed"]
+  expect calls(plan_of(members, without: [cy]))[..3]
+    == ["9:00 am Ann>Bo", "5:00 pm Ann>Cy", "5:05 pm Bo>Ed"]
 }
 
 test "a backup call fits in while the backup waits to make a regular one" {
@@ -46,18 +37,16 @@ test "a backup call fits in while the backup waits to make a regular one" {
   members[bo].offered = 3
   members[7] = volunteer("Gus", bo, 0)
   members[7].hours = between(7, 8)
-  listed = calls(at_nine(members, [cy]))
+  listed = calls(plan_of(members, without: [cy]))
   expect listed.has("9:10 am Bo>Ed") and listed.has("7:00 am next day Bo>Gus")
 }
 
 test "a backup who is free now is preferred to one who isn't" {
   var members = six()
-  expect calls(at_nine(members, [ed])).has("9:15 am Di>Flo")
+  expect calls(plan_of(members, without: [ed])).has("9:15 am Di>Flo")
   members[di].hours = between(17, 21)
-  expect calls(at_nine(members, [ed])).has("9:10 am Bo>Flo")
+  expect calls(plan_of(members, without: [ed])).has("9:10 am Bo>Flo")
 }
-
-fn last_hears(plan: Plan) -> Text { clock.time_and_day(Forecast.of(plan).today.finish()) }
 
 fn example_without(name: Str, begins: TimeOfDay) -> Plan {
   usual = example.cooperative()
@@ -72,11 +61,7 @@ test "a backup catches Walt before his hours end" {
   expect last_hears(plan) == "6:15 pm"
 }
 
-fn hears(plan: Plan, name: Str) -> Text {
-  id = plan.tree.members.keys().first_where(it => plan.tree.name(it) == name)
-    else panic("no {name}")
-  outlook.arrival(Forecast.of(plan).today, id)
-}
+fn hears(plan: Plan, name: Str) -> Text { outlook.arrival(today_of(plan), id_of(plan, name)) }
 
 test "a backup with time for one call tonight leaves the other to someone who is free" {
   plan = example_without("Carlos Vega", 20 * 60 + 30)
@@ -97,31 +82,25 @@ test "without Marcus at 8:40 pm, Carlos and Mateo hear that evening" {
   expect hears(plan, "Mai Pham") == "10:05 am next day" and last_hears(plan) == "10:05 am next day"
 }
 
-fn without_cy(members: Members, begins: TimeOfDay) -> Plan {
-  Plan { tree: Tree.of(members), begins, unreachable: [cy] }
-}
-
 test "a backup whose own calls would keep someone waiting overnight gives way" {
-  plan = without_cy(with_a_busy_starter(), 9 * 60 + 40)
+  plan = plan_of(with_a_busy_starter(), without: [cy], begins: 9 * 60 + 40)
   expect calls(plan)
     == ["9:40 am Ann>Cy", "9:45 am Ann>Bo", "9:50 am Ann>Gus", "9:50 am Bo>Di", "9:55 am Ann>Hal"]
   expect last_hears(plan) == "10:00 am"
 }
 
 test "a backup keeps a call that another could make only a few minutes sooner" {
-  expect calls(without_cy(with_a_busy_starter(), 9 * 60)).has("9:20 am Ann>Di")
+  expect calls(plan_of(with_a_busy_starter(), without: [cy])).has("9:20 am Ann>Di")
 }
 
 test "a chosen backup keeps their call, however late" {
   var members = with_a_busy_starter()
   members[cy].backup = ann
-  expect calls(without_cy(members, 9 * 60 + 40)).has("8:00 am next day Ann>Di")
+  expect calls(plan_of(members, without: [cy], begins: 9 * 60 + 40)).has("8:00 am next day Ann>Di")
 }
 
-fn cut_off(plan: Plan) -> List<Id> { outlook.with_status(Forecast.of(plan).today, :cut_off) }
-
 test "the last spare call goes to four people further down, and not to one at the top" {
-  plan = at_nine(with_one_spare_call(), [cy])
+  plan = plan_of(with_one_spare_call(), without: [cy])
   expect calls(plan)[..2] == ["9:00 am Ann>Cy", "9:05 am Ann>Flo"]
   expect cut_off(plan) == [di, ed] and last_hears(plan) == "9:25 am"
 }
@@ -136,7 +115,7 @@ test "someone whom only one backup can phone doesn't take the call that two peop
   members[flo] = volunteer("Flo", cy, 1)
   members[gus] = volunteer("Gus", ed, 0)
   members[hal] = volunteer("Hal", flo, 0)
-  plan = at_nine(members, [cy])
+  plan = plan_of(members, without: [cy])
   expect calls(plan)[2..4].sorted() == ["9:10 am Ann>Ed", "9:10 am Bo>Flo"]
   expect cut_off(plan) == [di] and last_hears(plan) == "9:20 am"
 }
@@ -146,7 +125,7 @@ fn racing_di(begins: TimeOfDay) -> Plan {
   var members = six()
   members[di].hours = between(8, 10)
   members[di].offered = 0
-  Plan { tree: Tree.of(members), begins, unreachable: [cy] }
+  plan_of(members, without: [cy], begins: begins)
 }
 
 test "a backup phones someone who is about to go out before a longer branch" {
@@ -174,7 +153,7 @@ test "a backup's order allows for the regular call that they have to stop for" {
   members[7].hours = [Span { from: 19, until: 20 }]
 
   // Bo has time for one call before Gus is free at 9:30. After Gus, there's none left for Di.
-  plan = Plan { tree: Tree.of(members), begins: 8 * 60 + 30, call_length: 20, unreachable: [cy] }
+  plan = plan_of(members, without: [cy], begins: 8 * 60 + 30, call_length: 20)
   expect calls(plan)[2..] == ["9:10 am Bo>Di", "9:30 am Bo>Gus", "9:50 am Bo>Ed", "10:10 am Ed>Flo"]
 }
 
@@ -183,7 +162,7 @@ test "a backup's long list catches someone who is about to go out, and then its 
   for id in [bo, cy] { members[id].offered = 30 }
   for id in 7..=30 { members[id] = volunteer("Extra {id}", cy, 0) }
   members[30].hours = between(8, 10)
-  plan = at_nine(members, [cy])
+  plan = plan_of(members, without: [cy])
   expect calls(plan)[2..4] == ["9:10 am Bo>Extra 30", "9:15 am Bo>Ed"]
   expect last_hears(plan) == "11:20 am"
 }
@@ -199,7 +178,7 @@ fn long_list_around(regular_slot: hours.Slot, leaving_slot: hours.Slot) -> Plan 
 
   for id in 7..13 { members[id].hours = [Span { from: regular_slot, until: 0 }] }
   members[20].hours = [Span { from: 16, until: leaving_slot }]
-  at_nine(members, [cy])
+  plan_of(members, without: [cy])
 }
 
 test "a backup's long list catches someone who would go out during the regular calls" {
@@ -220,7 +199,7 @@ test "a backup for two absences takes them one at a time, and orders each" {
   members[8] = volunteer("Hal", 7, 0)
   members[9] = volunteer("Ivy", 7, 0)
   members[9].hours = [Span { from: 16, until: 21 }]
-  plan = Plan { tree: Tree.of(members), begins: 9 * 60, call_length: 15, unreachable: [cy, 7] }
+  plan = plan_of(members, without: [cy, 7], call_length: 15)
   expect calls(plan).filter(call => call.contains("Bo>"))
     == ["9:45 am Bo>Di", "10:00 am Bo>Ed", "10:15 am Bo>Ivy", "10:30 am Bo>Hal"]
 }
@@ -232,8 +211,8 @@ test "a backup isn't held back for an absent member who has no calls to take ove
   members[gus].hours = between(7, 9)
   members[hal] = volunteer("Hal", ann, 0)
   members[hal].backup = bo
-  expect calls(at_nine(members, [cy])).has("9:10 am Bo>Ed")
-  expect calls(at_nine(members, [cy, hal])) == calls(at_nine(members, [cy]))
+  expect calls(plan_of(members, without: [cy])).has("9:10 am Bo>Ed")
+  expect calls(plan_of(members, without: [cy, hal])) == calls(plan_of(members, without: [cy]))
 }
 
 const jo = 9
@@ -261,7 +240,7 @@ fn with_a_late_rescue() -> Members {
 }
 
 test "a backup waits for an unanswered call that comes of a later rescue" {
-  expect calls(at_nine(with_a_late_rescue(), [cy, flo, jo]))[3..] == [
+  expect calls(plan_of(with_a_late_rescue(), without: [cy, flo, jo]))[3..] == [
     "9:15 am Bo>Di",
     "9:20 am Bo>Lu",
     "9:25 am Lu>Ed",
@@ -280,7 +259,7 @@ test "when backups would wait for each other, one call goes ahead and the rest s
   for id in [jo, lu] { members[id].languages.push("Arabic") }
   members[gus].languages.push("Spanish")
   members[gus].offered = 1
-  expect calls(at_nine(members, [cy, flo, jo]))[3..] == [
+  expect calls(plan_of(members, without: [cy, flo, jo]))[3..] == [
     "9:15 am Bo>Di",
     "9:20 am Bo>Gus",
     "9:25 am Gus>Lu",
@@ -291,15 +270,15 @@ test "when backups would wait for each other, one call goes ahead and the rest s
 }
 
 test "an unanswered last call doesn't count as someone hearing" {
-  expect Forecast.of(at_nine(six(), [di, flo])).today.finish() == 9 * 60 + 10
+  expect today_of(plan_of(six(), without: [di, flo])).finish() == 9 * 60 + 10
 }
 
 test "marks that a file repeats or makes up are ignored" {
-  expect Forecast.of(at_nine(six(), [di, ann, 99, di])).today.relay.unreachable == [di]
+  expect today_of(plan_of(six(), without: [di, ann, 99, di])).relay.unreachable == [di]
 }
 
 test "a mark goes when its member leaves or becomes the starter" {
-  var plan = at_nine(six(), [])
+  var plan = plan_of(six())
   for id in [ann, bo, di, flo, flo, 99] { plan.mark(id, true) }
   expect plan.unreachable == [bo, di, flo]
   plan.apply(:remove(flo))
@@ -308,7 +287,7 @@ test "a mark goes when its member leaves or becomes the starter" {
 }
 
 test "a newcomer doesn't inherit a mark that a file made up" {
-  var plan = at_nine(six(), [gus])
+  var plan = plan_of(six(), without: [gus])
   plan.apply(:add(volunteer("Gus", bo, 0)))
   expect plan.tree.name(gus) == "Gus" and plan.unreachable == []
 }
@@ -338,7 +317,7 @@ test "every call is booked, and everyone hears if everyone answers" (
 }
 
 fn callers_outside(plan: Plan, head: Id) -> Map<Id, Link> {
-  var links = Forecast.of(plan).today.relay.links
+  var links = today_of(plan).relay.links
   links.retain((id, _) => not plan.tree.is_in_branch(id, head))
   links
 }
@@ -371,7 +350,7 @@ fn pasted_and_marked(list: Str, names: [Text]) -> Plan {
 }
 
 // Without Bo, Flo has a call to spare, but is given none.
-const list_b = """
+const with_an_idle_outsider = """
   Name,Languages,Hours,Calls,Caller
   Ann,English,,2,
   Bo,English;Spanish,,2,Ann
@@ -385,7 +364,10 @@ const list_b = """
 
 test "marking Flo, who phones nobody, doesn't leave Hal until the next day" {
   names: List<Text> = ["Bo", "Flo"]
-  plan = pasted_and_marked(list_b, if each(false, true) { names.reversed() } else { names })
+  plan = pasted_and_marked(
+    with_an_idle_outsider,
+    if each(false, true) { names.reversed() } else { names },
+  )
   expect calls(plan) == [
     "5:00 pm Ann>Bo",
     "5:05 pm Ann>Cy",
@@ -395,11 +377,11 @@ test "marking Flo, who phones nobody, doesn't leave Hal until the next day" {
     "7:10 pm Di>Flo",
     "7:15 pm Di>Gus",
   ]
-  expect last_hears(plan) == "7:20 pm" and Forecast.of(plan).today.relay.reached() == 6
+  expect last_hears(plan) == "7:20 pm" and today_of(plan).relay.reached() == 6
 }
 
 // Without Bo, nobody can phone Cy, and the spare calls don't stretch to Ed.
-const list_c = """
+const with_two_cut_off = """
   Name,Languages,Hours,Calls,Caller
   Ann,English;Spanish,,3,
   Bo,English;Twi,,2,Ann
@@ -415,14 +397,15 @@ const list_c = """
 
 test "marking Cy, who is cut off already, doesn't lose Di and Jo" {
   names: List<Text> = ["Bo", "Cy"]
-  plan = pasted_and_marked(list_c, if each(false, true) { names.reversed() } else { names })
+  plan =
+    pasted_and_marked(with_two_cut_off, if each(false, true) { names.reversed() } else { names })
   expect calls(plan)[3..].map(call => Text(call.cut_last(' ').1 else "")).sorted()
     == ["Di>Jo", "Flo>Ivy", "Gus>Di", "Hal>Flo"]
-  expect Forecast.of(plan).today.relay.reached() == 7 and cut_off(plan) == [id_of(plan, "Ed")]
+  expect today_of(plan).relay.reached() == 7 and cut_off(plan) == [id_of(plan, "Ed")]
 }
 
 test "a rescue that's kept counts toward the nearest absence, and may reach more" {
-  var plan = pasted_and_marked(list_c, ["Bo", "Cy"])
+  var plan = pasted_and_marked(with_two_cut_off, ["Bo", "Cy"])
 
   // Only Lu could phone Kit, and Lu is in Bo's branch but not in Cy's.
   more = """
@@ -435,7 +418,7 @@ test "a rescue that's kept counts toward the nearest absence, and may reach more
     Mo,English,0,Ivy
     """
   plan = paste.preview(plan, more).after
-  links = Forecast.of(plan).today.relay.links
+  links = today_of(plan).relay.links
   for (callee, caller, head) in [("Di", "Gus", "Bo"), ("Flo", "Hal", "Cy"), ("Kit", "Lu", "Cy")] {
     expect links[id_of(plan, callee)]
       == Link { caller: id_of(plan, caller), covering: id_of(plan, head) }

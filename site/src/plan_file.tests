@@ -1,6 +1,6 @@
 import random
+import ./day_helpers { day_without }
 import ./example
-import ./forecast { Forecast }
 import ./helpers { ann, bo, cy, di, flo, random_tree, six, volunteer }
 import ./member { Member }
 
@@ -77,7 +77,7 @@ test "a file's languages are respelled, so that a backup who speaks one is found
   members[di].languages = ["Twi", "TWI"]
   opened = reopened(members)
   expect opened.tree.members[di].languages == ["twi"]
-  expect Forecast.of(Plan { ..opened, unreachable: [cy] }).today.relay.links[di].caller == bo
+  expect day_without(opened, [cy]).relay.links[di].caller == bo
 }
 
 test "the example and an empty tree come back from a file as they were" {

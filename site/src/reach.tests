@@ -1,7 +1,5 @@
 import random
-import ./helpers {
-  ann, bo, cy, di, ed, flo, ivy, short_tree, speaker, volunteer, with_one_spare_call,
-}
+import ./helpers { ann, bo, cy, di, flo, ivy, short_tree, speaker, volunteer, with_one_spare_call }
 import ./tree { Members }
 
 fn routed(members: Members, unreachable: [Id]) -> Relay {

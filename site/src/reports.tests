@@ -1,5 +1,6 @@
 import random
 import ./clock { TimeOfDay }
+import ./day_helpers { day_without }
 import ./forecast { Forecast }
 import ./helpers {
   ann, between, bo, cy, di, ed, flo, gus, random_tree, short_tree, volunteer, with_two_branches,
@@ -93,9 +94,8 @@ test "a report needs a call to spare beside the longest duty, and not beside the
 // day of each absence.
 fn slow_reports(drawn: Plan) -> List<Report> {
   tree = drawn.tree
-  days =
-    tree.members.keys().map(id => Forecast.of(Plan { ..drawn, unreachable: [id] }).today.calls())
-  calls = Forecast.of(Plan { ..drawn, unreachable: [] }).today.calls()
+  days = tree.members.keys().map(id => day_without(drawn, [id]).calls())
+  calls = day_without(drawn, []).calls()
   calls.filter(call => call.caller == tree.starter).map(first => {
     var best: Reporter? = none, level: List<Id> = [first.callee]
     while not level.is_empty() {

@@ -1,13 +1,14 @@
 import random
 import ./clock { TimeOfDay }
+import ./day_helpers { day_without }
 import ./forecast { Forecast }
 import ./helpers { ann, between, bo, cy, di, ed, flo, short_tree, six, volunteer }
 import ./plan
 import ./reach
 import ./tree { Members, Tree }
 
-fn rescue_of_cy(members: Members, unreachable: [Id]) -> Rescue {
-  rescue_of(Forecast.of(plan.Plan { tree: Tree.of(members), unreachable }).today, cy)
+fn rescue_of_cy(members: Members, unreachable: List<Id>) -> Rescue {
+  rescue_of(day_without(plan.Plan { tree: Tree.of(members) }, unreachable), cy)
 }
 
 test "each caller but the starter has a rescue on standby" {
@@ -90,7 +91,7 @@ test "with one absence, no other choice of backups reaches more people" (
   set_time_limit(120s)
   var rng = random.new(seed)
   tree = short_tree(edit rng, 12)
-  today = Forecast.of(plan.Plan { tree, begins, unreachable: [2] }).today
+  today = day_without(plan.Plan { tree, begins }, [2])
   reached =
     tree.members.count((id, _) => tree.is_in_branch(id, 2) and today.heard_at(id) is not none)
   expect reached == best_rescue(tree, 2, callees_of(tree, 2), []).0

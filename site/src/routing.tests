@@ -3,8 +3,9 @@ import ./helpers { ann, bo, cy, di, ed, flo, random_tree, six, speaker, stretche
 import ./member { Member, can_talk }
 import ./tree { Members }
 
-// Lists each call as "caller>callee", with the person whom a backup stands in for.
-fn calls(members: Members, unreachable: [Id]) -> List<Text> {
+// Calls have no times yet, so this lists each as "caller>callee", with the person whom a backup
+// stands in for.
+fn links(members: Members, unreachable: [Id]) -> List<Text> {
   relay = route(Frozen.of(Tree.of(members)), unreachable, (_, _) => 0)
   relay.links.map((callee, link) => {
     reason = link.covering.map(head => " for {members[head].name}") else ""
@@ -13,12 +14,12 @@ fn calls(members: Members, unreachable: [Id]) -> List<Text> {
 }
 
 test "when everyone answers, every call is a regular one" {
-  expect calls(six(), []) == ["Ann>Bo", "Ann>Cy", "Cy>Di", "Cy>Ed", "Ed>Flo"]
-  expect calls(Members(), []) == []
+  expect links(six(), []) == ["Ann>Bo", "Ann>Cy", "Cy>Di", "Cy>Ed", "Ed>Flo"]
+  expect links(Members(), []) == []
 }
 
 test "a backup takes over the calls, and the rest of the branch carries on" {
-  expect calls(six(), [cy]) == ["Ann>Bo", "Ann>Cy", "Bo>Ed for Cy", "Ed>Flo", "Bo>Di for Cy"]
+  expect links(six(), [cy]) == ["Ann>Bo", "Ann>Cy", "Bo>Ed for Cy", "Ed>Flo", "Bo>Di for Cy"]
 }
 
 test "with one call to spare, a backup phones the larger branch" {
@@ -27,17 +28,17 @@ test "with one call to spare, a backup phones the larger branch" {
   members[ed].offered = 5
 
   // Ed now has the message and calls to spare, but is inside Cy's branch.
-  expect calls(members, [cy]) == ["Ann>Bo", "Ann>Cy", "Bo>Ed for Cy", "Ed>Flo"]
+  expect links(members, [cy]) == ["Ann>Bo", "Ann>Cy", "Bo>Ed for Cy", "Ed>Flo"]
 }
 
 test "the chosen backup goes first, and otherwise the caller who got no answer" {
   var members = six()
   members[ann].offered = 4
   members[bo].offered = 9
-  expect calls(members, [cy]).has("Ann>Di for Cy")
+  expect links(members, [cy]).has("Ann>Di for Cy")
   members[cy].backup = bo
-  expect calls(members, [cy]).has("Bo>Di for Cy")
-  expect calls(members, [cy, bo]).has("Ann>Di for Cy")
+  expect links(members, [cy]).has("Bo>Di for Cy")
+  expect links(members, [cy, bo]).has("Ann>Di for Cy")
 }
 
 test "the only speaker of a language is kept for the person who needs them" {
@@ -47,7 +48,7 @@ test "the only speaker of a language is kept for the person who needs them" {
   members[cy].backup = bo
   for id in [bo, cy] { members[id].languages.push("Somali") }
   members[di].languages = ["Somali"]
-  expect calls(members, [cy])[2..] == ["Bo>Di for Cy", "Ann>Ed for Cy", "Ed>Flo"]
+  expect links(members, [cy])[2..] == ["Bo>Di for Cy", "Ann>Ed for Cy", "Ed>Flo"]
 }
 
 // Each of Cy's three callees has two possible backups, but Ed and Flo have the same two.
@@ -61,7 +62,7 @@ test "a backup isn't spent on someone who has another, if that cuts somebody off
   members[flo] = speaker("Flo", cy, 0, ["Spanish"])
   members[7] = speaker("Gus", ann, 1, ["English", "Somali"])
   members[8] = speaker("Hal", ann, 1, ["English", "Spanish"])
-  expect calls(members, [cy])[4..] == ["Gus>Di for Cy", "Bo>Ed for Cy", "Hal>Flo for Cy"]
+  expect links(members, [cy])[4..] == ["Gus>Di for Cy", "Bo>Ed for Cy", "Hal>Flo for Cy"]
 }
 
 test "someone's chosen backup isn't used up on another branch" {
@@ -70,18 +71,18 @@ test "someone's chosen backup isn't used up on another branch" {
   members[7] = volunteer("Gus", ann, 2)
   members[8] = Member { ..volunteer("Hal", ann, 1), backup: bo }
   members[9] = volunteer("Ivy", 8, 0)
-  expect calls(members, [cy, 8]).has("Bo>Ivy for Hal")
+  expect links(members, [cy, 8]).has("Bo>Ivy for Hal")
 }
 
 test "a backup spends no call on someone who is known to be unreachable" {
-  expect calls(six(), [cy, ed])[2..] == ["Bo>Di for Cy", "Di>Flo for Ed"]
+  expect links(six(), [cy, ed])[2..] == ["Bo>Di for Cy", "Di>Flo for Ed"]
 }
 
 test "the people below someone who can't be rescued still are" {
   var members = six()
   for id in [cy, flo] { members[id].languages.push("Somali") }
   members[ed].languages = ["Somali"]
-  expect calls(members, [cy])[2..] == ["Bo>Di for Cy", "Bo>Flo for Cy"]
+  expect links(members, [cy])[2..] == ["Bo>Di for Cy", "Bo>Flo for Cy"]
 }
 
 test "an absence harms only its own branch, and breaks no rule" (seed: u32) {

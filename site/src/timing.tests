@@ -1,5 +1,6 @@
 import random
 import ./card
+import ./day_helpers { day_without }
 import ./days
 import ./edits
 import ./forecast { Forecast }
@@ -92,20 +93,16 @@ test "with one absence, no other order of a backup's calls is better" (
   set_time_limit(120s)
   var rng = random.new(seed)
   drawn = random_plan(edit rng, call_length)
-  tree = drawn.tree
+  (tree, usual) = (drawn.tree, Forecast.of(drawn).usual)
   for head in tree.members.keys() {
-    forecast = Forecast.of(Plan { ..drawn, unreachable: [head] })
-    var model = Rehearsal {
-      usual: forecast.usual,
-      head,
-      orderer: Orderer(Frozen.of(tree), call_length),
-    }
+    today = day_without(drawn, [head])
+    var model = Rehearsal { usual, head, orderer: Orderer(Frozen.of(tree), call_length) }
 
     for backup in tree.members.keys() {
-      callees = backup_calls(forecast.today, backup)
+      callees = backup_calls(today, backup)
       if not (1 <= callees.size <= 6) { continue }
       reached = tree.members.keys().filter(id => callees.any(it => tree.is_in_branch(id, it)))
-      times = reached.filter_map(id => forecast.today.heard_at(id))
+      times = reached.filter_map(id => today.heard_at(id))
       expect last_and_sum(times) == model.best(backup, callees)
     }
   }
@@ -150,7 +147,7 @@ test "with one absence, nobody waits an hour for a call that another backup was 
   var drawn = random_plan(edit rng, call_length)
   if each(false, true) { drawn.tree = short_tree(edit rng, 12) }
   for head in drawn.tree.members.keys() {
-    expect kept_waiting(Forecast.of(Plan { ..drawn, unreachable: [head] }).today, head) == []
+    expect kept_waiting(day_without(drawn, [head]), head) == []
   }
 }
 
@@ -163,11 +160,11 @@ test "marking outsiders who make no calls changes no other call, whatever they o
   var drawn = random_plan(edit rng, call_length)
   if each(false, true) { drawn.tree = short_tree(edit rng, 12) }
   tree = drawn.tree
-  alone = Forecast.of(Plan { ..drawn, unreachable: [2] }).today
+  alone = day_without(drawn, [2])
   idle =
     tree.members.keys().filter(id => alone.relay.load(id) == 0 and not tree.is_in_branch(id, 2))
   for others in idle.map(id => List.filled(1, id)) + [idle, idle.filter(_ => rng.below(2) == 0)] {
-    both = Forecast.of(Plan { ..drawn, unreachable: others + [2] }).today
+    both = day_without(drawn, others + [2])
     expect both.relay.links == alone.relay.links and both.starts == alone.starts
   }
 }
@@ -179,18 +176,21 @@ test "a pick that keeps nobody waiting stands, and otherwise only an unchosen ba
   set_time_limit(120s)
   var rng = random.new(seed)
   drawn = random_plan(edit rng, call_length)
+  usual = Forecast.of(drawn).usual
   var orderer = Orderer(Frozen.of(drawn.tree), call_length)
   for head, person in drawn.tree.members {
     if person.caller is none { continue }
-    forecast = Forecast.of(Plan { ..drawn, unreachable: [head] })
-    relay =
-      days.pick_backups(orderer.tree, [head], (x, y) => days.likely_delay(forecast.usual, x, y))
+    today = day_without(drawn, [head])
+    relay = days.pick_backups(orderer.tree, [head], (callee, link) => {
+      days.likely_delay(usual, callee, link)
+    })
+
     picked = give_times(relay, drawn.begins, edit orderer)
-    if kept_waiting(picked, head).is_empty() { expect forecast.today.calls() == picked.calls() }
-    expect forecast.today.starts.keys().sorted() == picked.starts.keys().sorted()
+    if kept_waiting(picked, head).is_empty() { expect today.calls() == picked.calls() }
+    expect today.starts.keys().sorted() == picked.starts.keys().sorted()
     for callee, link in picked.relay.links {
       if link.covering is none or link.caller == person.backup {
-        expect forecast.today.relay.links[callee] == link
+        expect today.relay.links[callee] == link
       }
     }
   }
@@ -205,7 +205,7 @@ test "each duty on a card has the calls of that one absence, in their order" (
   usual = Forecast.of(drawn).usual
   cards = card.deal(rescues.on_standby(usual))
   for head in drawn.tree.members.keys() {
-    today = Forecast.of(Plan { ..drawn, unreachable: [head] }).today
+    today = day_without(drawn, [head])
     for it in cards {
       duty = it.duties.filter(duty => duty.head == head).flat_map(duty => duty.errands)
       expect duty.map(errand => errand.callee) == backup_calls(today, it.owner)

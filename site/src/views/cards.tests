@@ -1,5 +1,6 @@
 import random
 import test_tabs { BrowserTab, css, open_tab }
+import ../day_helpers { day_without }
 import ../example
 import ../forecast { Forecast }
 import ../helpers {
@@ -130,8 +131,7 @@ test "a card says to skip someone just if its owner can have two calls to make" 
   set_time_limit(120s)
   var rng = random.new(each(0..6))
   tree = random_tree(edit rng, 20)
-  days = tree.members.keys()
-    .map(id => Forecast.of(Plan { tree, begins: 9 * 60, unreachable: [id] }).today)
+  days = tree.members.keys().map(id => day_without(Plan { tree, begins: 9 * 60 }, [id]))
   tab = open_with(tree.members)
   tab.click("Cards")
   for id, person in tree.members {
