@@ -1,8 +1,9 @@
 import random
 import ./clock { TimeOfDay }
-import ./day_helpers { day_without }
+import ./day_helpers { backup_calls, day_without, random_plan }
 import ./forecast { Forecast }
 import ./helpers { ann, bo, cy, di, ed, random_tree, short_tree, six, volunteer }
+import ./hours { CallLength }
 import ./plan { Plan }
 import ./tree { Members }
 
@@ -173,6 +174,23 @@ test "a card asks for a report just if the starter's expects it, and it always f
     calls = follow_cards(cards, tree.starter, absent).calls
     for id in expected {
       expect calls.count(call => call.0 == id) < tree.members[id].offered
+    }
+  }
+}
+
+test "each duty on a card has the calls of that one absence, in their order" (
+  seed: u32,
+  call_length: CallLength,
+) {
+  var rng = random.new(seed)
+  drawn = random_plan(edit rng, call_length)
+  usual = Forecast.of(drawn).usual
+  cards = deal(rescues.on_standby(usual))
+  for head in drawn.tree.members.keys() {
+    today = day_without(drawn, [head])
+    for it in cards {
+      duty = it.duties.filter(duty => duty.head == head).flat_map(duty => duty.errands)
+      expect duty.map(errand => errand.callee) == backup_calls(today, it.owner)
     }
   }
 }

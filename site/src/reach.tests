@@ -1,5 +1,11 @@
 import random
-import ./helpers { ann, bo, cy, di, flo, ivy, short_tree, speaker, volunteer, with_one_spare_call }
+import ./clock { TimeOfDay }
+import ./day_helpers { calls, cut_off, day_without, last_hears, plan_of }
+import ./helpers {
+  ann, bo, cy, di, ed, flo, gus, hal, ivy, short_tree, speaker, volunteer, with_one_spare_call,
+}
+import ./member { can_talk }
+import ./plan { Plan }
 import ./tree { Members }
 
 fn routed(members: Members, unreachable: [Id]) -> Relay {
@@ -79,5 +85,78 @@ test "a second absence costs no more people than its own branch, unless it takes
       both = routed(tree.members, [head, other])
       expect both.reached() >= alone.reached() - tree.branch_size(other)
     }
+  }
+}
+
+test "the last spare call goes to four people further down, and not to one at the top" {
+  plan = plan_of(with_one_spare_call(), without: [cy])
+  expect calls(plan)[..2] == ["9:00 am Ann>Cy", "9:05 am Ann>Flo"]
+  expect cut_off(plan) == [di, ed] and last_hears(plan) == "9:25 am"
+}
+
+test "someone whom only one backup can phone doesn't take the call that two people need" {
+  var members = Members()
+  members[ann] = volunteer("Ann", none, 3)
+  members[bo] = speaker("Bo", ann, 1, ["English", "Spanish"])
+  members[cy] = speaker("Cy", ann, 3, ["English", "Spanish"])
+  members[di] = speaker("Di", cy, 0, ["Spanish"])
+  members[ed] = volunteer("Ed", cy, 1)
+  members[flo] = volunteer("Flo", cy, 1)
+  members[gus] = volunteer("Gus", ed, 0)
+  members[hal] = volunteer("Hal", flo, 0)
+  plan = plan_of(members, without: [cy])
+  expect calls(plan)[2..4].sorted() == ["9:10 am Ann>Ed", "9:10 am Bo>Flo"]
+  expect cut_off(plan) == [di] and last_hears(plan) == "9:20 am"
+}
+
+// The most people whom any choice of backups reaches, of `left` and their branches, and then the
+// most calls that the chosen backup can have. `busy` has the backup of each call so far.
+fn best_rescue(tree: Tree, head: Id, left: [Id], busy: List<Id>) -> (Int, Int) {
+  callee = left.first() else return (0, busy.count(id => id == tree.members[head].backup))
+  var best = best_rescue(tree, head, left[1..] + callees_of(tree, callee), busy)
+  for id, person in tree.members {
+    if callees_of(tree, id).size + busy.count(other => other == id) < person.offered
+        and not tree.is_in_branch(id, head)
+        and can_talk(person, tree.members[callee]) {
+      (reached, chosen) = best_rescue(tree, head, left[1..], busy + [id])
+      if (reached + tree.branch_size(callee), chosen) > best {
+        best = (reached + tree.branch_size(callee), chosen)
+      }
+    }
+  }
+
+  best
+}
+
+fn callees_of(tree: Tree, caller: Id) -> List<Id> {
+  tree.members.keys().filter(id => tree.members[id].caller == caller)
+}
+
+test "with one absence, no other choice of backups reaches more people" (
+  seed: u32,
+  begins: TimeOfDay,
+) {
+  set_time_limit(120s)
+  var rng = random.new(seed)
+  tree = short_tree(edit rng, 12)
+  today = day_without(Plan { tree, begins }, [2])
+  reached =
+    tree.members.count((id, _) => tree.is_in_branch(id, 2) and today.heard_at(id) is not none)
+  expect reached == best_rescue(tree, 2, callees_of(tree, 2), []).0
+}
+
+test "of the rescues that reach more than the first pick, the chosen backup has the most calls" (
+  seed: u32,
+) {
+  set_time_limit(120s)
+  var rng = random.new(seed)
+  for _ in 0..20 {
+    tree = Frozen.of(short_tree(edit rng, 9))
+    chosen = tree.members[2].backup else continue
+    first = routing.route(tree, [2], (_, _) => 0)
+    relay = widen(first, (_, _) => 0)
+    if relay.reached() == first.reached() { continue }
+    expect relay.load(chosen) - callees_of(tree, chosen).size
+      == best_rescue(tree, 2, callees_of(tree, 2), []).1
   }
 }

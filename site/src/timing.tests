@@ -1,43 +1,133 @@
 import random
-import ./card
-import ./day_helpers { day_without }
+import ./clock { TimeOfDay }
+import ./day_helpers {
+  backup_calls, calls, day_without, example_without, last_hears, plan_of, random_plan, today_of,
+}
 import ./days
-import ./edits
 import ./forecast { Forecast }
-import ./helpers { random_tree, short_tree, slow_end_of_call, volunteer }
+import ./helpers { ann, between, bo, cy, di, ed, flo, gus, hal, six, slow_end_of_call, volunteer }
 import ./hours { CallLength, Span }
-import ./member { can_talk }
 import ./plan { Plan }
-import ./rescues
 import ./routing
 import ./tree { Members, Tree }
 
-// A morning when the order matters. Member 2 has up to six callees, the few backups have regular
-// calls of their own, and people come and go while the calls are being made.
-fn busy_morning(edit rng: random.Rng) -> Tree {
-  callers: List<Id?> = [none, 1, 1, 3, 3]
-  var tree = Tree.empty()
-  for index in 0..16 {
-    size = tree.members.size
-    caller = callers.get(index) else (if index < 11 { 2 } else { 1 + rng.below(size) })
-    offered = if index < 3 { 6 + rng.below(3) } else { rng.below(3) }
-    var person = volunteer("Member {size + 1}", caller, offered)
-    if index >= 3 and rng.below(4) > 0 {
-      person.hours = [Span { from: 16 + rng.below(5), until: 19 + rng.below(6) }]
-    }
-
-    tree = edits.apply(tree, :add(person)) catch _ { continue }
-  }
-
-  tree
+test "each caller begins once they've heard, and phones one person at a time" {
+  plan = plan_of(six())
+  expect calls(plan)
+    == ["9:00 am Ann>Cy", "9:05 am Cy>Ed", "9:05 am Ann>Bo", "9:10 am Ed>Flo", "9:10 am Cy>Di"]
+  expect today_of(plan).finish() == 9 * 60 + 15
 }
 
-fn random_plan(edit rng: random.Rng, call_length: CallLength) -> Plan {
-  if rng.below(3) == 0 {
-    Plan { tree: random_tree(edit rng, 12), begins: rng.below(24 * 60), call_length }
-  } else {
-    Plan { tree: busy_morning(edit rng), begins: 8 * 60 + rng.below(120), call_length }
+test "a backup has to hear before they can help" {
+  expect calls(plan_of(six(), without: [cy]))
+    == ["9:00 am Ann>Cy", "9:05 am Ann>Bo", "9:10 am Bo>Ed", "9:15 am Ed>Flo", "9:15 am Bo>Di"]
+}
+
+test "a backup waits until the call has gone unanswered" {
+  var members = six()
+  members[cy].hours = between(17, 21)
+  expect calls(plan_of(members, without: [cy]))[..3]
+    == ["9:00 am Ann>Bo", "5:00 pm Ann>Cy", "5:05 pm Bo>Ed"]
+}
+
+test "a backup call fits in while the backup waits to make a regular one" {
+  var members = six()
+  members[bo].offered = 3
+  members[7] = volunteer("Gus", bo, 0)
+  members[7].hours = between(7, 8)
+  listed = calls(plan_of(members, without: [cy]))
+  expect listed.has("9:10 am Bo>Ed") and listed.has("7:00 am next day Bo>Gus")
+}
+
+test "a backup catches Walt before his hours end" {
+  plan = example_without("Marcus Bell", 17 * 60 + 30)
+  expect calls(plan).has("5:55 pm Linh Tran>Walt Jensen")
+  expect calls(plan).has("6:00 pm Linh Tran>Carlos Vega")
+  expect last_hears(plan) == "6:15 pm"
+}
+
+// Bo stands in for Cy, and Di goes out at ten.
+fn racing_di(begins: TimeOfDay) -> Plan {
+  var members = six()
+  members[di].hours = between(8, 10)
+  members[di].offered = 0
+  plan_of(members, without: [cy], begins: begins)
+}
+
+test "a backup phones someone who is about to go out before a longer branch" {
+  plan = racing_di(9 * 60 + 45)
+  expect calls(plan)
+    == ["9:45 am Ann>Cy", "9:50 am Ann>Bo", "9:55 am Bo>Di", "10:00 am Bo>Ed", "10:05 am Ed>Flo"]
+  expect last_hears(plan) == "10:10 am"
+}
+
+test "a backup with time for both phones the longer branch first" {
+  plan = racing_di(9 * 60)
+  expect calls(plan)[2..] == ["9:10 am Bo>Ed", "9:15 am Ed>Flo", "9:15 am Bo>Di"]
+  expect last_hears(plan) == "9:20 am"
+}
+
+test "nobody waits behind someone whom a backup has already missed" {
+  expect calls(racing_di(9 * 60 + 50))[2..]
+    == ["10:00 am Bo>Ed", "10:05 am Ed>Flo", "8:00 am next day Bo>Di"]
+}
+
+test "a backup's order allows for the regular call that they have to stop for" {
+  var members = racing_di(0).tree.members
+  members[bo].offered = 3
+  members[7] = volunteer("Gus", bo, 0)
+  members[7].hours = [Span { from: 19, until: 20 }]
+
+  // Bo has time for one call before Gus is free at 9:30. After Gus, there's none left for Di.
+  plan = plan_of(members, without: [cy], begins: 8 * 60 + 30, call_length: 20)
+  expect calls(plan)[2..] == ["9:10 am Bo>Di", "9:30 am Bo>Gus", "9:50 am Bo>Ed", "10:10 am Ed>Flo"]
+}
+
+test "a backup's long list catches someone who is about to go out, and then its longest branch" {
+  var members = six()
+  for id in [bo, cy] { members[id].offered = 30 }
+  for id in 7..=30 { members[id] = volunteer("Extra {id}", cy, 0) }
+  members[30].hours = between(8, 10)
+  plan = plan_of(members, without: [cy])
+  expect calls(plan)[2..4] == ["9:10 am Bo>Extra 30", "9:15 am Bo>Ed"]
+  expect last_hears(plan) == "11:20 am"
+}
+
+// Bo has six regular calls that begin at `regular_slot`, and ten as a backup. Extra 20 goes out
+// at `leaving_slot`.
+fn long_list_around(regular_slot: hours.Slot, leaving_slot: hours.Slot) -> Plan {
+  var members = six()
+  for id in [bo, cy] { members[id].offered = 30 }
+  for id in 7..=20 {
+    members[id] = volunteer("Extra {id}", if id < 13 { bo } else { cy }, 0)
   }
+
+  for id in 7..13 { members[id].hours = [Span { from: regular_slot, until: 0 }] }
+  members[20].hours = [Span { from: 16, until: leaving_slot }]
+  plan_of(members, without: [cy])
+}
+
+test "a backup's long list catches someone who would go out during the regular calls" {
+  expect calls(long_list_around(19, 20)).has("9:10 am Bo>Extra 20")
+}
+
+test "a backup's long list doesn't wait behind someone who went out during the regular calls" {
+  listed = calls(long_list_around(18, 19))
+  expect listed.has("9:40 am Bo>Ed")
+  expect listed.filter(call => call.contains("next day")) == ["8:00 am next day Bo>Extra 20"]
+}
+
+test "a backup for two absences takes them one at a time, and orders each" {
+  var members = racing_di(0).tree.members
+  members[ann].offered = 3
+  members[bo].offered = 4
+  members[7] = volunteer("Gus", ann, 2)
+  members[8] = volunteer("Hal", 7, 0)
+  members[9] = volunteer("Ivy", 7, 0)
+  members[9].hours = [Span { from: 16, until: 21 }]
+  plan = plan_of(members, without: [cy, 7], call_length: 15)
+  expect calls(plan).filter(call => call.contains("Bo>"))
+    == ["9:45 am Bo>Di", "10:00 am Bo>Ed", "10:15 am Bo>Ivy", "10:30 am Bo>Hal"]
 }
 
 fn every_order(ids: [Id]) -> List<List<Id>> {
@@ -108,109 +198,58 @@ test "with one absence, no other order of a backup's calls is better" (
   }
 }
 
-fn backup_calls(today: Schedule, backup: Id) -> List<Id> {
-  today.calls().filter(it => it.caller == backup and it.covering is not none).map(it => it.callee)
+const jo = 9
+const kit = 10
+const lu = 11
+
+// Cy, Flo and Jo are unreachable. Ed, who phones Flo, can only be rescued by Lu, and Lu is the last
+// to be rescued from Jo's branch. Bo stands in for Flo.
+fn with_a_late_rescue() -> Members {
+  var members = six()
+  members[gus] = volunteer("Gus", flo, 0)
+  members[hal] = volunteer("Hal", flo, 0)
+  members[jo] = volunteer("Jo", ann, 1)
+  members[kit] = volunteer("Kit", jo, 1)
+  members[lu] = volunteer("Lu", kit, 1)
+  for id in [cy, flo, lu] { members[id].languages.push("Somali") }
+  for id in [jo, lu] { members[id].languages.push("Spanish") }
+  members[ed].languages = ["Somali"]
+  members[kit].languages = ["Spanish"]
+  members[ann].offered = 3
+  members[bo].offered = 4
+  members[di].offered = 0
+  members[flo].offered = 2
+  members
 }
 
-// Whoever waits an hour or more for a backup whom the coordinator didn't choose, while another is
-// free. It tries every minute.
-fn kept_waiting(today: Schedule, head: Id) -> List<Id> {
-  (tree, calls) = (today.relay.tree, today.calls())
-  late = calls.filter(call => {
-    if call.covering != head or call.caller == tree.members[head].backup { return false }
-    tree.members.any((backup, person) => {
-      theirs = calls.filter(it => it.caller == backup)
-      is_allowed = backup != call.caller
-        and theirs.size < person.offered
-        and not tree.is_in_branch(backup, head)
-        and can_talk(person, tree.members[call.callee])
-      if not is_allowed { return false }
-      from = max(today.heard_at(backup) else return false, today.starts[head] + today.length)
-      var end = slow_end_of_call(tree, backup, call.callee, from, today.length)
-      while theirs.any(it => (it.end - end).abs() < today.length) {
-        end = slow_end_of_call(tree, backup, call.callee, end - today.length + 1, today.length)
-      }
-
-      end + 60 <= call.end
-    })
-  })
-
-  late.map(call => call.callee)
+test "a backup waits for an unanswered call that comes of a later rescue" {
+  expect calls(plan_of(with_a_late_rescue(), without: [cy, flo, jo]))[3..] == [
+    "9:15 am Bo>Di",
+    "9:20 am Bo>Lu",
+    "9:25 am Lu>Ed",
+    "9:30 am Ed>Flo",
+    "9:35 am Bo>Gus",
+    "9:40 am Bo>Hal",
+  ]
 }
 
-test "with one absence, nobody waits an hour for a call that another backup was free to make" (
-  seed: u32,
-  call_length: CallLength,
-) {
-  set_time_limit(120s)
-  var rng = random.new(seed)
-  var drawn = random_plan(edit rng, call_length)
-  if each(false, true) { drawn.tree = short_tree(edit rng, 12) }
-  for head in drawn.tree.members.keys() {
-    expect kept_waiting(day_without(drawn, [head]), head) == []
-  }
-}
+test "when backups would wait for each other, one call goes ahead and the rest still wait" {
+  var members = with_a_late_rescue()
 
-test "marking outsiders who make no calls changes no other call, whatever they offered" (
-  seed: u32,
-  call_length: CallLength,
-) {
-  set_time_limit(120s)
-  var rng = random.new(seed)
-  var drawn = random_plan(edit rng, call_length)
-  if each(false, true) { drawn.tree = short_tree(edit rng, 12) }
-  tree = drawn.tree
-  alone = day_without(drawn, [2])
-  idle =
-    tree.members.keys().filter(id => alone.relay.load(id) == 0 and not tree.is_in_branch(id, 2))
-  for others in idle.map(id => List.filled(1, id)) + [idle, idle.filter(_ => rng.below(2) == 0)] {
-    both = day_without(drawn, others + [2])
-    expect both.relay.links == alone.relay.links and both.starts == alone.starts
-  }
-}
-
-test "a pick that keeps nobody waiting stands, and otherwise only an unchosen backup changes" (
-  seed: u32,
-  call_length: CallLength,
-) {
-  set_time_limit(120s)
-  var rng = random.new(seed)
-  drawn = random_plan(edit rng, call_length)
-  usual = Forecast.of(drawn).usual
-  var orderer = Orderer(Frozen.of(drawn.tree), call_length)
-  for head, person in drawn.tree.members {
-    if person.caller is none { continue }
-    today = day_without(drawn, [head])
-    relay = days.pick_backups(orderer.tree, [head], (callee, link) => {
-      days.likely_delay(usual, callee, link)
-    })
-
-    picked = give_times(relay, drawn.begins, edit orderer)
-    if kept_waiting(picked, head).is_empty() { expect today.calls() == picked.calls() }
-    expect today.starts.keys().sorted() == picked.starts.keys().sorted()
-    for callee, link in picked.relay.links {
-      if link.covering is none or link.caller == person.backup {
-        expect today.relay.links[callee] == link
-      }
-    }
-  }
-}
-
-test "each duty on a card has the calls of that one absence, in their order" (
-  seed: u32,
-  call_length: CallLength,
-) {
-  var rng = random.new(seed)
-  drawn = random_plan(edit rng, call_length)
-  usual = Forecast.of(drawn).usual
-  cards = card.deal(rescues.on_standby(usual))
-  for head in drawn.tree.members.keys() {
-    today = day_without(drawn, [head])
-    for it in cards {
-      duty = it.duties.filter(duty => duty.head == head).flat_map(duty => duty.errands)
-      expect duty.map(errand => errand.callee) == backup_calls(today, it.owner)
-    }
-  }
+  // Now only Gus can rescue Lu, so Flo isn't tried until Gus has heard.
+  members[lu].languages = ["Spanish", "Somali"]
+  members[kit].languages = ["Arabic"]
+  for id in [jo, lu] { members[id].languages.push("Arabic") }
+  members[gus].languages.push("Spanish")
+  members[gus].offered = 1
+  expect calls(plan_of(members, without: [cy, flo, jo]))[3..] == [
+    "9:15 am Bo>Di",
+    "9:20 am Bo>Gus",
+    "9:25 am Gus>Lu",
+    "9:30 am Lu>Ed",
+    "9:35 am Ed>Flo",
+    "9:40 am Bo>Hal",
+  ]
 }
 
 // Three long chains with many absences, whose rescues are found in any order that the rules allow.
