@@ -1,16 +1,19 @@
-// How a card follows from the rescues on standby, and why it then keeps their rules.
+// How a card follows from the rescues on standby, and why it then keeps their rules. The specs here
+// say what the functions that fill a card do. Those that `deal` promises are in card.stet.
 part of card
 
 spec fn is_dealt_from(standby: Standby, it: Card) -> Bool {
   standby.usual.relay.tree.members.has(it.owner)
     and standby.usual.relay.tree.is_call_list(it.owner, it.regular_calls())
-    and every errand in it.errands { has_the_alerts(standby, it.owner, errand, []) }
+    and every errand in it.errands { has_the_regular_alerts(standby, it.owner, errand) }
     and every duty in it.duties { has_the_backups_alerts(standby, it.owner, duty) }
     and are_the_duties(standby, it.owner, it.duties)
     and has_the_gaps(standby, it.owner, it.gaps)
     and (not it.is_reporter or is_able(standby, it.owner))
 }
 
+// `out_of_reach` has the people who can't be texted, since an earlier absence has left them without
+// the message.
 spec fn has_the_alerts(standby: Standby, caller: Id, errand: Errand, out_of_reach: [Id]) -> Bool {
   starter = standby.usual.relay.tree.starter
   every rescue in standby.rescues {
@@ -26,6 +29,11 @@ spec fn has_the_alerts(standby: Standby, caller: Id, errand: Errand, out_of_reac
   } and every id in errand.alerts { id != caller and (id == starter or not out_of_reach.has(id)) }
 }
 
+// A regular call comes after no other absence, so nobody is out of reach.
+spec fn has_the_regular_alerts(standby: Standby, caller: Id, errand: Errand) -> Bool {
+  has_the_alerts(standby, caller, errand, [])
+}
+
 spec fn has_the_backups_alerts(standby: Standby, caller: Id, duty: Duty) -> Bool {
   any rescue in standby.rescues {
     rescue.head == duty.head and every errand in duty.errands {
@@ -34,27 +42,42 @@ spec fn has_the_backups_alerts(standby: Standby, caller: Id, duty: Duty) -> Bool
   }
 }
 
-spec fn are_the_duties(standby: Standby, owner: Id, duties: [Duty]) -> Bool {
-  every duty in duties {
-    any rescue in standby.rescues {
-      rescue.head == duty.head
-        and any share in rescue.shares { share.backup == owner and share.callees == duty.callees() }
-    }
-  }
-    and every rescue in standby.rescues {
-      every share in rescue.shares {
-        if share.backup == owner {
-          any duty in duties { duty.head == rescue.head and duty.callees() == share.callees }
-        }
-      }
-    }
-}
-
 spec fn has_the_gaps(standby: Standby, owner: Id, gaps: [Gap]) -> Bool {
   owner != standby.usual.relay.tree.starter or every rescue in standby.rescues {
     every stranded in rescue.stranded {
       any gap in gaps { gap.head == rescue.head and gap.cut_off.has(stranded.id) }
     }
+  }
+}
+
+proof fn dealt_cards_keep_the_rules(standby: Standby, cards: [Card]) {
+  require cards.map(it => it.owner) == standby.usual.relay.tree.members.keys()
+  require every it in cards { is_dealt_from(standby, it) }
+
+  spec tree = standby.usual.relay.tree
+  claim every it in cards { it.keeps_to_the_brief(tree) } by {
+    cards_keep_to_the_brief(standby, it)
+  }
+
+  claim regular_calls_are_covered(tree, cards) and backup_calls_are_covered(standby, cards)
+
+  prove every it in cards {
+    every errand in it.errands {
+      alerts_every_backup(cards, it.owner, errand)
+        and leaves_nobody_out(tree, cards, it.owner, errand)
+    }
+  } by {
+    alerts_are_enough(standby, cards, it.owner, errand)
+  }
+
+  prove every it in cards {
+    every duty in it.duties {
+      every errand in duty.errands {
+        alerts_whoever_can_help(standby, cards, it.owner, duty.head, errand)
+      }
+    }
+  } by {
+    backups_alerts_are_enough(standby, cards, it.owner, duty, errand)
   }
 }
 
@@ -71,7 +94,7 @@ proof fn alerts_are_enough(standby: Standby, cards: [Card], caller: Id, errand: 
   require cards.map(it => it.owner) == standby.usual.relay.tree.members.keys()
   require every it in cards { are_the_duties(standby, it.owner, it.duties) }
   require every it in cards { has_the_gaps(standby, it.owner, it.gaps) }
-  require has_the_alerts(standby, caller, errand, [])
+  require has_the_regular_alerts(standby, caller, errand)
     and errand.callee != standby.usual.relay.tree.starter
   claim alerts_every_backup(cards, caller, errand)
   claim leaves_nobody_out(standby.usual.relay.tree, cards, caller, errand)
@@ -130,11 +153,27 @@ proof fn shares_are_dealt(standby: Standby, cards: [Card], rescue: Rescue, share
   prove cards[at].owner == share.backup
 }
 
+proof fn dealt_reports_keep_the_rules(standby: Standby, due: [Report], cards: [Card]) {
+  require are_the_reports(standby, due)
+  require every it in cards { it.is_reporter == is_expected(due, it.owner) }
+
+  spec tree = standby.usual.relay.tree
+  claim every it in cards { not it.is_reporter or is_further_down(tree, it.owner) } by {
+    reporters_are_further_down(standby, due, it.owner)
+  }
+
+  claim every first in cards {
+    every second in cards { not are_rivals(tree, first, second) }
+  } by {
+    a_branch_has_one_reporter(standby, due, first.owner, second.owner)
+  }
+}
+
 proof fn reporters_are_further_down(standby: Standby, due: [Report], id: Id) {
   require are_the_reports(standby, due) and is_expected(due, id)
 
   spec tree = standby.usual.relay.tree
-  claim id != tree.starter and tree.members[id].caller != tree.starter
+  claim is_further_down(tree, id)
 
   head = head_reported_for(standby, due, id)
   branches_nest(tree)
