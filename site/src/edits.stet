@@ -3,7 +3,7 @@ import ./matching
 import ./member { Id, Member, can_talk }
 import ./tree {
   Members, Refusal, Tree, call_count, find_starter, have_same_callers, leads_to,
-  same_callers_same_branches,
+  same_callers_same_branches, spare_calls,
 }
 
 pub type Edit =
@@ -133,10 +133,6 @@ fn possible_callers(members: Members, callee: Id) -> List<Id> {
 fn hardest_to_place(members: Members, orphans: [Id]) -> Text {
   id = orphans.min_by(it => possible_callers(members, it).size) else panic("an orphan was left out")
   members[id].name
-}
-
-pub fn spare_calls(members: Members, id: Id) -> Int {
-  members[id].offered - call_count(members, id)
 }
 
 // Whether someone has the backup that they had, or else has none because that one has lapsed.

@@ -1,8 +1,7 @@
 // Turns what a coordinator types about someone, in the form or in a file, into a member.
 import unicode
-import ./edits
 import ./member { Id, Member }
-import ./tree { Members }
+import ./tree { Members, spare_calls }
 
 pub table Problem | explanation: Str {
   no_name         | "Give this member a name."
@@ -42,7 +41,7 @@ fn without_repeats(languages: [Text]) -> List<Text> {
 
 // What the form starts with. Unless a caller is given, it's the first who has a call to spare.
 pub fn newcomer(members: Members, given_caller: Id?) -> Member {
-  caller = members.keys().min_by(id => (id != given_caller, edits.spare_calls(members, id) == 0))
+  caller = members.keys().min_by(id => (id != given_caller, spare_calls(members, id) == 0))
   language = caller.map(id => most_spoken(members, members[id].languages)) else "English"
   Member { name: "", languages: [language], offered: usual_offer, caller }
 }

@@ -7,7 +7,7 @@ import ./matching { Choices }
 import ./member { Id }
 import ./relay { Link, Relay, are_matched }
 import ./routing
-import ./tree { Tree, call_count }
+import ./tree { Tree, spare_calls }
 
 // With 12 people below an absence, there are at most 81 ways to pass some of them over.
 const most_tries = 100
@@ -50,7 +50,7 @@ fn reaching_more(relay: Relay, delay: fn(Id, Link) -> Int) -> Relay? {
   ids = relay.tree.members.keys()
   if not ids.any(id => relay.is_cut_off(id)) { return none }
   hearing = ids.filter(id => relay.hears(id))
-  unaffected = hearing.filter(id => routing.missing_caller(relay, id) is none)
+  unaffected = hearing.filter(id => routing.nearest_absence(relay, id) is none)
 
   // Someone who was rescued can be a backup for another absence, but a proposal may count on them
   // and drop their own rescue. So it's tried out, and the search is made without them too.
@@ -73,8 +73,8 @@ fn reaching_more(relay: Relay, delay: fn(Id, Link) -> Int) -> Relay? {
 fn survey_of(relay: Relay, backups: [Id]) -> Survey {
   tree = relay.tree
   var spare = Map<Id, Int>()
-  for id, person in tree.members {
-    left = person.offered - call_count(tree.members, id)
+  for id, _ in tree.members {
+    left = spare_calls(tree.members, id)
     if left > 0 and backups.has(id) { spare[id] = left }
   }
 
@@ -107,9 +107,10 @@ data Place { id: Id, head: Id, above: List<Id> }
 
 fn place_of(relay: Relay, id: Id) -> Place? {
   if relay.unreachable.has(id) { return none }
-  above = relay.tree.callers_above(id)
-  at = try above.find_where(it => relay.unreachable.has(it))
-  Place { id, head: above[at], above: above[..at] }
+  head = try routing.nearest_absence(relay, id)
+  callers = relay.tree.callers_above(id)
+  between = callers.find(head) else panic("the nearest absence is above them")
+  Place { id, head, above: callers[..between] }
 }
 
 // Starts from the relay's rescue, and changes whom it passes over below `head` for as long as that

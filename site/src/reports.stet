@@ -3,7 +3,7 @@ import ./days { Usual }
 import ./member { Id }
 import ./relay { are_matched }
 import ./rescues { Standby }
-import ./tree { call_count }
+import ./tree { call_count, spare_calls }
 
 pub data Reporter { id: Id, hears_at: Int }
 
@@ -92,7 +92,7 @@ fn can_report(standby: Standby, id: Id) -> Bool {
   claim result == is_able(standby, id)
 
   tree = standby.usual.relay.tree
-  spare = tree.members[id].offered - call_count(tree.members, id)
+  spare = spare_calls(tree.members, id)
   are_matched(tree, id, tree.starter) and spare > 0 and standby.rescues.all(rescue => {
     rescue.shares.all(share => share.backup != id or share.callees.size < spare)
   })

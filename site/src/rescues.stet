@@ -74,7 +74,7 @@ pub fn rescue_of(booked: Schedule, head: Id) -> Rescue {
   relay = booked.relay
   proof branches_nest(relay.tree)
   cut_off = relay.tree.members.keys()
-    .filter(id => relay.is_cut_off(id) and routing.missing_caller(relay, id) == head)
+    .filter(id => relay.is_cut_off(id) and routing.nearest_absence(relay, id) == head)
   outside = relay.tree.members.keys().filter(id => not relay.tree.is_in_branch(id, head))
   Rescue {
     head,

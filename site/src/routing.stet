@@ -43,7 +43,7 @@ pub fn resume(earlier: Relay, unreachable: [Id], delay: fn(Id, Link) -> Int) -> 
     // A backup call belongs to the rescue of the nearest absence above its callee, which may now be
     // a lower one. That decides whom the page says it's for, and which unanswered call it waits
     // for.
-    if link.covering is not none and missing_caller(relay, callee) is some(head) {
+    if link.covering is not none and nearest_absence(relay, callee) is some(head) {
       relay.count_towards(callee, head)
     }
   }
@@ -134,7 +134,7 @@ fn to_rescue_now(relay: Relay, wanted: [Id]) -> List<Id> {
   }
 
   ready = wanted.filter(id => can_be_rescued(relay, id))
-  fitting = matching.those_who_fit(ready, choices_for(relay, ready), spare_calls(relay, none))
+  fitting = matching.those_who_fit(ready, choices_for(relay, ready), offers_left(relay, none))
   if not fitting.is_empty() { return fitting }
   relay.tree.members.keys().filter(id => can_be_rescued(relay, id))
 }
@@ -158,7 +158,7 @@ fn depth_in_gap(relay: Relay, id: Id) -> Size {
 }
 
 // The nearest unreachable member above someone, whose branch a backup would be rescuing.
-pub fn missing_caller(relay: Relay, id: Id) -> Id? {
+pub fn nearest_absence(relay: Relay, id: Id) -> Id? {
   claim every head: Id { (result == head) == relay.is_nearest_absence(head, id) }
   claim if result is none {
     every head in relay.unreachable { not relay.tree.is_below(id, head) }
@@ -172,17 +172,17 @@ fn can_be_rescued(relay: Relay, id: Id) -> Bool {
   claim result == relay.is_needlessly_cut_off(id)
 
   if not relay.is_cut_off(id) { return false }
-  covering = missing_caller(relay, id) else return false
+  covering = nearest_absence(relay, id) else return false
   proof the_nearest_absence_will_do(relay, covering, id)
   relay.tree.members.any((caller, _) => relay.allows(id, Link { caller, covering }))
 }
 
 fn possible_backups(relay: Relay, callee: Id) -> List<Link> {
   claim every link in result { relay.allows(callee, link) }
-  claim every link in result { link.covering == missing_caller(relay, callee) }
+  claim every link in result { link.covering == nearest_absence(relay, callee) }
   claim if relay.is_needlessly_cut_off(callee) { not result.is_empty() }
 
-  covering = missing_caller(relay, callee)
+  covering = nearest_absence(relay, callee)
   prove if relay.is_needlessly_cut_off(callee) {
     any caller, _ in relay.tree.members { relay.allows(callee, Link { caller, covering }) }
   } by {
@@ -196,9 +196,9 @@ fn possible_backups(relay: Relay, callee: Id) -> List<Link> {
 // Those who are waiting, apart from any who would hear through another of them.
 fn needing_backups(relay: Relay, waiting: [Id]) -> List<Id> {
   waiting.filter(id => {
-    head = missing_caller(relay, id)
+    head = nearest_absence(relay, id)
     not relay.tree.callers_above(id)
-      .any(above => waiting.has(above) and missing_caller(relay, above) == head)
+      .any(above => waiting.has(above) and nearest_absence(relay, above) == head)
   })
 }
 
@@ -207,7 +207,7 @@ fn chosen_links(relay: Relay, callees: [Id]) -> List<Link> {
   claim never panics except ["deep recursion"]
 
   callees.filter_map(callee => {
-    head = try missing_caller(relay, callee)
+    head = try nearest_absence(relay, callee)
     link = Link { caller: try relay.tree.members.get(head)?.backup, covering: head }
     if relay.allows(callee, link) { link } else { none }
   })
@@ -229,7 +229,7 @@ fn ranked_backups(relay: Relay, callee: Id, others: [Id], delay: fn(Link) -> Int
   claim not result.is_empty() and every link in result { relay.allows(callee, link) }
 
   members = relay.tree.members
-  head = missing_caller(relay, callee) else panic("only an unreachable caller cuts someone off")
+  head = nearest_absence(relay, callee) else panic("only an unreachable caller cuts someone off")
   prove members.has(head) by { branches_nest(relay.tree) }
   helping = relay.links.values().filter(link => link.covering == head)
   calls_left = members.count((id, person) => person.caller == head and relay.is_cut_off(id))
@@ -237,15 +237,15 @@ fn ranked_backups(relay: Relay, callee: Id, others: [Id], delay: fn(Link) -> Int
   possible_backups(relay, callee).sorted_by(link => {
     is_chosen = members[head].backup == link.caller
     found_the_gap = members[head].caller == link.caller
-    spare = members[link.caller].offered - relay.load(link.caller)
-    is_needed_elsewhere = spare <= promised.count(other => other.caller == link.caller)
+    offer_left = members[link.caller].offered - relay.load(link.caller)
+    is_needed_elsewhere = offer_left <= promised.count(other => other.caller == link.caller)
     (
       not is_chosen,
       is_needed_elsewhere,
       delay(link),
       not helping.has(link),
       not found_the_gap,
-      spare < calls_left,
+      offer_left < calls_left,
       relay.tree.distance(head, link.caller),
     )
   })
@@ -256,20 +256,20 @@ fn first_to_leave_enough(relay: Relay, links: [Link], others: [Id]) -> Link? {
   claim if result is some(link) { links.has(link) }
 
   choices = choices_for(relay, others)
-  if not matching.goes_round(choices, spare_calls(relay, none)) { return none }
-  links.first_where(link => matching.goes_round(choices, spare_calls(relay, link.caller)))
+  if not matching.goes_round(choices, offers_left(relay, none)) { return none }
+  links.first_where(link => matching.goes_round(choices, offers_left(relay, link.caller)))
 }
 
 fn choices_for(relay: Relay, callees: [Id]) -> matching.Choices {
   Map.of(callees, id => (id, possible_backups(relay, id).map(link => link.caller)))
 }
 
-// What's left of each offer, once `busier` has taken one more call.
-fn spare_calls(relay: Relay, busier: Id?) -> Map<Id, Int> {
-  var spare = Map<Id, Int>()
+// What's left of each offer on the day, after backup calls too, once `busier` has taken one more.
+fn offers_left(relay: Relay, busier: Id?) -> Map<Id, Int> {
+  var left = Map<Id, Int>()
   for id, person in relay.tree.members {
-    spare[id] = person.offered - relay.load(id) - Int(id == busier)
+    left[id] = person.offered - relay.load(id) - Int(id == busier)
   }
 
-  spare
+  left
 }

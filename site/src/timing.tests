@@ -265,7 +265,7 @@ fn tangled_relay(edit rng: random.Rng) -> Relay {
   for _ in 0..100 {
     for id in 1..24 { _ = tangle.add(id, Link { caller: max(id - 3, 0) }) }
     callee = rng.below(24)
-    covering = routing.missing_caller(tangle, callee) else continue
+    covering = routing.nearest_absence(tangle, callee) else continue
     if tangle.is_cut_off(callee) {
       _ = tangle.add(callee, Link { caller: rng.below(24), covering })
     }

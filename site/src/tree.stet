@@ -33,6 +33,11 @@ pub fn call_count(members: Members, id: Id) -> Size {
   members.count((_, person) => person.caller == id)
 }
 
+// What's left of someone's offer after their regular calls.
+pub fn spare_calls(members: Members, id: Id) -> Int {
+  members[id].offered - call_count(members, id)
+}
+
 // Whether following callers leads from `id` to `head`.
 pub fn leads_to(members: Members, id: Id, head: Id) -> Bool {
   is_within(members, id, head, members.size)

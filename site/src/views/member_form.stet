@@ -100,7 +100,7 @@ view Outsiders(head: Id?) {
   for id in state.members.keys().sorted_by(it => state.members[it].name) {
     if head is some(top) and state.current.tree.is_in_branch(id, top) { continue }
     <option value="{id}">
-      "{state.members[id].name} ({edits.spare_calls(state.members, id)} spare)"
+      "{state.members[id].name} ({tree.spare_calls(state.members, id)} spare)"
     </option>
   }
 }
