@@ -10,9 +10,9 @@ pub const most_heads = 8
 type Branches = Int
 
 // Some heads, listed under their callers.
-type Share = Map<Index, List<Index>>
+type Assignment = Map<Index, List<Index>>
 
-// `dealt` has the joined branches whose share of the heads has been decided.
+// `dealt` has the joined branches whose heads to phone have been decided.
 data Stage { joined: Branches, dealt: Branches }
 
 // `start` has no head placed. The times of the result may be poor.
@@ -20,8 +20,8 @@ pub fn fill(start: Sketch) -> Sketch {
   require start.heads.size <= most_heads
 
   branches = (start.heads[..] + [start.starter]).map(top => start.branch(top))
-  shares = branches.map(branch => possible_shares(start, branch))
-  ways = ways_to_join(shares)
+  assignments = branches.map(branch => possible_assignments(start, branch))
+  ways = ways_to_join(assignments)
   best = ways.keys().min_by(stage => {
     outside = those_in(~stage.joined, branches).flat_map(branch => branch)
     (outside.count(index => start.people[index].is_member), outside.size)
@@ -29,7 +29,7 @@ pub fn fill(start: Sketch) -> Sketch {
 
   var filled = copy start
   for (branch, heads) in ways[best] {
-    for caller, callees in shares[branch][heads] {
+    for caller, callees in assignments[branch][heads] {
       for callee in callees { filled.attach(callee, caller, filled.calls[caller].size) }
     }
   }
@@ -47,31 +47,31 @@ fn those_in<T: Copy>(some_branches: Branches, all: [T]) -> List<T> {
 }
 
 // Each set of heads that one branch could phone, and how.
-fn possible_shares(start: Sketch, branch: [Index]) -> Map<Branches, Share> {
+fn possible_assignments(start: Sketch, branch: [Index]) -> Map<Branches, Assignment> {
   spare = Map.of(branch, index => (index, start.spare_calls(index)))
   choices = start.heads.map(head => {
     (head, start.people[head].possible_callers.filter(caller => spare.has(caller)))
   })
 
-  var shares = Map<Branches, Share>()
+  var assignments = Map<Branches, Assignment>()
   for heads in 0..1 << start.heads.size {
-    if matching.share_out(Map.of(those_in(heads, choices), it => it), spare) is some(share) {
-      shares[heads] = share
+    if matching.assign(Map.of(those_in(heads, choices), it => it), spare) is some(assignment) {
+      assignments[heads] = assignment
     }
   }
 
-  shares
+  assignments
 }
 
 // Each stage that can be reached, with the heads that each of its dealt branches phones.
-fn ways_to_join(shares: [Map<Branches, Share>]) -> Map<Stage, List<(Size, Branches)>> {
-  var stages: List<Stage> = [Stage { joined: 1 << (shares.size - 1), dealt: 0 }]
+fn ways_to_join(assignments: [Map<Branches, Assignment>]) -> Map<Stage, List<(Size, Branches)>> {
+  var stages: List<Stage> = [Stage { joined: 1 << (assignments.size - 1), dealt: 0 }]
   var ways = Map.of(stages, stage => (stage, List<(Size, Branches)>()))
   while stages.pop() is some(stage) {
     undealt = stage.joined & ~stage.dealt
     if undealt == 0 { continue }
     branch = undealt.trailing_zeros()
-    for heads, _ in shares[branch] {
+    for heads, _ in assignments[branch] {
       if heads & stage.joined != 0 { continue }
       next = Stage { joined: stage.joined | heads, dealt: stage.dealt | (1 << branch) }
       if ways.has(next) { continue }

@@ -98,7 +98,7 @@ fn next_round(booked: Schedule, late: [Id], delay: fn(Id, Link) -> Int) -> Round
   proved require every id in late { booked.starts.has(id) }
   claim result.relay.has_the_absences_of(booked.relay) and routing.is_routed(result.relay)
 
-  handovers = share_out(booked, late)
+  handovers = pick_handovers(booked, late)
   var links = copy booked.relay.links, starts = copy booked.starts
   for it in handovers {
     links[it.callee] = it.link
@@ -170,7 +170,7 @@ fn late_calls(booked: Schedule, except: [Id] = []) -> List<Id>? {
 
 // Gives each of `late` in turn to whoever can still phone them soonest, and on a tie to the nearest
 // in the tree. Booking the whole day again after each one would be too slow for a long list.
-fn share_out(booked: Schedule, late: [Id]) -> List<Handover> {
+fn pick_handovers(booked: Schedule, late: [Id]) -> List<Handover> {
   proved require every id in late { booked.starts.has(id) }
 
   tree = booked.relay.tree

@@ -6,11 +6,11 @@ pub type Choices = Map<Id, List<Id>>
 
 // Whether each callee can be given one of their choices, and nobody more calls than they can spare.
 pub fn goes_round(choices: Choices, spare: Map<Id, Int>) -> Bool {
-  share_out(choices, spare) is not none
+  assign(choices, spare) is not none
 }
 
 // Each caller's callees, if the calls go round.
-pub fn share_out(choices: Choices, spare: Map<Id, Int>) -> Map<Id, List<Id>>? {
+pub fn assign(choices: Choices, spare: Map<Id, Int>) -> Map<Id, List<Id>>? {
   var given = Map<Id, List<Id>>()
   for callee, _ in choices {
     var untried = copy spare

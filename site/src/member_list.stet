@@ -22,12 +22,12 @@ pub data Row {
 // A member's row is under their id, and a newcomer's under one that no member has.
 pub type Rows = Map<Id, Row>
 
-// Lines that a quoted cell has joined into one row, which may have swallowed others. `name` is that
-// row's member, or none for the headings.
-pub data Joined { key first: Size, last: Size, name: Text? }
+// A row whose quoted cell runs over several lines, and so may have swallowed other rows. `name` is
+// the row's member, or none for the headings.
+pub data LongRow { key first: Size, last: Size, name: Text? }
 
 // `ignored` has the headings of the columns that weren't read.
-pub data MemberList { rows: Rows, ignored: List<Text>, joined: List<Joined> }
+pub data MemberList { rows: Rows, ignored: List<Text>, long_rows: List<LongRow> }
 
 pub type Fault =
   | no_rows
@@ -86,8 +86,9 @@ pub fn read(text: Str, members: Members) -> MemberList {
   }
 
   if lines.is_empty() { stop(none, :no_rows) }
-  joined = pasted.lines.filter(line => line.last > line.number).map(line => reader.joined(line))
-  MemberList { rows: reader.rows, ignored: ignored_columns(top.cells, lines), joined }
+  long_rows =
+    pasted.lines.filter(line => line.last > line.number).map(line => reader.long_row(line))
+  MemberList { rows: reader.rows, ignored: ignored_columns(top.cells, lines), long_rows }
 }
 
 pub fn stop(line: Size?, fault: Fault) -> never {
@@ -239,13 +240,13 @@ fn Reader.read_calls(edit self, line: Line) -> Size? {
   none
 }
 
-fn Reader.joined(self, line: Line) -> Joined {
+fn Reader.long_row(self, line: Line) -> LongRow {
   id = @rows.keys().first_where(it => @rows[it].line == line.number)
   name = id.map(it => @members.get(it)?.name else @rows[it].name)
-  Joined { first: line.number, last: line.last, name }
+  LongRow { first: line.number, last: line.last, name }
 }
 
-pub fn Joined.explain(self) -> Text {
+pub fn LongRow.explain(self) -> Text {
   whose = @name.map(name => "{name}’s") else "the headings"
   "Lines {@first} to {@last} were read as one row, {whose}."
 }

@@ -2,7 +2,7 @@
 import ./example
 import ./hours
 import ./member { Id, Member, can_talk, share_language }
-import ./member_list { Joined, Row, Rows }
+import ./member_list { LongRow, Row, Rows }
 import ./merging { Roll }
 import ./plan { Plan }
 import ./tree { Tree }
@@ -33,7 +33,7 @@ pub type Preview {
   pub readonly base: Tree,
   rows: Rows,
   pub readonly ignored: List<Text>,
-  pub readonly joined: List<Joined>,
+  pub readonly long_rows: List<LongRow>,
   pub readonly left_out: List<LeftOut>,
   pub readonly after: Plan,
 }
@@ -121,7 +121,7 @@ pub fn preview(current: Plan, text: Str) -> Preview {
     base: base.tree,
     rows: list.rows,
     ignored: list.ignored,
-    joined: list.joined,
+    long_rows: list.long_rows,
     left_out: left_out_of(tree, roll, list.rows),
     after,
   }

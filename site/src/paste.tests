@@ -264,7 +264,7 @@ test "whatever quotes the notes have, each row is added or a problem names each 
   (separator, ending) = (each("\t", ","), ["\n", "\r\n", "\r"][rng.below(3)])
   names = List.filled_by(1 + rng.below(5), index => "Member {index + 1}")
   var text = ["Before", "Name", "Between", "Languages", "Calls", "After"].join(separator)
-  var marked_lines = List<Text>(), joined = List<Joined>()
+  var marked_lines = List<Text>(), long_rows = List<LongRow>()
   for name in names {
     if rng.below(4) == 0 { text.add("\n") }
     text.add("\n")
@@ -277,7 +277,9 @@ test "whatever quotes the notes have, each row is added or a problem names each 
       if index < 2 { text.add("{separator}{detail}{separator}") }
     }
 
-    if last_line(text) > first { joined.push(Joined { first, last: last_line(text), name }) }
+    if last_line(text) > first {
+      long_rows.push(LongRow { first, last: last_line(text), name })
+    }
   }
 
   list = text.replace("\n", ending)
@@ -285,7 +287,7 @@ test "whatever quotes the notes have, each row is added or a problem names each 
   if not marked_lines.is_empty() { return }
   pasted = into_empty(list)
   expect pasted.added().map(id => Text(pasted.after.tree.name(id))).sorted() == names
-  expect pasted.joined == joined
+  expect pasted.long_rows == long_rows
 }
 
 test "lines that a quote swallows are named, after the headings, a member or someone left out" {
@@ -300,7 +302,7 @@ test "lines that a quote swallows are named, after the headings, a member or som
     """
   pasted = preview(plan_of(six()), text)
   expect pasted.changes_nothing()
-    and pasted.joined.map(it => it.explain()) == [
+    and pasted.long_rows.map(it => it.explain()) == [
       "Lines 1 to 2 were read as one row, the headings.",
       "Lines 3 to 4 were read as one row, Ann’s.",
       "Lines 5 to 7 were read as one row, Ivy’s.",

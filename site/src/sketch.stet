@@ -144,34 +144,34 @@ fn Sketch.end_of_call(edit self, caller: Index, callee: Index, earliest: Size) -
 }
 
 // A place on a caller's list, and when a callee who is put there would hear.
-data Gap { caller: Index, turn: Size, end: Size }
+data Vacancy { caller: Index, turn: Size, end: Size }
 
 // The first place where a call holds up none of the caller's others.
-fn Sketch.first_gap(edit self, caller: Index, callee: Index, heard_at: Size) -> Gap {
+fn Sketch.first_vacancy(edit self, caller: Index, callee: Index, heard_at: Size) -> Vacancy {
   var free_at = heard_at
   for turn in 0..@calls[caller].size {
     next_end = @heard[@calls[caller][turn]] else panic("a joined caller's callees are joined")
     if next_end >= free_at + 2 * @length {
       end = @end_of_call(caller, callee, free_at)
-      if end + @length <= next_end { return Gap { caller, turn, end } }
+      if end + @length <= next_end { return Vacancy { caller, turn, end } }
     }
 
     free_at = next_end
   }
 
-  Gap { caller, turn: @calls[caller].size, end: @end_of_call(caller, callee, free_at) }
+  Vacancy { caller, turn: @calls[caller].size, end: @end_of_call(caller, callee, free_at) }
 }
 
 // Gives a head to whoever has a call to spare and can phone them soonest, if there's anyone.
 fn Sketch.fit_in(edit self, head: Index) -> Bool {
   people = copy @people
-  var best: Gap? = none
+  var best: Vacancy? = none
   @work += people[head].possible_callers.size / 4 + 1
   for caller in people[head].possible_callers {
     heard_at = @heard[caller] else continue
     if @spare_calls(caller) <= 0 or (best is some(it) and heard_at >= it.end) { continue }
-    gap = @first_gap(caller, head, heard_at)
-    if gap.end < (best?.end else Int.max_value()) { best = gap }
+    vacancy = @first_vacancy(caller, head, heard_at)
+    if vacancy.end < (best?.end else Int.max_value()) { best = vacancy }
   }
 
   found = best else return false

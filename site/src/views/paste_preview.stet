@@ -37,7 +37,7 @@ pub view PastePreview(preview: Preview) {
           "Ignored {if preview.ignored.size == 1 { "column" } else { "columns" }}: {preview.ignored.join(", ")}."
         </p>
       }
-      for lines in preview.joined { <p>{lines.explain()}</p> }
+      for long_row in preview.long_rows { <p>{long_row.explain()}</p> }
     </div>
     if not preview.left_out.is_empty() {
       <section class="left-out">
