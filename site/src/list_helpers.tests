@@ -2,8 +2,8 @@
 import random
 import ./helpers
 import ./hours
+import ./list_problems
 import ./member { Member }
-import ./member_list
 import ./paste { Preview }
 import ./plan { Plan }
 import ./tree { Members, Tree }
@@ -34,7 +34,7 @@ pub fn left_out(preview: Preview) -> List<Text> { preview.left_out.map(it => pas
 
 pub fn problems(plan: Plan, text: Str) -> List<Text> {
   _ = paste.preview(plan, text) catch failure {
-    return failure.found.map(problem => member_list.explain(problem))
+    return failure.found.map(problem => list_problems.explain(problem))
   }
 
   []

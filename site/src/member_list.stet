@@ -2,10 +2,10 @@
 import unicode
 import ./entry
 import ./hours { Span }
+import ./list_problems { Fault, Problem, Problems }
 import ./member { Id }
-import ./sheet { Line }
-import ./tree { Members, Refusal }
-import ./wording
+import ./sheet { Line, Sheet }
+import ./tree { Members }
 import ./written_hours
 
 // A detail is none if its cell is empty.
@@ -29,70 +29,32 @@ pub data LongRow { key first: Size, last: Size, name: Text? }
 // `ignored` has the headings of the columns that weren't read.
 pub data MemberList { rows: Rows, ignored: List<Text>, long_rows: List<LongRow> }
 
-pub type Fault =
-  | no_rows
-  | no_name_column
-  | repeated_column(heading: Text)
-  | stray_quote
-  | ditto_mark
-  | extra_cells
-  | no_name
-  | repeated_name(name: Text, first_line: Size)
-  | shared_name(name: Text)
-  | no_language(name: Text)
-  | bad_hours(written: Text, mistake: written_hours.Mistake)
-  | bad_calls(written: Text)
-  | unknown_caller(name: Text)
-  | broken_rule(Refusal)
-  | member_left_out(name: Text, caller: Text)
-
-pub data Problem { line: Size?, fault: Fault }
-
-pub data Problems { found: List<Problem> }
-
 type Column = name | phone | languages | hours | calls | caller
 
-// What's known while the rows are read. Names are keyed by `entry.key_of`.
+// What's known while the rows are read. Names are keyed by `entry.key_of`. A list `is_cut_short` if
+// a stray quote hides the rest of it.
 type Reader {
-  headings: List<Text>,
   members: Members,
-  ids: Map<Text, List<Id>> = Map(),
   languages: List<Text>,
+  headings: List<Text> = [],
+  is_cut_short: Bool = false,
+  ids: Map<Text, List<Id>> = Map(),
   rows: Rows = Map(),
   problems: List<Problem> = [],
 }
 
-// Fails with all of the problems, in the order of their lines.
+// Fails with all of the problems.
 pub fn read(text: Str, members: Members) -> MemberList {
   pasted = sheet.read(text)
-  var found = pasted.dittoed.map(line => Problem { line, fault: :ditto_mark })
-  if pasted.broken_at is some(line) { found.push(Problem { line, fault: :stray_quote }) }
-  if found.is_empty() and pasted.lines.is_empty() { stop(none, :no_rows) }
-  top = pasted.lines.first() else fail Problems { found }
-  lines = pasted.lines[1..]
-  var reader = Reader { headings: top.cells, members, languages: entry.known_languages(members) }
-  reader.check_headings(top.number)
-  reader.learn_names(lines)
-  for line in lines { reader.read_row(line) }
+  var reader = Reader { members, languages: entry.known_languages(members) }
+  reader.check_quotes(pasted)
+  if pasted.lines.first() is some(top) { reader.read_table(top, pasted.lines[1..]) }
+  if reader.problems.is_empty() and reader.rows.is_empty() { reader.note(none, :no_rows) }
+  if not reader.problems.is_empty() { fail Problems { found: reader.problems } }
 
-  found += reader.problems
-  if pasted.broken_at is not none {
-    // A caller's own row may be among those that couldn't be read.
-    found.retain(problem => problem.fault is not :unknown_caller(_))
-  }
-
-  if not found.is_empty() {
-    fail Problems { found: found.sorted_by(it => it.line else 0) }
-  }
-
-  if lines.is_empty() { stop(none, :no_rows) }
-  long_rows =
-    pasted.lines.filter(line => line.last > line.number).map(line => reader.long_row(line))
-  MemberList { rows: reader.rows, ignored: ignored_columns(top.cells, lines), long_rows }
-}
-
-pub fn stop(line: Size?, fault: Fault) -> never {
-  fail Problems { found: [Problem { line, fault }] }
+  long_rows = pasted.lines.filter(it => it.last > it.number).map(it => reader.long_row(it))
+  ignored = ignored_columns(reader.headings, pasted.lines[1..])
+  MemberList { rows: reader.rows, ignored, long_rows }
 }
 
 fn column_of(heading: Str) -> Column? { Column.from_name(heading.lower_ascii()) }
@@ -112,10 +74,33 @@ fn ignored_columns(headings: [Text], lines: [Line]) -> List<Text> {
   ignored
 }
 
-fn Reader.note(edit self, line: Size, fault: Fault) { @problems.push(Problem { line, fault }) }
+fn Reader.note(edit self, line: Size?, fault: Fault) { @problems.push(Problem { line, fault }) }
+
+fn Reader.check_quotes(edit self, pasted: Sheet) {
+  for line in pasted.dittoed { @note(line, :ditto_mark) }
+  if pasted.broken_at is some(line) {
+    @note(line, :stray_quote)
+    @is_cut_short = true
+  }
+}
+
+// The problems end up in the order of their lines, with those of the quotes among them.
+fn Reader.read_table(edit self, top: Line, lines: [Line]) {
+  @headings = top.cells
+
+  // This may not be a list of members at all, so no other problem is worth showing.
+  if @position(:name) is none {
+    @problems = [Problem { line: top.number, fault: :no_name_column }]
+    return
+  }
+
+  @check_headings(top.number)
+  @learn_names(lines)
+  for line in lines { @read_row(line) }
+  @problems.sort_by(it => it.line else 0)
+}
 
 fn Reader.check_headings(edit self, line: Size) {
-  if @position(:name) is none { stop(line, :no_name_column) }
   for index, heading in copy @headings {
     if column_of(heading) is some(column) and @position(column) != index {
       @note(line, :repeated_column(heading))
@@ -162,6 +147,7 @@ fn Reader.id_of(edit self, line: Size, name: Str) -> Id? {
   match copy @ids.get(entry.key_of(name)) {
     some([id]) => return id
     some(_) => @note(line, :shared_name(name))
+    none if @is_cut_short => {}  // Their row may be among those that couldn't be read.
     none => @note(line, :unknown_caller(name))
   }
 
@@ -249,28 +235,4 @@ fn Reader.long_row(self, line: Line) -> LongRow {
 pub fn LongRow.explain(self) -> Text {
   whose = @name.map(name => "{name}’s") else "the headings"
   "Lines {@first} to {@last} were read as one row, {whose}."
-}
-
-pub fn explain(problem: Problem) -> Text {
-  place = problem.line.map(line => "Line {line}: ") else ""
-  place + match problem.fault {
-    :no_rows => "The list needs a line of headings, and then a line for each member."
-    :no_name_column => "The first line has to have the headings, and one of them has to be Name."
-    :repeated_column(heading) => "Two columns are headed {heading}."
-    :stray_quote => "A quoted cell doesn’t end properly, so nothing from here on can be read."
-    :ditto_mark => "A quote mark stands alone at the start of a cell. If it’s a ditto mark, delete it or write the cell out."
-    :extra_cells => "There are more cells than headings. A cell with a comma in it needs quotes."
-    :no_name => entry.Problem.no_name.explanation
-    :repeated_name(name, first_line) => "“{name}” repeats the name on line {first_line}."
-    :shared_name(name) => "Two members of the tree are called {name}. Rename one of them first."
-    :no_language(name) => "{name} needs at least one language."
-    :bad_hours(written, :unreadable) =>
-      "The hours “{written}” can’t be read. Write them like 9 am-5:30pm, 09:00-17:30 or any time."
-    :bad_hours(written, :off_the_half_hour) => "“{written}” has a time that isn’t on the half hour."
-    :bad_calls(written) => "Calls has to be a whole number, and not “{written}”."
-    :unknown_caller(name) => "The caller “{name}” isn’t in the tree or the list."
-    :broken_rule(refusal) => wording.explain(refusal)
-    :member_left_out(name, caller) =>
-      "{name} is in the tree now, but would be left out, since no place was found for {caller}."
-  }
 }

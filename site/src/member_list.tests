@@ -1,7 +1,10 @@
 import ./helpers { ann, between, bo, cy, flo, six }
 
 fn problems(text: Str, members: Members = Members()) -> List<Text> {
-  _ = read(text, members) catch failure { return failure.found.map(problem => explain(problem)) }
+  _ = read(text, members) catch failure {
+    return failure.found.map(problem => list_problems.explain(problem))
+  }
+
   []
 }
 
@@ -92,6 +95,11 @@ test "a list needs rows, a Name column, and no heading twice" {
     == ["Line 2: The first line has to have the headings, and one of them has to be Name."]
   expect problems("Name,Calls,calls,Notes,Notes\nAnn,1,2", six())
     == ["Line 1: Two columns are headed calls."]
+}
+
+test "a list with no Name column has no other problem, even with its quotes" {
+  expect problems("Who,Calls,Calls\nAnn,\",x\n\"Bo")
+    == ["Line 1: The first line has to have the headings, and one of them has to be Name."]
 }
 
 test "a row needs a name, and no more cells than there are headings" {

@@ -2,8 +2,9 @@
 // doesn't matter.
 import ./edits
 import ./hours
+import ./list_problems { Fault, Problem, Problems, stop }
 import ./member { Id, Member, can_talk }
-import ./member_list { Problem, Problems, Row, Rows, stop }
+import ./member_list { Row, Rows }
 import ./tree {
   Members, Refusal, Tree, call_count, check_caller, check_load, find_starter, leads_to,
 }
@@ -192,7 +193,7 @@ pub fn check_nobody_is_lost(before: Tree, roll: Roll, rows: Rows, after: Tree) {
   var found = List<Problem>()
   for id, row in rows {
     if lost.has(id) and row.caller is some(caller) and not lost.has(caller) {
-      fault = member_list.Fault.member_left_out(before.name(id), roll.members[caller].name)
+      fault = Fault.member_left_out(before.name(id), roll.members[caller].name)
       found.push(Problem { line: row.line, fault })
     }
   }

@@ -1,7 +1,7 @@
 // The dialog that takes a pasted list, and shows what it would do before anything is changed.
 import extra/code_view
 import widgets/dialog
-import ../member_list { Problem }
+import ../list_problems { Problem }
 import ../paste { Preview }
 import ../state
 import ./paste_preview { PastePreview }
@@ -95,7 +95,7 @@ view Problems(problems: [Problem]) {
   <div class="alert danger problems" role="alert">
     <b>"{problems.size.with_noun("problem", "problems")} to correct first"</b>
     <ul>
-      for index, problem in problems key index { <li>{member_list.explain(problem)}</li> }
+      for index, problem in problems key index { <li>{list_problems.explain(problem)}</li> }
     </ul>
   </div>
 }
