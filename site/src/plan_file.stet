@@ -23,24 +23,6 @@ pub fn read(text: Str) -> Plan {
   Plan { ..(without_members(text) else fail Fault.not_a_tree), tree: checked }
 }
 
-// Reads what the browser has saved. If that spells a language in two ways, they're made one, or
-// editing someone would respell theirs and part them from their caller.
-pub fn read_saved(text: Str) -> Plan? {
-  claim (result is none) == (json.try_decode<Plan>(text) is none)
-
-  saved = try json.try_decode<Plan>(text)
-  var members = copy saved.tree.members
-  spellings = Set.of(members.values().flat_map(person => person.languages))
-  if Set.of(spellings.map(it => entry.key_of(it))).size == spellings.size { return saved }
-  known = entry.known_languages(members)
-  for id, person in saved.tree.members {
-    members[id].languages = entry.respelled(person.languages, known)
-  }
-
-  // Respelling drops a blank language, which an old file may have had two people share.
-  Plan { ..saved, tree: Tree.of(members) catch _ { return saved } }
-}
-
 // The rest of the plan that a file holds.
 fn without_members(text: Str) -> Plan? {
   var fields = try json.Tree.read_json(text)

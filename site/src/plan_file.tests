@@ -62,14 +62,6 @@ test "a blank language isn't one that two people share" {
   expect reopened(members) fails Fault.not_a_tree
 }
 
-test "a tree that the browser saved is left as it is, if respelling would break it" {
-  var members = six()
-  members[ann].languages = ["English", "english", ""]
-  members[bo].languages = [""]
-  saved = Plan { tree: Tree.of(members) }
-  expect read_saved(json.encode(saved)) == saved
-}
-
 test "a file's languages are respelled, so that a backup who speaks one is found" {
   var members = six()
   members[bo].languages.push(" twi")

@@ -10,15 +10,15 @@ import ./hours { CallLength }
 import ./member { Id }
 import ./paste { Preview }
 import ./plan { Plan }
-import ./plan_file
 import ./rescues
+import ./stored_plan
 import ./wording
 
 // Once another tab has changed the plan, Undo here would erase that tab's work.
 live store = storage.slot(
   "phone-tree",
   example.cooperative(),
-  from_text: plan_file.read_saved,
+  from_text: stored_plan.read,
   on.outside_change: @history.clear(),
 )
 
