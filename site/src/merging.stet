@@ -36,7 +36,7 @@ pub fn roll_of(tree: Tree, rows: Rows) -> Roll {
   Roll { members, starter }
 }
 
-spec fn is_roll_of(roll: Roll, tree: Tree, rows: Rows) -> Bool {
+pub spec fn is_roll_of(roll: Roll, tree: Tree, rows: Rows) -> Bool {
   (tree.members.is_empty() or roll.starter == tree.starter)
     and roll.members.get(roll.starter) is some(first)
     and first.caller is none
@@ -104,7 +104,7 @@ pub fn settle(roll: Roll, proposed: Map<Id, Id>) -> Tree {
 }
 
 // Everyone in the tree is as the roll has them, but for a caller that was found or a lapsed backup.
-spec fn is_drawn_from(tree: Tree, roll: Roll) -> Bool {
+pub spec fn is_drawn_from(tree: Tree, roll: Roll) -> Bool {
   every id, now in tree.members {
     roll.members.get(id) is some(person)
       and now == (Member { ..person, caller: now.caller, backup: now.backup })

@@ -38,14 +38,7 @@ pub type Preview {
   pub readonly after: Plan,
 }
   // No member is removed, or changed except as their row says or by a lapsed backup.
-  claim every id, was in @base.members {
-    @after.tree.members.get(id) is some(now)
-      and now.name == was.name
-      and is_as_written(now, @rows.get(id) else Row { line: 0, name: was.name }, was)
-      and (now.caller == was.caller or @rows.get(id)?.caller is not none)
-      and (now.backup == was.backup
-        or (now.backup is none and was.backup is some(it) and @after.tree.is_in_branch(it, id)))
-  }
+  claim every id, was in @base.members { changes_as_written(@after.tree, @rows, id, was) }
   // Everyone else is as their row says, with no number, any time and no calls where it's silent.
   claim every id, now in @after.tree.members {
     @base.members.has(id)
@@ -75,6 +68,15 @@ pub type Preview {
       )
     }
   }
+
+spec fn changes_as_written(after: Tree, rows: Rows, id: Id, was: Member) -> Bool {
+  after.members.get(id) is some(now)
+    and now.name == was.name
+    and is_as_written(now, rows.get(id) else Row { line: 0, name: was.name }, was)
+    and (now.caller == was.caller or rows.get(id)?.caller is not none)
+    and (now.backup == was.backup
+      or (now.backup is none and was.backup is some(it) and after.is_in_branch(it, id)))
+}
 
 // Whether someone has each detail that the row gives, and the others as `otherwise` has them.
 spec fn is_as_written(person: Member, row: Row, otherwise: Member) -> Bool {
@@ -111,6 +113,7 @@ pub fn preview(current: Plan, text: Str) -> Preview {
   tree = merging.settle(roll, placing.find_callers(roll, base))
   merging.check_nobody_is_lost(base.tree, roll, list.rows, tree)
 
+  proof members_change_as_written(base.tree, list.rows, roll, tree)
   prove base.tree.members.is_empty() or tree.members.has(base.tree.starter)
   prove base.tree.members.is_empty() or tree.members[base.tree.starter].caller is none
   prove base.tree.members.is_empty() or tree.starter == base.tree.starter
@@ -125,6 +128,12 @@ pub fn preview(current: Plan, text: Str) -> Preview {
     left_out: left_out_of(tree, roll, list.rows),
     after,
   }
+}
+
+proof fn members_change_as_written(base: Tree, rows: Rows, roll: Roll, after: Tree) {
+  require merging.is_roll_of(roll, base, rows) and merging.is_drawn_from(after, roll)
+  require every id, _ in base.members { after.members.has(id) }
+  claim every id, was in base.members { changes_as_written(after, rows, id, was) }
 }
 
 // The times are kept, and so is a name that the coordinator has given.
