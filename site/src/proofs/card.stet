@@ -176,7 +176,6 @@ proof fn reporters_are_further_down(standby: Standby, due: [Report], id: Id) {
   claim is_further_down(tree, id)
 
   head = head_reported_for(standby, due, id)
-  branches_nest(tree)
   if tree.members[id].caller == tree.starter { branches_side_by_side_are_apart(tree, id, id, head) }
 }
 
