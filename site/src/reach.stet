@@ -73,9 +73,9 @@ fn reaching_more(relay: Relay, delay: fn(Id, Link) -> Int) -> Relay? {
 fn survey_of(relay: Relay, backups: [Id]) -> Survey {
   tree = relay.tree
   var spare = Map<Id, Int>()
-  for id, _ in tree.members {
+  for id in backups {
     left = spare_calls(tree.members, id)
-    if left > 0 and backups.has(id) { spare[id] = left }
+    if left > 0 { spare[id] = left }
   }
 
   places = tree.members.keys().filter_map(id => place_of(relay, id))
