@@ -1,6 +1,6 @@
 import test_tabs { BrowserTab, css, open_tab, role }
 import ./helpers { six, volunteer }
-import ./page_helpers { figures, open_with, open_with_seven, row, rows, toggle_mark }
+import ./page_helpers { figures, open_with, open_with_seven, preview_list, row, rows, toggle_mark }
 import ./tree { Members }
 
 with test_tabs
@@ -8,6 +8,50 @@ with test_tabs
 test "a first visit shows the example, which waits for Mateo to come home at six" {
   tab = open_tab("/")
   expect figures(tab) == ["6:05 pm after 1 h 5 min", "20 of 20", "0", "0"]
+}
+
+test "the example in README.md runs as shown" {
+  tab = open_tab("/")
+  preview_list(tab, """
+    Name,Phone,Languages,Hours,Calls,Caller
+    Ann,555-0101,English,any time,2,
+    Bo,555-0102,English;Spanish,any time,1,Ann
+    Cy,555-0103,English;Spanish,any time,2,Ann
+    Di,555-0104,Spanish,5:30pm-9pm,0,Bo
+    Ed,555-0105,English,any time,1,Cy
+    """)
+  expect tab.texts(css(".outcome p, .added h3")) == [
+    "This starts a new tree, in place of the example.",
+    "If everyone answers, the last person hears at 5:35 pm.",
+    "5 added",
+  ]
+  tab.click("Accept")
+  expect rows(tab) == [
+    "Ann English 2 of 2 5:00 pm",
+    "1 Cy English, Spanish 1 of 2 5:05 pm",
+    "1 Ed English 0 of 1 5:10 pm",
+    "2 Bo English, Spanish 1 of 1 5:10 pm",
+    "1 Di Spanish 5:35 pm",
+  ]
+
+  toggle_mark(tab, "Bo")
+  expect tab.texts(css(".rescue li")) == ["Cy phones Di."] and rows(tab).has("Di via Cy 5:35 pm")
+  expect figures(tab) == ["5:35 pm after 35 min", "4 of 5", "1", "0"]
+
+  tab.click("Cards")
+  tab.set_printing(true)
+  expect tab.count(css(".calling-card")) == 5
+  expect tab.texts(css("[aria-label='Card for Cy'] :is(p, h3, li, footer)")) == [
+    "You hear from Ann (555-0101).",
+    "Phone, in this order",
+    "Ed 555-0105 English, any time",
+    "If Bo doesn’t answer, also phone",
+    "Di 555-0104 Spanish, 5:30 pm–9 pm",
+    "Skip anyone who is outside their hours, and come back to them. Stop at 2 calls in all. Text any names left over to Ann (555-0101). Planned for a start at 5:00 pm.",
+  ]
+  expect tab.texts(css("[aria-label='Card for Ann'] li:has(.fallback)"))
+    .has("Bo 555-0102 English, any time No answer? Text their name to Cy (555-0103).")
+  expect tab.texts(css(".expected li"))[0] == "Cy’s branch: Ed (555-0105) should hear at 5:10 pm."
 }
 
 test "the outline gives each member's turn, calls and time" {
